@@ -1,0 +1,42 @@
+# Notes
+
+## Open questions
+- **What about someone who ticks after the sides are published?** The brief puts everyone coming on a side, but also says that later ticks don't change whom a result goes to. So they're shown as waiting, until the organizer adds the latecomers or deals again.
+- **May the organizer see friend requests?** No, since organizers play too. Nor is anyone told whether their request is mutual. The sides are public, though, so people may guess at two friends who are together every week, and an organizer who tries out deals could guess sooner.
+- **What if the sides never agree on a score?** The game earns no points. The organizer can't decide it for them.
+- **When does a season end?** On 30 June, as German football's does.
+- **Who may join?** Anyone with an email address, and they then see the players' names and who is coming. Someone with no address can't be put on a side.
+
+## Rules that always hold
+Who may see and do what:
+- A visitor sees only how to sign in or join.
+- A player sees the games, who is coming, the published sides, the scores and the standings.
+- Only an organizer schedules, changes, calls off or deletes a game, or publishes its sides.
+- Only you or an organizer can tick or untick you.
+- Only you can make or change your friend request, and nobody else is ever shown it.
+- Only organizers see email addresses, and invite or disable players. Only admins give roles.
+
+The sides:
+- When sides are published, everyone coming is on exactly one, and neither is empty.
+- Nobody is put on a side unless they're coming.
+- Two players who named each other are never on opposite sides.
+- A request that isn't mutual makes no difference to anything.
+- Ticking or unticking never changes published sides.
+- The sides can't change while the game has a score, confirmed or not.
+
+The results:
+- Nobody enters a score before kickoff, for a game that they're not in, or in someone else's name.
+- A score counts only once a player from each side has given it, and so does a correction.
+- Everyone on a published side earns its result, whatever their tick says now, and nobody else does.
+- A game that has a result is never called off or deleted.
+
+## Other rules
+- Times are Leipzig's. A game can't be scheduled in the past, or over a year ahead.
+- You can change your tick until three hours after kickoff. An organizer can at any time.
+- A friend request is for one game, and is fixed once you're on a published side. When you tick yourself for a game, your latest earlier choice is carried over.
+- A win earns 3 points, a draw 1 and a loss 0. The standings go by points and then goal difference, and players who are level on both share a place.
+- A deal first makes the sides as equal in number as it can, and then their total points per game, so a side that's a player short gets stronger players.
+- A deal counts every earlier result, from any season. Someone with none counts as the group's average.
+- A result can be corrected for a week after it's first confirmed. It stands until both sides agree on the new score.
+- No two players have the same name, so that nobody names the wrong friend.
+- Someone who is disabled is unticked from the games that haven't begun, and keeps their points.
