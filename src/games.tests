@@ -1,0 +1,17 @@
+import test_tabs { open_tab }
+import server/scenarios { anonymous }
+import ./account { join_by_form }
+import ./main { play }
+
+with scenarios
+
+test "a visitor has to join to see the games, and a sign-out clears every tab" with test_tabs {
+  play(() => {
+    expect anonymous().send(Server.games.list()) fails e and e.kind is :signed_out
+    tab = open_tab("/")
+    join_by_form(tab, "ann")
+    expect tab.is_visible("No game is planned yet.")
+    open_tab("/").click("Sign out")
+    expect tab.is_visible("Sign in") and not tab.is_visible("No game is planned yet.")
+  })
+}
