@@ -1,10 +1,63 @@
 // Who may see and do what. Queries and mutations get their rows from these functions, and don't
 // test the user themselves.
-import server/backend { User }
+import calls { CallError }
+import server/backend { Tx, User }
 import ./game { Game }
+import ./roles { Role }
 import ./state { State }
+
+// Who is asking, and when.
+pub data Asker { id: Text, is_organizer: Bool, now: Moment }
+
+pub fn Asker.new(id: Str, rank: Int, now: Moment) -> Asker {
+  Asker { id, is_organizer: rank >= Role.organizer.rank(), now }
+}
+
+// What can be done to a game.
+pub table Action | needs_organizer: Bool {
+  change         | true
+  call_off       | true
+  put_back_on    | true
+  delete         | true
+}
+
+// ## Games
 
 // Every player may see every game. They come with their ids, earliest first.
 pub fn all_games(db: State, _user: User) -> List<(Text, Game)> {
-  db.games.all().to_list().sorted_by(((_, saved)) => saved.fixture.kickoff)
+  db.games.all().to_list().sorted_by(((_, saved)) => saved.kickoff)
+}
+
+pub fn game_to_show(db: State, _user: User, id: Str) -> Game { find_game(db, id) }
+
+// Returns the game if the caller may do `action` to it. Otherwise the page shows why they may not.
+pub fn game_for(db: State, tx: Tx, id: Str, action: Action) -> Game {
+  saved = find_game(db, id)
+  if refusal(Asker(tx.user_id, tx.role, tx.now), saved, action) is some(reason) { fail reason }
+  saved
+}
+
+// The page offers just these, so its buttons agree with `game_for`.
+pub fn allowed(asker: Asker, saved: Game) -> List<Action> {
+  Action.all.filter(action => refusal(asker, saved, action) is none)
+}
+
+fn find_game(db: State, id: Str) -> Game {
+  db.games.get(id) else fail calls.not_found("That game isn't on the schedule.")
+}
+
+// Returns why the asker may not do this now, or none if they may. The first arm that fits wins.
+fn refusal(asker: Asker, saved: Game, action: Action) -> CallError? {
+  if action.needs_organizer and not asker.is_organizer {
+    return calls.forbidden("Only an organizer can do that.")
+  }
+
+  if saved.is_called_off and action is not :put_back_on | :delete {
+    return calls.invalid("This game has been called off.")
+  }
+
+  match action {
+    :put_back_on if not saved.is_called_off => calls.invalid("This game is already on.")
+    else => none
+  }
 }

@@ -1,11 +1,16 @@
 // A game, as it's saved.
+import time
 
 pub type Place = Text
   where not it.is_blank() and it.char_count() <= 100, "Enter a place of up to 100 characters."
 
 pub type Note = Text where it.char_count() <= 500, "Keep the note to 500 characters."
 
-// When and where a game is played.
-pub data Fixture { kickoff: Moment, place: Place, note: Note = "" }
+// When and where a game is played, by Leipzig's clocks.
+pub data Fixture { day: time.Date, starts: time.TimeOfDay, place: Place, note: Note = "" }
 
-pub data Game { fixture: Fixture }
+pub data Game {
+  fixture: Fixture,
+  kickoff: Moment,  // This is the fixture's day and time as an instant, to compare with the clock.
+  is_called_off: Bool = false,
+}

@@ -5,6 +5,7 @@ import server/saved_state
 import server/store
 import ./game { Game }
 import ./roles { Role }
+import ./rules
 
 // A form shows the message that follows each `where`.
 pub type UserName = Text
@@ -37,15 +38,20 @@ pub State is saved_state.Stored {
   staff_role = Role.organizer.rank()  // The lowest rank for an export that takes `Staff`.
 
   // This runs after every change, whichever mutation, job or sign-up made it. If a rule is broken,
-  // nothing is saved. To add a rule, copy one of these, and test it in state.tests.
+  // nothing is saved. Each `proved require` has `stet prove` show that no mutation breaks that
+  // rule.
   fn rules(before: State, after: State, edit tx: saved_state.Tx) {
     // A new table won't compile until it's listed here. Give it a rule, or write `name: _`.
     State { names, games: _ } = after
 
     only_own_name = names.all_changes(before.names, (member_id, _, _) => member_id == tx.user_id)
     tx.guard_rule(
-      "only staff can set someone else's name",
+      "only an organizer can set someone else's name",
       only_own_name or tx.role >= Role.organizer.rank(),
     )
+
+    kept_plans =
+      tx.keeps_rule("only an organizer plans a game", rules.only_organizers_plan(before, after, tx))
+    proved require kept_plans
   }
 }

@@ -1,17 +1,50 @@
 // These tests break each rule in `State.rules` on purpose. The mutations never do, so nothing else
-// would notice if a rule were weakened or removed. The same works for a rule that you add.
+// would notice if a rule were weakened or removed.
+import ./scenes { thursday }
 
-// Returns whether the rules let `user_id` make this edit.
-fn is_allowed(user_id: Str, role: Int = 0, make_edit: fn(edit State)) -> Bool {
-  before = State {}
-  var after = copy before, tx = saved_state.fake_tx(user_id, Moment.epoch(), role)
-  make_edit(edit after)
-  saved_state.run_rules(before, after, edit tx)
-  tx.broken_rule is none  // It's an Error, whose text() is the rule's message, or else its name.
+const kickoff = Moment.epoch() + 100h
+
+// There's one game, whose id is "game".
+fn planned() -> State {
+  var sample = State {}
+  sample.games.put("game", Game { fixture: thursday(), kickoff })
+  sample
 }
 
-test "only staff can set someone else's name" {
-  expect is_allowed("ann", current => current.names.put("ann", "Ann"))
-  expect not is_allowed("bo", current => current.names.put("ann", "Ann"))
-  expect is_allowed("bo", Role.organizer.rank(), current => current.names.put("ann", "Ann"))
+// Returns the rule that stops this user from making this edit, if any. Olga is the organizer.
+fn broken(before: State, user_id: Str, now: Moment = kickoff, make_edit: fn(edit State)) -> Text? {
+  role = if user_id == "olga" { Role.organizer } else { Role.player }
+  var after = copy before, tx = saved_state.fake_tx(user_id, now, role.rank())
+  make_edit(edit after)
+  saved_state.run_rules(before, after, edit tx)
+  tx.broken_rule.map(rule => "{rule.text()}")
+}
+
+// The same for an edit of the game.
+fn broken_in_game(
+  before: State,
+  user_id: Str,
+  now: Moment = kickoff,
+  make_edit: fn(edit Game),
+) -> Text? {
+  broken(before, user_id, now, db => {
+    _ = db.games.update("game", saved => make_edit(edit saved))
+  })
+}
+
+test "only an organizer can set someone else's name" {
+  rule = "only an organizer can set someone else's name"
+  expect broken(State {}, each("ann", "olga"), db => db.names.put("ann", "Ann")) is none
+  expect broken(State {}, "bo", db => db.names.put("ann", "Ann")) == rule
+}
+
+test "only an organizer plans a game" {
+  rule = "only an organizer plans a game"
+  new_game = Game { fixture: thursday(), kickoff }
+  expect broken(State {}, "olga", db => db.games.put("game", new_game)) is none
+  expect broken(State {}, "ann", db => db.games.put("game", new_game)) == rule
+  expect broken(planned(), "ann", db => db.games.remove("game")) == rule
+  expect broken_in_game(planned(), "ann", it => { it.is_called_off = true }) == rule
+  expect broken_in_game(planned(), "ann", it => { it.kickoff = kickoff + 1h }) == rule
+  expect broken_in_game(planned(), "ann", it => { it.fixture.place = "Home" }) == rule
 }

@@ -3,9 +3,10 @@
 import calls { CallError }
 import messages { translate }
 import site
-import ./layout { Layout }
 import ./account_screen
+import ./game_screen
 import ./games_screen
+import ./layout { Layout }
 import ./people_screen
 import ./reset_screens
 import ./welcome { Welcome }

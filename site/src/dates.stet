@@ -1,0 +1,12 @@
+// How a game's day and time are written.
+import locale
+import time
+import ../../src/game { Fixture }
+
+pub fn day_name(day: time.Date) -> Text {
+  "{locale.date(day, :weekday)}, {locale.date(day, :month_and_day)}"
+}
+
+pub view TimeAndPlace(fixture: Fixture) {
+  <span class="game-where">"{locale.time(fixture.starts)} · " <bdi>{fixture.place}</bdi></span>
+}

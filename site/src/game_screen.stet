@@ -1,0 +1,24 @@
+// One game, from the first tick to its result.
+import messages { translate }
+import ../../src/games
+import ./dates { TimeAndPlace, day_name }
+import ./schedule_forms { ManageMenu }
+import ./shell { Shell }
+
+view GameScreen(id: Text) at "/games/{id}" in Shell {
+  live shown = await Server.games.one(id)
+  live fixture = @shown.fixture
+
+  <title>{day_name(@fixture.day)}</title>
+  <header>
+    <hgroup>
+      <h1>{day_name(@fixture.day)}</h1>
+      <p><TimeAndPlace fixture={@fixture}/></p>
+    </hgroup>
+    if @shown.allowed.any(it => it is :call_off | :put_back_on) { <ManageMenu shown={@shown}/> }
+  </header>
+  if @shown.is_called_off {
+    <p class="alert danger">{translate("This game has been called off.")}</p>
+  }
+  if not @fixture.note.is_blank() { <p class="note"><bdi>{@fixture.note}</bdi></p> }
+}

@@ -1,0 +1,20 @@
+// The rules that every change to the saved data has to follow, which NOTES.md gives in words. They
+// don't rely on access.stet, so a slip there can't get past them.
+import server/saved_state { Tx }
+import ./game { Game }
+import ./roles { Role }
+import ./state { State }
+
+fn is_organizer(tx: Tx) -> Bool { tx.role >= Role.organizer.rank() }
+
+pub fn only_organizers_plan(before: State, after: State, tx: Tx) -> Bool {
+  is_organizer(tx) or after.games.all_changes(before.games, (_, old_game, new_game) => {
+    old_game is some(was) and new_game is some(now) and has_same_plan(was, now)
+  })
+}
+
+fn has_same_plan(was: Game, now: Game) -> Bool {
+  was.fixture == now.fixture
+    and was.kickoff == now.kickoff
+    and was.is_called_off == now.is_called_off
+}

@@ -1,0 +1,106 @@
+import test_tabs { css }
+import time
+import server/scenarios { wait }
+import ./account { joined, signed_in }
+import ./main { play }
+import ./scenes { fixture_on, plan, seen_by, thursday }
+
+with scenarios
+
+test "kickoff follows Leipzig's clocks into summer time" {
+  expect kickoff_of(fixture_on("2027-03-25")) == time.parse("2027-03-25T17:00:00Z")
+  expect kickoff_of(fixture_on("2027-04-01")) == time.parse("2027-04-01T16:00:00Z")
+}
+
+test "an organizer plans three weeks at once, even if the reply is lost" with test_tabs {
+  play(() => {
+    tab = signed_in("admin").open_tab("/")
+    tab.click("Plan games")
+    tab.type("Day", "2027-03-18")
+    tab.type("Kickoff", "18:00")
+    tab.type("Place", "Rabet")
+    tab.type("Number of weeks", "3")
+    tab.set_network(each(:ok, :lost_reply(1)))
+    tab.click("Add to the schedule")
+    wait(45s)
+    expect tab.texts(css(".game-day"))
+      == ["Thursday, Mar 18", "Thursday, Mar 25", "Thursday, Apr 1"]
+    expect tab.texts(css(".game-where")) == List.filled(3, Text("6:00 PM · Rabet"))
+  })
+}
+
+test "an organizer moves a game, calls it off, puts it back on and deletes it" with test_tabs {
+  play(() => {
+    admin = signed_in("admin")
+    tab = admin.open_tab("/games/{plan(admin, thursday())}")
+    tab.click("Manage game")
+    tab.click("Change time or place")
+    tab.type("Day", "2027-03-05")
+    tab.type("Note", "Bring water")
+    tab.click("Save")
+    expect tab.texts(css("h1")) == ["Friday, Mar 5"] and tab.is_visible("Bring water")
+
+    tab.click("Manage game")
+    tab.click("Call off")
+    expect tab.is_visible("This game has been called off.")
+    tab.click("Manage game")
+    tab.click("Put back on")
+    expect not tab.is_visible("This game has been called off.")
+
+    tab.click("Manage game")
+    tab.click("Delete game")
+    tab.click("Delete")
+    expect tab.address() == "/" and tab.is_visible("No game is planned yet.")
+  })
+}
+
+test "a game can't be in the past, too far ahead or on top of another" {
+  play(() => {
+    admin = signed_in("admin")
+    expect plan(admin, fixture_on("2027-03-01", "09:30")) fails e
+      and e.message == "That time has already passed."
+    expect plan(admin, fixture_on("9999-12-31")) fails e and e.message.contains("a year ahead")
+
+    _ = plan(admin, fixture_on("2027-03-11"))
+    expect admin.send(Server.schedule.add(Series { first: thursday(), weeks: 2 })) fails e
+      and e.message.contains("already a game")
+
+    id = plan(admin, thursday())  // The refused series left nothing behind to clash with.
+    expect admin.send(
+      Server.schedule.change(id, Edit.of(thursday(), fixture_on("2027-02-25")))
+    ) fails e and e.message == "That time has already passed."
+  })
+}
+
+test "a game that has been moved isn't called off or deleted from a screen that's behind" {
+  play(() => {
+    admin = signed_in("admin")
+    id = plan(admin, thursday())
+    _ = admin.send(Server.schedule.change(id, Edit.of(thursday(), fixture_on("2027-03-05"))))
+    seen = Seen.of(thursday())
+    for call in [Server.schedule.call_off(id, seen), Server.schedule.delete(id, seen)] {
+      expect admin.send(call) fails e and e.code == "changed_elsewhere"
+    }
+  })
+}
+
+test "a player can't change the schedule, with the page or without it" with test_tabs {
+  play(() => {
+    (ann, id, seen) = (joined("ann"), plan(signed_in("admin"), thursday()), Seen.of(thursday()))
+    expect not ann.open_tab("/").is_visible("Plan games")
+    expect not ann.open_tab("/games/{id}").is_visible("Manage game")
+
+    expect plan(ann, fixture_on("2027-03-05")) fails e and e.kind is :forbidden
+    expect ann.send(Server.schedule.change(id, Edit.of(thursday(), thursday()))) fails e
+      and e.kind is :forbidden
+    for call in [
+      Server.schedule.call_off(id, seen),
+      Server.schedule.put_back_on(id),
+      Server.schedule.delete(id, seen),
+    ] {
+      expect ann.send(call) fails e and e.kind is :forbidden
+    }
+
+    expect not seen_by(ann, id).is_called_off
+  })
+}
