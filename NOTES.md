@@ -38,5 +38,5 @@ The results:
 - A deal first makes the sides as equal in number as it can, and then their total points per game, so a side that's a player short gets stronger players.
 - A deal counts every earlier result, from any season. Someone with none counts as the group's average.
 - A result can be corrected for a week after it's first confirmed. It stands until both sides agree on the new score.
-- No two players have the same name, so that nobody names the wrong friend.
+- No two players have the same name, so that nobody names the wrong friend. Whoever joins with a name that's taken gets a number after it, and can change it.
 - Someone who is disabled is unticked from the games that haven't begun, and keeps their points.

@@ -3,14 +3,10 @@ import calls
 import server/backend { Password, Session, User }
 import ../share/joining { anyone_may_join }
 import ./account_mail
+import ./player { Name, Profile }
+import ./players
 import ./roles { Role }
 import ./state { database, State }
-
-pub type UserName = state.UserName
-
-pub fn name_of(db: State, user_id: Str) -> Text { db.names.get(user_id) else "" }
-
-export query my_name(user: User, db: State) -> Text { name_of(db, user.id) }
 
 export query is_organizer(user: User) -> Bool { user.role >= Role.organizer.rank() }
 export query is_admin(user: User) -> Bool { user.role >= Role.admin.rank() }
@@ -21,7 +17,7 @@ export query is_admin(user: User) -> Bool { user.role >= Role.admin.rank() }
 // save rows.
 export mutation join(
   edit session: Session,
-  name: UserName,
+  name: Name,
   email: Text,
   password: Password,
   code: Text?,
@@ -31,7 +27,7 @@ export mutation join(
   if not anyone_may_join { fail calls.forbidden("You need an invitation to join.") }
   account_mail.check_can_send()
   backend.sign_up_with_code(edit session, email, password, code, database, (draft, user) => {
-    draft.state.names.insert(user.id, name)
+    players.add(edit draft.state, user.id, Profile { name })
   })
 }
 

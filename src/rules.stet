@@ -7,6 +7,10 @@ import ./state { State }
 
 fn is_organizer(tx: Tx) -> Bool { tx.role >= Role.organizer.rank() }
 
+pub fn only_own_profile(before: State, after: State, tx: Tx) -> Bool {
+  is_organizer(tx) or after.players.all_changes(before.players, (id, _, _) => id == tx.user_id)
+}
+
 pub fn only_organizers_plan(before: State, after: State, tx: Tx) -> Bool {
   is_organizer(tx) or after.games.all_changes(before.games, (_, old_game, new_game) => {
     old_game is some(was) and new_game is some(now) and has_same_plan(was, now)

@@ -4,16 +4,13 @@ import server/members
 import server/saved_state
 import server/store
 import ./game { Game }
+import ./player { Player, PlayerIndexes }
 import ./roles { Role }
 import ./rules
 
-// A form shows the message that follows each `where`.
-pub type UserName = Text
-  where not it.is_blank() and it.char_count() <= 100, "Enter a name of up to 100 characters."
-
 pub type State {
-  // By user id. Show these to others, and not email addresses.
-  pub names: store.Table<Text, UserName> = store.Table(),
+  // A player's id is their account's.
+  pub players: store.Table<Text, Player, store.InMemory, PlayerIndexes> = store.Table(),
   pub games: store.Table<Text, Game> = store.Table(),  // by id
 }
 
@@ -41,13 +38,12 @@ pub State is saved_state.Stored {
   // nothing is saved. Each `proved require` has `stet prove` show that no mutation breaks that
   // rule.
   fn rules(before: State, after: State, edit tx: saved_state.Tx) {
-    // A new table won't compile until it's listed here. Give it a rule, or write `name: _`.
-    State { names, games: _ } = after
+    // A new table won't compile until it's listed here, as a reminder to give it rules.
+    State { players: _, games: _ } = after
 
-    only_own_name = names.all_changes(before.names, (member_id, _, _) => member_id == tx.user_id)
     tx.guard_rule(
-      "only an organizer can set someone else's name",
-      only_own_name or tx.role >= Role.organizer.rank(),
+      "only an organizer can change another player",
+      rules.only_own_profile(before, after, tx),
     )
 
     kept_plans =

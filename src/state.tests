@@ -32,10 +32,11 @@ fn broken_in_game(
   })
 }
 
-test "only an organizer can set someone else's name" {
-  rule = "only an organizer can set someone else's name"
-  expect broken(State {}, each("ann", "olga"), db => db.names.put("ann", "Ann")) is none
-  expect broken(State {}, "bo", db => db.names.put("ann", "Ann")) == rule
+test "only an organizer can change another player" {
+  rule = "only an organizer can change another player"
+  ann = Player { profile: player.Profile { name: "Ann" } }
+  expect broken(State {}, each("ann", "olga"), db => db.players.put("ann", ann)) is none
+  expect broken(State {}, "bo", db => db.players.put("ann", ann)) == rule
 }
 
 test "only an organizer plans a game" {

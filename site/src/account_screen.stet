@@ -1,39 +1,67 @@
-// A user's own account.
+// A player's own profile and password.
+import editing { Draft }
+import messages { translate }
+import widgets/toasts
 import ../../src/account
+import ../../src/player { Profile }
+import ../../src/players
 import ./layout { Field }
 import ./shell { Shell }
 
 view AccountScreen() at "/account" in Shell {
-  var is_changed = false
+  live profile = await Server.players.my_profile()
 
-  <title>"Your account"</title>
-  <h1>"Your account"</h1>
+  <title>{translate("Your account")}</title>
+  <h1>{translate("Your account")}</h1>
+  <div class="columns">
+    <ProfileForm profile={@profile}/>
+    <PasswordForm/>
+  </div>
+}
+
+view ProfileForm(profile: Profile) {
+  var draft = Draft.of(profile)
+
+  <form
+    class="card"
+    edits={edit @draft}
+    key={1}
+    on.submit={
+      await Server.players.change_profile(form)
+      toasts.show(translate("Your profile has been saved."), kind: :success)
+    }
+  >
+    <h2>{translate("What other players see")}</h2>
+    <Field label={translate("Name")} value={edit @draft.name} required dir="auto"/>
+    <Field label={translate("Languages you speak")} value={edit @draft.languages} dir="auto"/>
+    <footer><button class="primary">{translate("Save")}</button></footer>
+  </form>
+}
+
+view PasswordForm() {
   <form
     class="card"
     on.submit={
-      @is_changed = false
       await Server.account.change_password(form)
       form.reset()
-      @is_changed = true
+      toasts.show(translate("Your password has been changed."), kind: :success)
     }
   >
+    <h2>{translate("Password")}</h2>
     <Field
-      label="Current password"
+      label={translate("Current password")}
       name="old_password"
       type="password"
       required
       autocomplete="current-password"
     />
     <Field
-      label="New password"
+      label={translate("New password")}
       name="new_password"
       type="password"
       required
       autocomplete="new-password"
     />
-    <button class="primary">"Change password"</button>
-    <p role="status">
-      if @is_changed { "Your password has been changed." }
-    </p>
+    <footer><button>{translate("Change password")}</button></footer>
   </form>
 }

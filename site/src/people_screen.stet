@@ -1,6 +1,6 @@
 // The staff's list of accounts. For anyone else the query is refused, and they get the error page.
 import ../../src/account
-import ../../src/people { Person }
+import ../../src/people { Account }
 import ../../src/roles { Role }
 import ./layout { Field }
 import ./shell { Shell }
@@ -39,7 +39,7 @@ view PeopleScreen() at "/people" in Shell {
   </form>
 }
 
-view PersonRow(person: Person, is_admin: Bool) {
+view PersonRow(person: Account, is_admin: Bool) {
   <li tabindex="-1">
     <div>
       "{person.name} ({person.email})"

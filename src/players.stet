@@ -1,0 +1,61 @@
+// The people in the group, by the names that they go by.
+import calls { Edit }
+import unicode
+import server/backend { User }
+import ./player { Name, Player, Profile }
+import ./state { State }
+
+// A player as the others see them.
+pub data Person { key id: Text, name: Text, languages: Text }
+
+pub fn person(db: State, id: Str) -> Person {
+  Profile { name, languages } = saved_player(db, id).profile
+  Person { id, name, languages }
+}
+
+export query me(user: User, db: State) -> Person { person(db, user.id) }
+
+export query my_profile(user: User, db: State) -> Profile { saved_player(db, user.id).profile }
+
+export mutation change_profile(user: User, edit db: State, edited: Edit<Profile>) -> Profile {
+  profile = edited.over(saved_player(db, user.id).profile)
+  if owner_of(db, profile.name) is some(owner) and owner != user.id {
+    fail calls.invalid(
+      "Someone already has that name. Add an initial or a nickname.",
+      field: "name",
+    )
+  }
+
+  db.players.put(user.id, Player { profile })
+  profile
+}
+
+// Nobody is turned away for their name. If it's taken they get a number after it, for the moment.
+pub fn add(edit db: State, id: Str, profile: Profile) {
+  name = free_name(db, id, profile.name)
+  db.players.put(id, Player { profile: Profile { ..profile, name } })
+}
+
+pub fn leave(edit db: State, id: Str) {
+  db.players.put(id, Player { ..saved_player(db, id), has_left: true })
+}
+
+pub fn come_back(edit db: State, id: Str) { add(edit db, id, saved_player(db, id).profile) }
+
+fn free_name(db: State, id: Str, wanted: Name) -> Name {
+  var name = wanted, number = 1
+  while owner_of(db, name) is some(owner) and owner != id {
+    number += 1
+    name = Name.of("{wanted.first_bytes(30)} {number}") else panic("that's short enough")
+  }
+
+  name
+}
+
+fn owner_of(db: State, name: Str) -> Text? {
+  db.players.find(it => it.name, unicode.name_key(name)).map(((id, _)) => id)
+}
+
+fn saved_player(db: State, id: Str) -> Player {
+  db.players.get(id) else panic("every account has a player")
+}
