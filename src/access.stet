@@ -15,6 +15,8 @@ pub fn Asker.new(id: Str, rank: Int, now: Moment) -> Asker {
 
 // What can be done to a game.
 pub table Action | needs_organizer: Bool {
+  tick           | false
+  tick_others    | true
   change         | true
   call_off       | true
   put_back_on    | true
@@ -58,6 +60,7 @@ fn refusal(asker: Asker, saved: Game, action: Action) -> CallError? {
 
   match action {
     :put_back_on if not saved.is_called_off => calls.invalid("This game is already on.")
+    :tick if saved.is_over(asker.now) => calls.invalid("This game is over.")
     else => none
   }
 }

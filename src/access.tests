@@ -15,6 +15,8 @@ test "each route keeps users apart" with scenarios {
     :shared("/_calls/account/join"),
     :shared("/_calls/reset/*"),
     :shared("/_calls/games/*"),
+    :shared("/_calls/players/everyone"),
+    :shared("/_calls/attendance/set_mine"),
   ])
 }
 
@@ -50,7 +52,7 @@ fn set_up_users(name: Str) -> Customer {
   Customer {
     people: [user],
     staff: [copy admin, copy clerk],  // They may see every user's data.
-    staff_only: ["/_calls/people/*", "/_calls/schedule/*"],
+    staff_only: ["/_calls/people/*", "/_calls/schedule/*", "/_calls/attendance/set_for"],
     refused: [(signed_out, "/_calls/players/me"), (clerk, only_for_admins)],
     leavers: [(leaver, admin.new_call(Server.people.set_disabled(leaver_id, true)))],
   }

@@ -13,4 +13,14 @@ pub data Game {
   fixture: Fixture,
   kickoff: Moment,  // This is the fixture's day and time as an instant, to compare with the clock.
   is_called_off: Bool = false,
+  coming: Set<Text> = Set(),  // the players' ids
+}
+
+// Nobody records when a game ends, so it's taken to have ended by this long after kickoff.
+const longest_game = 3h
+
+pub fn Game.is_over(self, now: Moment) -> Bool { now >= @kickoff + longest_game }
+
+pub fn Game.set_coming(edit self, player_id: Str, is_coming: Bool) {
+  if is_coming { _ = @coming.add(player_id) } else { _ = @coming.swap_remove(player_id) }
 }

@@ -2,24 +2,37 @@
 import server/backend { Now, User }
 import ./access { Action, Asker }
 import ./game { Fixture, Game }
+import ./players { Person }
 import ./state { State }
 
-pub data ShownGame { key id: Text, fixture: Fixture, is_called_off: Bool, allowed: List<Action> }
+pub data ShownGame {
+  key id: Text,
+  fixture: Fixture,
+  is_called_off: Bool,
+  coming: List<Person>,
+  am_coming: Bool,
+  allowed: List<Action>,
+}
 
-fn shown(asker: Asker, id: Str, saved: Game) -> ShownGame {
+// What's on the first screen.
+pub data Overview { upcoming: List<ShownGame> }
+
+export query overview(user: User, db: State, now: Now) -> Overview {
+  upcoming = access.all_games(db, user).filter(((_, saved)) => not saved.is_over(now))
+  Overview { upcoming: upcoming.map(((id, saved)) => shown(db, user, now, id, saved)) }
+}
+
+export query one(user: User, db: State, now: Now, id: Text) -> ShownGame {
+  shown(db, user, now, id, access.game_to_show(db, user, id))
+}
+
+fn shown(db: State, user: User, now: Moment, id: Str, saved: Game) -> ShownGame {
   ShownGame {
     id,
     fixture: saved.fixture,
     is_called_off: saved.is_called_off,
-    allowed: access.allowed(asker, saved),
+    coming: players.by_name(db, saved.coming.keys()),
+    am_coming: saved.coming.has(user.id),
+    allowed: access.allowed(Asker(user.id, user.role, now), saved),
   }
-}
-
-export query list(user: User, db: State, now: Now) -> List<ShownGame> {
-  asker = Asker(user.id, user.role, now)
-  access.all_games(db, user).map(((id, saved)) => shown(asker, id, saved))
-}
-
-export query one(user: User, db: State, now: Now, id: Text) -> ShownGame {
-  shown(Asker(user.id, user.role, now), id, access.game_to_show(db, user, id))
 }

@@ -7,7 +7,7 @@ with scenarios
 
 test "a visitor has to join to see the games, and a sign-out clears every tab" with test_tabs {
   play(() => {
-    expect anonymous().send(Server.games.list()) fails e and e.kind is :signed_out
+    expect anonymous().send(Server.games.overview()) fails e and e.kind is :signed_out
     tab = open_tab("/")
     join_by_form(tab, "ann")
     expect tab.is_visible("No game is planned yet.")

@@ -8,6 +8,7 @@ import server/backend { After, Staff, Tx }
 import server/members
 import server/password_reset
 import ./account_mail
+import ./attendance
 import ./player { Name, Profile }
 import ./players
 import ./roles { Role }
@@ -70,7 +71,7 @@ Invitation is backend.Change {
 // Removes someone who hasn't accepted, which ends their link and frees their address.
 export mutation withdraw(staff: Staff, edit db: State, edit tx: Tx, id: Text) {
   members.withdraw_invitation(edit tx, id, members.as_staff(staff), database)
-  players.leave(edit db, id)
+  leave(edit db, id, tx.now)
 }
 
 export mutation set_role(staff: Staff, edit _db: State, edit tx: Tx, id: Text, role: Role) {
@@ -88,9 +89,14 @@ export mutation set_disabled(
 ) {
   if is_disabled {
     members.disable(edit tx, id, members.as_staff(staff), database)
-    players.leave(edit db, id)
+    leave(edit db, id, tx.now)
   } else {
     members.enable(edit tx, id, members.as_staff(staff), database)
     players.come_back(edit db, id)
   }
+}
+
+fn leave(edit db: State, id: Str, now: Moment) {
+  players.leave(edit db, id)
+  attendance.untick_from_future_games(edit db, id, now)
 }

@@ -1,5 +1,6 @@
 // The people in the group, by the names that they go by.
 import calls { Edit }
+import text_search
 import unicode
 import server/backend { User }
 import ./player { Name, Player, Profile }
@@ -11,6 +12,21 @@ pub data Person { key id: Text, name: Text, languages: Text }
 pub fn person(db: State, id: Str) -> Person {
   Profile { name, languages } = saved_player(db, id).profile
   Person { id, name, languages }
+}
+
+// Returns these players in alphabetical order.
+pub fn by_name(db: State, ids: [Text]) -> List<Person> {
+  ids.map(id => person(db, id)).sorted_by(it => (text_search.fold(it.name), it.id))
+}
+
+pub fn check_in_group(db: State, id: Str) {
+  if not is_in_group(db, id) { fail calls.invalid("That person isn't in the group.") }
+}
+
+fn is_in_group(db: State, id: Str) -> Bool { db.players.get(id)?.has_left == false }
+
+export query everyone(_: User, db: State) -> List<Person> {
+  by_name(db, db.players.all().keys().filter(id => is_in_group(db, id)))
 }
 
 export query me(user: User, db: State) -> Person { person(db, user.id) }

@@ -22,3 +22,11 @@ fn has_same_plan(was: Game, now: Game) -> Bool {
     and was.kickoff == now.kickoff
     and was.is_called_off == now.is_called_off
 }
+
+pub fn only_own_tick(before: State, after: State, tx: Tx) -> Bool {
+  is_organizer(tx) or after.games.all_changes(before.games, (_, old_game, new_game) => {
+    (some(was), some(now)) = (old_game, new_game) else return true
+    was.coming.all(id => id == tx.user_id or now.coming.has(id))
+      and now.coming.all(id => id == tx.user_id or was.coming.has(id))
+  })
+}

@@ -3,6 +3,7 @@ import time
 import server/scenarios { TestClient }
 import ./game { Fixture }
 import ./games { ShownGame }
+import ./players { Person }
 import ./schedule { Series }
 
 pub fn fixture_on(day: Str, starts: Str = "18:00") -> Fixture {
@@ -15,9 +16,14 @@ pub fn fixture_on(day: Str, starts: Str = "18:00") -> Fixture {
 
 pub fn thursday() -> Fixture { fixture_on("2027-03-04") }
 
+// How long it is from a scene's start to Thursday's game.
+pub const until_kickoff = 80h
+
 // Schedules one game, and returns its id.
 pub fn plan(organizer: TestClient, fixture: Fixture) -> Text {
   organizer.send(Server.schedule.add(Series { first: fixture }))[0]
 }
 
 pub fn seen_by(client: TestClient, id: Str) -> ShownGame { client.send(Server.games.one(id)) }
+
+pub fn names(people: [Person]) -> List<Text> { people.map(it => it.name) }

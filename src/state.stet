@@ -49,5 +49,11 @@ pub State is saved_state.Stored {
     kept_plans =
       tx.keeps_rule("only an organizer plans a game", rules.only_organizers_plan(before, after, tx))
     proved require kept_plans
+
+    kept_ticks = tx.keeps_rule(
+      "only you or an organizer can change your tick",
+      rules.only_own_tick(before, after, tx),
+    )
+    proved require kept_ticks
   }
 }

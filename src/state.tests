@@ -4,10 +4,15 @@ import ./scenes { thursday }
 
 const kickoff = Moment.epoch() + 100h
 
-// There's one game, whose id is "game".
+// There's one game, whose id is "game". Ann, Bo and Cy are coming.
 fn planned() -> State {
   var sample = State {}
-  sample.games.put("game", Game { fixture: thursday(), kickoff })
+  sample.games.put("game", Game {
+    fixture: thursday(),
+    kickoff,
+    coming: Set.of(["ann", "bo", "cy"]),
+  })
+
   sample
 }
 
@@ -48,4 +53,11 @@ test "only an organizer plans a game" {
   expect broken_in_game(planned(), "ann", it => { it.is_called_off = true }) == rule
   expect broken_in_game(planned(), "ann", it => { it.kickoff = kickoff + 1h }) == rule
   expect broken_in_game(planned(), "ann", it => { it.fixture.place = "Home" }) == rule
+}
+
+test "only you or an organizer can change your tick" {
+  rule = "only you or an organizer can change your tick"
+  expect broken_in_game(planned(), each("ann", "olga"), it => it.set_coming("ann", false)) is none
+  expect broken_in_game(planned(), "bo", it => it.set_coming("ann", false)) == rule
+  expect broken_in_game(planned(), "bo", it => it.set_coming("di", true)) == rule
 }

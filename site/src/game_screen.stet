@@ -1,6 +1,7 @@
 // One game, from the first tick to its result.
 import messages { translate }
 import ../../src/games
+import ./attendance_views { Tick, WhoIsComing }
 import ./dates { TimeAndPlace, day_name }
 import ./schedule_forms { ManageMenu }
 import ./shell { Shell }
@@ -21,4 +22,8 @@ view GameScreen(id: Text) at "/games/{id}" in Shell {
     <p class="alert danger">{translate("This game has been called off.")}</p>
   }
   if not @fixture.note.is_blank() { <p class="note"><bdi>{@fixture.note}</bdi></p> }
+  <div class="game">
+    <div class="stack"><WhoIsComing shown={@shown}/></div>
+    <aside class="stack"><Tick shown={@shown} is_large={true}/></aside>
+  </div>
 }

@@ -1,28 +1,55 @@
-// The first screen, which lists the games.
+// The first screen: the next game, and the weeks around it.
+import icons { Icon }
 import messages { translate }
 import ../../src/account
-import ../../src/games
+import ../../src/games { ShownGame }
+import ./attendance_views { Tick }
 import ./dates { TimeAndPlace, day_name }
+import ./game_row { GameRow }
 import ./schedule_forms { PlanButton }
 import ./shell { Shell }
+import ./wording { say }
 
 view GamesScreen() at "/" in Shell {
-  live listed = await Server.games.list()
+  live overview = await Server.games.overview()
   live is_organizer = await Server.account.is_organizer()
+  live next = @overview.upcoming.first_where(it => not it.is_called_off)
+  live others = @overview.upcoming.filter(it => it.id != @next?.id)
 
   <header>
     <h1>{translate("Games")}</h1>
     if @is_organizer { <PlanButton/> }
   </header>
-  if @listed.is_empty() {
+  if @next is some(next) {
+    <NextGame key={next.id} shown={next}/>
+  } else {
     <p class="empty">{translate("No game is planned yet.")}</p>
   }
-  <ul class="list">
-    for shown in @listed {
-      <li>
-        <a class="game-day" href="/games/{shown.id}">{day_name(shown.fixture.day)}</a>
-        <TimeAndPlace fixture={shown.fixture}/>
-      </li>
+  <div class="columns">
+    if not @others.is_empty() {
+      <section class="other-weeks">
+        <h2>{translate("Other weeks")}</h2>
+        <ul class="list">
+          for shown in @others { <GameRow shown={shown}/> }
+        </ul>
+      </section>
     }
-  </ul>
+  </div>
+}
+
+view NextGame(shown: ShownGame) {
+  <div class="next-game">
+    <div class="hero grass">
+      <p class="eyebrow">{translate("Next game")}</p>
+      <h2 class="game-day">{day_name(shown.fixture.day)}</h2>
+      <p class="where"><TimeAndPlace fixture={shown.fixture}/></p>
+      if not shown.fixture.note.is_blank() { <p class="note"><bdi>{shown.fixture.note}</bdi></p> }
+      <div class="row">
+        <Tick shown={shown} is_large={true}/>
+        <a href="/games/{shown.id}">
+          <Icon name={icons.users}/>{say(:coming_count(shown.coming.size))}
+        </a>
+      </div>
+    </div>
+  </div>
 }

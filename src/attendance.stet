@@ -1,0 +1,37 @@
+// Ticking who is coming. Nothing here touches a game's sides.
+import server/backend { Staff, Tx }
+import ./access
+import ./players
+import ./state { State }
+
+// These take the new value and don't toggle, since the screen may be out of date.
+export mutation set_mine(edit db: State, edit tx: Tx, id: Text, is_coming: Bool) {
+  var saved = access.game_for(db, tx, id, :tick)
+  saved.set_coming(tx.user_id, is_coming)
+  db.games.put(id, saved)
+}
+
+// For someone who turns up without ticking, or who has ticked and isn't there.
+export mutation set_for(
+  _: Staff,
+  edit db: State,
+  edit tx: Tx,
+  id: Text,
+  player_id: Text,
+  is_coming: Bool,
+) {
+  var saved = access.game_for(db, tx, id, :tick_others)
+  if is_coming { players.check_in_group(db, player_id) }
+  saved.set_coming(player_id, is_coming)
+  db.games.put(id, saved)
+}
+
+pub fn untick_from_future_games(edit db: State, player_id: Str, now: Moment) {
+  for id in db.games.all().keys() {
+    var saved = db.games.get(id) else continue
+    if saved.kickoff > now and saved.coming.has(player_id) {
+      saved.set_coming(player_id, false)
+      db.games.put(id, saved)
+    }
+  }
+}
