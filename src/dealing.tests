@@ -1,0 +1,100 @@
+type Rating = Int where 0 <= it <= 300
+type Seat = Int where 0 <= it <= 7
+
+// One generated player. With `is_returned`, their friend names them too.
+data Entrant { rating: Rating, friend: Seat?, is_returned: Bool, is_staying: Bool, side: Side? }
+
+fn deal_of(entrants: [Entrant], seed: Int) -> Deal {
+  var deal = Deal { coming: Set(), seed }
+  for seat, entrant in entrants[..min(entrants.size, 8)] {
+    id: Text = "{seat}"
+    _ = deal.coming.add(id)
+    deal.ratings[id] = entrant.rating
+    if entrant.is_staying and entrant.side is some(side) { deal.staying[id] = side }
+    if entrant.friend is some(friend) {
+      deal.requests[id] = "{friend}"
+      if entrant.is_returned { deal.requests["{friend}"] = id }
+    }
+  }
+
+  deal
+}
+
+// How far apart the sides are in size, and in strength.
+fn gaps(deal: Deal, sides: Sides) -> (Int, Int) {
+  var size = 0, strength = 0
+  for id, side in sides {
+    sign = if side is :orange { 1 } else { -1 }
+    size += sign
+    strength += sign * deal.ratings[id]
+  }
+
+  (size.abs(), strength.abs())
+}
+
+fn is_lawful(deal: Deal, sides: Sides) -> Bool {
+  for a, b in deal.requests {
+    are_bound = deal.requests.get(b) == a and not (deal.staying.has(a) and deal.staying.has(b))
+    if are_bound and sides.has(a) and sides.has(b) and sides[a] != sides[b] { return false }
+  }
+
+  deal.staying.all((id, side) => sides[id] == side)
+}
+
+fn every_split(ids: [Text]) -> List<Sides> {
+  List.filled_by(1 << ids.size, bits => {
+    var sides: Sides = Map()
+    for i, id in ids {
+      sides[id] = if (bits >> i) % 2 == 0 { :orange } else { :blue }
+    }
+
+    sides
+  })
+}
+
+test "no lawful split is fairer than the deal" (entrants: List<Entrant>, seed: u8) {
+  deal = deal_of(entrants, seed)
+  lawful = every_split(deal.coming.keys()).filter(sides => is_lawful(deal, sides))
+  expect lawful.has(deal.sides())
+  expect lawful.map(sides => gaps(deal, sides)).min() == gaps(deal, deal.sides())
+}
+
+test "a request that isn't mutual changes nothing" (entrants: List<Entrant>, seed: u8) {
+  deal = deal_of(entrants, seed)
+  var only_mutual = copy deal
+  only_mutual.requests.retain((a, b) => deal.requests.get(b) == a)
+  expect only_mutual.sides() == deal.sides()
+}
+
+fn rated(ratings: [Int], seed: Int = 0) -> Deal {
+  var deal = Deal { coming: Set(), seed }
+  for i, rating in ratings {
+    _ = deal.coming.add("{i}")
+    deal.ratings["{i}"] = rating
+  }
+
+  deal
+}
+
+test "three pairs of friends play four against two" {
+  var deal = rated([100, 100, 100, 100, 300, 300])
+  for i in 0..6 { deal.requests["{i}"] = "{i ^ 1}" }
+  expect gaps(deal, deal.sides()) == (2, 200)
+}
+
+test "a newcomer is dealt at the usual rating" {
+  var deal = rated([300, 100, 200], seed: each(0..5))
+  _ = deal.coming.add("new")
+  deal.usual_rating = 200
+  expect deal.sides()["new"] == deal.sides()["2"]
+}
+
+test "players who are level get different sides from week to week" {
+  level = List.filled(12, 150)
+  expect rated(level, seed: 1).sides() != rated(level, seed: 2).sides()
+}
+
+test "a crowd of 40 is dealt evenly" {
+  deal = rated(List.filled_by(40, i => i * i % 301))
+  expect gaps(deal, deal.sides()) <= (0, 1)
+}
