@@ -29,10 +29,15 @@ pub fn Deal.sides(self) -> Sides {
   orange_leaders = @orange_leaders()
   var sides = copy @staying
   for id in @coming {
-    sides[id] = @fixed_side(id) else if orange_leaders.has(@leader(id)) { :orange } else { :blue }
+    invariant every dealt, side in sides { side == @side_for(dealt, orange_leaders) }
+    sides[id] = @side_for(id, orange_leaders)
   }
 
   sides
+}
+
+fn Deal.side_for(self, id: Str, orange_leaders: Set<Text>) -> Side {
+  @fixed_side(id) else if orange_leaders.has(@leader(id)) { :orange } else { :blue }
 }
 
 pub fn Deal.rating(self, id: Str) -> Int { @ratings.get(id) else @usual_rating }
