@@ -3,6 +3,7 @@
 ## Open questions
 - **What about someone who ticks after the sides are published?** The brief puts everyone coming on a side, but also says that later ticks don't change whom a result goes to. So they're shown as waiting, until the organizer adds the latecomers or deals again.
 - **May the organizer see friend requests?** No, since organizers play too. Nor is anyone told whether their request is mutual. The sides are public, though, so people may guess at two friends who are together every week, and an organizer who tries out deals could guess sooner.
+- **What if two players name each other when they already have published sides?** That counts from the next full deal. Moving one of them would change published sides, and show everyone their requests.
 - **What if the sides never agree on a score?** The game earns no points. The organizer can't decide it for them.
 - **When does a season end?** On 30 June, as German football's does.
 - **Who may join?** Anyone with an email address, and they then see the players' names and who is coming. Someone with no address can't be put on a side.
@@ -19,7 +20,7 @@ Who may see and do what:
 The sides:
 - When sides are published, everyone coming is on exactly one, and neither is empty.
 - Nobody is put on a side unless they're coming.
-- Two players who named each other are never on opposite sides.
+- Two players who named each other are never dealt to opposite sides.
 - A request that isn't mutual makes no difference to anything.
 - Ticking or unticking never changes published sides.
 - The sides can't change while the game has a score, confirmed or not.
@@ -33,7 +34,7 @@ The results:
 ## Other rules
 - Times are Leipzig's. A game can't be scheduled in the past, or over a year ahead.
 - You can change your tick until three hours after kickoff. An organizer can at any time.
-- A friend request is for one game, and is fixed once you're on a published side. When you tick yourself for a game, your latest earlier choice is carried over.
+- A friend request lasts from week to week until you change it, so it also holds when an organizer ticks you.
 - A win earns 3 points, a draw 1 and a loss 0. The standings go by points and then goal difference, and players who are level on both share a place.
 - A deal first makes the sides as equal in number as it can, and then their total points per game, so a side that's a player short gets stronger players.
 - A deal counts every earlier result, from any season. Someone with none counts as the group's average.

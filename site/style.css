@@ -13,6 +13,7 @@
 
 .eyebrow { font-size: 0.8rem; font-weight: 700; letter-spacing: 0.06em; text-transform: uppercase }
 .note { white-space: pre-line; overflow-wrap: anywhere }
+.hint { display: grid; grid-template-columns: auto 1fr; gap: 0.5rem; align-items: center; color: var(--muted-foreground); font-size: 0.875rem }
 .pair { display: grid; grid-template-columns: repeat(2, minmax(0, 1fr)); gap: 1rem }
 
 .sign-in { width: 100%; max-width: 24rem; margin-inline: auto }

@@ -23,6 +23,15 @@ pub table Action | needs_organizer: Bool {
   delete         | true
 }
 
+// ## Friend requests
+
+// Nobody is shown a request but their own, whatever their role.
+pub fn own_friend(db: State, user: User) -> Text? {
+  claim if result is not none { db.requests.row(user.id)?.owner == user.id }
+
+  db.friend_named_by(user.id)
+}
+
 // ## Games
 
 // Every player may see every game. They come with their ids, earliest first.

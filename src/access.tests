@@ -2,6 +2,7 @@ import server/access_test { Customer }
 import server/scenarios { anonymous }
 import server/two_worlds
 import ./account { joined, signed_in }
+import ./friends
 import ./game { Fixture }
 import ./main { play }
 import ./people { invited }
@@ -15,6 +16,7 @@ test "each route keeps users apart" with scenarios {
     :shared("/_calls/account/join"),
     :shared("/_calls/reset/*"),
     :shared("/_calls/games/*"),
+    :shared_input("/_calls/friends/name", "friend_id"),
     :shared("/_calls/players/everyone"),
     :shared("/_calls/attendance/set_mine"),
   ])
@@ -31,6 +33,18 @@ test "only organizers can tell what a player's email address is" with scenarios 
       outsiders: [bo, anonymous()],
       () => admin.post_call(Server.people.invite("Ann", "ann@example.com", :player)),
       () => admin.post_call(Server.people.invite("Ann", "amy@example.com", :player)),
+    )
+  })
+}
+
+test "nobody can tell that Ann has named Bo, not even Bo or the admin" with scenarios {
+  set_time_limit(5m)
+  two_worlds.run(play, worlds => {
+    (admin, ann, (bo, bo_id)) = (signed_in("admin"), joined("ann"), invited("bo"))
+    _ = worlds.secretly(
+      owner: ann,
+      outsiders: [bo, admin, anonymous()],
+      () => ann.post_call(Server.friends.name(bo_id)),
     )
   })
 }

@@ -30,6 +30,7 @@ pub fn Deal.sides(self) -> Sides {
   var sides = copy @staying
   for id in @coming {
     invariant every dealt, side in sides { side == @side_for(dealt, orange_leaders) }
+
     sides[id] = @side_for(id, orange_leaders)
   }
 

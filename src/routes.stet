@@ -4,6 +4,7 @@ import server/http
 import ./account
 import ./account_mail
 import ./attendance
+import ./friends
 import ./games
 import ./people
 import ./players
@@ -22,6 +23,7 @@ pub fn config() -> http.Config {
 pub fn add(edit router: backend.Router) {
   account.add_routes(edit router)
   attendance.add_routes(edit router)
+  friends.add_routes(edit router)
   games.add_routes(edit router)
   people.add_routes(edit router)
   players.add_routes(edit router)

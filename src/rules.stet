@@ -30,3 +30,7 @@ pub fn only_own_tick(before: State, after: State, tx: Tx) -> Bool {
       and now.coming.all(id => id == tx.user_id or was.coming.has(id))
   })
 }
+
+pub fn only_own_request(before: State, after: State, tx: Tx) -> Bool {
+  after.requests.all_changes(before.requests, (player_id, _, _) => player_id == tx.user_id)
+}

@@ -1,6 +1,7 @@
 // What the server saves, and the rules that it follows. Rows are held in memory, and each change is
 // synced to a log on disk before the reply is sent.
 import server/members
+import server/private_rows { Private }
 import server/saved_state
 import server/store
 import ./game { Game }
@@ -8,13 +9,22 @@ import ./player { Player, PlayerIndexes }
 import ./roles { Role }
 import ./rules
 
+pub data FriendRequest { friend_id: Text }
+
 pub type State {
   // A player's id is their account's.
   pub players: store.Table<Text, Player, store.InMemory, PlayerIndexes> = store.Table(),
-  pub games: store.Table<Text, Game> = store.Table(),  // by id
+  pub games: store.Table<Text, Game> = store.Table(),                       // by id
+  pub requests: store.Table<Text, Private<FriendRequest>> = store.Table(),  // by player
 }
 
 pub State is store.Tables
+
+// This is the only way into a request. A claim in main.stet lists what may call it.
+pub fn State.friend_named_by(self, player_id: Str) -> Text? {
+  stored = try @requests.get(player_id)
+  stored.read(private_rows.read_as(player_id))?.friend_id
+}
 
 pub const database = saved_state.Database<State>.new()
 
@@ -39,7 +49,7 @@ pub State is saved_state.Stored {
   // rule.
   fn rules(before: State, after: State, edit tx: saved_state.Tx) {
     // A new table won't compile until it's listed here, as a reminder to give it rules.
-    State { players: _, games: _ } = after
+    State { players: _, games: _, requests: _ } = after
 
     tx.guard_rule(
       "only an organizer can change another player",
@@ -55,5 +65,11 @@ pub State is saved_state.Stored {
       rules.only_own_tick(before, after, tx),
     )
     proved require kept_ticks
+
+    kept_requests = tx.keeps_rule(
+      "only you can change your friend request",
+      rules.only_own_request(before, after, tx),
+    )
+    proved require kept_requests
   }
 }

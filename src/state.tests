@@ -61,3 +61,16 @@ test "only you or an organizer can change your tick" {
   expect broken_in_game(planned(), "bo", it => it.set_coming("ann", false)) == rule
   expect broken_in_game(planned(), "bo", it => it.set_coming("di", true)) == rule
 }
+
+fn name_friend(edit db: State, player_id: Str, friend_id: Str) {
+  db.requests.put(player_id, Private(player_id, FriendRequest { friend_id }))
+}
+
+test "only you can change your friend request" {
+  rule = "only you can change your friend request"
+  var before = State {}
+  name_friend(edit before, "ann", "cy")
+  expect broken(before, "ann", db => name_friend(edit db, "ann", "bo")) is none
+  expect broken(before, each("bo", "olga"), db => name_friend(edit db, "ann", "bo")) == rule
+  expect broken(before, "olga", db => db.requests.remove("ann")) == rule
+}

@@ -1,13 +1,18 @@
 // One game, from the first tick to its result.
 import messages { translate }
+import ../../src/friends
 import ../../src/games
+import ../../src/players
 import ./attendance_views { Tick, WhoIsComing }
 import ./dates { TimeAndPlace, day_name }
+import ./friend_card { FriendCard }
 import ./schedule_forms { ManageMenu }
 import ./shell { Shell }
 
 view GameScreen(id: Text) at "/games/{id}" in Shell {
   live shown = await Server.games.one(id)
+  live me = await Server.players.me()
+  live friend = await Server.friends.mine()
   live fixture = @shown.fixture
 
   <title>{day_name(@fixture.day)}</title>
@@ -24,6 +29,9 @@ view GameScreen(id: Text) at "/games/{id}" in Shell {
   if not @fixture.note.is_blank() { <p class="note"><bdi>{@fixture.note}</bdi></p> }
   <div class="game">
     <div class="stack"><WhoIsComing shown={@shown}/></div>
-    <aside class="stack"><Tick shown={@shown} is_large={true}/></aside>
+    <aside class="stack">
+      <Tick shown={@shown} is_large={true}/>
+      if @shown.allowed.has(:tick) { <FriendCard me={@me} friend={@friend}/> }
+    </aside>
   </div>
 }

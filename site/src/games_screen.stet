@@ -2,9 +2,12 @@
 import icons { Icon }
 import messages { translate }
 import ../../src/account
+import ../../src/friends
 import ../../src/games { ShownGame }
+import ../../src/players
 import ./attendance_views { Tick }
 import ./dates { TimeAndPlace, day_name }
+import ./friend_card { FriendCard }
 import ./game_row { GameRow }
 import ./schedule_forms { PlanButton }
 import ./shell { Shell }
@@ -13,6 +16,8 @@ import ./wording { say }
 view GamesScreen() at "/" in Shell {
   live overview = await Server.games.overview()
   live is_organizer = await Server.account.is_organizer()
+  live me = await Server.players.me()
+  live friend = await Server.friends.mine()
   live next = @overview.upcoming.first_where(it => not it.is_called_off)
   live others = @overview.upcoming.filter(it => it.id != @next?.id)
 
@@ -20,11 +25,14 @@ view GamesScreen() at "/" in Shell {
     <h1>{translate("Games")}</h1>
     if @is_organizer { <PlanButton/> }
   </header>
-  if @next is some(next) {
-    <NextGame key={next.id} shown={next}/>
-  } else {
-    <p class="empty">{translate("No game is planned yet.")}</p>
-  }
+  <div class="next-game">
+    if @next is some(next) {
+      <NextGame key={next.id} shown={next}/>
+    } else {
+      <div class="hero grass"><h2>{translate("No game is planned yet.")}</h2></div>
+    }
+    <FriendCard me={@me} friend={@friend}/>
+  </div>
   <div class="columns">
     if not @others.is_empty() {
       <section class="other-weeks">
@@ -38,18 +46,16 @@ view GamesScreen() at "/" in Shell {
 }
 
 view NextGame(shown: ShownGame) {
-  <div class="next-game">
-    <div class="hero grass">
-      <p class="eyebrow">{translate("Next game")}</p>
-      <h2 class="game-day">{day_name(shown.fixture.day)}</h2>
-      <p class="where"><TimeAndPlace fixture={shown.fixture}/></p>
-      if not shown.fixture.note.is_blank() { <p class="note"><bdi>{shown.fixture.note}</bdi></p> }
-      <div class="row">
-        <Tick shown={shown} is_large={true}/>
-        <a href="/games/{shown.id}">
-          <Icon name={icons.users}/>{say(:coming_count(shown.coming.size))}
-        </a>
-      </div>
+  <div class="hero grass">
+    <p class="eyebrow">{translate("Next game")}</p>
+    <h2 class="game-day">{day_name(shown.fixture.day)}</h2>
+    <p class="where"><TimeAndPlace fixture={shown.fixture}/></p>
+    if not shown.fixture.note.is_blank() { <p class="note"><bdi>{shown.fixture.note}</bdi></p> }
+    <div class="row">
+      <Tick shown={shown} is_large={true}/>
+      <a href="/games/{shown.id}">
+        <Icon name={icons.users}/>{say(:coming_count(shown.coming.size))}
+      </a>
     </div>
   </div>
 }
