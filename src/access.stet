@@ -17,6 +17,8 @@ pub fn Asker.new(id: Str, rank: Int, now: Moment) -> Asker {
 pub table Action | needs_organizer: Bool {
   tick           | false
   tick_others    | true
+  deal           | true
+  add_latecomers | true
   change         | true
   call_off       | true
   put_back_on    | true
@@ -43,8 +45,12 @@ pub fn game_to_show(db: State, _user: User, id: Str) -> Game { find_game(db, id)
 
 // Returns the game if the caller may do `action` to it. Otherwise the page shows why they may not.
 pub fn game_for(db: State, tx: Tx, id: Str, action: Action) -> Game {
+  game_for_asker(db, Asker(tx.user_id, tx.role, tx.now), id, action)
+}
+
+pub fn game_for_asker(db: State, asker: Asker, id: Str, action: Action) -> Game {
   saved = find_game(db, id)
-  if refusal(Asker(tx.user_id, tx.role, tx.now), saved, action) is some(reason) { fail reason }
+  if refusal(asker, saved, action) is some(reason) { fail reason }
   saved
 }
 
@@ -70,6 +76,13 @@ fn refusal(asker: Asker, saved: Game, action: Action) -> CallError? {
   match action {
     :put_back_on if not saved.is_called_off => calls.invalid("This game is already on.")
     :tick if saved.is_over(asker.now) => calls.invalid("This game is over.")
+    // Two players might be mutual friends, and refusing only then would give that away.
+    :deal if saved.coming.size < 3 =>
+      calls.invalid("It takes at least three players to deal sides.")
+    :add_latecomers if saved.latecomers().is_empty() =>
+      calls.invalid("Nobody is waiting for a side.")
+    :delete if not saved.sides.is_empty() =>
+      calls.invalid("A game can't be deleted once its sides are published.")
     else => none
   }
 }

@@ -62,7 +62,9 @@ fn Deal.fixed_side(self, id: Str) -> Side? {
 
 fn Deal.orange_leaders(self) -> Set<Text> {
   var groups = Map<Text, Weight>(), orange_lead = Weight {}
-  for id in Set.of(@coming.keys() + @staying.keys()) {
+
+  // Someone who has a side but is no longer coming adds nothing to its weight.
+  for id in @coming {
     weight = Weight { size: 1, strength: @rating(id) }
     match @fixed_side(id) {
       some(:orange) => orange_lead = orange_lead.plus(weight)

@@ -82,6 +82,14 @@ test "three pairs of friends play four against two" {
   expect gaps(deal, deal.sides()) == (2, 200)
 }
 
+test "a latecomer fills the gap that someone has left" {
+  var deal = rated([100, 100, 100, 100])
+  (short, full) = each((Side.orange, Side.blue), (Side.blue, Side.orange))
+  for id in ["0", "gone"] { deal.staying[id] = short }
+  for id in ["1", "2"] { deal.staying[id] = full }
+  expect deal.sides()["3"] == short
+}
+
 test "a newcomer is dealt at the usual rating" {
   var deal = rated([300, 100, 200], seed: each(0..5))
   _ = deal.coming.add("new")

@@ -1,8 +1,10 @@
 // The games, as the page shows them.
 import server/backend { Now, User }
+import ../share/football { Side }
 import ./access { Action, Asker }
 import ./game { Fixture, Game }
 import ./players { Person }
+import ./sides
 import ./state { State }
 
 pub data ShownGame {
@@ -11,6 +13,10 @@ pub data ShownGame {
   is_called_off: Bool,
   coming: List<Person>,
   am_coming: Bool,
+  orange: List<Person>,
+  blue: List<Person>,
+  latecomers: List<Person>,
+  my_side: Side?,
   allowed: List<Action>,
 }
 
@@ -33,6 +39,10 @@ fn shown(db: State, user: User, now: Moment, id: Str, saved: Game) -> ShownGame 
     is_called_off: saved.is_called_off,
     coming: players.by_name(db, saved.coming.keys()),
     am_coming: saved.coming.has(user.id),
+    orange: sides.team(db, saved.sides, :orange),
+    blue: sides.team(db, saved.sides, :blue),
+    latecomers: players.by_name(db, saved.latecomers()),
+    my_side: saved.sides.get(user.id),
     allowed: access.allowed(Asker(user.id, user.role, now), saved),
   }
 }

@@ -15,10 +15,11 @@ import server/saved_state
 import ./access
 import ./people
 import ./routes
+import ./sides
 import ./state { database }
 
-// A friend request is only ever read for the player who made it.
-claim never uses private_rows.read_as except [access.own_friend]
+// A friend request is only ever read for the player who made it, or to deal the sides.
+claim never uses private_rows.read_as except [access.own_friend, sides.deal, state.State.rules]
 
 fn main() {
   system.private_file_modes()  // so that this machine's other users can't read what it saves

@@ -1,10 +1,16 @@
 // What the scenes share. Each starts on Monday 1 March 2027, at 10:00 in Leipzig.
+import calls { Seen }
+import test_tabs { BrowserTab }
 import time
 import server/scenarios { TestClient }
+import ./account { joined, signed_in }
+import ./attendance
+import ./friends
 import ./game { Fixture }
 import ./games { ShownGame }
 import ./players { Person }
 import ./schedule { Series }
+import ./sides { DealKind, Proposal }
 
 pub fn fixture_on(day: Str, starts: Str = "18:00") -> Fixture {
   Fixture {
@@ -27,3 +33,44 @@ pub fn plan(organizer: TestClient, fixture: Fixture) -> Text {
 pub fn seen_by(client: TestClient, id: Str) -> ShownGame { client.send(Server.games.one(id)) }
 
 pub fn names(people: [Person]) -> List<Text> { people.map(it => it.name) }
+
+// Thursday's game, with its organizer and its players.
+pub data Group { organizer: TestClient, game_id: Text, clients: Map<Text, TestClient> = Map() }
+
+// Has these players join, and tick that they're coming.
+pub fn gather(player_names: [Str]) -> Group {
+  organizer = signed_in("admin")
+  var group = Group { game_id: plan(organizer, thursday()), organizer }
+  for name in player_names {
+    group.clients[name] = joined(name)
+    group.tick(name, true)
+  }
+
+  group
+}
+
+pub fn Group.client(self, name: Str) -> TestClient { @clients[name] }
+pub fn Group.id_of(self, name: Str) -> Text { @clients[name].send(Server.players.me()).id }
+pub fn Group.seen_by(self, name: Str) -> ShownGame { seen_by(@clients[name], @game_id) }
+
+pub fn Group.open_game(self, name: Str) -> BrowserTab {
+  @clients[name].open_tab("/games/{@game_id}")
+}
+
+pub fn Group.tick(self, name: Str, is_coming: Bool) {
+  @clients[name].send(Server.attendance.set_mine(@game_id, is_coming))
+}
+
+// Has two players name each other.
+pub fn Group.befriend(self, first: Str, second: Str) {
+  @clients[first].send(Server.friends.name(@id_of(second)))
+  @clients[second].send(Server.friends.name(@id_of(first)))
+}
+
+pub fn Group.proposal(self, kind: DealKind) -> Proposal {
+  @organizer.send(Server.sides.proposal(@game_id, kind))
+}
+
+pub fn Group.publish(self, kind: DealKind) {
+  @organizer.send(Server.sides.publish(@game_id, kind, Seen.of(@proposal(kind))))
+}

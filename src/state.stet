@@ -71,5 +71,25 @@ pub State is saved_state.Stored {
       rules.only_own_request(before, after, tx),
     )
     proved require kept_requests
+
+    kept_publishing = tx.keeps_rule(
+      "only an organizer publishes sides",
+      rules.only_organizers_publish(before, after, tx),
+    )
+    proved require kept_publishing
+
+    kept_sides = tx.keeps_rule(
+      "the sides are made of everyone who is coming",
+      rules.sides_are_those_coming(before, after),
+    )
+    proved require kept_sides
+
+    kept_friends = tx.keeps_rule(
+      "mutual friends are never dealt apart",
+      rules.friends_are_together(before, after),
+    )
+    proved require kept_friends
+
+    tx.guard_rule("neither side is empty", rules.no_side_is_empty(before, after))
   }
 }

@@ -1,5 +1,6 @@
 // These tests break each rule in `State.rules` on purpose. The mutations never do, so nothing else
 // would notice if a rule were weakened or removed.
+import ../share/football { Sides }
 import ./scenes { thursday }
 
 const kickoff = Moment.epoch() + 100h
@@ -73,4 +74,53 @@ test "only you can change your friend request" {
   expect broken(before, "ann", db => name_friend(edit db, "ann", "bo")) is none
   expect broken(before, each("bo", "olga"), db => name_friend(edit db, "ann", "bo")) == rule
   expect broken(before, "olga", db => db.requests.remove("ann")) == rule
+}
+
+// ## The sides
+
+fn split(orange: [Str], blue: [Str]) -> Sides {
+  var sides: Sides = Map()
+  for id in orange { sides[id] = :orange }
+  for id in blue { sides[id] = :blue }
+  sides
+}
+
+// Ann and Bo are orange, and Cy is blue.
+fn published() -> State {
+  var sample = planned()
+  _ = sample.games.update("game", it => { it.sides = split(["ann", "bo"], ["cy"]) })
+  sample
+}
+
+fn broken_by_publishing(before: State, orange: [Str], blue: [Str]) -> Text? {
+  broken_in_game(before, "olga", it => { it.sides = split(orange, blue) })
+}
+
+test "only an organizer publishes sides" {
+  expect broken_by_publishing(planned(), ["ann", "bo"], ["cy"]) is none
+  expect broken_in_game(published(), "bo", it => { it.sides["bo"] = :blue })
+    == "only an organizer publishes sides"
+}
+
+test "the sides are made of everyone who is coming" {
+  rule = "the sides are made of everyone who is coming"
+  expect broken_by_publishing(planned(), ["ann"], ["cy"]) == rule
+  expect broken_by_publishing(planned(), ["ann", "bo"], ["cy", "di"]) == rule
+  expect rule == broken_in_game(published(), "olga", it => {
+    it.set_coming("bo", false)
+    _ = it.sides.swap_remove("bo")
+  })
+}
+
+test "neither side is empty" {
+  expect broken_by_publishing(planned(), ["ann", "bo", "cy"], []) == "neither side is empty"
+}
+
+test "mutual friends are never dealt apart" {
+  var before = each(planned(), published())
+  name_friend(edit before, "ann", "bo")
+  expect broken_by_publishing(before, ["ann"], ["bo", "cy"]) is none
+  name_friend(edit before, "bo", "ann")
+  expect broken_by_publishing(before, ["ann"], ["bo", "cy"])
+    == "mutual friends are never dealt apart"
 }

@@ -1,0 +1,85 @@
+import server/scenarios { kill, start }
+import ./main { play }
+import ./scenes { gather, names, thursday }
+import ./schedule
+
+with scenarios
+
+test "everyone coming gets one side, mutual friends share theirs, and that outlasts a restart" {
+  play(() => {
+    group = gather(["ann", "bo", "cy", "di", "ed"])
+    friend = each("bo", "cy", "di")
+    group.befriend("ann", friend)
+    group.tick("ed", false)
+    _ = group.proposal(:afresh)
+    expect group.seen_by("ann").orange.is_empty()
+
+    group.publish(:afresh)
+    kill()
+    start([])
+    shown = group.seen_by("ann")
+    expect names(shown.orange + shown.blue).sorted() == ["ann", "bo", "cy", "di"]
+    expect shown.orange.size == 2 and shown.my_side == group.seen_by(friend).my_side
+  })
+}
+
+test "ticks leave published sides alone, and a latecomer joins their friend" {
+  play(() => {
+    group = gather(["ann", "bo", "cy", "di", "ed"])
+    group.tick("ed", false)
+    group.publish(:afresh)
+    before = group.seen_by("ed")
+
+    friend = each("ann", "bo", "cy")
+    group.befriend("ed", friend)
+    group.tick("ed", true)
+    group.tick("di", false)
+    waiting = group.seen_by("ed")
+    expect (waiting.orange, waiting.blue) == (before.orange, before.blue)
+    expect names(waiting.latecomers) == ["ed"]
+
+    group.publish(:latecomers)
+    after = group.seen_by("ed")
+    expect after.my_side == group.seen_by(friend).my_side and after.latecomers.is_empty()
+    expect before.orange.all(it => after.orange.has(it))
+      and before.blue.all(it => after.blue.has(it))
+
+    group.publish(:afresh)
+    expect group.seen_by("di").my_side is none
+  })
+}
+
+test "a deal isn't published if someone has ticked since, or if it has been tampered with" {
+  play(() => {
+    group = gather(["ann", "bo", "cy", "di"])
+    group.tick("di", false)
+    stale = group.proposal(:afresh)
+    group.tick("di", true)
+    var forged = group.proposal(:afresh)
+    forged.orange.push(forged.blue.remove(0))
+    for seen in [stale, forged] {
+      expect group.organizer.send(
+        Server.sides.publish(group.game_id, :afresh, Seen.of(seen))
+      ) fails e and e.message.starts_with("The deal has changed")
+    }
+  })
+}
+
+test "only an organizer deals, and only when there's something to deal" {
+  play(() => {
+    group = gather(["ann", "bo", "cy"])
+    (ann, id) = (group.client("ann"), group.game_id)
+    expect ann.send(Server.sides.proposal(id, :afresh)) fails e and e.kind is :forbidden
+    expect ann.send(Server.sides.publish(id, :afresh, Seen.of(group.proposal(:afresh)))) fails e
+      and e.kind is :forbidden
+    expect group.publish(:latecomers) fails e and e.message == "Nobody is waiting for a side."
+
+    group.publish(:afresh)
+    expect group.publish(:latecomers) fails e and e.message == "Nobody is waiting for a side."
+    expect group.organizer.send(Server.schedule.delete(id, Seen.of(thursday()))) fails e
+      and e.message.contains("can't be deleted")
+    group.tick("cy", false)
+    expect group.publish(:afresh) fails e
+      and e.message == "It takes at least three players to deal sides."
+  })
+}
