@@ -1,6 +1,7 @@
 // Ticking who is coming. Nothing here touches a game's sides.
 import server/backend { Staff, Tx }
 import ./access
+import ./game { Game }
 import ./players
 import ./state { State }
 
@@ -28,10 +29,19 @@ export mutation set_for(
 
 pub fn untick_from_future_games(edit db: State, player_id: Str, now: Moment) {
   for id in db.games.all().keys() {
+    invariant every key: Text {
+      differs_only_in_ticks((old db).games.row(key), db.games.row(key))
+    }
+
     var saved = db.games.get(id) else continue
     if saved.kickoff > now and saved.coming.has(player_id) {
       saved.set_coming(player_id, false)
       db.games.put(id, saved)
     }
   }
+}
+
+spec fn differs_only_in_ticks(before: Game?, after: Game?) -> Bool {
+  (some(was), some(now)) = (before, after) else return before is none and after is none
+  identical(now, Game { ..was, coming: now.coming })
 }

@@ -36,23 +36,28 @@ pub fn only_own_request(before: State, after: State, tx: Tx) -> Bool {
   after.requests.all_changes(before.requests, (player_id, _, _) => player_id == tx.user_id)
 }
 
-// ## The sides
-
-// Tests each game whose sides have just been published, as it was and as it is now.
-fn all_published(before: State, after: State, is_right: fn(Game, Game) -> Bool) -> Bool {
+// The rules below are about edits, so this keeps a new game from getting round them.
+pub fn games_start_unplayed(before: State, after: State) -> Bool {
   after.games.all_changes(before.games, (_, old_game, new_game) => {
-    now = new_game else return true
-    was = old_game else return now.sides.is_empty()
-    now.sides == was.sides or is_right(was, now)
+    (none, some(added)) = (old_game, new_game) else return true
+    added.sides.is_empty()
   })
 }
 
+// ## The sides
+
 pub fn only_organizers_publish(before: State, after: State, tx: Tx) -> Bool {
-  all_published(before, after, (_, _) => is_organizer(tx))
+  is_organizer(tx) or after.games.all_changes(before.games, (_, old_game, new_game) => {
+    (some(was), some(now)) = (old_game, new_game) else return true
+    now.sides == was.sides
+  })
 }
 
 pub fn sides_are_those_coming(before: State, after: State) -> Bool {
-  all_published(before, after, (was, now) => {
+  after.games.all_changes(before.games, (_, old_game, new_game) => {
+    (some(was), some(now)) = (old_game, new_game) else return true
+    if now.sides == was.sides { return true }
+
     now.coming == was.coming
       and now.coming.all(id => now.sides.has(id))
       and now.sides.all((id, side) => now.coming.has(id) or was.sides.get(id) == side)
@@ -60,16 +65,22 @@ pub fn sides_are_those_coming(before: State, after: State) -> Bool {
 }
 
 pub fn no_side_is_empty(before: State, after: State) -> Bool {
-  all_published(before, after, (_, now) => Side.all.all(side => now.sides.values().has(side)))
+  after.games.all_changes(before.games, (_, old_game, new_game) => {
+    (some(was), some(now)) = (old_game, new_game) else return true
+    now.sides == was.sides or Side.all.all(side => now.sides.values().has(side))
+  })
 }
 
 pub fn friends_are_together(before: State, after: State) -> Bool {
-  all_published(before, after, (was, now) => now.sides.all((id, side) => {
-    friend = after.friend_named_by(id) else return true
-    friends_side = now.sides.get(friend) else return true
+  after.games.all_changes(before.games, (_, old_game, new_game) => {
+    (some(was), some(now)) = (old_game, new_game) else return true
+    now.sides == was.sides or now.sides.all((id, side) => {
+      friend = before.friend_named_by(id) else return true
+      friends_side = now.sides.get(friend) else return true
 
-    // Two who named each other after they got their sides aren't moved to make room for latecomers.
-    have_stayed = was.sides.get(id) == side and was.sides.get(friend) == friends_side
-    after.friend_named_by(friend) != id or side == friends_side or have_stayed
-  }))
+      // Two who named each other after they got their sides stay put when latecomers are added.
+      have_stayed = was.sides.get(id) == side and was.sides.get(friend) == friends_side
+      before.friend_named_by(friend) != id or side == friends_side or have_stayed
+    })
+  })
 }

@@ -18,6 +18,10 @@ const one_year = 24h * 366
 export mutation add(_: Staff, edit db: State, edit tx: Tx, series: Series) -> List<Text> {
   var ids = List<Text>()
   for week in 0..series.weeks {
+    invariant every key: Text {
+      is_untouched_or_new((old db).games.row(key), db.games.row(key))
+    }
+
     // Counting in days, and not hours, keeps the time the same when the clocks change.
     day = series.first.day.plus_days(7 * week) else fail too_far_ahead()
     fixture = Fixture { ..series.first, day }
@@ -28,6 +32,11 @@ export mutation add(_: Staff, edit db: State, edit tx: Tx, series: Series) -> Li
   }
 
   ids
+}
+
+spec fn is_untouched_or_new(before: Game?, after: Game?) -> Bool {
+  (none, some(added)) = (before, after) else return identical(before, after)
+  added.sides.is_empty()
 }
 
 export mutation change(

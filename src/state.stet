@@ -72,6 +72,10 @@ pub State is saved_state.Stored {
     )
     proved require kept_requests
 
+    kept_start =
+      tx.keeps_rule("a new game has no sides or score", rules.games_start_unplayed(before, after))
+    proved require kept_start
+
     kept_publishing = tx.keeps_rule(
       "only an organizer publishes sides",
       rules.only_organizers_publish(before, after, tx),

@@ -96,6 +96,12 @@ fn broken_by_publishing(before: State, orange: [Str], blue: [Str]) -> Text? {
   broken_in_game(before, "olga", it => { it.sides = split(orange, blue) })
 }
 
+test "a new game has no sides or score" {
+  with_sides = published().games.get("game") else panic("it has that game")
+  expect broken(State {}, "olga", db => db.games.put("game", with_sides))
+    == "a new game has no sides or score"
+}
+
 test "only an organizer publishes sides" {
   expect broken_by_publishing(planned(), ["ann", "bo"], ["cy"]) is none
   expect broken_in_game(published(), "bo", it => { it.sides["bo"] = :blue })
