@@ -11,6 +11,12 @@
   print-color-adjust: exact;
 }
 
+/* The sides' bibs. */
+.orange { --bib: #ffa23e }
+.blue { --bib: #7cc4ff }
+
+dialog.deal { width: 46rem }
+
 .eyebrow { font-size: 0.8rem; font-weight: 700; letter-spacing: 0.06em; text-transform: uppercase }
 .note { white-space: pre-line; overflow-wrap: anywhere }
 .hint { display: grid; grid-template-columns: auto 1fr; gap: 0.5rem; align-items: center; color: var(--muted-foreground); font-size: 0.875rem }

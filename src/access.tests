@@ -6,7 +6,7 @@ import ./friends
 import ./game { Fixture }
 import ./main { play }
 import ./people { invited }
-import ./scenes { plan, thursday }
+import ./scenes { gather, plan, thursday }
 
 // This fails if a user can see or change what's another's, or use what's only for staff. It finds
 // each export by itself. What the whole group is meant to share is listed here.
@@ -37,14 +37,31 @@ test "only organizers can tell what a player's email address is" with scenarios 
   })
 }
 
-test "nobody can tell that Ann has named Bo, not even Bo or the admin" with scenarios {
+test "nobody can tell that Ann has named Bo, not even Bo or whoever deals" with scenarios {
   set_time_limit(5m)
   two_worlds.run(play, worlds => {
-    (admin, ann, (bo, bo_id)) = (signed_in("admin"), joined("ann"), invited("bo"))
+    group = gather(["ann", "bo", "cy", "di"])
+    (ann, naming) = (group.client("ann"), Server.friends.name(group.id_of("bo")))
     _ = worlds.secretly(
       owner: ann,
-      outsiders: [bo, admin, anonymous()],
-      () => ann.post_call(Server.friends.name(bo_id)),
+      outsiders: [group.client("bo"), group.organizer, anonymous()],
+      () => ann.post_call(naming),
+    )
+    group.publish(:afresh)
+  })
+}
+
+test "Bo can't tell whether Ann has named him back, before the sides are out" with scenarios {
+  set_time_limit(5m)
+  two_worlds.run(play, worlds => {
+    group = gather(["ann", "bo", "cy"])
+    (ann, bo, naming) =
+      (group.client("ann"), group.client("bo"), Server.friends.name(group.id_of("bo")))
+    bo.send(Server.friends.name(group.id_of("ann")))
+    _ = worlds.secretly(
+      owner: ann,
+      outsiders: [bo, group.client("cy")],
+      () => ann.post_call(naming),
     )
   })
 }
@@ -66,7 +83,9 @@ fn set_up_users(name: Str) -> Customer {
   Customer {
     people: [user],
     staff: [copy admin, copy clerk],  // They may see every user's data.
-    staff_only: ["/_calls/people/*", "/_calls/schedule/*", "/_calls/attendance/set_for"],
+    staff_only: [
+      "/_calls/people/*", "/_calls/schedule/*", "/_calls/sides/*", "/_calls/attendance/set_for",
+    ],
     refused: [(signed_out, "/_calls/players/me"), (clerk, only_for_admins)],
     leavers: [(leaver, admin.new_call(Server.people.set_disabled(leaver_id, true)))],
   }

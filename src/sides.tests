@@ -1,4 +1,5 @@
-import server/scenarios { kill, start }
+import test_tabs { css }
+import server/scenarios { becomes_true, kill, start, wait }
 import ./main { play }
 import ./scenes { gather, names, thursday }
 import ./schedule
@@ -81,5 +82,46 @@ test "only an organizer deals, and only when there's something to deal" {
     group.tick("cy", false)
     expect group.publish(:afresh) fails e
       and e.message == "It takes at least three players to deal sides."
+  })
+}
+
+// ## Through the page
+
+test "the pitch shows players the sides that the organizer saw, once they're published"
+    with test_tabs {
+  play(() => {
+    group = gather(["ann", "bo", "cy", "di"])
+    group.befriend("ann", "di")
+    (office, ann) = (group.organizer.open_tab("/games/{group.game_id}"), group.open_game("ann"))
+    office.click("Deal the sides")
+    is_ann_orange = office.texts(css(".orange .name")) == ["ann", "di"]
+    (ours, theirs) = if is_ann_orange { ("Orange", "Blue") } else { ("Blue", "Orange") }
+    wait(5s)
+    expect not ann.is_visible(css(".pitch")) and not ann.is_visible("Deal the sides")
+
+    office.click("Publish the sides")
+    expect becomes_true(5s, () => ann.is_visible("Your side: {ours}"))
+    expect ann.texts(css(".{ours.lower_ascii()} .name")) == ["ann", "di"]
+    expect ann.texts(css(".{theirs.lower_ascii()} .name")) == ["bo", "cy"]
+    expect ann.texts(css(".pitch h3")) == ["Orange · 2 players", "Blue · 2 players"]
+    expect ann.texts(css(".pitch .me")) == ["ann"]
+  })
+}
+
+test "the page shows who has dropped out and who is waiting, until they're added" with test_tabs {
+  play(() => {
+    group = gather(["ann", "bo", "cy", "di"])
+    group.tick("di", false)
+    group.publish(:afresh)
+    group.tick("di", true)
+    group.tick("bo", false)
+
+    office = group.organizer.open_tab("/games/{group.game_id}")
+    expect office.texts(css(".pitch .away .name")) == ["bo"]
+    expect office.is_visible("Waiting for the organizer to give them a side: di")
+    office.click("Add latecomers")
+    office.click("Publish the sides")
+    expect office.texts(css(".pitch .name")).sorted() == ["ann", "bo", "cy", "di"]
+    expect not office.screen().lower_ascii().contains("waiting")
   })
 }

@@ -1,13 +1,17 @@
 // One game, from the first tick to its result.
+import locale
 import messages { translate }
 import ../../src/friends
-import ../../src/games
+import ../../src/games { ShownGame }
 import ../../src/players
 import ./attendance_views { Tick, WhoIsComing }
 import ./dates { TimeAndPlace, day_name }
+import ./deal_views { DealButtons }
 import ./friend_card { FriendCard }
+import ./pitch { MySide, Pitch }
 import ./schedule_forms { ManageMenu }
 import ./shell { Shell }
+import ./wording { say }
 
 view GameScreen(id: Text) at "/games/{id}" in Shell {
   live shown = await Server.games.one(id)
@@ -21,6 +25,7 @@ view GameScreen(id: Text) at "/games/{id}" in Shell {
       <h1>{day_name(@fixture.day)}</h1>
       <p><TimeAndPlace fixture={@fixture}/></p>
     </hgroup>
+    <DealButtons shown={@shown}/>
     if @shown.allowed.any(it => it is :call_off | :put_back_on) { <ManageMenu shown={@shown}/> }
   </header>
   if @shown.is_called_off {
@@ -28,10 +33,31 @@ view GameScreen(id: Text) at "/games/{id}" in Shell {
   }
   if not @fixture.note.is_blank() { <p class="note"><bdi>{@fixture.note}</bdi></p> }
   <div class="game">
-    <div class="stack"><WhoIsComing shown={@shown}/></div>
+    <div class="stack">
+      <PublishedSides shown={@shown} my_id={@me.id}/>
+      <WhoIsComing shown={@shown}/>
+    </div>
     <aside class="stack">
+      if @shown.my_side is some(side) { <MySide side={side}/> }
       <Tick shown={@shown} is_large={true}/>
       if @shown.allowed.has(:tick) { <FriendCard me={@me} friend={@friend}/> }
     </aside>
   </div>
+}
+
+view PublishedSides(shown: ShownGame, my_id: Str) {
+  if not shown.orange.is_empty() {
+    <Pitch orange={shown.orange} blue={shown.blue} coming={shown.coming} my_id={my_id}/>
+  } else if not shown.is_called_off {
+    <p class="empty">
+      {translate(
+        "The sides aren't out yet. The organizer can deal them once three players are coming."
+      )}
+    </p>
+  }
+  if not shown.latecomers.is_empty() {
+    <p class="alert warning">
+      {say(:waiting_for_side(locale.list(shown.latecomers.map(it => it.name))))}
+    </p>
+  }
 }

@@ -9,6 +9,7 @@ import ./attendance_views { Tick }
 import ./dates { TimeAndPlace, day_name }
 import ./friend_card { FriendCard }
 import ./game_row { GameRow }
+import ./pitch { MySide }
 import ./schedule_forms { PlanButton }
 import ./shell { Shell }
 import ./wording { say }
@@ -53,6 +54,7 @@ view NextGame(shown: ShownGame) {
     if not shown.fixture.note.is_blank() { <p class="note"><bdi>{shown.fixture.note}</bdi></p> }
     <div class="row">
       <Tick shown={shown} is_large={true}/>
+      if shown.my_side is some(side) { <MySide side={side}/> }
       <a href="/games/{shown.id}">
         <Icon name={icons.users}/>{say(:coming_count(shown.coming.size))}
       </a>

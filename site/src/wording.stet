@@ -2,10 +2,13 @@ import messages
 
 // The messages that have values in them. A plain sentence is written where it's shown, and passed
 // to `translate`.
-pub table Say              | text: Literal? {
-  coming_count(count: Int) | `{count, plural, =0 {Nobody has ticked yet} one {# player is coming} other {# players are coming}}`
-  coming_on(day: Text)     | `I''m coming on {day}`
-  untick(name: Text)       | `Untick {name}`
+pub table Say                   | text: Literal? {
+  coming_count(count: Int)      | `{count, plural, =0 {Nobody has ticked yet} one {# player is coming} other {# players are coming}}`
+  coming_on(day: Text)          | `I''m coming on {day}`
+  untick(name: Text)            | `Untick {name}`
+  player_count(count: Int)      | `{count, plural, one {# player} other {# players}}`
+  your_side(side: Text)         | `Your side: {side}`
+  waiting_for_side(names: Text) | `Waiting for the organizer to give them a side: {names}`
 }
 
 pub Say is translated

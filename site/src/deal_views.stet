@@ -1,0 +1,67 @@
+// An organizer's controls for dealing the sides and publishing them.
+import calls
+import icons { Icon }
+import messages { translate }
+import widgets/dialog
+import ../../src/games { ShownGame }
+import ../../src/sides { DealKind, Proposal }
+import ./pitch { Pitch }
+
+pub view DealButtons(shown: ShownGame) {
+  var dealing: DealKind? = none
+  live is_first = shown.orange.is_empty()
+
+  if shown.allowed.has(:add_latecomers) {
+    <button class="primary" on.click={@dealing = :latecomers}>
+      <Icon name={icons.user_plus}/>{translate("Add latecomers")}
+    </button>
+  }
+  if shown.allowed.has(:deal) {
+    <button class.primary={@is_first} on.click={@dealing = :afresh}>
+      <Icon name={icons.shuffle}/>
+      if @is_first { {translate("Deal the sides")} } else { {translate("Deal again")} }
+    </button>
+  }
+  if @dealing is some(kind) {
+    <DealDialog shown={shown} kind={kind} on.close={@dealing = none}/>
+  }
+}
+
+view DealDialog(shown: ShownGame, kind: DealKind, on.close) {
+  live proposal = Server.sides.proposal(shown.id, kind)
+
+  <dialog.Dialog class="deal" aria-label={translate("The proposed sides")} on.close={on.close()}>
+    <div class="stack">
+      <h2>{translate("The proposed sides")}</h2>
+      <p class="muted">
+        match kind {
+          :afresh => "{translate("These are the most even sides that keep friends together. Players see them once you publish.")}"
+          :latecomers => "{translate("Everyone who already has a side keeps it.")}"
+        }
+      </p>
+      if @proposal is some(proposal) {
+        <Pitch orange={proposal.orange} blue={proposal.blue} coming={shown.coming}/>
+      }
+      <footer class="row">
+        if @proposal is some(proposal) {
+          <PublishButton id={shown.id} kind={kind} proposal={proposal} on.published={on.close()}/>
+        }
+        <button on.click={on.close()}>{translate("Cancel")}</button>
+      </footer>
+    </div>
+  </dialog.Dialog>
+}
+
+view PublishButton(id: Str, kind: DealKind, proposal: Proposal, on.published) {
+  live decision = calls.deciding_on(proposal)
+
+  <button
+    class="primary"
+    on.click={
+      await Server.sides.publish(id, kind, @decision.seen)
+      await on.published()
+    }
+  >
+    {translate("Publish the sides")}
+  </button>
+}
