@@ -33,12 +33,13 @@ The results:
 
 ## Other rules
 - Times are Leipzig's. A game can't be scheduled in the past, or over a year ahead.
-- You can change your tick until three hours after kickoff. An organizer can at any time.
+- You can change your tick until three hours after kickoff, or until the game has a result. An organizer can at any time.
 - A friend request lasts from week to week until you change it, so it also holds when an organizer ticks you.
 - A win earns 3 points, a draw 1 and a loss 0. The standings go by points and then goal difference, and players who are level on both share a place.
 - A deal first makes the sides as equal in number as it can, and then their total points per game, so a side that's a player short gets stronger players.
 - A deal takes three players, and nobody can be moved by hand. Dealing again leaves out whoever has unticked, and adding latecomers doesn't.
 - A deal counts every earlier result, from any season. Someone with none counts as the group's average.
+- A newer score takes the place of one that isn't confirmed yet. Whoever gave that one, or an organizer, can also withdraw it.
 - A result can be corrected for a week after it's first confirmed. It stands until both sides agree on the new score.
 - No two players have the same name, so that nobody names the wrong friend. Whoever joins with a name that's taken gets a number after it, and can change it.
 - Someone who is disabled is unticked from the games that haven't begun, and keeps their points.

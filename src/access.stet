@@ -16,6 +16,8 @@ pub fn Asker.new(id: Str, rank: Int, now: Moment) -> Asker {
 // What can be done to a game.
 pub table Action | needs_organizer: Bool {
   tick           | false
+  give_score     | false
+  withdraw_score | false
   tick_others    | true
   deal           | true
   add_latecomers | true
@@ -76,6 +78,16 @@ fn refusal(asker: Asker, saved: Game, action: Action) -> CallError? {
   match action {
     :put_back_on if not saved.is_called_off => calls.invalid("This game is already on.")
     :tick if saved.is_over(asker.now) => calls.invalid("This game is over.")
+    :give_score if not saved.sides.has(asker.id) =>
+      calls.forbidden("Only a player on one of the sides can give the score.")
+    :give_score if asker.now < saved.kickoff => calls.invalid("The game hasn't kicked off yet.")
+    :give_score if saved.is_final(asker.now) =>
+      calls.invalid("This result is final, since it's over a week old.")
+    :withdraw_score if saved.report is none => calls.invalid("No score is waiting to be confirmed.")
+    :withdraw_score if saved.report?.player_id != asker.id and not asker.is_organizer =>
+      calls.forbidden("Only an organizer can withdraw someone else's score.")
+    :deal | :add_latecomers | :change | :call_off if saved.has_score() =>
+      calls.invalid("This game has a score, so it can't be changed.")
     // Two players might be mutual friends, and refusing only then would give that away.
     :deal if saved.coming.size < 3 =>
       calls.invalid("It takes at least three players to deal sides.")

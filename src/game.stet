@@ -1,6 +1,6 @@
 // A game, as it's saved.
 import time
-import ../share/football { Sides }
+import ../share/football { Score, Sides }
 
 pub type Place = Text
   where not it.is_blank() and it.char_count() <= 100, "Enter a place of up to 100 characters."
@@ -10,18 +10,36 @@ pub type Note = Text where it.char_count() <= 500, "Keep the note to 500 charact
 // When and where a game is played, by Leipzig's clocks.
 pub data Fixture { day: time.Date, starts: time.TimeOfDay, place: Place, note: Note = "" }
 
+// A score that one player has given, and that the other side has yet to confirm.
+pub data Report { score: Score, player_id: Text }
+
+// A game's result.
+pub data Agreed { score: Score, reporter_id: Text, confirmer_id: Text, final_at: Moment }
+
 pub data Game {
   fixture: Fixture,
   kickoff: Moment,  // This is the fixture's day and time as an instant, to compare with the clock.
   is_called_off: Bool = false,
   coming: Set<Text> = Set(),  // the players' ids
   sides: Sides = Map(),       // This is empty until they're published.
+  agreed: Agreed? = none,
+  report: Report? = none,  // If there's a result too, this is a correction of it.
 }
 
 // Nobody records when a game ends, so it's taken to have ended by this long after kickoff.
 const longest_game = 3h
 
-pub fn Game.is_over(self, now: Moment) -> Bool { now >= @kickoff + longest_game }
+const time_to_correct = 24h * 7
+
+pub fn Game.is_over(self, now: Moment) -> Bool {
+  @agreed is not none or now >= @kickoff + longest_game
+}
+
+pub fn Game.has_score(self) -> Bool { @report is not none or @agreed is not none }
+
+pub fn Game.is_final(self, now: Moment) -> Bool {
+  @agreed is some(agreed) and now >= agreed.final_at
+}
 
 pub fn Game.set_coming(edit self, player_id: Str, is_coming: Bool) {
   if is_coming { _ = @coming.add(player_id) } else { _ = @coming.swap_remove(player_id) }
@@ -30,4 +48,36 @@ pub fn Game.set_coming(edit self, player_id: Str, is_coming: Bool) {
 // Those who have ticked since the sides were published.
 pub fn Game.latecomers(self) -> List<Text> {
   if @sides.is_empty() { [] } else { @coming.keys().filter(id => not @sides.has(id)) }
+}
+
+pub fn Game.give_score(edit self, player_id: Str, score: Score, now: Moment) {
+  // One side alone can never make a result, or change one.
+  claim if @agreed != old @agreed {
+    old @report is some(report)
+      and report.score == score
+      and @sides.get(report.player_id) != @sides.get(player_id)
+  }
+
+  // If both sides give the same score, it does count.
+  claim if old @report is some(report)
+      and report.score == score
+      and @sides.get(report.player_id) != @sides.get(player_id) {
+    @agreed?.score == score and @report is none
+  }
+
+  earlier = @report.take()
+  if @agreed?.score == score { return }  // They've turned down a correction.
+
+  if earlier is some(report)
+      and report.score == score
+      and @are_opponents(report.player_id, player_id) {
+    final_at = @agreed?.final_at else (now + time_to_correct)
+    @agreed = Agreed { score, reporter_id: report.player_id, confirmer_id: player_id, final_at }
+  } else {
+    @report = Report { score, player_id }
+  }
+}
+
+pub fn Game.are_opponents(self, first: Str, second: Str) -> Bool {
+  @sides.get(first) != @sides.get(second)
 }

@@ -1,9 +1,10 @@
 // The games, as the page shows them.
 import server/backend { Now, User }
-import ../share/football { Side }
+import ../share/football { Score, Side }
 import ./access { Action, Asker }
 import ./game { Fixture, Game }
 import ./players { Person }
+import ./scores { Scoresheet }
 import ./sides
 import ./state { State }
 
@@ -17,8 +18,13 @@ pub data ShownGame {
   blue: List<Person>,
   latecomers: List<Person>,
   my_side: Side?,
+  scoresheet: Scoresheet,
+  agreed_by: List<Text>,
+  report: ShownReport?,
   allowed: List<Action>,
 }
+
+pub data ShownReport { score: Score, player_name: Text, is_mine_to_confirm: Bool }
 
 // What's on the first screen.
 pub data Overview { upcoming: List<ShownGame> }
@@ -43,6 +49,24 @@ fn shown(db: State, user: User, now: Moment, id: Str, saved: Game) -> ShownGame 
     blue: sides.team(db, saved.sides, :blue),
     latecomers: players.by_name(db, saved.latecomers()),
     my_side: saved.sides.get(user.id),
+    scoresheet: Scoresheet(saved),
+    agreed_by: agreed_by(db, saved),
+    report: open_report(db, user, now, saved),
     allowed: access.allowed(Asker(user.id, user.role, now), saved),
+  }
+}
+
+fn agreed_by(db: State, saved: Game) -> List<Text> {
+  agreed = saved.agreed else return []
+  [agreed.reporter_id, agreed.confirmer_id].map(id => players.person(db, id).name)
+}
+
+fn open_report(db: State, user: User, now: Moment, saved: Game) -> ShownReport? {
+  if saved.is_final(now) { return none }
+  report = try saved.report
+  ShownReport {
+    score: report.score,
+    player_name: players.person(db, report.player_id).name,
+    is_mine_to_confirm: saved.sides.has(user.id) and saved.are_opponents(user.id, report.player_id),
   }
 }

@@ -10,6 +10,7 @@ import ./people
 import ./players
 import ./reset
 import ./schedule
+import ./scores
 import ./sides
 import ./state { database }
 
@@ -30,6 +31,7 @@ pub fn add(edit router: backend.Router) {
   players.add_routes(edit router)
   reset.add_routes(edit router)
   schedule.add_routes(edit router)
+  scores.add_routes(edit router)
   sides.add_routes(edit router)
   backend.add_sign_out(edit router, database)
   router.background(() => account_mail.send_codes(database))

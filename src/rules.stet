@@ -40,7 +40,7 @@ pub fn only_own_request(before: State, after: State, tx: Tx) -> Bool {
 pub fn games_start_unplayed(before: State, after: State) -> Bool {
   after.games.all_changes(before.games, (_, old_game, new_game) => {
     (none, some(added)) = (old_game, new_game) else return true
-    added.sides.is_empty()
+    added.sides.is_empty() and added.report is none and added.agreed is none
   })
 }
 
@@ -83,4 +83,41 @@ pub fn friends_are_together(before: State, after: State) -> Bool {
       before.friend_named_by(friend) != id or side == friends_side or have_stayed
     })
   })
+}
+
+// ## The results
+
+pub fn scored_games_are_fixed(before: State, after: State) -> Bool {
+  after.games.all_changes(before.games, (_, old_game, new_game) => {
+    was = old_game else return true
+    if was.report is none and was.agreed is none { return true }
+    new_game is some(now)
+      and now.sides == was.sides
+      and (was.is_called_off or has_same_plan(was, now))
+  })
+}
+
+pub fn only_players_report(before: State, after: State, tx: Tx) -> Bool {
+  after.games.all_changes(before.games, (_, old_game, new_game) => {
+    (some(was), some(now)) = (old_game, new_game) else return true
+    report = now.report else return true
+    now.report == was.report
+      or (report.player_id == tx.user_id and has_played(was, tx) and now.sides == was.sides)
+  })
+}
+
+pub fn results_take_both_sides(before: State, after: State, tx: Tx) -> Bool {
+  after.games.all_changes(before.games, (_, old_game, new_game) => {
+    (some(was), some(now)) = (old_game, new_game) else return true
+    if now.agreed == was.agreed { return true }
+
+    (some(report), some(agreed)) = (was.report, now.agreed) else return false
+    agreed.score == report.score
+      and has_played(was, tx)
+      and was.sides.get(tx.user_id) != was.sides.get(report.player_id)
+  })
+}
+
+fn has_played(saved: Game, tx: Tx) -> Bool {
+  saved.sides.has(tx.user_id) and tx.now >= saved.kickoff and not saved.is_called_off
 }

@@ -2,7 +2,8 @@
 import calls { Seen }
 import test_tabs { BrowserTab }
 import time
-import server/scenarios { TestClient }
+import server/scenarios { TestClient, wait }
+import ../share/football { Goals, Score }
 import ./account { joined, signed_in }
 import ./attendance
 import ./friends
@@ -10,6 +11,7 @@ import ./game { Fixture }
 import ./games { ShownGame }
 import ./players { Person }
 import ./schedule { Series }
+import ./scores
 import ./sides { DealKind, Proposal }
 
 pub fn fixture_on(day: Str, starts: Str = "18:00") -> Fixture {
@@ -73,4 +75,40 @@ pub fn Group.proposal(self, kind: DealKind) -> Proposal {
 
 pub fn Group.publish(self, kind: DealKind) {
   @organizer.send(Server.sides.publish(@game_id, kind, Seen.of(@proposal(kind))))
+}
+
+// Any deal of these puts Ann and Bo against Cy and Di.
+pub fn two_pairs() -> Group {
+  group = gather(["ann", "bo", "cy", "di"])
+  group.befriend("ann", "bo")
+  group
+}
+
+// The same, once their game has begun.
+pub fn kick_off() -> Group {
+  group = two_pairs()
+  group.publish(:afresh)
+  wait(until_kickoff)
+  group
+}
+
+// Scenes give Ann's side's goals first, whichever color she's dealt.
+pub fn Group.score(self, anns: Goals, others: Goals) -> Score {
+  if @seen_by("ann").my_side == :blue {
+    Score { orange: others, blue: anns }
+  } else {
+    Score { orange: anns, blue: others }
+  }
+}
+
+pub fn Group.give(self, name: Str, anns: Goals, others: Goals) {
+  seen = Seen.of(@seen_by(name).scoresheet)
+  @clients[name].send(Server.scores.give(@game_id, seen, @score(anns, others)))
+}
+
+pub fn Group.finish(self, anns: Goals, others: Goals) {
+  shown = @seen_by("ann")
+  opponents = if shown.my_side == :blue { shown.orange } else { shown.blue }
+  @give("ann", anns, others)
+  @give(opponents[0].name, anns, others)
 }

@@ -95,5 +95,21 @@ pub State is saved_state.Stored {
     proved require kept_friends
 
     tx.guard_rule("neither side is empty", rules.no_side_is_empty(before, after))
+
+    kept_scored =
+      tx.keeps_rule("a game that has a score is fixed", rules.scored_games_are_fixed(before, after))
+    proved require kept_scored
+
+    kept_reports = tx.keeps_rule(
+      "only someone who has played gives a score",
+      rules.only_players_report(before, after, tx),
+    )
+    proved require kept_reports
+
+    kept_results = tx.keeps_rule(
+      "a result takes a player from each side",
+      rules.results_take_both_sides(before, after, tx),
+    )
+    proved require kept_results
   }
 }

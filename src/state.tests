@@ -1,6 +1,7 @@
 // These tests break each rule in `State.rules` on purpose. The mutations never do, so nothing else
 // would notice if a rule were weakened or removed.
-import ../share/football { Sides }
+import ../share/football { Score, Sides }
+import ./game { Agreed, Report }
 import ./scenes { thursday }
 
 const kickoff = Moment.epoch() + 100h
@@ -129,4 +130,51 @@ test "mutual friends are never dealt apart" {
   name_friend(edit before, "bo", "ann")
   expect broken_by_publishing(before, ["ann"], ["bo", "cy"])
     == "mutual friends are never dealt apart"
+}
+
+// ## The results
+
+const three_one = Score { orange: 3, blue: 1 }
+
+fn report_as_ann(edit saved: Game) { saved.report = Report { score: three_one, player_id: "ann" } }
+
+fn agree(edit saved: Game, score: Score) {
+  saved.report = none
+  saved.agreed = Agreed { score, reporter_id: "ann", confirmer_id: "cy", final_at: kickoff + 1h }
+}
+
+fn published_and(make_edit: fn(edit Game)) -> State {
+  var sample = published()
+  _ = sample.games.update("game", saved => make_edit(edit saved))
+  sample
+}
+
+fn reported() -> State { published_and(report_as_ann) }
+fn confirmed() -> State { published_and(it => agree(edit it, three_one)) }
+
+test "a game that has a score is fixed" {
+  (before, rule) = (each(reported(), confirmed()), "a game that has a score is fixed")
+  expect broken_in_game(before, "ann", it => it.set_coming("ann", false)) is none
+  expect broken_by_publishing(before, ["ann"], ["bo", "cy"]) == rule
+  expect broken_in_game(before, "olga", it => { it.is_called_off = true }) == rule
+  expect broken(before, "olga", db => db.games.remove("game")) == rule
+}
+
+test "only someone who has played gives a score" {
+  rule = "only someone who has played gives a score"
+  expect broken_in_game(published(), "ann", report_as_ann) is none
+  expect broken_in_game(published(), each("cy", "olga"), report_as_ann) == rule
+  expect broken_in_game(published(), "ann", kickoff - 1s, report_as_ann) == rule
+  expect broken_in_game(planned(), "ann", report_as_ann) == rule
+}
+
+test "a result takes a player from each side" {
+  rule = "a result takes a player from each side"
+  expect broken_in_game(reported(), "cy", it => agree(edit it, three_one)) is none
+  expect broken_in_game(reported(), each("ann", "bo", "olga"), it => agree(edit it, three_one))
+    == rule
+  expect broken_in_game(reported(), "cy", it => agree(edit it, Score { orange: 0, blue: 1 }))
+    == rule
+  expect broken_in_game(published(), "cy", it => agree(edit it, three_one)) == rule
+  expect broken_in_game(confirmed(), "olga", it => { it.agreed = none }) == rule
 }

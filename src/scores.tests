@@ -1,0 +1,105 @@
+import tasks
+import server/scenarios { wait }
+import ./main { play }
+import ./scenes { kick_off, two_pairs, thursday, until_kickoff }
+import ./schedule
+
+with scenarios
+
+test "a score counts once a player from each side has given it" {
+  play(() => {
+    group = kick_off()
+    for name in ["ann", "ann", "bo"] { group.give(name, 3, 1) }
+    group.give("cy", 3, 2)
+    expect group.seen_by("di").scoresheet.agreed is none
+
+    group.give("bo", 3, 2)
+    expect group.seen_by("di").scoresheet.agreed == group.score(3, 2)
+    expect group.seen_by("di").agreed_by == ["cy", "bo"]
+  })
+}
+
+test "nobody gives a score too early, or for a game that they aren't in" {
+  play(() => {
+    group = two_pairs()
+    expect group.give("ann", 1, 0) fails e and e.kind is :forbidden
+    group.tick("di", false)
+    group.publish(:afresh)
+    group.tick("di", true)
+    wait(until_kickoff - 10m)
+    expect group.give("ann", 1, 0) fails e and e.message == "The game hasn't kicked off yet."
+
+    wait(10m)
+    seen = Seen.of(group.seen_by("ann").scoresheet)
+    for outsider in [group.client("di"), group.organizer] {
+      expect outsider.send(Server.scores.give(group.game_id, seen, group.score(1, 0))) fails e
+        and e.message == "Only a player on one of the sides can give the score."
+    }
+  })
+}
+
+test "of two different scores that are sent at once, one is kept and the other is refused" {
+  play(() => {
+    group = kick_off()
+    seen = Seen.of(group.seen_by("ann").scoresheet)
+    rivals = [group.client("ann"), group.client("cy")]
+    replies = simulate(only: [], () => tasks.map_index(2, i => {
+      rivals[i].post_call(Server.scores.give(group.game_id, seen, Score { orange: i, blue: 0 }))
+    }))
+
+    expect replies.count(reply => reply.contains("have just changed")) == 1
+    sheet = group.seen_by("ann").scoresheet
+    expect sheet.reported is not none and sheet.agreed is none
+  })
+}
+
+test "a score for sides that have since been dealt again is refused" {
+  play(() => {
+    group = kick_off()
+    seen = Seen.of(group.seen_by("ann").scoresheet)
+    group.tick("di", false)
+    group.publish(:afresh)
+    expect group.client("ann")
+        .send(Server.scores.give(group.game_id, seen, group.score(1, 0))) fails e
+      and e.code == "changed_elsewhere"
+  })
+}
+
+test "a score fixes the game, until whoever gave it or an organizer withdraws it" {
+  play(() => {
+    group = kick_off()
+    group.give("ann", 1, 0)
+    fixed = "This game has a score, so it can't be changed."
+    expect group.publish(each(:afresh, :latecomers)) fails e and e.message == fixed
+    expect group.organizer.send(
+      Server.schedule.call_off(group.game_id, Seen.of(thursday()))
+    ) fails e and e.message == fixed
+    expect group.organizer.send(
+      Server.schedule.change(group.game_id, calls.Edit.of(thursday(), thursday()))
+    ) fails e and e.message == fixed
+
+    withdrawing = Server.scores.withdraw(group.game_id, Seen.of(group.seen_by("cy").scoresheet))
+    expect group.client("cy").send(withdrawing) fails e and e.kind is :forbidden
+    each(group.client("ann"), group.organizer).send(withdrawing)
+    group.publish(:afresh)
+  })
+}
+
+test "a result stands until both sides correct it, and is final after a week" {
+  play(() => {
+    group = kick_off()
+    group.finish(1, 0)
+    group.give("cy", 0, 5)
+    expect group.seen_by("di").scoresheet.agreed == group.score(1, 0)
+    group.give("ann", 1, 0)
+    expect group.seen_by("di").scoresheet.reported is none
+
+    wait(24h * 7 - 1h)
+    group.finish(1, 1)
+    expect group.seen_by("di").scoresheet.agreed == group.score(1, 1)
+    group.give("cy", 1, 2)
+    wait(1h)
+    expect group.give("ann", 1, 2) fails e and e.message.starts_with("This result is final")
+    expect group.seen_by("di").report is none
+  })
+}
