@@ -86,7 +86,7 @@ fn refusal(asker: Asker, saved: Game, action: Action) -> CallError? {
     :withdraw_score if saved.report is none => calls.invalid("No score is waiting to be confirmed.")
     :withdraw_score if saved.report?.player_id != asker.id and not asker.is_organizer =>
       calls.forbidden("Only an organizer can withdraw someone else's score.")
-    :deal | :add_latecomers | :change | :call_off if saved.has_score() =>
+    :deal | :add_latecomers | :change | :call_off | :put_back_on | :delete if saved.has_score() =>
       calls.invalid("This game has a score, so it can't be changed.")
     // Two players might be mutual friends, and refusing only then would give that away.
     :deal if saved.coming.size < 3 =>

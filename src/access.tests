@@ -1,12 +1,15 @@
+import calls { Seen }
+import time
 import server/access_test { Customer }
-import server/scenarios { anonymous }
+import server/scenarios { TestClient, anonymous, wait }
 import server/two_worlds
 import ./account { joined, signed_in }
 import ./friends
 import ./game { Fixture }
 import ./main { play }
 import ./people { invited }
-import ./scenes { gather, plan, thursday }
+import ./scenes { Group, gather, plan, thursday }
+import ./scores
 
 // This fails if a user can see or change what's another's, or use what's only for staff. It finds
 // each export by itself. What the whole group is meant to share is listed here.
@@ -80,6 +83,7 @@ fn set_up_users(name: Str) -> Customer {
   ((clerk, _), (leaver, leaver_id)) =
     (invited("clerk-{name}", :organizer), invited("left-{name}", :organizer))
   _ = plan(admin, Fixture { ..thursday(), place: "Pitch {name}" })
+  report_a_game(admin, [copy user, copy clerk, copy leaver])
   Customer {
     people: [user],
     staff: [copy admin, copy clerk],  // They may see every user's data.
@@ -89,4 +93,26 @@ fn set_up_users(name: Str) -> Customer {
     refused: [(signed_out, "/_calls/players/me"), (clerk, only_for_admins)],
     leavers: [(leaver, admin.new_call(Server.people.set_disabled(leaver_id, true)))],
   }
+}
+
+// Plays a game at once, and leaves the first player's score waiting to be confirmed.
+fn report_a_game(organizer: TestClient, clients: [TestClient]) {
+  soon_in_leipzig = Clock.now() + 1h + 10s
+  fixture = Fixture {
+    day: time.date(soon_in_leipzig),
+    starts: time.time_of_day(soon_in_leipzig),
+    place: "Rabet",
+  }
+
+  var group = Group { game_id: plan(organizer, fixture), organizer }
+  for i, name in ["ann", "bo", "cy"] {
+    group.clients[name] = clients[i]
+    group.tick(name, true)
+  }
+
+  group.publish(:afresh)
+  wait(10s)
+  group.give("ann", 1, 0)
+  clients[0].send(Server.scores.withdraw(group.game_id, Seen.of(group.seen_by("ann").scoresheet)))
+  group.give("ann", 2, 0)
 }

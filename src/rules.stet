@@ -91,9 +91,7 @@ pub fn scored_games_are_fixed(before: State, after: State) -> Bool {
   after.games.all_changes(before.games, (_, old_game, new_game) => {
     was = old_game else return true
     if was.report is none and was.agreed is none { return true }
-    new_game is some(now)
-      and now.sides == was.sides
-      and (was.is_called_off or has_same_plan(was, now))
+    new_game is some(now) and now.sides == was.sides and has_same_plan(was, now)
   })
 }
 
