@@ -78,6 +78,13 @@ pub fn Game.give_score(edit self, player_id: Str, score: Score, now: Moment) {
   }
 }
 
-pub fn Game.are_opponents(self, first: Str, second: Str) -> Bool {
+// Whether it's the turn of this player's side to give a score.
+pub fn Game.awaits_score_from(self, player_id: Str, now: Moment) -> Bool {
+  if not @sides.has(player_id) or now < @kickoff or @is_final(now) { return false }
+  report = @report else return @agreed is none
+  @are_opponents(report.player_id, player_id)
+}
+
+fn Game.are_opponents(self, first: Str, second: Str) -> Bool {
   @sides.get(first) != @sides.get(second)
 }

@@ -27,11 +27,29 @@ pub data ShownGame {
 pub data ShownReport { score: Score, player_name: Text, is_mine_to_confirm: Bool }
 
 // What's on the first screen.
-pub data Overview { upcoming: List<ShownGame> }
+pub data Overview {
+  upcoming: List<ShownGame> = [],
+  recent: List<ShownGame> = [],
+  needing_my_score: List<ShownGame> = [],
+}
+
+const recent_count = 5
 
 export query overview(user: User, db: State, now: Now) -> Overview {
-  upcoming = access.all_games(db, user).filter(((_, saved)) => not saved.is_over(now))
-  Overview { upcoming: upcoming.map(((id, saved)) => shown(db, user, now, id, saved)) }
+  var found = Overview {}
+  for (id, saved) in access.all_games(db, user).reversed() {
+    if not saved.is_over(now) {
+      found.upcoming.insert(0, shown(db, user, now, id, saved))
+    } else if found.recent.size < recent_count {
+      found.recent.push(shown(db, user, now, id, saved))
+    }
+
+    if saved.awaits_score_from(user.id, now) {
+      found.needing_my_score.push(shown(db, user, now, id, saved))
+    }
+  }
+
+  found
 }
 
 export query one(user: User, db: State, now: Now, id: Text) -> ShownGame {
@@ -67,6 +85,6 @@ fn open_report(db: State, user: User, now: Moment, saved: Game) -> ShownReport? 
   ShownReport {
     score: report.score,
     player_name: players.person(db, report.player_id).name,
-    is_mine_to_confirm: saved.sides.has(user.id) and saved.are_opponents(user.id, report.player_id),
+    is_mine_to_confirm: saved.awaits_score_from(user.id, now),
   }
 }

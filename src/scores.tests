@@ -1,5 +1,6 @@
 import tasks
-import server/scenarios { wait }
+import test_tabs { BrowserTab, css }
+import server/scenarios { becomes_true, wait }
 import ./main { play }
 import ./scenes { kick_off, two_pairs, thursday, until_kickoff }
 import ./schedule
@@ -101,5 +102,93 @@ test "a result stands until both sides correct it, and is final after a week" {
     wait(1h)
     expect group.give("ann", 1, 2) fails e and e.message.starts_with("This result is final")
     expect group.seen_by("di").report is none
+  })
+}
+
+// ## Through the page
+
+fn send_score(tab: BrowserTab, orange: Str, blue: Str) {
+  tab.type("Orange", orange)
+  tab.type("Blue", blue)
+  tab.click("Send the score")
+}
+
+test "one side sends a score and the other confirms it, even if replies are lost" with test_tabs {
+  play(() => {
+    group = kick_off()
+    ann = group.open_game("ann")
+    send_score(ann, "100", "2")
+    expect ann.is_visible("Enter from 0 to 99 goals.")
+    ann.set_network(:lost_reply(1))
+    send_score(ann, "4", "2")
+    wait(45s)
+    expect ann.is_visible("Not confirmed yet") and not ann.is_visible("Confirm this score")
+
+    reminder = "Thursday, Mar 4: your side still has to confirm the score."
+    expect not group.client("bo").open_tab("/").is_visible(reminder)
+    cy = group.client("cy").open_tab("/")
+    cy.click(reminder)
+    cy.set_network(:lost_reply(1))
+    cy.click("Confirm this score")
+    wait(45s)
+    for tab in [ann, cy] {
+      expect tab.texts(css(".scoreboard")) == ["Orange 4 : 2 Blue"]
+      expect tab.is_visible("Confirmed by ann and cy.")
+    }
+  })
+}
+
+test "a player disputes a score, and each side then sees its own outcome" with test_tabs {
+  play(() => {
+    group = kick_off()
+    group.give("ann", 2, 2)
+    (cy, score) = (group.open_game("cy"), group.score(2, 3))
+    cy.click("Give another score")
+    send_score(cy, "{score.orange}", "{score.blue}")
+    group.open_game("bo").click("Confirm this score")
+
+    for (name, outcome) in [("ann", "Lost"), ("di", "Won")] {
+      home = group.client(name).open_tab("/")
+      expect home.texts(css(".outcome")) == [outcome] and not home.is_visible(css(".score-needed"))
+      expect home.texts(css(".goals")) == ["{score.orange} : {score.blue}"]
+    }
+  })
+}
+
+test "a score that changes while it's on the screen isn't confirmed unread" with test_tabs {
+  play(() => {
+    group = kick_off()
+    group.give("ann", 2, 2)
+    cy = group.open_game("cy")
+    group.give("ann", 9, 2)
+    wait(5s)
+    cy.click("Confirm this score")
+    expect group.seen_by("cy").scoresheet.agreed is none
+  })
+}
+
+test "the form appears at kickoff, for the players alone" with test_tabs {
+  play(() => {
+    group = two_pairs()
+    group.publish(:afresh)
+    wait(until_kickoff - 1m)
+    ann = group.open_game("ann")
+    expect not ann.is_visible("Send the score")
+    expect becomes_true(70s, () => ann.is_visible("Send the score"))
+    expect not group.organizer.open_tab("/games/{group.game_id}").is_visible("Send the score")
+  })
+}
+
+test "a player suggests a correction, and the other side keeps the result" with test_tabs {
+  play(() => {
+    group = kick_off()
+    group.finish(1, 1)
+    cy = group.open_game("cy")
+    cy.click("Suggest a correction")
+    send_score(cy, "2", "1")
+    ann = group.open_game("ann")
+    expect ann.texts(css(".scoreboard")) == ["Orange 1 : 1 Blue", "Orange 2 : 1 Blue"]
+    ann.click("Keep the result")
+    expect ann.texts(css(".scoreboard")) == ["Orange 1 : 1 Blue"]
   })
 }

@@ -10,6 +10,7 @@ import ./deal_views { DealButtons }
 import ./friend_card { FriendCard }
 import ./pitch { MySide, Pitch }
 import ./schedule_forms { ManageMenu }
+import ./score_card { ScoreCard }
 import ./shell { Shell }
 import ./wording { say }
 
@@ -18,6 +19,7 @@ view GameScreen(id: Text) at "/games/{id}" in Shell {
   live me = await Server.players.me()
   live friend = await Server.friends.mine()
   live fixture = @shown.fixture
+  live has_score = @shown.report is not none or @shown.scoresheet.agreed is not none
 
   <title>{day_name(@fixture.day)}</title>
   <header>
@@ -34,6 +36,7 @@ view GameScreen(id: Text) at "/games/{id}" in Shell {
   if not @fixture.note.is_blank() { <p class="note"><bdi>{@fixture.note}</bdi></p> }
   <div class="game">
     <div class="stack">
+      if @has_score or @shown.allowed.has(:give_score) { <ScoreCard shown={@shown}/> }
       <PublishedSides shown={@shown} my_id={@me.id}/>
       <WhoIsComing shown={@shown}/>
     </div>

@@ -8,7 +8,7 @@ import ../../src/players
 import ./attendance_views { Tick }
 import ./dates { TimeAndPlace, day_name }
 import ./friend_card { FriendCard }
-import ./game_row { GameRow }
+import ./game_list { GameList }
 import ./pitch { MySide }
 import ./schedule_forms { PlanButton }
 import ./shell { Shell }
@@ -26,6 +26,11 @@ view GamesScreen() at "/" in Shell {
     <h1>{translate("Games")}</h1>
     if @is_organizer { <PlanButton/> }
   </header>
+  for shown in @overview.needing_my_score {
+    <p class="alert warning score-needed">
+      <a href="/games/{shown.id}">{say(:score_needed(day_name(shown.fixture.day)))}</a>
+    </p>
+  }
   <div class="next-game">
     if @next is some(next) {
       <NextGame key={next.id} shown={next}/>
@@ -35,14 +40,8 @@ view GamesScreen() at "/" in Shell {
     <FriendCard me={@me} friend={@friend}/>
   </div>
   <div class="columns">
-    if not @others.is_empty() {
-      <section class="other-weeks">
-        <h2>{translate("Other weeks")}</h2>
-        <ul class="list">
-          for shown in @others { <GameRow shown={shown}/> }
-        </ul>
-      </section>
-    }
+    <GameList title={translate("Other weeks")} listed={@others}/>
+    <GameList title={translate("Recent games")} listed={@overview.recent}/>
   </div>
 }
 
