@@ -22,6 +22,15 @@ dialog.deal { width: 46rem }
 .hint { display: grid; grid-template-columns: auto 1fr; gap: 0.5rem; align-items: center; color: var(--muted-foreground); font-size: 0.875rem }
 .pair { display: grid; grid-template-columns: repeat(2, minmax(0, 1fr)); gap: 1rem }
 
+.standings tr:has(.mine) { --row-background: color-mix(in srgb, var(--primary) 12%, var(--background)) }
+.standings .place { display: inline-block; width: 1.7rem; border-radius: 50%; line-height: 1.7rem; text-align: center }
+.standings .leader { color: #101820; background: #ffd24a; font-weight: 700 }
+
+/* A phone has room for the place, the name, the games and the points. */
+@media (max-width: 46rem) {
+  .standings tr > :is(:nth-child(n + 4):nth-child(-n + 8), :nth-child(10)) { display: none }
+}
+
 .sign-in { width: 100%; max-width: 24rem; margin-inline: auto }
 .signed-out { visibility: hidden }
 .sign-in-again { width: 26rem; border: 0; background: none; box-shadow: none }

@@ -19,6 +19,7 @@ test "each route keeps users apart" with scenarios {
     :shared("/_calls/account/join"),
     :shared("/_calls/reset/*"),
     :shared("/_calls/games/*"),
+    :shared("/_calls/standings/*"),
     :shared_input("/_calls/friends/name", "friend_id"),
     :shared("/_calls/players/everyone"),
     :shared("/_calls/attendance/set_mine"),

@@ -1,6 +1,7 @@
 // The games, as the page shows them.
 import server/backend { Now, User }
 import ../share/football { Score, Side }
+import ../share/seasons { Season, season_of }
 import ./access { Action, Asker }
 import ./game { Fixture, Game }
 import ./players { Person }
@@ -50,6 +51,14 @@ export query overview(user: User, db: State, now: Now) -> Overview {
   }
 
   found
+}
+
+// The season's games that are over, latest first.
+export query played_in(user: User, db: State, now: Now, season: Season) -> List<ShownGame> {
+  access.all_games(db, user)
+    .reversed()
+    .filter(((_, saved)) => saved.is_over(now) and season_of(saved.fixture.day) == season)
+    .map(((id, saved)) => shown(db, user, now, id, saved))
 }
 
 export query one(user: User, db: State, now: Now, id: Text) -> ShownGame {

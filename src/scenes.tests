@@ -112,3 +112,17 @@ pub fn Group.finish(self, anns: Goals, others: Goals) {
   @give("ann", anns, others)
   @give(opponents[0].name, anns, others)
 }
+
+// Plans another game, to which the same players are coming.
+pub fn Group.plan_next(edit self, day: Str) {
+  coming = names(@seen_by("ann").coming)
+  @game_id = plan(@organizer, fixture_on(day))
+  for name in coming { @tick(name, true) }
+}
+
+// The same, but also publishes its sides, and waits until it has begun.
+pub fn Group.kick_off_on(edit self, day: Str) {
+  @plan_next(day)
+  @publish(:afresh)
+  wait(fixture_on(day).day.start_of_day() + 17h - Clock.now())
+}

@@ -9,6 +9,7 @@ import ./games_screen
 import ./layout { Layout }
 import ./people_screen
 import ./reset_screens
+import ./standings_screen
 import ./welcome { Welcome }
 
 // The page's settings, which an ordinary app leaves as they are.

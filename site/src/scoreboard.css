@@ -5,3 +5,9 @@
 
 .goals { display: inline-flex; flex: none; gap: 0.25em; align-items: center }
 b { min-width: 1.7em; border-radius: 0.3em; color: #101820; background: var(--bib); font-weight: 800; line-height: 1.7; text-align: center }
+
+.form { display: inline-flex; gap: 3px; align-items: end; height: 1.1rem; vertical-align: middle }
+.form > span { position: relative; width: 0.55rem; border-radius: 2px }
+.won { height: 100%; background: var(--primary) }
+.drawn { height: 55%; background: var(--muted-foreground) }
+.lost { height: 20%; background: var(--destructive) }

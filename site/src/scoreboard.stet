@@ -18,9 +18,24 @@ pub view Goals(score: Score) {
 }
 
 pub view OutcomeBadge(outcome: Outcome) {
+  <span class="badge outcome" class.success={outcome is :won} class.danger={outcome is :lost}>
+    {outcome_name(outcome)}
+  </span>
+}
+
+// A run of results, as bars that are tall for a win and short for a loss.
+pub view Form(outcomes: List<Outcome>) {
+  <span class="form">
+    for i, outcome in outcomes key i {
+      <span class={outcome.name}><span class="sr-only">"{outcome_name(outcome)} "</span></span>
+    }
+  </span>
+}
+
+fn outcome_name(outcome: Outcome) -> Text {
   match outcome {
-    :won => <span class="badge outcome success">{translate("Won")}</span>
-    :drawn => <span class="badge outcome">{translate("Drawn")}</span>
-    :lost => <span class="badge outcome danger">{translate("Lost")}</span>
+    :won => translate("Won")
+    :drawn => translate("Drawn")
+    :lost => translate("Lost")
   }
 }

@@ -21,6 +21,10 @@ pub view Shell(children: view()) in Layout {
           <Icon name={icons.calendar_days}/>
           {translate("Games")}
         </a>
+        <a href="/standings" aria-current={if @section == "standings" { "page" }}>
+          <Icon name={icons.trophy}/>
+          {translate("Standings")}
+        </a>
         if @is_organizer {
           <a href="/people" aria-current={if @section == "people" { "page" }}>
             <Icon name={icons.users}/>

@@ -12,6 +12,7 @@ pub table Say                   | text: Literal? {
   confirmed_by(names: Text)     | `Confirmed by {names}.`
   reported_by(name: Text)       | `{name} gave this score. It counts once a player from the other side confirms it.`
   score_needed(day: Text)       | `{day}: your side still has to confirm the score.`
+  season(years: Text)           | `Season {years}`
 }
 
 pub Say is translated

@@ -1,0 +1,79 @@
+import test_tabs { css }
+import server/scenarios { becomes_true, kill, start, wait }
+import ./account { joined, signed_in }
+import ./main { play }
+import ./scenes { Group, kick_off }
+
+with scenarios
+
+fn points(group: Group, season: Season? = none) -> List<Text> {
+  found = group.organizer.send(Server.standings.for_season(season))
+  found.rows.map(row => "{row.name} {row.tally.points}")
+}
+
+test "a result goes to the published sides, whatever the ticks say later" {
+  play(() => {
+    var group = kick_off()
+    group.clients["ed"] = joined("ed")
+    group.tick("ed", true)
+    for name in ["bo", "di"] { group.tick(name, false) }
+    group.give("ann", 2, 0)
+    expect points(group).is_empty()
+
+    group.give("di", 2, 0)
+    kill()
+    start([])
+    expect points(group) == ["ann 3", "bo 3", "cy 0", "di 0"]
+  })
+}
+
+test "a correction moves the points" {
+  play(() => {
+    group = kick_off()
+    group.finish(2, 0)
+    group.finish(0, 2)
+    expect points(group) == ["cy 3", "di 3", "ann 0", "bo 0"]
+  })
+}
+
+test "the table follows each player from side to side" with test_tabs {
+  play(() => {
+    var group = kick_off()
+    bo = group.client("bo").open_tab("/standings")
+    expect bo.is_visible("The standings begin with the first confirmed score.")
+    group.finish(4, 1)
+    expect becomes_true(5s, () => bo.texts(css(".place")) == ["1", "1", "3", "3"])
+    bo.close()  // An open tab would send a whole day's refreshes at once when the clock skips.
+
+    group.befriend("ann", "di")
+    group.kick_off_on("2027-03-05")
+    group.tick("di", false)
+    group.finish(0, 1)
+    group.kick_off_on("2027-03-06")
+    group.finish(2, 2)
+
+    tab = group.client("cy").open_tab("/standings")
+    expect tab.texts(css("h1")) == ["Season 2026/27"] and tab.texts(css(".mine")) == ["cy"]
+    expect tab.texts(css("tbody tr")) == [
+      "1 bo 3 2 1 0 +4 2.33 7 Won Won Drawn",
+      "2 ann 3 1 1 1 +2 1.33 4 Won Lost Drawn",
+      "3 cy 3 1 1 1 -2 1.33 4 Lost Won Drawn",
+      "4 di 2 0 0 2 -4 0.00 0 Lost Lost",
+    ]
+    expect tab.texts(css(".game-day")) == ["Saturday, Mar 6", "Friday, Mar 5", "Thursday, Mar 4"]
+  })
+}
+
+test "a new season starts from nothing, and the old one can still be read" {
+  play(() => {
+    var group = kick_off()
+    group.finish(1, 0)
+    wait(24h * 118)
+    group.organizer = signed_in("admin")
+    for name in group.clients.keys() { group.clients[name] = signed_in(name) }
+    group.kick_off_on("2027-07-01")
+    group.finish(0, 0)
+    expect points(group) == ["ann 1", "bo 1", "cy 1", "di 1"]
+    expect points(group, season: 2026) == ["ann 3", "bo 3", "cy 0", "di 0"]
+  })
+}
