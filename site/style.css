@@ -16,6 +16,7 @@
 .blue { --bib: #7cc4ff }
 
 dialog.deal { width: 46rem }
+.strengths { font-weight: 600; text-align: center }
 
 .eyebrow { font-size: 0.8rem; font-weight: 700; letter-spacing: 0.06em; text-transform: uppercase }
 .note { white-space: pre-line; overflow-wrap: anywhere }

@@ -3,15 +3,15 @@
 import random
 import ../share/football { Side, Sides }
 import ./balance { Weight }
+import ./ratings { Ratings }
 
 // All that a deal depends on. Players go by their ids.
 pub data Deal {
   coming: Set<Text>,
   staying: Sides = Map(),             // Those who already have a side, and keep it.
   requests: Map<Text, Text> = Map(),  // The friend whom each player named.
-  ratings: Map<Text, Int> = Map(),
-  usual_rating: Int = 0,  // This is for a player who has no rating.
-  seed: Int = 0,          // This chooses among sides that are equally fair.
+  ratings: Ratings = Ratings {},
+  seed: Int = 0,  // This chooses among sides that are equally fair.
 }
 
 pub fn Deal.sides(self) -> Sides {
@@ -41,8 +41,6 @@ fn Deal.side_for(self, id: Str, orange_leaders: Set<Text>) -> Side {
   @fixed_side(id) else if orange_leaders.has(@leader(id)) { :orange } else { :blue }
 }
 
-pub fn Deal.rating(self, id: Str) -> Int { @ratings.get(id) else @usual_rating }
-
 // The friend whom this player named, if that friend named them too.
 fn Deal.partner(self, id: Str) -> Text? {
   friend = try @requests.get(id)
@@ -65,7 +63,7 @@ fn Deal.orange_leaders(self) -> Set<Text> {
 
   // Someone who has a side but is no longer coming adds nothing to its weight.
   for id in @coming {
-    weight = Weight { size: 1, strength: @rating(id) }
+    weight = Weight { size: 1, strength: @ratings.for_player(id) }
     match @fixed_side(id) {
       some(:orange) => orange_lead = orange_lead.plus(weight)
       some(:blue) => orange_lead = orange_lead.minus(weight)

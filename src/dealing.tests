@@ -9,7 +9,7 @@ fn deal_of(entrants: [Entrant], seed: Int) -> Deal {
   for seat, entrant in entrants[..min(entrants.size, 8)] {
     id: Text = "{seat}"
     _ = deal.coming.add(id)
-    deal.ratings[id] = entrant.rating
+    deal.ratings.known[id] = entrant.rating
     if entrant.is_staying and entrant.side is some(side) { deal.staying[id] = side }
     if entrant.friend is some(friend) {
       deal.requests[id] = "{friend}"
@@ -26,7 +26,7 @@ fn gaps(deal: Deal, sides: Sides) -> (Int, Int) {
   for id, side in sides {
     sign = if side is :orange { 1 } else { -1 }
     size += sign
-    strength += sign * deal.ratings[id]
+    strength += sign * deal.ratings.known[id]
   }
 
   (size.abs(), strength.abs())
@@ -70,7 +70,7 @@ fn rated(ratings: [Int], seed: Int = 0) -> Deal {
   var deal = Deal { coming: Set(), seed }
   for i, rating in ratings {
     _ = deal.coming.add("{i}")
-    deal.ratings["{i}"] = rating
+    deal.ratings.known["{i}"] = rating
   }
 
   deal
@@ -93,7 +93,7 @@ test "a latecomer fills the gap that someone has left" {
 test "a newcomer is dealt at the usual rating" {
   var deal = rated([300, 100, 200], seed: each(0..5))
   _ = deal.coming.add("new")
-  deal.usual_rating = 200
+  deal.ratings.usual = 200
   expect deal.sides()["new"] == deal.sides()["2"]
 }
 

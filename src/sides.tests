@@ -1,7 +1,9 @@
 import test_tabs { css }
 import server/scenarios { becomes_true, kill, start, wait }
+import ./account { joined }
+import ./friends
 import ./main { play }
-import ./scenes { gather, names, thursday }
+import ./scenes { gather, kick_off, names, thursday }
 import ./schedule
 
 with scenarios
@@ -123,5 +125,44 @@ test "the page shows who has dropped out and who is waiting, until they're added
     office.click("Publish the sides")
     expect office.texts(css(".pitch .name")).sorted() == ["ann", "bo", "cy", "di"]
     expect not office.screen().lower_ascii().contains("waiting")
+  })
+}
+
+test "last week's winners are split up, and newcomers count as average" with test_tabs {
+  play(() => {
+    var group = kick_off()
+    group.finish(3, 0)
+    group.kick_off_on("2027-03-05")
+    group.finish(1, 1)
+    group.client("bo").send(Server.friends.clear())  // Ann's request no longer binds him.
+    group.plan_next(each("2027-03-11", "2027-03-18", "2027-03-25"))
+    for name in ["ed", "flo"] {
+      group.clients[name] = joined(name)
+      group.tick(name, true)
+    }
+
+    // Each side has a winner at 2.00, a loser at 0.50 and a newcomer at 1.25.
+    office = group.organizer.open_tab("/games/{group.game_id}")
+    office.click("Deal the sides")
+    expect office.texts(css(".strengths p")) == List.filled(2, Text("3.75 points per game in all"))
+  })
+}
+
+test "friends stay together even if that makes the sides uneven, which the organizer sees"
+    with test_tabs {
+  play(() => {
+    var group = kick_off()
+    group.finish(3, 0)
+    group.plan_next("2027-03-11")
+    office = group.organizer.open_tab("/games/{group.game_id}")
+    office.click("Deal the sides")
+    (winners, losers) = if office.texts(css(".orange .name")) == ["ann", "bo"] {
+      (0, 1)
+    } else {
+      (1, 0)
+    }
+
+    strengths = office.texts(css(".strengths p"))
+    expect strengths[winners].starts_with("6.00") and strengths[losers].starts_with("0.00")
   })
 }

@@ -1,11 +1,13 @@
 // An organizer's controls for dealing the sides and publishing them.
 import calls
 import icons { Icon }
+import locale
 import messages { translate }
 import widgets/dialog
 import ../../src/games { ShownGame }
 import ../../src/sides { DealKind, Proposal }
 import ./pitch { Pitch }
+import ./wording { say }
 
 pub view DealButtons(shown: ShownGame) {
   var dealing: DealKind? = none
@@ -41,6 +43,10 @@ view DealDialog(shown: ShownGame, kind: DealKind, on.close) {
       </p>
       if @proposal is some(proposal) {
         <Pitch orange={proposal.orange} blue={proposal.blue} coming={shown.coming}/>
+        <div class="pair strengths">
+          <Strength hundredths={proposal.orange_strength}/>
+          <Strength hundredths={proposal.blue_strength}/>
+        </div>
       }
       <footer class="row">
         if @proposal is some(proposal) {
@@ -50,6 +56,10 @@ view DealDialog(shown: ShownGame, kind: DealKind, on.close) {
       </footer>
     </div>
   </dialog.Dialog>
+}
+
+view Strength(hundredths: Int) {
+  <p>{say(:strength(locale.number(F64(hundredths) / 100.0, decimals: 2)))}</p>
 }
 
 view PublishButton(id: Str, kind: DealKind, proposal: Proposal, on.published) {

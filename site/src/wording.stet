@@ -13,6 +13,7 @@ pub table Say                   | text: Literal? {
   reported_by(name: Text)       | `{name} gave this score. It counts once a player from the other side confirms it.`
   score_needed(day: Text)       | `{day}: your side still has to confirm the score.`
   season(years: Text)           | `Season {years}`
+  strength(points: Text)        | `{points} points per game in all`
 }
 
 pub Say is translated
