@@ -11,6 +11,8 @@
   print-color-adjust: exact;
 }
 
+.grass :is(h1, h2, p) { margin: 0 }
+
 /* The sides' bibs. */
 .orange { --bib: #ffa23e }
 .blue { --bib: #7cc4ff }
@@ -19,6 +21,7 @@ dialog.deal { width: 46rem }
 .strengths { font-weight: 600; text-align: center }
 
 .eyebrow { font-size: 0.8rem; font-weight: 700; letter-spacing: 0.06em; text-transform: uppercase }
+.alert { max-width: none }
 .note { white-space: pre-line; overflow-wrap: anywhere }
 .hint { display: grid; grid-template-columns: auto 1fr; gap: 0.5rem; align-items: center; color: var(--muted-foreground); font-size: 0.875rem }
 .pair { display: grid; grid-template-columns: repeat(2, minmax(0, 1fr)); gap: 1rem }
@@ -30,6 +33,7 @@ dialog.deal { width: 46rem }
 /* A phone has room for the place, the name, the games and the points. */
 @media (max-width: 46rem) {
   .standings tr > :is(:nth-child(n + 4):nth-child(-n + 8), :nth-child(10)) { display: none }
+  .standings tr > :nth-child(2) { width: 100% }
 }
 
 .sign-in { width: 100%; max-width: 24rem; margin-inline: auto }

@@ -13,6 +13,7 @@ pub data ShownGame {
   key id: Text,
   fixture: Fixture,
   is_called_off: Bool,
+  is_over: Bool,
   coming: List<Person>,
   am_coming: Bool,
   orange: List<Person>,
@@ -70,6 +71,7 @@ fn shown(db: State, user: User, now: Moment, id: Str, saved: Game) -> ShownGame 
     id,
     fixture: saved.fixture,
     is_called_off: saved.is_called_off,
+    is_over: saved.is_over(now),
     coming: players.by_name(db, saved.coming.keys()),
     am_coming: saved.coming.has(user.id),
     orange: sides.team(db, saved.sides, :orange),

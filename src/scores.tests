@@ -1,6 +1,7 @@
 import tasks
 import test_tabs { BrowserTab, css }
 import server/scenarios { becomes_true, wait }
+import ./attendance
 import ./main { play }
 import ./scenes { kick_off, two_pairs, thursday, until_kickoff }
 import ./schedule
@@ -176,6 +177,17 @@ test "the form appears at kickoff, for the players alone" with test_tabs {
     expect not ann.is_visible("Send the score")
     expect becomes_true(70s, () => ann.is_visible("Send the score"))
     expect not group.organizer.open_tab("/games/{group.game_id}").is_visible("Send the score")
+  })
+}
+
+test "a latecomer who never got a side is told that the result isn't theirs" with test_tabs {
+  play(() => {
+    group = kick_off()
+    group.organizer.send(Server.attendance.set_mine(group.game_id, true))
+    group.finish(1, 0)
+    tab = group.organizer.open_tab("/games/{group.game_id}")
+    expect tab.is_visible("Not on a side, so they get no result: Admin")
+    expect tab.is_visible("5 players ticked") and not tab.is_visible("Add latecomers")
   })
 }
 

@@ -26,10 +26,13 @@ pub view Tick(shown: ShownGame, is_large: Bool = false) {
 }
 
 pub view WhoIsComing(shown: ShownGame) {
+  live count = shown.coming.size
   live may_change = shown.allowed.has(:tick_others)
 
   <div class="card stack coming">
-    <h2>{say(:coming_count(shown.coming.size))}</h2>
+    <h2>
+      {say(if shown.is_over { :ticked_count(@count) } else { :coming_count(@count) })}
+    </h2>
     if @may_change {
       <PersonPicker
         label={translate("Tick someone else")}

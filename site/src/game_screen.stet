@@ -1,4 +1,5 @@
 // One game, from the first tick to its result.
+import icons { Icon }
 import locale
 import messages { translate }
 import ../../src/friends
@@ -18,49 +19,62 @@ view GameScreen(id: Text) at "/games/{id}" in Shell {
   live shown = await Server.games.one(id)
   live me = await Server.players.me()
   live friend = await Server.friends.mine()
-  live fixture = @shown.fixture
-  live has_score = @shown.report is not none or @shown.scoresheet.agreed is not none
+  live may_tick = @shown.allowed.has(:tick)
 
-  <title>{day_name(@fixture.day)}</title>
-  <header>
-    <hgroup>
-      <h1>{day_name(@fixture.day)}</h1>
-      <p><TimeAndPlace fixture={@fixture}/></p>
-    </hgroup>
-    <DealButtons shown={@shown}/>
-    if @shown.allowed.any(it => it is :call_off | :put_back_on) { <ManageMenu shown={@shown}/> }
-  </header>
-  if @shown.is_called_off {
-    <p class="alert danger">{translate("This game has been called off.")}</p>
-  }
-  if not @fixture.note.is_blank() { <p class="note"><bdi>{@fixture.note}</bdi></p> }
+  <title>{day_name(@shown.fixture.day)}</title>
+  <Heading shown={@shown}/>
   <div class="game">
     <div class="stack">
-      if @has_score or @shown.allowed.has(:give_score) { <ScoreCard shown={@shown}/> }
+      if @may_tick or @shown.my_side is not none {
+        <div class="row">
+          <Tick shown={@shown} is_large={true}/>
+          if @shown.my_side is some(side) { <MySide side={side}/> }
+        </div>
+      }
+      if has_score(@shown) or @shown.allowed.has(:give_score) { <ScoreCard shown={@shown}/> }
       <PublishedSides shown={@shown} my_id={@me.id}/>
-      <WhoIsComing shown={@shown}/>
+      if @may_tick { <FriendCard me={@me} friend={@friend}/> }
     </div>
-    <aside class="stack">
-      if @shown.my_side is some(side) { <MySide side={side}/> }
-      <Tick shown={@shown} is_large={true}/>
-      if @shown.allowed.has(:tick) { <FriendCard me={@me} friend={@friend}/> }
-    </aside>
+    <aside><WhoIsComing shown={@shown}/></aside>
   </div>
 }
 
+fn has_score(shown: ShownGame) -> Bool {
+  shown.report is not none or shown.scoresheet.agreed is not none
+}
+
+view Heading(shown: ShownGame) {
+  <header>
+    <hgroup>
+      <h1>{day_name(shown.fixture.day)}</h1>
+      <p><TimeAndPlace fixture={shown.fixture}/></p>
+    </hgroup>
+    <DealButtons shown={shown}/>
+    if shown.allowed.any(it => it is :call_off | :put_back_on) { <ManageMenu shown={shown}/> }
+  </header>
+  if shown.is_called_off {
+    <p class="alert danger">{translate("This game has been called off.")}</p>
+  }
+  if not shown.fixture.note.is_blank() { <p class="note"><bdi>{shown.fixture.note}</bdi></p> }
+}
+
 view PublishedSides(shown: ShownGame, my_id: Str) {
+  live latecomers = locale.list(shown.latecomers.map(it => it.name))
+
   if not shown.orange.is_empty() {
     <Pitch orange={shown.orange} blue={shown.blue} coming={shown.coming} my_id={my_id}/>
   } else if not shown.is_called_off {
-    <p class="empty">
+    <div class="no-sides grass">
+      <Icon name={icons.shuffle}/>
       {translate(
         "The sides aren't out yet. The organizer can deal them once three players are coming."
       )}
-    </p>
+    </div>
   }
-  if not shown.latecomers.is_empty() {
-    <p class="alert warning">
-      {say(:waiting_for_side(locale.list(shown.latecomers.map(it => it.name))))}
-    </p>
+  if shown.latecomers.is_empty() { return }
+  if has_score(shown) {
+    <p class="alert">{say(:without_side(@latecomers))}</p>
+  } else {
+    <p class="alert warning">{say(:waiting_for_side(@latecomers))}</p>
   }
 }

@@ -12,24 +12,26 @@ pub view PersonPicker(label: Str, except: List<Person>, on.pick: Person) {
       and text_search.contains("{person.name} {person.languages}", @typed.trim())
   })
 
-  <combobox.Combobox
-    aria-label={label}
-    placeholder={label}
-    text={@typed}
-    options={@offered}
-    mode={:auto_highlight}
-    no_options={translate("Nobody was found.")}
-    on.input={@typed = value}
-    on.pick={
-      @typed = ""
-      on.pick(value)
-    }
-  >
-    view row(person) {
-      <bdi>{person.name}</bdi>
-      if not person.languages.is_blank() {
-        <small class="muted" dir="auto">{person.languages}</small>
+  <div>
+    <combobox.Combobox
+      aria-label={label}
+      placeholder={label}
+      text={@typed}
+      options={@offered}
+      mode={:auto_highlight}
+      no_options={translate("Nobody was found.")}
+      on.input={@typed = value}
+      on.pick={
+        @typed = ""
+        on.pick(value)
       }
-    }
-  </combobox.Combobox>
+    >
+      view row(person) {
+        <bdi>{person.name}</bdi>
+        if not person.languages.is_blank() {
+          <small class="muted" dir="auto">{person.languages}</small>
+        }
+      }
+    </combobox.Combobox>
+  </div>
 }

@@ -14,6 +14,8 @@ pub table Say                   | text: Literal? {
   score_needed(day: Text)       | `{day}: your side still has to confirm the score.`
   season(years: Text)           | `Season {years}`
   strength(points: Text)        | `{points} points per game in all`
+  without_side(names: Text)     | `Not on a side, so they get no result: {names}`
+  ticked_count(count: Int)      | `{count, plural, one {# player ticked} other {# players ticked}}`
 }
 
 pub Say is translated
