@@ -1,14 +1,15 @@
 // The personal standings. They're worked out from the games each time, so a corrected score can't
 // leave them behind.
+import calls
 import fields
 import text_search
 import time
 import server/backend { Now, User }
-import ../share/football { Outcome }
+import ../share/football { Outcome, Score, Side }
 import ../share/seasons { Season, season_of }
 import ./access
 import ./game { Game }
-import ./players
+import ./players { Person }
 import ./state { State }
 import ./tally { Tally }
 
@@ -26,22 +27,53 @@ pub Standing is fields.Fields
 
 pub data Standings { season: Season, seasons: List<Season>, rows: List<Standing> }
 
+// A game that a player has a result from.
+pub data Appearance { key game_id: Text, day: time.Date, side: Side, score: Score }
+
+pub data PlayerSeason {
+  person: Person,
+  season: Season,
+  standing: Standing?,
+  appearances: List<Appearance>,
+}
+
 const form_length = 5
 
-// With no season, this gives the one in which the latest game was played.
+// With no season, these give the one in which the latest game was played.
 export query for_season(user: User, db: State, now: Now, season: Season?) -> Standings {
-  begun = access.all_games(db, user).map(((_, saved)) => saved).filter(it => it.kickoff <= now)
-  seasons = Set.of(begun.map(it => season_of(it.fixture.day))).keys()
-  chosen = season else seasons.last() else season_of(time.date(now))
-  Standings {
-    season: chosen,
-    seasons,
-    rows: ranked(db, begun.filter(it => season_of(it.fixture.day) == chosen)),
+  found = season_games(db, user, now, season)
+  Standings { season: found.season, seasons: found.all_seasons, rows: ranked(db, found.games) }
+}
+
+export query for_player(
+  user: User,
+  db: State,
+  now: Now,
+  id: Text,
+  season: Season?,
+) -> PlayerSeason {
+  if not db.players.has(id) { fail calls.not_found("That person isn't in the group.") }
+  found = season_games(db, user, now, season)
+  PlayerSeason {
+    person: players.person(db, id),
+    season: found.season,
+    standing: ranked(db, found.games).first_where(row => row.id == id),
+    appearances: appearances(id, found.games),
   }
 }
 
-fn ranked(db: State, games: [Game]) -> List<Standing> {
-  tallies = tally.of_everyone(games)
+data SeasonGames { season: Season, all_seasons: List<Season>, games: List<(Text, Game)> }
+
+fn season_games(db: State, user: User, now: Moment, wanted: Season?) -> SeasonGames {
+  begun = access.all_games(db, user).filter(((_, saved)) => saved.kickoff <= now)
+  all_seasons = Set.of(begun.map(((_, saved)) => season_of(saved.fixture.day))).keys()
+  season = wanted else all_seasons.last() else season_of(time.date(now))
+  games = begun.filter(((_, saved)) => season_of(saved.fixture.day) == season)
+  SeasonGames { season, all_seasons, games }
+}
+
+fn ranked(db: State, games: [(Text, Game)]) -> List<Standing> {
+  tallies = tally.of_everyone(games.map(((_, saved)) => saved))
   rows = tallies.map((id, theirs) => Standing {
     id,
     place: 1 + tallies.count((_, other) => is_ahead(other, theirs)),
@@ -59,9 +91,14 @@ fn is_ahead(first: Tally, second: Tally) -> Bool {
   (first.points, first.goal_difference) > (second.points, second.goal_difference)
 }
 
-fn form_of(player_id: Str, games: [Game]) -> List<Outcome> {
-  outcomes = games.filter_map(
-    saved => some((try saved.agreed).score.outcome(try saved.sides.get(player_id)))
-  )
-  outcomes[max(0, outcomes.size - form_length)..]
+fn form_of(player_id: Str, games: [(Text, Game)]) -> List<Outcome> {
+  played = appearances(player_id, games)
+  played[max(0, played.size - form_length)..].map(it => it.score.outcome(it.side))
+}
+
+fn appearances(player_id: Str, games: [(Text, Game)]) -> List<Appearance> {
+  games.filter_map(((game_id, saved)) => {
+    (side, score) = (try saved.sides.get(player_id), try saved.agreed?.score)
+    some(Appearance { game_id, day: saved.fixture.day, side, score })
+  })
 }

@@ -61,6 +61,11 @@ test "the table follows each player from side to side" with test_tabs {
       "4 di 2 0 0 2 -4 0.00 0 Lost Lost",
     ]
     expect tab.texts(css(".game-day")) == ["Saturday, Mar 6", "Friday, Mar 5", "Thursday, Mar 4"]
+
+    tab.click("ann")
+    expect tab.texts(css(".stats dd")) == ["2", "4", "3", "1.33"]
+    expect tab.texts(css(".outcome")) == ["Drawn", "Lost", "Won"]
+    expect group.client("di").open_tab("/").texts(css(".stats dd")) == ["4", "0", "2", "0.00"]
   })
 }
 

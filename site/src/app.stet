@@ -8,6 +8,7 @@ import ./game_screen
 import ./games_screen
 import ./layout { Layout }
 import ./people_screen
+import ./player_screen
 import ./reset_screens
 import ./standings_screen
 import ./welcome { Welcome }

@@ -5,11 +5,13 @@ import ../../src/account
 import ../../src/friends
 import ../../src/games { ShownGame }
 import ../../src/players
+import ../../src/standings
 import ./attendance_views { Tick }
 import ./dates { TimeAndPlace, day_name }
 import ./friend_card { FriendCard }
 import ./game_list { GameList }
 import ./pitch { MySide }
+import ./player_screen { Figures }
 import ./schedule_forms { PlanButton }
 import ./shell { Shell }
 import ./wording { say }
@@ -19,6 +21,7 @@ view GamesScreen() at "/" in Shell {
   live is_organizer = await Server.account.is_organizer()
   live me = await Server.players.me()
   live friend = await Server.friends.mine()
+  live this_season = await Server.standings.for_season(none)
   live next = @overview.upcoming.first_where(it => not it.is_called_off)
   live others = @overview.upcoming.filter(it => it.id != @next?.id)
 
@@ -39,6 +42,12 @@ view GamesScreen() at "/" in Shell {
     }
     <FriendCard me={@me} friend={@friend}/>
   </div>
+  if @this_season.rows.first_where(row => row.id == @me.id) is some(mine) {
+    <section>
+      <h2>{translate("Your season")}</h2>
+      <Figures standing={mine}/>
+    </section>
+  }
   <div class="columns">
     <GameList title={translate("Other weeks")} listed={@others}/>
     <GameList title={translate("Recent games")} listed={@overview.recent}/>

@@ -26,11 +26,11 @@ view StandingsScreen(season: Season? = none) at "/standings" in Shell {
       <a class="button ghost" href="/standings?season={other}">{season_name(other)}</a>
     }
   </header>
-  <StandingsTable rows={@found.rows} my_id={@me.id}/>
+  <StandingsTable rows={@found.rows} season={@found.season} my_id={@me.id}/>
   <GameList title={translate("This season's games")} listed={@played else []}/>
 }
 
-view StandingsTable(rows: List<Standing>, my_id: Str) {
+view StandingsTable(rows: List<Standing>, season: Season, my_id: Str) {
   live columns = [
     column("place", "#"),
     column("name", translate("Player"), cell_class: "wrap"),
@@ -55,7 +55,13 @@ view StandingsTable(rows: List<Standing>, my_id: Str) {
     view cell(row, field) {
       match field {
         "place" => <span class="place" class.leader={row.place == 1}>{row.place}</span>
-        "name" => <bdi class.mine={row.id == my_id}>{row.name}</bdi>
+        "name" => <a
+          class="row-link"
+          class.mine={row.id == my_id}
+          href="/standings/{row.id}?season={season}"
+        >
+          <bdi>{row.name}</bdi>
+        </a>
         "tally.goal_difference" => <span dir="ltr">{signed(row.tally.goal_difference)}</span>
         "points_per_game" => "{locale.number(row.points_per_game, decimals: 2)}"
         "tally.points" => <strong>{row.tally.points}</strong>
