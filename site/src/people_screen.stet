@@ -1,77 +1,118 @@
-// The staff's list of accounts. For anyone else the query is refused, and they get the error page.
+// The organizers' list of accounts. For anyone else the query is refused, and they get the error
+// page.
+import icons { Icon }
+import messages { translate }
+import extra/data_table { column }
+import widgets/menus
+import widgets/toasts
 import ../../src/account
 import ../../src/people { Account }
 import ../../src/roles { Role }
 import ./layout { Field }
 import ./shell { Shell }
+import ./wording { say }
 
 view PeopleScreen() at "/people" in Shell {
   live everyone = await Server.people.list()
   live is_admin = await Server.account.is_admin()
 
-  <title>"People"</title>
-  <h1>"People"</h1>
-  <ul class="list">
-    for person in @everyone { <PersonRow person={person} is_admin={@is_admin}/> }
-  </ul>
-  <h2>"Invite someone"</h2>
+  <title>{translate("People")}</title>
+  <h1>{translate("People")}</h1>
+  <InvitationForm is_admin={@is_admin}/>
+  <AccountTable accounts={@everyone} is_admin={@is_admin}/>
+}
+
+view InvitationForm(is_admin: Bool) {
   <form
     class="card"
     on.submit={
       await Server.people.invite(form)
       form.reset()
+      toasts.show(translate("The invitation is on its way."), kind: :success)
     }
   >
-    <Field label="Their name" name="name" required autocomplete="off"/>
-    <Field label="Their email" name="email" type="email" required autocomplete="off"/>
-    <label>
-      "Their role"
-      <select name="role">
-        for role in Role.all.filter(it => @is_admin or it is :player) key role {
-          <option value={role}>{role.name}</option>
-        }
-      </select>
-    </label>
-    if @is_admin {
-      <p class="muted">"An admin can demote or disable any other admin, including you."</p>
+    <hgroup>
+      <h2>{translate("Invite someone")}</h2>
+      <p>{translate("You can tick them for a game at once, even before they accept.")}</p>
+    </hgroup>
+    <div class="invitation">
+      <Field label={translate("Their name")} name="name" required autocomplete="off"/>
+      <Field
+        label={translate("Their email")}
+        name="email"
+        type="email"
+        required
+        autocomplete="off"
+      />
+      <label>
+        {translate("Their role")}
+        <select name="role">
+          for role in Role.all.filter(it => is_admin or it is :player) key role {
+            <option value={role}>{role_name(role)}</option>
+          }
+        </select>
+      </label>
+    </div>
+    if is_admin {
+      <p class="muted">
+        {translate("An admin can demote or disable any other admin, including you.")}
+      </p>
     }
-    <button class="primary">"Invite"</button>
+    <button class="primary">{translate("Invite")}</button>
   </form>
 }
 
-view PersonRow(person: Account, is_admin: Bool) {
-  <li tabindex="-1">
-    <div>
-      "{person.name} ({person.email})"
-      <small>
-        {person.role.name}
-        if person.is_invited { ", invited" }
-      </small>
-    </div>
-    if person.may_change {
-      for role in Role.all.filter(it => is_admin and it != person.role) key role {
-        <button
-          aria-label="Make {person.email} {role.name}"
-          on.click={await Server.people.set_role(person.id, role)}
-        >
-          "Make {role.name}"
-        </button>
-      }
-      verb = if person.is_disabled { "Enable" } else { "Disable" }
-      <button
-        aria-label="{verb} {person.email}"
-        on.click={await Server.people.set_disabled(person.id, not person.is_disabled)}
-      >
-        {verb}
-      </button>
-      if person.is_invited {
-        <button
-          aria-label="Delete {person.email}"
-          on.click={await Server.people.withdraw(person.id)}
-        >
-          "Delete"
-        </button>
+view AccountTable(accounts: List<Account>, is_admin: Bool) {
+  live columns = [
+    column("name", translate("Name")),
+    column("email", translate("Email")),
+    column("role", translate("Role")),
+    data_table.actions_column(translate("Account")),
+  ]
+  live table = data_table.table(accounts, it => it.id, @columns, default_sort: "name")
+
+  <data_table.Search table={@table}/>
+  <data_table.Table table={@table} label={translate("People")}>
+    view cell(person, field) {
+      match field {
+        "role" => <RoleAndStatus person={person}/>
+        "actions" => if person.may_change { <AccountMenu person={person} is_admin={is_admin}/> }
+        else => "{@table.cell_text(person, field)}"
       }
     }
-  </li>
+  </data_table.Table>
+  <data_table.Footer table={@table}/>
+}
+
+view RoleAndStatus(person: Account) {
+  "{role_name(person.role)} "
+  if person.is_invited { <span class="badge">{translate("Invited")}</span> }
+  if person.is_disabled { <span class="badge danger">{translate("Disabled")}</span> }
+}
+
+view AccountMenu(person: Account, is_admin: Bool) {
+  <menus.Menu class="icon ghost small" aria-label={say(:manage(person.name))}>
+    view label() { <Icon name={icons.ellipsis}/> }
+    for role in Role.all.filter(it => is_admin and it != person.role) key role {
+      <menus.MenuItem on.click={Server.people.set_role(person.id, role)}>
+        {say(:give_role(role_name(role)))}
+      </menus.MenuItem>
+    }
+    <menus.MenuItem on.click={Server.people.set_disabled(person.id, not person.is_disabled)}>
+      if person.is_disabled { {translate("Enable")} } else { {translate("Disable")} }
+    </menus.MenuItem>
+    if person.is_invited {
+      <menus.MenuItem on.click={Server.people.withdraw(person.id)}>
+        {translate("Withdraw the invitation")}
+      </menus.MenuItem>
+    }
+  </menus.Menu>
+}
+
+fn role_name(role: Role) -> Text {
+  match role {
+    :player => translate("Player")
+    :organizer => translate("Organizer")
+    :admin => translate("Admin")
+  }
 }

@@ -16,6 +16,8 @@ pub table Say                   | text: Literal? {
   strength(points: Text)        | `{points} points per game in all`
   without_side(names: Text)     | `Not on a side, so they get no result: {names}`
   ticked_count(count: Int)      | `{count, plural, one {# player ticked} other {# players ticked}}`
+  manage(name: Text)            | `Manage {name}`
+  give_role(role: Text)         | `Change role to {role}`
 }
 
 pub Say is translated
