@@ -2,6 +2,7 @@ import test_tabs { open_tab }
 import server/scenarios { anonymous }
 import ./account { join_by_form }
 import ./main { play }
+import ./scenes { gather }
 
 with scenarios
 
@@ -13,5 +14,16 @@ test "a visitor has to join to see the games, and a sign-out clears every tab" w
     expect tab.is_visible("No game is planned yet.")
     open_tab("/").click("Sign out")
     expect tab.is_visible("Sign in") and not tab.is_visible("No game is planned yet.")
+  })
+}
+
+test "a player switches to German, which covers the server's refusals too" with test_tabs {
+  play(() => {
+    tab = gather(["ann", "bo"]).client("ann").open_tab("/")
+    tab.click("Language")
+    tab.click("Deutsch")
+    expect tab.is_visible("2 Leute kommen")
+    tab.visit("/games/missing")
+    expect tab.is_visible("Dieses Spiel steht nicht im Spielplan.")
   })
 }

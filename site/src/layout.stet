@@ -1,4 +1,5 @@
 // What the screens share.
+import messages { translate }
 import ./sign_in { SignInAgain }
 
 // Goes around every screen.
@@ -10,7 +11,7 @@ pub view Layout(children: view()) {
   <div class.signed-out={Server.session_ended}>children()</div>
 
   // The last title wins, and the screen's may be private.
-  if Server.session_ended { <title>"Sign in again"</title> }
+  if Server.session_ended { <title>{translate("Sign in again")}</title> }
 }
 
 // An input and its label. If what's typed is refused, Stet puts the reason after the label, inside

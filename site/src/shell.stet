@@ -5,6 +5,7 @@ import router
 import widgets/dialog
 import widgets/toasts
 import ../../src/account
+import ./language_menu { LanguageMenu }
 import ./layout { Layout }
 
 pub view Shell(children: view()) in Layout {
@@ -37,7 +38,15 @@ pub view Shell(children: view()) in Layout {
         </a>
       </nav>
       <div class="row">
-        <button class="ghost small" on.click={Server.sign_out("/")}>{translate("Sign out")}</button>
+        <LanguageMenu/>
+        <button
+          class="ghost small"
+          aria-label={translate("Sign out")}
+          on.click={Server.sign_out("/")}
+        >
+          <Icon name={icons.log_out}/>
+          <span class="wide-only">{translate("Sign out")}</span>
+        </button>
       </div>
     </header>
     <main class="flow">children()</main>

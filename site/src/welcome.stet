@@ -1,6 +1,7 @@
 // What a visitor sees: how it works, and the way in.
 import icons { Icon }
 import messages { translate }
+import ./language_menu { LanguageMenu }
 import ./sign_in { SignInForm }
 
 pub view Welcome() {
@@ -18,6 +19,6 @@ pub view Welcome() {
         <li><Icon name={icons.trophy}/>{translate("Your points follow you all season.")}</li>
       </ul>
     </div>
-    <div class="way-in stack"><SignInForm/></div>
+    <div class="way-in stack"><SignInForm/> <div class="sign-in"><LanguageMenu/></div></div>
   </main>
 }
