@@ -7,6 +7,7 @@ import widgets/menus
 table Language | own_name: Str {
   de           | "Deutsch"
   en           | "English"
+  uk           | "Українська"
 }
 
 pub view LanguageMenu() {
