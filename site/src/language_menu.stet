@@ -8,6 +8,7 @@ table Language | own_name: Str {
   de           | "Deutsch"
   en           | "English"
   uk           | "Українська"
+  ar           | "العربية"
 }
 
 pub view LanguageMenu() {
