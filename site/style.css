@@ -34,6 +34,11 @@ dialog.deal { width: 46rem }
 @media (max-width: 46rem) {
   .standings tr > :is(:nth-child(n + 4):nth-child(-n + 8), :nth-child(10)) { display: none }
   .standings tr > :nth-child(2) { width: 100% }
+  .standings tr > * { padding-inline: 0.4rem }
+}
+
+@media (max-width: 46rem) {
+  .shell .language-name { display: none }
 }
 
 .sign-in { width: 100%; max-width: 24rem; margin-inline: auto }

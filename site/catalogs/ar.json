@@ -46,6 +46,7 @@
   "site/src/wording.Say.ticked_count: {count, plural, one {# player ticked} other {# players ticked}}": "عدد المسجّلين: {count, number}",
   "site/src/wording.Say.manage: Manage {name}": "إدارة {name}",
   "site/src/wording.Say.give_role: Change role to {role}": "تغيير الدور إلى {role}",
+  "site/src/wording.Say.day: {weekday}, {date}": "{weekday}، {date}",
   "document: Drop-in Football": "Drop-in Football",
   "text: Keep mine": "الاحتفاظ بنسختي",
   "text: Use theirs": "استخدام نسختهم",

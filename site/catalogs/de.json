@@ -46,6 +46,7 @@
   "site/src/wording.Say.ticked_count: {count, plural, one {# player ticked} other {# players ticked}}": "{count, plural, one {# Zusage} other {# Zusagen}}",
   "site/src/wording.Say.manage: Manage {name}": "{name} verwalten",
   "site/src/wording.Say.give_role: Change role to {role}": "Rolle ändern: {role}",
+  "site/src/wording.Say.day: {weekday}, {date}": "{weekday}, {date}",
   "document: Drop-in Football": "Drop-in Football",
   "text: Keep mine": "Meine Fassung behalten",
   "text: Use theirs": "Andere Fassung übernehmen",

@@ -46,6 +46,7 @@
   "site/src/wording.Say.ticked_count: {count, plural, one {# player ticked} other {# players ticked}}": "{count, plural, one {Записався # гравець} few {Записалися # гравці} many {Записалося # гравців} other {Записалося # гравця}}",
   "site/src/wording.Say.manage: Manage {name}": "Керувати: {name}",
   "site/src/wording.Say.give_role: Change role to {role}": "Змінити роль: {role}",
+  "site/src/wording.Say.day: {weekday}, {date}": "{weekday}, {date}",
   "document: Drop-in Football": "Drop-in Football",
   "text: Keep mine": "Залишити моє",
   "text: Use theirs": "Узяти їхнє",

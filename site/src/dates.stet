@@ -2,9 +2,10 @@
 import locale
 import time
 import ../../src/game { Fixture }
+import ./wording { say }
 
 pub fn day_name(day: time.Date) -> Text {
-  "{locale.date(day, :weekday)}, {locale.date(day, :month_and_day)}"
+  say(:day(locale.date(day, :weekday), locale.date(day, :month_and_day)))
 }
 
 pub view TimeAndPlace(fixture: Fixture) {

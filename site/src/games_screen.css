@@ -27,4 +27,5 @@
 .hero h2 { font-size: clamp(1.8rem, 5vw, 2.8rem); font-weight: 800; line-height: 1.1 }
 .hero .where { font-size: 1.15rem }
 .hero .row { --gap: 1rem 1.5rem; margin-top: 1rem }
-.hero a { display: flex; gap: 0.5rem; align-items: center; color: inherit; font-weight: 600; text-decoration: underline }
+.hero h2 a { color: inherit; text-decoration: none }
+.hero .row a { display: flex; gap: 0.5rem; align-items: center; color: inherit; font-weight: 600; text-decoration: underline }

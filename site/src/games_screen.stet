@@ -57,7 +57,7 @@ view GamesScreen() at "/" in Shell {
 view NextGame(shown: ShownGame) {
   <div class="hero grass">
     <p class="eyebrow">{translate("Next game")}</p>
-    <h2 class="game-day">{day_name(shown.fixture.day)}</h2>
+    <h2 class="game-day"><a href="/games/{shown.id}">{day_name(shown.fixture.day)}</a></h2>
     <p class="where"><TimeAndPlace fixture={shown.fixture}/></p>
     if not shown.fixture.note.is_blank() { <p class="note"><bdi>{shown.fixture.note}</bdi></p> }
     <div class="row">

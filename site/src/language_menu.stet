@@ -16,7 +16,7 @@ pub view LanguageMenu() {
 
   <menus.Menu class="ghost small" aria-label={translate("Language")}>
     view label() {
-      <Icon name={icons.languages}/> {@current.name.upper_ascii()}
+      <Icon name={icons.languages}/> <span class="language-name">{@current.own_name}</span>
     }
     for language in Language.all {
       <menus.MenuLink href="?lang={language.name}" lang={language.name}>

@@ -12,7 +12,7 @@ pub view PersonPicker(label: Str, except: List<Person>, on.pick: Person) {
       and text_search.contains("{person.name} {person.languages}", @typed.trim())
   })
 
-  <div>
+  <div style.display="grid">
     <combobox.Combobox
       aria-label={label}
       placeholder={label}

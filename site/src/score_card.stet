@@ -24,6 +24,7 @@ pub view ScoreCard(shown: ShownGame) {
       <p class="muted">{say(:confirmed_by(locale.list(shown.agreed_by)))}</p>
     }
     if @may_give and @is_typing {
+      <h2>{translate("What was the score?")}</h2>
       <ScoreForm id={shown.id} seen={@decision.seen} on.sent={@is_typing = false}>
         <button type="button" on.click={@is_typing = false}>{translate("Cancel")}</button>
       </ScoreForm>
