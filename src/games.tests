@@ -1,8 +1,10 @@
-import test_tabs { open_tab }
+import calls { Seen }
+import test_tabs { css, open_tab }
 import server/scenarios { anonymous }
 import ./account { join_by_form }
 import ./main { play }
-import ./scenes { gather }
+import ./scenes { fixture_on, gather, kick_off, plan, thursday }
+import ./schedule
 
 with scenarios
 
@@ -25,5 +27,36 @@ test "a player switches to German, which covers the server's refusals too" with 
     expect tab.is_visible("2 Leute kommen")
     tab.visit("/games/missing")
     expect tab.is_visible("Dieses Spiel steht nicht im Spielplan.")
+  })
+}
+
+test "the next game is the earliest that hasn't been called off" with test_tabs {
+  play(() => {
+    group = gather(["ann"])
+    for day in ["2027-03-18", "2027-03-11"] { _ = plan(group.organizer, fixture_on(day)) }
+    group.organizer.send(Server.schedule.call_off(group.game_id, Seen.of(thursday())))
+
+    tab = group.client("ann").open_tab("/")
+    expect tab.texts(css(".hero .game-day")) == ["Thursday, Mar 11"]
+    expect tab.texts(css(".list li")) == [
+      "Thursday, Mar 4 6:00 PM · Rabet Called off",
+      "Thursday, Mar 18 6:00 PM · Rabet I'm coming",
+    ]
+  })
+}
+
+test "the recent games and a player's form are the latest five" with test_tabs {
+  play(() => {
+    var group = kick_off()
+    group.finish(0, 1)
+    for day in 5..=9 {
+      group.kick_off_on("2027-03-0{day}")
+      group.finish(1, if day == 9 { 1 } else { 0 })
+    }
+
+    tab = group.client("ann").open_tab("/")
+    expect tab.texts(css(".outcome")) == ["Drawn", "Won", "Won", "Won", "Won"]
+    tab.click("Standings")
+    expect tab.texts(css(".form"))[0] == "Won Won Won Won Drawn"
   })
 }

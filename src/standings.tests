@@ -69,7 +69,7 @@ test "the table follows each player from side to side" with test_tabs {
   })
 }
 
-test "a new season starts from nothing, and the old one can still be read" {
+test "a new season starts from nothing, and the old one can still be read" with test_tabs {
   play(() => {
     var group = kick_off()
     group.finish(1, 0)
@@ -80,5 +80,12 @@ test "a new season starts from nothing, and the old one can still be read" {
     group.finish(0, 0)
     expect points(group) == ["ann 1", "bo 1", "cy 1", "di 1"]
     expect points(group, season: 2026) == ["ann 3", "bo 3", "cy 0", "di 0"]
+
+    tab = group.client("ann").open_tab("/standings")
+    expect tab.texts(css("h1, .game-day")) == ["Season 2027/28", "Thursday, Jul 1"]
+    tab.click("2026/27")
+    expect tab.texts(css("h1, .game-day")) == ["Season 2026/27", "Thursday, Mar 4"]
+    tab.click("cy")
+    expect tab.texts(css(".stats dd")) == ["3", "0", "1", "0.00"]
   })
 }
