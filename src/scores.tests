@@ -156,6 +156,17 @@ test "a player disputes a score, and each side then sees its own outcome" with t
   })
 }
 
+test "only whoever gave a score is offered Withdraw, which brings back the form" with test_tabs {
+  play(() => {
+    group = kick_off()
+    group.give("ann", 2, 2)
+    expect not group.open_game("bo").is_visible("Withdraw")
+    ann = group.open_game("ann")
+    ann.click("Withdraw")
+    expect ann.is_visible("What was the score?")
+  })
+}
+
 test "a score that changes while it's on the screen isn't confirmed unread" with test_tabs {
   play(() => {
     group = kick_off()

@@ -52,6 +52,16 @@ test "ticks leave published sides alone, and a latecomer joins their friend" {
   })
 }
 
+test "opponents who then name each other are brought together by the next deal" {
+  play(() => {
+    group = kick_off()
+    group.befriend("ann", "cy")
+    expect group.seen_by("ann").my_side != group.seen_by("cy").my_side
+    group.publish(:afresh)
+    expect group.seen_by("ann").my_side == group.seen_by("cy").my_side
+  })
+}
+
 test "a deal isn't published if someone has ticked since, or if it has been tampered with" {
   play(() => {
     group = gather(["ann", "bo", "cy", "di"])

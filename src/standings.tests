@@ -54,6 +54,8 @@ test "the table follows each player from side to side" with test_tabs {
 
     tab = group.client("cy").open_tab("/standings")
     expect tab.texts(css("h1")) == ["Season 2026/27"] and tab.texts(css(".mine")) == ["cy"]
+    expect tab.texts(css("thead tr"))
+      == ["# Player Played Won Drawn Lost Goal difference Points per game Points Last five"]
     expect tab.texts(css("tbody tr")) == [
       "1 bo 3 2 1 0 +4 2.33 7 Won Won Drawn",
       "2 ann 3 1 1 1 +2 1.33 4 Won Lost Drawn",
@@ -73,6 +75,7 @@ test "a new season starts from nothing, and the old one can still be read" with 
   play(() => {
     var group = kick_off()
     group.finish(1, 0)
+    cys_side = group.seen_by("cy").my_side
     wait(24h * 118)
     group.organizer = signed_in("admin")
     for name in group.clients.keys() { group.clients[name] = signed_in(name) }
@@ -87,5 +90,6 @@ test "a new season starts from nothing, and the old one can still be read" with 
     expect tab.texts(css("h1, .game-day")) == ["Season 2026/27", "Thursday, Mar 4"]
     tab.click("cy")
     expect tab.texts(css(".stats dd")) == ["3", "0", "1", "0.00"]
+    expect tab.texts(css(".list small")) == [if cys_side == :blue { "Blue" } else { "Orange" }]
   })
 }
