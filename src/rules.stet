@@ -116,6 +116,34 @@ pub fn results_take_both_sides(before: State, after: State, tx: Tx) -> Bool {
   })
 }
 
+pub fn results_name_their_players(before: State, after: State, tx: Tx) -> Bool {
+  after.games.all_changes(before.games, (_, old_game, new_game) => {
+    (some(was), some(now)) = (old_game, new_game) else return true
+    agreed = now.agreed else return true
+    now.agreed == was.agreed
+      or (was.report?.player_id == agreed.reporter_id and agreed.confirmer_id == tx.user_id)
+  })
+}
+
+pub fn only_own_score_is_withdrawn(before: State, after: State, tx: Tx) -> Bool {
+  is_organizer(tx) or after.games.all_changes(before.games, (_, old_game, new_game) => {
+    (some(was), some(now)) = (old_game, new_game) else return true
+    (some(report), none) = (was.report, now.report) else return true
+    is_confirmed = now.agreed?.score == report.score
+    is_correction_turned_down = was.agreed is not none and has_played(was, tx)
+    report.player_id == tx.user_id or is_confirmed or is_correction_turned_down
+  })
+}
+
+pub fn results_are_final_after_a_week(before: State, after: State, tx: Tx) -> Bool {
+  after.games.all_changes(before.games, (_, old_game, new_game) => {
+    (some(was), some(now)) = (old_game, new_game) else return true
+    agreed = now.agreed else return true
+    earlier = was.agreed else return agreed.final_at == tx.now + 168h
+    agreed == earlier or (tx.now < earlier.final_at and agreed.final_at == earlier.final_at)
+  })
+}
+
 fn has_played(saved: Game, tx: Tx) -> Bool {
   saved.sides.has(tx.user_id) and tx.now >= saved.kickoff and not saved.is_called_off
 }

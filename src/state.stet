@@ -110,5 +110,23 @@ pub State is saved_state.Stored {
       rules.results_take_both_sides(before, after, tx),
     )
     proved require kept_results
+
+    kept_names = tx.keeps_rule(
+      "a result names the two who gave it",
+      rules.results_name_their_players(before, after, tx),
+    )
+    proved require kept_names
+
+    kept_withdrawals = tx.keeps_rule(
+      "only you or an organizer can withdraw your score",
+      rules.only_own_score_is_withdrawn(before, after, tx),
+    )
+    proved require kept_withdrawals
+
+    kept_final = tx.keeps_rule(
+      "a result is final after a week",
+      rules.results_are_final_after_a_week(before, after, tx),
+    )
+    proved require kept_final
   }
 }

@@ -135,12 +135,14 @@ test "mutual friends are never dealt apart" {
 // ## The results
 
 const three_one = Score { orange: 3, blue: 1 }
+const nil_nil = Score { orange: 0, blue: 0 }
+const a_week_on = kickoff + 24h * 7
 
 fn report_as_ann(edit saved: Game) { saved.report = Report { score: three_one, player_id: "ann" } }
 
 fn agree(edit saved: Game, score: Score) {
   saved.report = none
-  saved.agreed = Agreed { score, reporter_id: "ann", confirmer_id: "cy", final_at: kickoff + 1h }
+  saved.agreed = Agreed { score, reporter_id: "ann", confirmer_id: "cy", final_at: a_week_on }
 }
 
 fn published_and(make_edit: fn(edit Game)) -> State {
@@ -177,4 +179,46 @@ test "a result takes a player from each side" {
     == rule
   expect broken_in_game(published(), "cy", it => agree(edit it, three_one)) == rule
   expect broken_in_game(confirmed(), "olga", it => { it.agreed = none }) == rule
+}
+
+test "a result names the two who gave it" {
+  (reporter_id, confirmer_id) = each(("bo", "cy"), ("ann", "bo"), ("cy", "ann"))
+  expect "a result names the two who gave it" == broken_in_game(reported(), "cy", it => {
+    it.report = none
+    it.agreed = Agreed { score: three_one, reporter_id, confirmer_id, final_at: a_week_on }
+  })
+}
+
+// The result is 3:1, and Ann has suggested 0:0.
+fn disputed() -> State {
+  published_and(it => {
+    agree(edit it, three_one)
+    it.report = Report { score: nil_nil, player_id: "ann" }
+  })
+}
+
+fn withdraw(edit saved: Game) { saved.report = none }
+
+test "only you or an organizer can withdraw your score" {
+  rule = "only you or an organizer can withdraw your score"
+  expect broken_in_game(reported(), each("ann", "olga"), withdraw) is none
+  expect broken_in_game(reported(), each("bo", "cy", "di"), withdraw) == rule
+
+  // Anyone who played may turn down a correction.
+  expect broken_in_game(disputed(), "cy", withdraw) is none
+  expect broken_in_game(disputed(), "di", withdraw) == rule
+}
+
+test "a result is final after a week" {
+  rule = "a result is final after a week"
+  expect broken_in_game(disputed(), "cy", a_week_on - 1ms, it => agree(edit it, nil_nil)) is none
+  expect broken_in_game(disputed(), "cy", a_week_on, it => agree(edit it, nil_nil)) == rule
+
+  // The week runs from the first confirmation, and a correction doesn't move its end.
+  shifted = each(kickoff + 1ms, kickoff + 24h)
+  expect broken_in_game(reported(), "cy", shifted, it => agree(edit it, three_one)) == rule
+  expect rule == broken_in_game(disputed(), "cy", shifted, it => {
+    agree(edit it, nil_nil)
+    if edit it.agreed is some(agreed) { agreed.final_at = shifted + 24h * 7 }
+  })
 }
