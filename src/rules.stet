@@ -58,10 +58,16 @@ pub fn sides_are_those_coming(before: State, after: State) -> Bool {
     (some(was), some(now)) = (old_game, new_game) else return true
     if now.sides == was.sides { return true }
 
+    is_adding = only_adds_latecomers(was, now)
     now.coming == was.coming
       and now.coming.all(id => now.sides.has(id))
-      and now.sides.all((id, side) => now.coming.has(id) or was.sides.get(id) == side)
+      and now.sides.all((id, _) => now.coming.has(id) or (is_adding and was.sides.has(id)))
   })
+}
+
+// Any other change to the sides is a full deal.
+fn only_adds_latecomers(was: Game, now: Game) -> Bool {
+  was.sides.all((id, side) => now.sides.get(id) == side)
 }
 
 pub fn no_side_is_empty(before: State, after: State) -> Bool {
@@ -74,12 +80,13 @@ pub fn no_side_is_empty(before: State, after: State) -> Bool {
 pub fn friends_are_together(before: State, after: State) -> Bool {
   after.games.all_changes(before.games, (_, old_game, new_game) => {
     (some(was), some(now)) = (old_game, new_game) else return true
+    is_adding = only_adds_latecomers(was, now)
     now.sides == was.sides or now.sides.all((id, side) => {
       friend = before.friend_named_by(id) else return true
       friends_side = now.sides.get(friend) else return true
 
       // Two who named each other after they got their sides stay put when latecomers are added.
-      have_stayed = was.sides.get(id) == side and was.sides.get(friend) == friends_side
+      have_stayed = is_adding and was.sides.has(id) and was.sides.has(friend)
       before.friend_named_by(friend) != id or side == friends_side or have_stayed
     })
   })

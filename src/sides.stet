@@ -8,6 +8,7 @@ import ./dealing { Deal }
 import ./game { Game }
 import ./players { Person }
 import ./ratings { Ratings }
+import ./roles { Role }
 import ./state { State }
 
 // A deal either starts from nothing, or adds the latecomers and leaves everyone else where they
@@ -42,6 +43,22 @@ export mutation publish(
   kind: DealKind,
   seen: Seen<Proposal>,
 ) {
+  // The rules in rules.stet pass a change that does nothing, so this says what has to be saved.
+  claim if succeeds {
+    (old db).games.row(id) is some(was)
+      and db.games.row(id) is some(now)
+      and identical(now, Game { ..was, sides: now.sides })
+      and is_lawful(old db, was, kind, now.sides)
+  }
+
+  // An organizer who has seen the current deal can publish it, whenever there's one to make.
+  claim if (old db).games.row(id) is some(was)
+      and tx.role >= Role.organizer.rank()
+      and is_ready_for(was, kind)
+      and seen.value == proposal_of(old db, was, deal(old db, was, kind)) {
+    succeeds
+  }
+
   saved = access.game_for(db, tx, id, kind.action())
   sides = deal(db, saved, kind)
   seen.check_unchanged(
@@ -49,6 +66,33 @@ export mutation publish(
     "The deal has changed since you saw it. Look again, and then publish.",
   )
   db.games.put(id, Game { ..saved, sides })
+}
+
+spec fn is_ready_for(saved: Game, kind: DealKind) -> Bool {
+  if saved.is_called_off or saved.report is not none or saved.agreed is not none { return false }
+  match kind {
+    :afresh => saved.coming.size >= 3
+    :latecomers => not saved.sides.is_empty() and any id in saved.coming { not saved.sides.has(id) }
+  }
+}
+
+spec fn is_lawful(db: State, was: Game, kind: DealKind, sides: Sides) -> Bool {
+  every id: Text {
+    stays = kind is :latecomers and was.sides.has(id)
+    has_right_place = if stays {
+      sides.get(id) == was.sides.get(id)
+    } else {
+      sides.has(id) == was.coming.has(id)
+    }
+
+    has_right_place
+      and if db.friend_named_by(id) is some(friend)
+          and db.friend_named_by(friend) == id
+          and sides.has(id)
+          and sides.has(friend) {
+            sides.get(id) == sides.get(friend) or (stays and was.sides.has(friend))
+          }
+  }
 }
 
 // This reads everyone's requests, and lets nothing out but the sides.

@@ -132,6 +132,28 @@ test "mutual friends are never dealt apart" {
     == "mutual friends are never dealt apart"
 }
 
+test "someone who has unticked stays on when latecomers are added, but not in a full deal" {
+  before = published_and(it => {
+    it.set_coming("bo", false)
+    it.set_coming("di", true)
+  })
+
+  expect broken_by_publishing(before, ["ann", "bo"], ["cy", "di"]) is none
+  expect broken_by_publishing(before, ["cy"], ["ann", "di"]) is none
+  expect broken_by_publishing(before, ["cy", "bo"], ["ann", "di"])
+    == "the sides are made of everyone who is coming"
+}
+
+test "opponents who name each other stay apart when latecomers are added, but not in a full deal" {
+  var before = published_and(it => it.set_coming("di", true))
+  name_friend(edit before, "ann", "cy")
+  name_friend(edit before, "cy", "ann")
+  expect broken_by_publishing(before, ["ann", "bo"], ["cy", "di"]) is none
+  expect broken_by_publishing(before, ["ann", "cy"], ["bo", "di"]) is none
+  expect broken_by_publishing(before, ["ann", "di"], ["cy", "bo"])
+    == "mutual friends are never dealt apart"
+}
+
 // ## The results
 
 const three_one = Score { orange: 3, blue: 1 }
