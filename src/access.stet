@@ -40,6 +40,8 @@ pub fn own_friend(db: State, user: User) -> Text? {
 
 // Every player may see every game. They come with their ids, earliest first.
 pub fn all_games(db: State, _user: User) -> List<(Text, Game)> {
+  claim is_permutation(result, db.games.entries())
+
   db.games.all().to_list().sorted_by(((_, saved)) => saved.kickoff)
 }
 

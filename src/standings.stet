@@ -41,6 +41,10 @@ const form_length = 5
 
 // With no season, these give the one in which the latest game was played.
 export query for_season(user: User, db: State, now: Now, season: Season?) -> Standings {
+  claim succeeds and if season is some(wanted) { result.season == wanted }
+  claim succeeds and is_table_of(result.rows, games_of(db, result.season, now))
+  claim succeeds and every row in result.rows { db.players.row(row.id)?.profile.name == row.name }
+
   found = season_games(db, user, now, season)
   Standings { season: found.season, seasons: found.all_seasons, rows: ranked(db, found.games) }
 }
@@ -52,6 +56,16 @@ export query for_player(
   id: Text,
   season: Season?,
 ) -> PlayerSeason {
+  claim succeeds == db.players.has(id)
+  claim if succeeds and season is some(wanted) { result.season == wanted }
+  claim if succeeds {
+    games = games_of(db, result.season, now)
+    match result.standing {
+      some(row) => row.id == id and tally.is_earned(row.tally, id, games)
+      none => every saved in games { not tally.has_result(id, saved) }
+    }
+  }
+
   if not db.players.has(id) { fail calls.not_found("That person isn't in the group.") }
   found = season_games(db, user, now, season)
   PlayerSeason {
@@ -65,14 +79,27 @@ export query for_player(
 data SeasonGames { season: Season, all_seasons: List<Season>, games: List<(Text, Game)> }
 
 fn season_games(db: State, user: User, now: Moment, wanted: Season?) -> SeasonGames {
+  claim if wanted is some(season) { result.season == season }
+  claim is_permutation(result.games.map(((_, saved)) => saved), games_of(db, result.season, now))
+
   begun = access.all_games(db, user).filter(((_, saved)) => saved.kickoff <= now)
   all_seasons = Set.of(begun.map(((_, saved)) => season_of(saved.fixture.day))).keys()
   season = wanted else all_seasons.last() else season_of(time.date(now))
   games = begun.filter(((_, saved)) => season_of(saved.fixture.day) == season)
+  spec saved_begun = db.games.entries().filter(((_, saved)) => saved.kickoff <= now)
+  spec saved_games = saved_begun.filter(((_, saved)) => is_in_season(saved.fixture.day, season))
+  prove is_permutation(begun, saved_begun)
+  prove identical(games, begun.filter(((_, saved)) => is_in_season(saved.fixture.day, season)))
+  prove is_permutation(games, saved_games)
   SeasonGames { season, all_seasons, games }
 }
 
 fn ranked(db: State, games: [(Text, Game)]) -> List<Standing> {
+  claim has_one_row_each(result, games.map(((_, saved)) => saved))
+  claim has_right_figures(result, games.map(((_, saved)) => saved))
+  claim is_ranked(result)
+  claim every row in result { db.players.row(row.id)?.profile.name == row.name }
+
   tallies = tally.of_everyone(games.map(((_, saved)) => saved))
   rows = tallies.map((id, theirs) => Standing {
     id,
@@ -83,6 +110,10 @@ fn ranked(db: State, games: [(Text, Game)]) -> List<Standing> {
     points_per_game: F64(theirs.points) / F64(theirs.played()),
     form: form_of(id, games),
   })
+
+  prove every row in rows {
+    row.place == 1 + rows.count(other => outranks(other.tally, row.tally))
+  }
 
   rows.sorted_by(row => (row.place, text_search.fold(row.name)))
 }
@@ -101,4 +132,48 @@ fn appearances(player_id: Str, games: [(Text, Game)]) -> List<Appearance> {
     (side, score) = (try saved.sides.get(player_id), try saved.agreed?.score)
     some(Appearance { game_id, day: saved.fixture.day, side, score })
   })
+}
+
+// ## What the claims above mean
+
+spec fn games_of(db: State, season: Int, now: Moment) -> [Game] {
+  db.games.entries()
+    .filter(((_, saved)) => saved.kickoff <= now)
+    .filter(((_, saved)) => is_in_season(saved.fixture.day, season))
+    .map(((_, saved)) => saved)
+}
+
+spec fn is_in_season(day: time.Date, season: Int) -> Bool {
+  (day.year == season and day.month >= 7) or (day.year == season + 1 and day.month <= 6)
+}
+
+spec fn is_table_of(rows: [Standing], games: [Game]) -> Bool {
+  has_one_row_each(rows, games) and has_right_figures(rows, games) and is_ranked(rows)
+}
+
+spec fn has_one_row_each(rows: [Standing], games: [Game]) -> Bool {
+  (every id: Text {
+    (any row in rows { row.id == id }) == any saved in games { tally.has_result(id, saved) }
+  })
+    and every i, row in rows {
+      every j, other in rows { i == j or row.id != other.id }
+    }
+}
+
+spec fn has_right_figures(rows: [Standing], games: [Game]) -> Bool {
+  every row in rows {
+    tally.is_earned(row.tally, row.id, games)
+      and row.played == row.tally.won + row.tally.drawn + row.tally.lost
+  }
+}
+
+spec fn is_ranked(rows: [Standing]) -> Bool {
+  (every row in rows {
+    row.place == 1 + rows.count(other => outranks(other.tally, row.tally))
+  }) and every i in 1..rows.size { rows[i - 1].place <= rows[i].place }
+}
+
+spec fn outranks(first: Tally, second: Tally) -> Bool {
+  first.points > second.points
+    or (first.points == second.points and first.goal_difference > second.goal_difference)
 }
