@@ -14,6 +14,9 @@ pub fn Weight.minus(self, other: Weight) -> Weight {
 // Returns the positions of the groups that join the first side, which is already ahead by `lead`.
 // No other choice makes the sides closer in size, or as close in size and closer in strength.
 pub fn first_side(groups: [Weight], lead: Weight) -> List<Int> {
+  claim every position in result { 0 <= position < groups.size }
+  claim every other: List<Int> { gaps(groups, lead, result) <= gaps(groups, lead, other) }
+
   var everyone = Weight {}
   for group in groups { everyone = everyone.plus(group) }
 
@@ -23,8 +26,15 @@ pub fn first_side(groups: [Weight], lead: Weight) -> List<Int> {
     (gap.size.abs(), gap.strength.abs())
   }) else panic("taking no group is always a choice")
 
+  spec best = total
   var positions = List<Int>()
   while last_group[total] is some(position) {
+    invariant last_group.has(total)
+    invariant every taken in positions { (last_group[total] else -1) < taken < groups.size }
+    invariant size_of(groups, positions) + total.size == best.size
+    invariant strength_of(groups, positions) + total.strength == best.strength
+
+    proof taking_one_more(groups, positions, position)
     positions.push(position)
     total = total.minus(groups[position])
   }
@@ -35,11 +45,84 @@ pub fn first_side(groups: [Weight], lead: Weight) -> List<Int> {
 // Maps each total that some of the groups add up to, to the last group in one such choice. Many
 // choices share a total, so 40 players have some thousands of these, and not a trillion.
 fn reachable_totals(groups: [Weight]) -> Map<Weight, Int?> {
+  claim leads_back(result, groups)
+  claim every choice: List<Int> {
+    has_total(result, size_of(groups, choice), strength_of(groups, choice))
+  }
+
   var last_group = Map<Weight, Int?>()
   last_group[Weight {}] = none
   for position, group in groups {
-    for total in last_group.keys() { _ = last_group.get_or_insert(total.plus(group), position) }
+    invariant leads_back(last_group, groups[..position])
+    invariant every choice: List<Int> {
+      has_total(
+        last_group,
+        size_of(groups[..position], choice),
+        strength_of(groups[..position], choice),
+      )
+    }
+
+    spec earlier = last_group
+    totals = last_group.keys()
+    for done, total in totals {
+      invariant every known, last in earlier { last_group.get(known) == some(last) }
+      invariant leads_back(last_group, groups[..position + 1])
+      invariant every known in totals[..done] {
+        has_total(last_group, known.size + group.size, known.strength + group.strength)
+      }
+
+      _ = last_group.get_or_insert(total.plus(group), position)
+    }
   }
 
   last_group
+}
+
+// ## For the proofs
+
+// How far apart the sides are in size and in strength, if the first takes the chosen groups.
+spec fn gaps(groups: [Weight], lead: Weight, choice: [Int]) -> (Int, Int) {
+  size = lead.size + 2 * size_of(groups, choice) - groups.sum(it => it.size)
+  strength = lead.strength + 2 * strength_of(groups, choice) - groups.sum(it => it.strength)
+  (max(size, -size), max(strength, -strength))
+}
+
+spec fn size_of(groups: [Weight], choice: [Int]) -> Int {
+  last = groups.last() else return 0
+  size_of(groups[..groups.size - 1], choice)
+    + if choice.has(groups.size - 1) { last.size } else { 0 }
+}
+
+spec fn strength_of(groups: [Weight], choice: [Int]) -> Int {
+  last = groups.last() else return 0
+  strength_of(groups[..groups.size - 1], choice)
+    + if choice.has(groups.size - 1) { last.strength } else { 0 }
+}
+
+spec fn has_total(last_group: Map<Weight, Int?>, size: Int, strength: Int) -> Bool {
+  any total, _ in last_group { total.size == size and total.strength == strength }
+}
+
+// Taking a total's last group off it leaves a total of earlier groups, so none is used twice.
+spec fn leads_back(last_group: Map<Weight, Int?>, groups: [Weight]) -> Bool {
+  every total, last in last_group {
+    match last {
+      none => total == Weight {}
+      some(position) => 0 <= position < groups.size and any rest, before in last_group {
+        (before else -1) < position
+          and rest.size + groups[position].size == total.size
+          and rest.strength + groups[position].strength == total.strength
+      }
+    }
+  }
+}
+
+proof fn taking_one_more(groups: [Weight], choice: [Int], position: Int) {
+  require position >= 0 and not choice.has(position)
+
+  spec added = groups.get(position) else Weight {}
+  claim size_of(groups, choice + [position]) == size_of(groups, choice) + added.size
+  claim strength_of(groups, choice + [position]) == strength_of(groups, choice) + added.strength
+
+  if groups.size > 0 { taking_one_more(groups[..groups.size - 1], choice, position) }
 }
