@@ -21,7 +21,7 @@ The sides:
 - When sides are published, everyone coming is on exactly one, and neither is empty.
 - Nobody is put on a side unless they're coming.
 - Two players who named each other are never dealt to opposite sides.
-- A request that isn't mutual makes no difference to anything.
+- A request that isn't mutual makes no difference to anything. Nor does one make any to a deal if its player isn't in that deal.
 - Ticking or unticking never changes published sides.
 - The sides can't change while the game has a score, confirmed or not.
 

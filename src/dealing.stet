@@ -47,9 +47,10 @@ fn Deal.partner(self, id: Str) -> Text? {
   if @requests.get(friend) == id { friend } else { none }
 }
 
-// Two partners are dealt as one group, which goes by the first of their ids.
+// Two partners are dealt as one group, which goes by the first of their ids. One who isn't coming
+// can't lead, since their id would change the shuffle, and so give away their request.
 fn Deal.leader(self, id: Str) -> Text {
-  if @partner(id) is some(friend) and friend < id { friend } else { id }
+  if @partner(id) is some(friend) and @coming.has(friend) and friend < id { friend } else { id }
 }
 
 // The side that a player has to be on, since they or their partner are there already.

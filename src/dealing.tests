@@ -2,15 +2,18 @@ type Rating = Int where 0 <= it <= 300
 type Seat = Int where 0 <= it <= 7
 
 // One generated player. With `is_returned`, their friend names them too.
-data Entrant { rating: Rating, friend: Seat?, is_returned: Bool, is_staying: Bool, side: Side? }
+data Entrant { rating: Rating, friend: Seat?, is_returned: Bool, status: Status }
+
+// Someone who has dropped out holds a side, and has unticked since.
+type Status = coming | staying(Side) | dropped_out(Side) | away
 
 fn deal_of(entrants: [Entrant], seed: Int) -> Deal {
   var deal = Deal { coming: Set(), seed }
   for seat, entrant in entrants[..min(entrants.size, 8)] {
     id: Text = "{seat}"
-    _ = deal.coming.add(id)
+    if entrant.status is :coming | :staying(_) { _ = deal.coming.add(id) }
+    if entrant.status is :staying(side) | :dropped_out(side) { deal.staying[id] = side }
     deal.ratings.known[id] = entrant.rating
-    if entrant.is_staying and entrant.side is some(side) { deal.staying[id] = side }
     if entrant.friend is some(friend) {
       deal.requests[id] = "{friend}"
       if entrant.is_returned { deal.requests["{friend}"] = id }
@@ -20,11 +23,19 @@ fn deal_of(entrants: [Entrant], seed: Int) -> Deal {
   deal
 }
 
-// How far apart the sides are in size, and in strength.
+// Few drawn deals have many players to place, so each is also tried with everyone coming, and
+// afresh.
+fn deals_of(entrants: [Entrant], seed: Int) -> List<Deal> {
+  drawn = deal_of(entrants, seed)
+  coming = Set.of(drawn.ratings.known.keys())
+  [drawn, Deal { ..drawn, coming }, Deal { ..drawn, coming, staying: Map() }]
+}
+
+// How far apart the sides are in size, and in strength, counting only those who are coming.
 fn gaps(deal: Deal, sides: Sides) -> (Int, Int) {
   var size = 0, strength = 0
-  for id, side in sides {
-    sign = if side is :orange { 1 } else { -1 }
+  for id in deal.coming {
+    sign = if sides[id] is :orange { 1 } else { -1 }
     size += sign
     strength += sign * deal.ratings.known[id]
   }
@@ -53,17 +64,30 @@ fn every_split(ids: [Text]) -> List<Sides> {
 }
 
 test "no lawful split is fairer than the deal" (entrants: List<Entrant>, seed: u8) {
-  deal = deal_of(entrants, seed)
-  lawful = every_split(deal.coming.keys()).filter(sides => is_lawful(deal, sides))
-  expect lawful.has(deal.sides())
-  expect lawful.map(sides => gaps(deal, sides)).min() == gaps(deal, deal.sides())
+  for deal in deals_of(entrants, seed) {
+    ids = Set.of(deal.coming.keys() + deal.staying.keys()).keys()
+    lawful = every_split(ids).filter(sides => is_lawful(deal, sides))
+    expect lawful.has(deal.sides())
+    expect lawful.map(sides => gaps(deal, sides)).min() == gaps(deal, deal.sides())
+  }
 }
 
 test "a request that isn't mutual changes nothing" (entrants: List<Entrant>, seed: u8) {
+  for deal in deals_of(entrants, seed) {
+    var only_mutual = copy deal
+    only_mutual.requests.retain((a, b) => deal.requests.get(b) == a)
+    expect only_mutual.sides() == deal.sides()
+  }
+}
+
+test "the request of someone who isn't playing changes nothing" (
+  entrants: List<Entrant>,
+  seed: u8,
+) {
   deal = deal_of(entrants, seed)
-  var only_mutual = copy deal
-  only_mutual.requests.retain((a, b) => deal.requests.get(b) == a)
-  expect only_mutual.sides() == deal.sides()
+  var only_players = copy deal
+  only_players.requests.retain((id, _) => deal.coming.has(id) or deal.staying.has(id))
+  expect only_players.sides() == deal.sides()
 }
 
 fn rated(ratings: [Int], seed: Int = 0) -> Deal {
@@ -80,6 +104,15 @@ test "three pairs of friends play four against two" {
   var deal = rated([100, 100, 100, 100, 300, 300])
   for i in 0..6 { deal.requests["{i}"] = "{i ^ 1}" }
   expect gaps(deal, deal.sides()) == (2, 200)
+}
+
+test "the sides don't give away that a friend who is away has named you back" {
+  var deal = rated([150, 150, 150, 150, 150], seed: each(0..4))
+  _ = deal.coming.swap_remove("0")
+  deal.requests["4"] = "0"
+  one_sided = deal.sides()
+  deal.requests["0"] = "4"
+  expect deal.sides() == one_sided
 }
 
 test "a latecomer fills the gap that someone has left" {
