@@ -17,6 +17,11 @@ pub fn first_side(groups: [Weight], lead: Weight) -> List<Int> {
   claim every position in result { 0 <= position < groups.size }
   claim every other: List<Int> { gaps(groups, lead, result) <= gaps(groups, lead, other) }
 
+  // If the sides start level, each gets a group.
+  claim if starts_level(groups, lead) {
+    not result.is_empty() and any position in 0..groups.size { not result.has(position) }
+  }
+
   var everyone = Weight {}
   for group in groups { everyone = everyone.plus(group) }
 
@@ -39,6 +44,7 @@ pub fn first_side(groups: [Weight], lead: Weight) -> List<Int> {
     total = total.minus(groups[position])
   }
 
+  proof best_choice_splits(groups, lead, positions)
   positions
 }
 
@@ -87,6 +93,10 @@ spec fn gaps(groups: [Weight], lead: Weight, choice: [Int]) -> (Int, Int) {
   (max(size, -size), max(strength, -strength))
 }
 
+spec fn starts_level(groups: [Weight], lead: Weight) -> Bool {
+  lead.size == 0 and groups.size >= 2 and groups.all(group => group.size > 0)
+}
+
 spec fn size_of(groups: [Weight], choice: [Int]) -> Int {
   last = groups.last() else return 0
   size_of(groups[..groups.size - 1], choice)
@@ -125,4 +135,26 @@ proof fn taking_one_more(groups: [Weight], choice: [Int], position: Int) {
   claim strength_of(groups, choice + [position]) == strength_of(groups, choice) + added.strength
 
   if groups.size > 0 { taking_one_more(groups[..groups.size - 1], choice, position) }
+}
+
+// Taking just the first group is more even than taking none of them, or all.
+proof fn best_choice_splits(groups: [Weight], lead: Weight, best: [Int]) {
+  claim if starts_level(groups, lead) and gaps(groups, lead, best) <= gaps(groups, lead, [0]) {
+    not best.is_empty() and any position in 0..groups.size { not best.has(position) }
+  }
+
+  if not starts_level(groups, lead) { return }
+  none_or_all(groups, best)
+  none_or_all(groups, [])
+  taking_one_more(groups, [], 0)
+  prove groups.sum(it => it.size) > groups[0].size
+}
+
+proof fn none_or_all(groups: [Weight], choice: [Int]) {
+  claim if choice.is_empty() { size_of(groups, choice) == 0 }
+  claim if every position in 0..groups.size { choice.has(position) } {
+    size_of(groups, choice) == groups.sum(it => it.size)
+  }
+
+  if groups.size > 0 { none_or_all(groups[..groups.size - 1], choice) }
 }

@@ -1,5 +1,5 @@
-// Deals players into two sides. balance.stet only proposes who goes where, and the claims here hold
-// whatever it proposes.
+// Deals players into two sides. balance.stet only proposes where each group goes, so it can't
+// split friends or leave anyone out.
 import random
 import ../share/football { Side, Sides }
 import ./balance { Weight }
@@ -26,6 +26,9 @@ pub fn Deal.sides(self) -> Sides {
     }
   }
 
+  // A full deal of three or more leaves neither side empty.
+  claim if @staying.is_empty() and @coming.size >= 3 { has_both_sides(result) }
+
   orange_leaders = @orange_leaders()
   var sides = copy @staying
   for id in @coming {
@@ -35,6 +38,10 @@ pub fn Deal.sides(self) -> Sides {
   }
 
   sides
+}
+
+pub spec fn has_both_sides(sides: Sides) -> Bool {
+  sides.values().has(:orange) and sides.values().has(:blue)
 }
 
 fn Deal.side_for(self, id: Str, orange_leaders: Set<Text>) -> Side {
@@ -59,25 +66,96 @@ fn Deal.fixed_side(self, id: Str) -> Side? {
   @staying.get(try @partner(id))
 }
 
-fn Deal.orange_leaders(self) -> Set<Text> {
-  var groups = Map<Text, Weight>(), orange_lead = Weight {}
+// All that the balancing is told about a player.
+data Card { leader: Text, fixed_side: Side?, rating: Int }
 
-  // Someone who has a side but is no longer coming adds nothing to its weight.
-  for id in @coming {
-    weight = Weight { size: 1, strength: @ratings.for_player(id) }
-    match @fixed_side(id) {
+fn Deal.card(self, id: Str) -> Card {
+  Card { leader: @leader(id), fixed_side: @fixed_side(id), rating: @ratings.for_player(id) }
+}
+
+// Someone who has a side but is no longer coming adds nothing to its weight.
+fn Deal.cards(self) -> List<Card> { @coming.keys().map(id => @card(id)) }
+
+fn Deal.orange_leaders(self) -> Set<Text> {
+  claim if @staying.is_empty() and @coming.size >= 3 {
+    (any id in @coming { result.has(@leader(id)) })
+      and any id in @coming { not result.has(@leader(id)) }
+  }
+
+  cards = @cards()
+
+  // No three players are in one group.
+  prove if cards.size >= 3 {
+    cards[0].leader != cards[1].leader or cards[0].leader != cards[2].leader
+  }
+
+  choose_orange(cards, @seed)
+}
+
+fn choose_orange(cards: [Card], seed: Int) -> Set<Text> {
+  claim if has_two_free_groups(cards) {
+    (any card in cards { result.has(card.leader) })
+      and any card in cards { not result.has(card.leader) }
+  }
+
+  (groups, orange_lead) = weigh(cards)
+  leaders = shuffled(groups.keys(), seed)
+  prove every i, a in leaders {
+    every j, b in leaders { i == j or a != b }
+  }
+
+  prove every id: Text { leaders.has(id) == groups.has(id) }
+  prove every id in leaders {
+    any card in cards { card.leader == id }
+  }
+
+  prove every card in cards { card.fixed_side is not none or leaders.has(card.leader) }
+  weights = leaders.map(id => groups[id])
+  prove weights.all(group => group.size > 0)
+  prove if has_two_free_groups(cards) { weights.size >= 2 }
+  positions = balance.first_side(weights, orange_lead)
+  chosen = Set.of(positions.map(position => leaders[position]))
+  prove every id in chosen {
+    any position in positions { leaders[position] == id }
+  }
+
+  prove every position, id in leaders { chosen.has(id) == positions.has(position) }
+  prove if not positions.is_empty() { chosen.has(leaders[positions[0]]) }
+  chosen
+}
+
+// Sorting first makes the deal the same whatever order people ticked in.
+fn shuffled(ids: [Text], seed: Int) -> List<Text> {
+  claim is_permutation(result, ids)
+
+  var order = ids.sorted(), rng = random.new(seed)
+  rng.shuffle(edit order)
+  order
+}
+
+spec fn has_two_free_groups(cards: [Card]) -> Bool {
+  cards.all(card => card.fixed_side is none)
+    and any card in cards { card.leader != cards[0].leader }
+}
+
+// Returns each free group's weight by its leader, and how far orange is ahead without them.
+fn weigh(cards: [Card]) -> (Map<Text, Weight>, Weight) {
+  claim every _, group in result.0 { group.size > 0 }
+  claim every id: Text {
+    result.0.has(id) == any card in cards { card.fixed_side is none and card.leader == id }
+  }
+
+  claim if cards.all(card => card.fixed_side is none) { result.1.size == 0 }
+
+  var groups = Map<Text, Weight>(), orange_lead = Weight {}
+  for card in cards {
+    weight = Weight { size: 1, strength: card.rating }
+    match card.fixed_side {
       some(:orange) => orange_lead = orange_lead.plus(weight)
       some(:blue) => orange_lead = orange_lead.minus(weight)
-      none => {
-        leader = @leader(id)
-        groups[leader] = weight.plus(groups.get(leader) else Weight {})
-      }
+      none => groups[card.leader] = weight.plus(groups.get(card.leader) else Weight {})
     }
   }
 
-  // Sorting first makes the deal the same whatever order people ticked in.
-  var leaders = groups.keys().sorted(), rng = random.new(@seed)
-  rng.shuffle(edit leaders)
-  positions = balance.first_side(leaders.map(id => groups[id]), orange_lead)
-  Set.of(positions.map(position => leaders[position]))
+  (groups, orange_lead)
 }

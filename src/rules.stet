@@ -2,6 +2,7 @@
 // don't rely on access.stet, so a slip there can't get past them.
 import server/saved_state { Tx }
 import ../share/football { Side }
+import ./dealing
 import ./game { Game }
 import ./roles { Role }
 import ./state { State }
@@ -42,6 +43,16 @@ pub fn games_start_unplayed(before: State, after: State) -> Bool {
     (none, some(added)) = (old_game, new_game) else return true
     added.sides.is_empty() and added.report is none and added.agreed is none
   })
+}
+
+// What's true of every saved game, whichever changes led to it.
+pub spec fn is_sound(saved: Game) -> Bool {
+  if not saved.sides.is_empty() and not dealing.has_both_sides(saved.sides) { return false }
+  if saved.report is some(report) and not saved.sides.has(report.player_id) { return false }
+  agreed = saved.agreed else return true
+  saved.sides.get(agreed.reporter_id) is some(one)
+    and saved.sides.get(agreed.confirmer_id) is some(other)
+    and one != other
 }
 
 // ## The sides

@@ -97,6 +97,11 @@ spec fn is_lawful(db: State, was: Game, kind: DealKind, sides: Sides) -> Bool {
 
 // This reads everyone's requests, and lets nothing out but the sides.
 pub fn deal(db: State, saved: Game, kind: DealKind) -> Sides {
+  claim if kind is :afresh and saved.coming.size >= 3 { dealing.has_both_sides(result) }
+  claim if kind is :latecomers and dealing.has_both_sides(saved.sides) {
+    dealing.has_both_sides(result)
+  }
+
   Deal {
     coming: saved.coming,
     staying: if kind is :latecomers { saved.sides } else { Map() },

@@ -26,6 +26,15 @@ pub fn State.friend_named_by(self, player_id: Str) -> Text? {
   stored.read(private_rows.read_as(player_id))?.friend_id
 }
 
+// A new server starts out like this, and `State.rules` proves that every change keeps it so.
+spec fn State.is_valid(self) -> Bool {
+  every id: Text {
+    if @games.row(id) is some(saved) { rules.is_sound(saved) }
+  }
+}
+
+pub proof fn new_state_is_valid() { claim State {}.is_valid() }
+
 pub const database = saved_state.Database<State>.new()
 
 // Users sign in with an email address that they've shown is theirs. Their session is in a cookie.
@@ -93,7 +102,12 @@ pub State is saved_state.Stored {
     )
     proved require kept_friends
 
-    tx.guard_rule("neither side is empty", rules.no_side_is_empty(before, after))
+    // Adding latecomers relies on the sides that were saved before.
+    has_two_sides = rules.no_side_is_empty(before, after)
+    tx.guard_rule("neither side is empty", has_two_sides)
+    if not tx.skips_proof {
+      proved require if before.is_valid() { has_two_sides and after.is_valid() }
+    }
 
     kept_scored =
       tx.keeps_rule("a game that has a score is fixed", rules.scored_games_are_fixed(before, after))
