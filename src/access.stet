@@ -31,8 +31,6 @@ pub table Action | needs_organizer: Bool {
 
 // Nobody is shown a request but their own, whatever their role.
 pub fn own_friend(db: State, user: User) -> Text? {
-  claim if result is not none { db.requests.row(user.id)?.owner == user.id }
-
   db.friend_named_by(user.id)
 }
 

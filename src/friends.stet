@@ -2,20 +2,35 @@
 // them whether it's mutual.
 import calls
 import server/backend { User }
-import server/private_rows { Private }
 import ./access
 import ./players { Person }
-import ./state { FriendRequest, State }
+import ./state { State }
 
 export query mine(user: User, db: State) -> Person? {
+  claim succeeds and result?.id == db.friend_named_by(user.id)
+
   access.own_friend(db, user).map(id => players.person(db, id))
 }
 
 // This takes the place of any friend whom they named before.
 export mutation name(user: User, edit db: State, friend_id: Text) {
+  claim succeeds == (friend_id != user.id and (old db).players.row(friend_id)?.has_left == false)
+  claim if succeeds { only_sets_request(old db, db, user.id, friend_id) }
+
   if friend_id == user.id { fail calls.invalid("Name someone other than yourself.") }
   players.check_in_group(db, friend_id)
-  db.requests.put(user.id, Private(user.id, FriendRequest { friend_id }))
+  db.set_request(user.id, friend_id)
 }
 
-export mutation clear(user: User, edit db: State) { db.requests.remove(user.id) }
+export mutation clear(user: User, edit db: State) {
+  claim succeeds and only_sets_request(old db, db, user.id, none)
+
+  db.set_request(user.id, none)
+}
+
+// The request is saved, and leaves no trace in the tables that others can read.
+spec fn only_sets_request(before: State, after: State, player_id: Str, friend: Text?) -> Bool {
+  after.friend_named_by(player_id) == friend
+    and identical(after.players, before.players)
+    and identical(after.games, before.games)
+}

@@ -19,7 +19,18 @@ import ./sides
 import ./state { database }
 
 // A friend request is only ever read for the player who made it, or to deal the sides.
-claim never uses private_rows.read_as except [access.own_friend, sides.deal, state.State.rules]
+claim never uses private_rows.read_as except [state.State.friend_named_by]
+
+claim never uses state.State.friend_named_by except [
+  access.own_friend,
+  state.State.all_requests,
+  state.State.rules,
+]
+
+claim never uses state.State.all_requests except [sides.deal]
+
+// A deal hints at mutual friends, so only an organizer's preview and publishing make one.
+claim never uses sides.deal except [sides.proposal, sides.publish]
 
 fn main() {
   system.private_file_modes()  // so that this machine's other users can't read what it saves

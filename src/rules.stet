@@ -33,10 +33,6 @@ pub fn only_own_tick(before: State, after: State, tx: Tx) -> Bool {
   })
 }
 
-pub fn only_own_request(before: State, after: State, tx: Tx) -> Bool {
-  after.requests.all_changes(before.requests, (player_id, _, _) => player_id == tx.user_id)
-}
-
 // The rules below are about edits, so this keeps a new game from getting round them.
 pub fn games_start_unplayed(before: State, after: State) -> Bool {
   after.games.all_changes(before.games, (_, old_game, new_game) => {

@@ -105,21 +105,10 @@ pub fn deal(db: State, saved: Game, kind: DealKind) -> Sides {
   Deal {
     coming: saved.coming,
     staying: if kind is :latecomers { saved.sides } else { Map() },
-    requests: all_requests(db),
+    requests: db.all_requests(),
     ratings: ratings_before(db, saved),
     seed: saved.kickoff.ms(),
   }.sides()
-}
-
-fn all_requests(db: State) -> Map<Text, Text> {
-  claim every id: Text { result.get(id) == db.friend_named_by(id) }
-
-  var requests = Map<Text, Text>()
-  for id in db.requests.all().keys() {
-    if db.friend_named_by(id) is some(friend) { requests[id] = friend }
-  }
-
-  requests
 }
 
 fn ratings_before(db: State, saved: Game) -> Ratings {

@@ -9,21 +9,44 @@ import ./player { Player, PlayerIndexes }
 import ./roles { Role }
 import ./rules
 
-pub data FriendRequest { friend_id: Text }
+data FriendRequest { friend_id: Text }
 
 pub type State {
   // A player's id is their account's.
   pub players: store.Table<Text, Player, store.InMemory, PlayerIndexes> = store.Table(),
-  pub games: store.Table<Text, Game> = store.Table(),                       // by id
-  pub requests: store.Table<Text, Private<FriendRequest>> = store.Table(),  // by player
+  pub games: store.Table<Text, Game> = store.Table(),  // by id
+
+  // By player. If this were pub, any export could see who has made one, or compare it with a guess.
+  requests: store.Table<Text, Private<FriendRequest>> = store.Table(),
 }
 
 pub State is store.Tables
 
-// This is the only way into a request. A claim in main.stet lists what may call it.
+// This is the only way into a request. The claims in main.stet list what may call it.
 pub fn State.friend_named_by(self, player_id: Str) -> Text? {
+  claim if result is not none { @requests.row(player_id)?.owner == player_id }
+
   stored = try @requests.get(player_id)
   stored.read(private_rows.read_as(player_id))?.friend_id
+}
+
+pub fn State.all_requests(self) -> Map<Text, Text> {
+  claim every id: Text { result.get(id) == @friend_named_by(id) }
+
+  var requests = Map<Text, Text>()
+  for id in @requests.all().keys() {
+    if @friend_named_by(id) is some(friend) { requests[id] = friend }
+  }
+
+  requests
+}
+
+pub fn State.set_request(edit self, player_id: Str, friend: Text?) {
+  if friend is some(friend_id) {
+    @requests.put(player_id, Private(player_id, FriendRequest { friend_id }))
+  } else {
+    @requests.remove(player_id)
+  }
 }
 
 // A new server starts out like this, and `State.rules` proves that every change keeps it so.
@@ -76,7 +99,7 @@ pub State is saved_state.Stored {
 
     kept_requests = tx.keeps_rule(
       "only you can change your friend request",
-      rules.only_own_request(before, after, tx),
+      after.requests.all_changes(before.requests, (player_id, _, _) => player_id == tx.user_id),
     )
     proved require kept_requests
 

@@ -64,16 +64,12 @@ test "only you or an organizer can change your tick" {
   expect broken_in_game(planned(), "bo", it => it.set_coming("di", true)) == rule
 }
 
-fn name_friend(edit db: State, player_id: Str, friend_id: Str) {
-  db.requests.put(player_id, Private(player_id, FriendRequest { friend_id }))
-}
-
 test "only you can change your friend request" {
   rule = "only you can change your friend request"
   var before = State {}
-  name_friend(edit before, "ann", "cy")
-  expect broken(before, "ann", db => name_friend(edit db, "ann", "bo")) is none
-  expect broken(before, each("bo", "olga"), db => name_friend(edit db, "ann", "bo")) == rule
+  before.set_request("ann", "cy")
+  expect broken(before, "ann", db => db.set_request("ann", "bo")) is none
+  expect broken(before, each("bo", "olga"), db => db.set_request("ann", "bo")) == rule
   expect broken(before, "olga", db => db.requests.remove("ann")) == rule
 }
 
@@ -125,9 +121,9 @@ test "neither side is empty" {
 
 test "mutual friends are never dealt apart" {
   var before = each(planned(), published())
-  name_friend(edit before, "ann", "bo")
+  before.set_request("ann", "bo")
   expect broken_by_publishing(before, ["ann"], ["bo", "cy"]) is none
-  name_friend(edit before, "bo", "ann")
+  before.set_request("bo", "ann")
   expect broken_by_publishing(before, ["ann"], ["bo", "cy"])
     == "mutual friends are never dealt apart"
 }
@@ -146,8 +142,8 @@ test "someone who has unticked stays on when latecomers are added, but not in a 
 
 test "opponents who name each other stay apart when latecomers are added, but not in a full deal" {
   var before = published_and(it => it.set_coming("di", true))
-  name_friend(edit before, "ann", "cy")
-  name_friend(edit before, "cy", "ann")
+  before.set_request("ann", "cy")
+  before.set_request("cy", "ann")
   expect broken_by_publishing(before, ["ann", "bo"], ["cy", "di"]) is none
   expect broken_by_publishing(before, ["ann", "cy"], ["bo", "di"]) is none
   expect broken_by_publishing(before, ["ann", "di"], ["cy", "bo"])
