@@ -30,9 +30,7 @@ pub table Action | needs_organizer: Bool {
 // ## Friend requests
 
 // Nobody is shown a request but their own, whatever their role.
-pub fn own_friend(db: State, user: User) -> Text? {
-  db.friend_named_by(user.id)
-}
+pub fn own_friend(db: State, user: User) -> Text? { db.friend_named_by(user.id) }
 
 // ## Games
 

@@ -29,6 +29,13 @@ pub fn Deal.sides(self) -> Sides {
   // A full deal of three or more leaves neither side empty.
   claim if @staying.is_empty() and @coming.size >= 3 { has_both_sides(result) }
 
+  // The page is sent the sides in this order, so it mustn't say who came as a pair.
+  claim result.keys() == @staying.keys() + @coming.keys().filter(id => not @staying.has(id))
+
+  // Requests reach the balancing only through the cards.
+  claim choose_orange(@cards(), @seed) returns _
+  claim every id, side in result { side == @side_for(id, choose_orange(@cards(), @seed)) }
+
   orange_leaders = @orange_leaders()
   var sides = copy @staying
   for id in @coming {
@@ -38,6 +45,28 @@ pub fn Deal.sides(self) -> Sides {
   }
 
   sides
+}
+
+// No request makes any difference, unless it's mutual and both players are in the deal.
+pub proof fn only_mutual_requests_count(deal: Deal, other: Deal) {
+  require identical(other, Deal { ..deal, requests: other.requests })
+  require every a: Text {
+    every b: Text { deal.binds(a, b) == other.binds(a, b) }
+  }
+
+  claim if deal.sides() returns ours and other.sides() returns theirs {
+    ours == theirs and ours.keys() == theirs.keys()
+  }
+
+  prove every id in deal.coming { deal.card(id) == other.card(id) }
+  prove identical(deal.cards(), other.cards())
+}
+
+pub spec fn Deal.binds(self, a: Str, b: Str) -> Bool {
+  @requests.get(a) == b
+    and @requests.get(b) == a
+    and (@coming.has(a) or @staying.has(a))
+    and (@coming.has(b) or @staying.has(b))
 }
 
 pub spec fn has_both_sides(sides: Sides) -> Bool {

@@ -13,7 +13,9 @@ import server/http
 import server/private_rows
 import server/saved_state
 import ./access
+import ./friends
 import ./people
+import ./privacy
 import ./routes
 import ./sides
 import ./state { database }
@@ -28,6 +30,7 @@ claim never uses state.State.friend_named_by except [
 ]
 
 claim never uses state.State.all_requests except [sides.deal]
+claim never uses access.own_friend except [friends.mine]
 
 // A deal hints at mutual friends, so only an organizer's preview and publishing make one.
 claim never uses sides.deal except [sides.proposal, sides.publish]

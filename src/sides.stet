@@ -30,6 +30,16 @@ pub data Proposal {
 
 // Nothing is saved until it's published. The same facts always give the same deal.
 export query proposal(staff: Staff, db: State, now: Now, id: Text, kind: DealKind) -> Proposal {
+  claim succeeds
+    == (staff.role >= Role.organizer.rank()
+      and db.games.row(id) is some(it)
+      and is_ready_for(it, kind))
+
+  // privacy.stet shows that no one-sided request affects this.
+  claim if succeeds {
+    db.games.row(id) is some(it) and result == proposal_of(db, it, deal(db, it, kind))
+  }
+
   saved = access.game_for_asker(db, Asker(staff.id, staff.role, now), id, kind.action())
   proposal_of(db, saved, deal(db, saved, kind))
 }
@@ -102,20 +112,26 @@ pub fn deal(db: State, saved: Game, kind: DealKind) -> Sides {
     dealing.has_both_sides(result)
   }
 
+  facts(db, saved, kind).sides()
+}
+
+pub fn facts(db: State, saved: Game, kind: DealKind) -> Deal {
+  claim every id: Text { result.requests.get(id) == db.friend_named_by(id) }
+
   Deal {
     coming: saved.coming,
     staying: if kind is :latecomers { saved.sides } else { Map() },
     requests: db.all_requests(),
     ratings: ratings_before(db, saved),
     seed: saved.kickoff.ms(),
-  }.sides()
+  }
 }
 
 fn ratings_before(db: State, saved: Game) -> Ratings {
   ratings.from_games(db.games.all().values().filter(other => other.kickoff < saved.kickoff))
 }
 
-fn proposal_of(db: State, saved: Game, sides: Sides) -> Proposal {
+pub fn proposal_of(db: State, saved: Game, sides: Sides) -> Proposal {
   rated = ratings_before(db, saved)
   strengths = [Side.orange, Side.blue].map(side => {
     saved.coming.keys().filter(id => sides.get(id) == side).sum(id => rated.for_player(id))

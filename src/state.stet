@@ -42,6 +42,10 @@ pub fn State.all_requests(self) -> Map<Text, Text> {
 }
 
 pub fn State.set_request(edit self, player_id: Str, friend: Text?) {
+  claim every id: Text {
+    @friend_named_by(id) == if id == player_id { friend } else { (old self).friend_named_by(id) }
+  }
+
   if friend is some(friend_id) {
     @requests.put(player_id, Private(player_id, FriendRequest { friend_id }))
   } else {

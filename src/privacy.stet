@@ -1,0 +1,71 @@
+// Proves that a friend request makes no difference to what anyone else is sent. Nothing calls this.
+import server/backend { Now, Staff, User }
+import ../share/football { Sides }
+import ./dealing
+import ./friends
+import ./game { Game }
+import ./sides { DealKind }
+import ./state { State }
+
+type Reply<T, E> = sent(T) | refused(E)
+
+fn reply<T, E>(call: fn() -> T fails E) -> Reply<T, E> {
+  :sent(call() catch refusal { return :refused(refusal) })
+}
+
+// You can't tell from your own request whether it's returned.
+pub fn mine_ignores_others(
+  edit db: State,
+  user: User,
+  other_id: Str,
+  friend: Text?,
+) -> ProofOnly<Bool> fails nothing {
+  claim result
+
+  if other_id == user.id { return proof_only(true) }
+  before = reply(() => friends.mine(user, db))
+  db.set_request(other_id, friend)
+  after = reply(() => friends.mine(user, db))
+  proof_only(identical(before, after))
+}
+
+// Making, changing or clearing a request that isn't returned changes no deal, even in its order.
+// Nor does it change the preview that an organizer is sent, which publishing compares.
+pub fn deals_ignore_one_sided_requests(
+  edit db: State,
+  saved: Game,
+  kind: DealKind,
+  player_id: Str,
+  friend: Text?,
+) -> Bool fails nothing {
+  claim result
+
+  proof maps_go_by_entries()
+  if has_partner(db, player_id) { return true }
+  (_old_facts, old_sides) = (sides.facts(db, saved, kind), sides.deal(db, saved, kind))
+  old_preview = sides.proposal_of(db, saved, old_sides)
+
+  db.set_request(player_id, friend)
+  if has_partner(db, player_id) { return true }
+  (_new_facts, new_sides) = (sides.facts(db, saved, kind), sides.deal(db, saved, kind))
+  prove identical(_old_facts.ratings, _new_facts.ratings)
+  proof dealing.only_mutual_requests_count(_old_facts, _new_facts)
+  prove old_sides == new_sides and old_sides.keys() == new_sides.keys()
+  proof same_entries(old_sides, new_sides)
+  prove identical(old_sides, new_sides)
+
+  new_sides == old_sides
+    and new_sides.keys() == old_sides.keys()
+    and sides.proposal_of(db, saved, new_sides) == old_preview
+}
+
+fn has_partner(db: State, player_id: Str) -> Bool {
+  db.friend_named_by(player_id) is some(friend) and db.friend_named_by(friend) == player_id
+}
+
+proof fn same_entries(first: Sides, second: Sides) {
+  require first == second and first.keys() == second.keys()
+  claim first.entry_list() == second.entry_list()
+
+  prove every i, entry in first.entry_list() { entry == second.entry_list()[i] }
+}
