@@ -7,6 +7,9 @@ import ./state { State }
 
 // These take the new value and don't toggle, since the screen may be out of date.
 export mutation set_mine(edit db: State, edit tx: Tx, id: Text, is_coming: Bool) {
+  claim succeeds == ((old db).games.row(id) is some(was) and is_open_for_ticks(was, tx.now))
+  claim if succeeds { only_sets_tick(old db, db, id, tx.user_id, is_coming) }
+
   var saved = access.game_for(db, tx, id, :tick)
   saved.set_coming(tx.user_id, is_coming)
   db.games.put(id, saved)
@@ -21,6 +24,8 @@ export mutation set_for(
   player_id: Text,
   is_coming: Bool,
 ) {
+  claim if succeeds { only_sets_tick(old db, db, id, player_id, is_coming) }
+
   var saved = access.game_for(db, tx, id, :tick_others)
   if is_coming { players.check_in_group(db, player_id) }
   saved.set_coming(player_id, is_coming)
@@ -44,4 +49,23 @@ pub fn untick_from_future_games(edit db: State, player_id: Str, now: Moment) {
 spec fn differs_only_in_ticks(before: Game?, after: Game?) -> Bool {
   (some(was), some(now)) = (before, after) else return before is none and after is none
   identical(now, Game { ..was, coming: now.coming })
+}
+
+spec fn is_open_for_ticks(saved: Game, now: Moment) -> Bool {
+  not saved.is_called_off and saved.agreed is none and now < saved.kickoff + 3h
+}
+
+spec fn only_sets_tick(
+  before: State,
+  after: State,
+  id: Str,
+  player_id: Str,
+  is_coming: Bool,
+) -> Bool {
+  (some(was), some(now)) = (before.games.row(id), after.games.row(id)) else return false
+  after.games.differs_only_at(before.games, id)
+    and differs_only_in_ticks(was, now)
+    and every other: Text {
+      now.coming.has(other) == if other == player_id { is_coming } else { was.coming.has(other) }
+    }
 }

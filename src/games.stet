@@ -67,6 +67,12 @@ export query one(user: User, db: State, now: Now, id: Text) -> ShownGame {
 }
 
 fn shown(db: State, user: User, now: Moment, id: Str, saved: Game) -> ShownGame {
+  // The page gets the sides as they were published, whoever has ticked or unticked since.
+  claim every player_id: Text {
+    result.orange.any(it => it.id == player_id) == (saved.sides.get(player_id) == :orange)
+      and result.blue.any(it => it.id == player_id) == (saved.sides.get(player_id) == :blue)
+  }
+
   ShownGame {
     id,
     fixture: saved.fixture,

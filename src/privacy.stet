@@ -1,5 +1,5 @@
-// Proves that a friend request makes no difference to what anyone else is sent. Nothing calls this.
-import server/backend { Now, Staff, User }
+// Proves what a friend request makes no difference to, by comparing two runs. Nothing calls this.
+import server/backend { User }
 import ../share/football { Sides }
 import ./dealing
 import ./friends

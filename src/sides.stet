@@ -147,5 +147,7 @@ pub fn proposal_of(db: State, saved: Game, sides: Sides) -> Proposal {
 
 // A team is in alphabetical order, so that its order says nothing of who came as a pair.
 pub fn team(db: State, sides: Sides, side: Side) -> List<Person> {
+  claim every id: Text { result.any(it => it.id == id) == (sides.get(id) == side) }
+
   players.by_name(db, sides.keys().filter(id => sides[id] == side))
 }

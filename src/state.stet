@@ -86,10 +86,11 @@ pub State is saved_state.Stored {
     // A new table won't compile until it's listed here, as a reminder to give it rules.
     State { players: _, games: _, requests: _ } = after
 
-    tx.guard_rule(
+    kept_profiles = tx.keeps_rule(
       "only an organizer can change another player",
       rules.only_own_profile(before, after, tx),
     )
+    proved require kept_profiles
 
     kept_plans =
       tx.keeps_rule("only an organizer plans a game", rules.only_organizers_plan(before, after, tx))
