@@ -1,15 +1,20 @@
-import calls { Seen }
+import calls { Edit, Seen }
 import time
 import server/access_test { Customer }
-import server/scenarios { TestClient, anonymous, wait }
+import server/scenarios { TestClient, anonymous, checkpoint, wait }
 import server/two_worlds
-import ./account { joined, signed_in }
+import ../share/football { Score }
+import ./account { joined, mailed_code, signed_in }
 import ./friends
 import ./game { Fixture }
 import ./main { play }
 import ./people { invited }
-import ./scenes { Group, gather, plan, thursday }
+import ./reset
+import ./scenes { Group, fixture_on, gather, plan, thursday, until_kickoff }
+import ./schedule { Series }
 import ./scores
+import ./sides { DealKind }
+import ./attendance
 
 // This fails if a user can see or change what's another's, or use what's only for staff. It finds
 // each export by itself. What the whole group is meant to share is listed here.
@@ -38,6 +43,10 @@ test "only organizers can tell what a player's email address is" with scenarios 
       () => admin.post_call(Server.people.invite("Ann", "ann@example.com", :player)),
       () => admin.post_call(Server.people.invite("Ann", "amy@example.com", :player)),
     )
+    var group = gather(["cy", "di"])
+    group.clients["bo"] = bo
+    group.tick("bo", true)
+    try_everything_else(group, :afresh, [bo, anonymous()])
   })
 }
 
@@ -51,14 +60,75 @@ test "nobody can tell that Ann has named Bo, not even Bo or whoever deals" with 
       outsiders: [group.client("bo"), group.organizer, anonymous()],
       () => ann.post_call(naming),
     )
+    try_everything_else(group, :afresh, [group.client("bo"), anonymous()])
+  })
+}
+
+test "nobody can tell whether Ann has named Bo or Cy" with scenarios {
+  set_time_limit(5m)
+  two_worlds.run(play, worlds => {
+    group = gather(["ann", "bo", "cy", "di"])
+    (ann, bo) = (group.client("ann"), group.client("bo"))
+    (bo_id, cy_id) = (group.id_of("bo"), group.id_of("cy"))
+    bo.send(Server.friends.name(cy_id))
+    _ = worlds.secretly_either(
+      owner: ann,
+      outsiders: [bo, group.organizer],
+      () => ann.post_call(Server.friends.name(bo_id)),
+      () => ann.post_call(Server.friends.name(cy_id)),
+    )
+    try_everything_else(group, :afresh, [bo])
+  })
+}
+
+test "once the sides are out, nobody can tell which side a latecomer's friend is on"
+    with scenarios {
+  set_time_limit(5m)
+  two_worlds.run(play, worlds => {
+    group = gather(["ann", "bo", "cy", "di"])
+    group.tick("ann", false)
+    group.befriend("cy", "di")
     group.publish(:afresh)
+    group.tick("ann", true)
+    group.tick("di", false)
+    (ann, bo_id, di_id) = (group.client("ann"), group.id_of("bo"), group.id_of("di"))
+    _ = worlds.secretly_either(
+      owner: ann,
+      outsiders: [group.client("bo"), group.organizer],
+      () => ann.post_call(Server.friends.name(bo_id)),
+      () => ann.post_call(Server.friends.name(di_id)),
+    )
+    try_everything_else(group, :latecomers, [group.client("bo")])
+  })
+}
+
+test "Bo can't tell that Ann has named him back once they have sides, even as latecomers are added"
+    with scenarios {
+  set_time_limit(5m)
+  two_worlds.run(play, worlds => {
+    group = gather(["ann", "bo", "cy", "di"])
+    group.tick("di", false)
+    group.befriend("bo", "cy")
+    group.publish(:afresh)
+    (ann, bo, naming) =
+      (group.client("ann"), group.client("bo"), Server.friends.name(group.id_of("bo")))
+    bo.send(Server.friends.name(group.id_of("ann")))
+    _ = worlds.secretly(owner: ann, outsiders: [bo], () => ann.post_call(naming))
+    group.tick("di", true)
+    try_everything_else(group, :latecomers, [bo])
   })
 }
 
 test "Bo can't tell whether Ann has named him back, before the sides are out" with scenarios {
   set_time_limit(5m)
   two_worlds.run(play, worlds => {
+    // This week's game has begun, so that they can give scores. Next week's has no sides yet.
     group = gather(["ann", "bo", "cy"])
+    group.publish(:afresh)
+    wait(until_kickoff)
+    var next_week = copy group
+    next_week.plan_next("2027-03-11")
+
     (ann, bo, naming) =
       (group.client("ann"), group.client("bo"), Server.friends.name(group.id_of("bo")))
     bo.send(Server.friends.name(group.id_of("ann")))
@@ -67,7 +137,52 @@ test "Bo can't tell whether Ann has named him back, before the sides are out" wi
       outsiders: [bo, group.client("cy")],
       () => ann.post_call(naming),
     )
+    try_scoring(group, [bo, group.client("cy")])
+    try_resetting(bo)
   })
+}
+
+// two_worlds can't make up the calls below, since their arguments have to agree with saved data.
+// The others try each one before whoever may make it, so that their refusals are compared too.
+fn try_everything_else(group: Group, kind: DealKind, others: [TestClient]) {
+  try_scheduling(group.organizer, others)
+  publishing = Server.sides.publish(group.game_id, kind, Seen.of(group.proposal(kind)))
+  for client in others { _ = client.post_call(publishing) }
+  group.organizer.send(publishing)
+
+  wait(until_kickoff)
+  try_scoring(group, others)
+  try_scoring(group, [group.organizer])
+  try_resetting(others[0])
+}
+
+fn try_scheduling(organizer: TestClient, others: [TestClient]) {
+  fixture = fixture_on("2027-03-11")
+  id = plan(organizer, fixture)
+  for client in others + [copy organizer] {
+    _ = client.post_call(Server.schedule.add(Series { first: fixture }))
+    _ = client.post_call(Server.schedule.change(id, Edit.of(fixture, fixture)))
+    _ = client.post_call(Server.schedule.call_off(id, Seen.of(fixture)))
+    _ = client.post_call(Server.schedule.put_back_on(id))
+    _ = client.post_call(Server.schedule.delete(id, Seen.of(fixture)))
+  }
+}
+
+fn try_scoring(group: Group, clients: [TestClient]) {
+  for client in clients {
+    seen = Seen.of(group.seen_by("bo").scoresheet)
+    _ = client.post_call(Server.scores.give(group.game_id, seen, Score { orange: 1, blue: 0 }))
+    _ = client.post_call(
+      Server.scores.withdraw(group.game_id, Seen.of(group.seen_by("bo").scoresheet))
+    )
+  }
+}
+
+// This is for a spare account, since a new password signs its owner out.
+fn try_resetting(client: TestClient) {
+  (_, since) = (joined("spare"), checkpoint())
+  client.send(Server.reset.send_link("spare@example.com"))
+  client.send(Server.reset.set_password(mailed_code("spare", since), "another-password"))
 }
 
 // List what a lower role may use after `except`, so that a route that's added later is refused too.
@@ -84,7 +199,14 @@ fn set_up_users(name: Str) -> Customer {
   ((clerk, _), (leaver, leaver_id)) =
     (invited("clerk-{name}", :organizer), invited("left-{name}", :organizer))
   _ = plan(admin, Fixture { ..thursday(), place: "Pitch {name}" })
-  report_a_game(admin, [copy user, copy clerk, copy leaver])
+  clients = [copy user, copy clerk, copy leaver]
+  report_a_game(admin, clients)
+
+  // These have no score, so one can be dealt again, and the other has a latecomer to add.
+  _ = deal_a_game(admin, clients, Fixture { ..thursday(), place: "Park {name}" })
+  late = deal_a_game(admin, clients, Fixture { ..thursday(), place: "Yard {name}" })
+  admin.send(Server.attendance.set_mine(late.game_id, true))
+  _ = late.proposal(:latecomers)
   Customer {
     people: [user],
     staff: [copy admin, copy clerk],  // They may see every user's data.
@@ -96,6 +218,17 @@ fn set_up_users(name: Str) -> Customer {
   }
 }
 
+fn deal_a_game(organizer: TestClient, clients: [TestClient], fixture: Fixture) -> Group {
+  var group = Group { game_id: plan(organizer, fixture), organizer }
+  for i, name in ["ann", "bo", "cy"] {
+    group.clients[name] = clients[i]
+    group.tick(name, true)
+  }
+
+  group.publish(:afresh)
+  group
+}
+
 // Plays a game at once, and leaves the first player's score waiting to be confirmed.
 fn report_a_game(organizer: TestClient, clients: [TestClient]) {
   soon_in_leipzig = Clock.now() + 1h + 10s
@@ -105,13 +238,7 @@ fn report_a_game(organizer: TestClient, clients: [TestClient]) {
     place: "Rabet",
   }
 
-  var group = Group { game_id: plan(organizer, fixture), organizer }
-  for i, name in ["ann", "bo", "cy"] {
-    group.clients[name] = clients[i]
-    group.tick(name, true)
-  }
-
-  group.publish(:afresh)
+  group = deal_a_game(organizer, clients, fixture)
   wait(10s)
   group.give("ann", 1, 0)
   clients[0].send(Server.scores.withdraw(group.game_id, Seen.of(group.seen_by("ann").scoresheet)))

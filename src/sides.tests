@@ -1,8 +1,10 @@
 import test_tabs { css }
 import server/scenarios { becomes_true, kill, start, wait }
 import ./account { joined }
+import ./attendance
 import ./friends
 import ./main { play }
+import ./people { invited }
 import ./scenes { gather, kick_off, names, thursday }
 import ./schedule
 
@@ -94,6 +96,24 @@ test "only an organizer deals, and only when there's something to deal" {
     group.tick("cy", false)
     expect group.publish(:afresh) fails e
       and e.message == "It takes at least three players to deal sides."
+  })
+}
+
+test "neither a player nor an organizer who has been disabled can preview or publish any deal" {
+  play(() => {
+    (group, kind) = (gather(["ann", "bo", "cy"]), each(DealKind.afresh, DealKind.latecomers))
+    group.publish(:afresh)
+    (former, former_id) = invited("olga", :organizer)
+    group.organizer.send(Server.people.set_disabled(former_id, true))
+    group.organizer.send(Server.attendance.set_mine(group.game_id, true))
+
+    previewing = Server.sides.proposal(group.game_id, kind)
+    publishing = Server.sides.publish(group.game_id, kind, Seen.of(group.proposal(kind)))
+    expect group.client("ann").send(previewing) fails e and e.kind is :forbidden
+    expect group.client("ann").send(publishing) fails e and e.kind is :forbidden
+    expect former.send(previewing) fails e and e.kind is :signed_out
+    expect former.send(publishing) fails e and e.kind is :signed_out
+    group.organizer.send(publishing)
   })
 }
 
