@@ -206,7 +206,7 @@ fn set_up_users(name: Str) -> Customer {
   _ = deal_a_game(admin, clients, Fixture { ..thursday(), place: "Park {name}" })
   late = deal_a_game(admin, clients, Fixture { ..thursday(), place: "Yard {name}" })
   admin.send(Server.attendance.set_mine(late.game_id, true))
-  _ = late.proposal(:latecomers)
+  late.publish(:latecomers)
   Customer {
     people: [user],
     staff: [copy admin, copy clerk],  // They may see every user's data.

@@ -1,12 +1,17 @@
+import tasks
 import test_tabs { css }
+import time
 import server/scenarios { becomes_true, kill, start, wait }
+import ../share/football { Score }
 import ./account { joined }
 import ./attendance
 import ./friends
+import ./game { Agreed }
 import ./main { play }
 import ./people { invited }
 import ./scenes { gather, kick_off, names, thursday }
 import ./schedule
+import ./scores
 
 with scenarios
 
@@ -115,6 +120,49 @@ test "neither a player nor an organizer who has been disabled can preview or pub
     expect former.send(publishing) fails e and e.kind is :signed_out
     group.organizer.send(publishing)
   })
+}
+
+test "of a new deal and a score that are sent at once, exactly one is saved" {
+  play(() => {
+    group = kick_off()
+    group.tick("di", false)
+    sheet = group.seen_by("ann").scoresheet
+    publishing = Server.sides.publish(group.game_id, :afresh, Seen.of(group.proposal(:afresh)))
+    scoring = Server.scores.give(group.game_id, Seen.of(sheet), group.score(1, 0))
+    organizers_turn = each(0, 1)
+    replies = simulate(only: [], () => tasks.map_index(2, turn => {
+      if turn == organizers_turn {
+        group.organizer.post_call(publishing)
+      } else {
+        group.client("ann").post_call(scoring)
+      }
+    }))
+
+    after = group.seen_by("ann").scoresheet
+    if after.reported is none {
+      expect after.sides.size == 3 and replies[1 - organizers_turn].contains("have just changed")
+    } else {
+      expect after.sides == sheet.sides and replies[organizers_turn].contains("has a score")
+    }
+  })
+}
+
+// Ann plays Bo, this many days after the first game.
+fn duel(day: Int, score: Score?) -> Game {
+  kickoff = Moment.epoch() + 24h * day
+  var saved = Game { fixture: thursday(), kickoff }
+  saved.fixture.day = time.date(kickoff)
+  (saved.sides["ann"], saved.sides["bo"]) = (Side.orange, Side.blue)
+  saved.agreed =
+    score.map(it => Agreed { score: it, reporter_id: "ann", confirmer_id: "bo", final_at: kickoff })
+  saved
+}
+
+test "a deal counts every earlier result, from any season, and no later one" {
+  (win, draw) = (Score { orange: 1, blue: 0 }, Score { orange: 1, blue: 1 })
+  db = state.with_games([duel(0, win), duel(800, draw), duel(801, none), duel(803, win)])
+  rated = facts(db, duel(802, none), :afresh).ratings
+  expect ["ann", "bo", "new"].map(id => rated.for_player(id)) == [200, 50, 125]
 }
 
 // ## Through the page

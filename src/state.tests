@@ -6,6 +6,12 @@ import ./scenes { thursday }
 
 const kickoff = Moment.epoch() + 100h
 
+pub fn with_games(games: [Game]) -> State {
+  var sample = State {}
+  for i, saved in games { sample.games.put("{i}", saved) }
+  sample
+}
+
 // There's one game, whose id is "game". Ann, Bo and Cy are coming.
 fn planned() -> State {
   var sample = State {}
