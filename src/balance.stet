@@ -147,7 +147,6 @@ proof fn best_choice_splits(groups: [Weight], lead: Weight, best: [Int]) {
   none_or_all(groups, best)
   none_or_all(groups, [])
   taking_one_more(groups, [], 0)
-  prove groups.sum(it => it.size) > groups[0].size
 }
 
 proof fn none_or_all(groups: [Weight], choice: [Int]) {

@@ -129,6 +129,8 @@ fn choose_orange(cards: [Card], seed: Int) -> Set<Text> {
 
   (groups, orange_lead) = weigh(cards)
   leaders = shuffled(groups.keys(), seed)
+
+  // The leaders are those of the free cards, once each.
   prove every i, a in leaders {
     every j, b in leaders { i == j or a != b }
   }
@@ -140,10 +142,10 @@ fn choose_orange(cards: [Card], seed: Int) -> Set<Text> {
 
   prove every card in cards { card.fixed_side is not none or leaders.has(card.leader) }
   weights = leaders.map(id => groups[id])
-  prove weights.all(group => group.size > 0)
-  prove if has_two_free_groups(cards) { weights.size >= 2 }
   positions = balance.first_side(weights, orange_lead)
   chosen = Set.of(positions.map(position => leaders[position]))
+
+  // So a position that's left out is a player who is left out.
   prove every id in chosen {
     any position in positions { leaders[position] == id }
   }

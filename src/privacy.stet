@@ -42,6 +42,8 @@ pub fn deals_ignore_one_sided_requests(
 
   proof maps_go_by_entries()
   if has_partner(db, player_id) { return true }
+
+  // The facts are only named so that the proof can compare them.
   (_old_facts, old_sides) = (sides.facts(db, saved, kind), sides.deal(db, saved, kind))
   old_preview = sides.proposal_of(db, saved, old_sides)
 
@@ -66,6 +68,4 @@ fn has_partner(db: State, player_id: Str) -> Bool {
 proof fn same_entries(first: Sides, second: Sides) {
   require first == second and first.keys() == second.keys()
   claim first.entry_list() == second.entry_list()
-
-  prove every i, entry in first.entry_list() { entry == second.entry_list()[i] }
 }

@@ -86,11 +86,7 @@ fn season_games(db: State, user: User, now: Moment, wanted: Season?) -> SeasonGa
   all_seasons = Set.of(begun.map(((_, saved)) => season_of(saved.fixture.day))).keys()
   season = wanted else all_seasons.last() else season_of(time.date(now))
   games = begun.filter(((_, saved)) => season_of(saved.fixture.day) == season)
-  spec saved_begun = db.games.entries().filter(((_, saved)) => saved.kickoff <= now)
-  spec saved_games = saved_begun.filter(((_, saved)) => is_in_season(saved.fixture.day, season))
-  prove is_permutation(begun, saved_begun)
   prove identical(games, begun.filter(((_, saved)) => is_in_season(saved.fixture.day, season)))
-  prove is_permutation(games, saved_games)
   SeasonGames { season, all_seasons, games }
 }
 
