@@ -21,7 +21,7 @@ The sides:
 - When sides are published, everyone coming is on exactly one, and neither is empty.
 - Nobody is put on a side unless they're coming.
 - Two players who named each other are never dealt to opposite sides.
-- A request that isn't mutual makes no difference to anything. Nor does one make any to a deal if its player isn't in that deal.
+- A request that isn't mutual makes no difference to anything. A mutual one only affects a deal that both players are in.
 - Ticking or unticking never changes published sides.
 - The sides can't change while the game has a score, confirmed or not.
 
@@ -29,17 +29,19 @@ The results:
 - Nobody enters a score before kickoff, for a game that they're not in, or in someone else's name.
 - A score counts only once a player from each side has given it, and so does a correction.
 - Everyone on a published side earns its result, whatever their tick says now, and nobody else does.
+- Only whoever gave a score, or an organizer, can withdraw it.
+- A result is final a week after it's first confirmed.
 - A game that has a result is never called off or deleted.
 
 ## Other rules
-- Times are Leipzig's. A game can't be scheduled in the past, or over a year ahead.
+- Times are Leipzig's. A game can't be scheduled in the past, or over a year ahead. Once its sides are published, it can be called off but not deleted.
 - You can change your tick until three hours after kickoff, or until the game has a result. An organizer can at any time.
 - A friend request lasts from week to week until you change it, so it also holds when an organizer ticks you.
 - A win earns 3 points, a draw 1 and a loss 0. The standings go by points and then goal difference, and players who are level on both share a place.
 - A deal first makes the sides as equal in number as it can, and then their total points per game, so a side that's a player short gets stronger players.
 - A deal takes three players, and nobody can be moved by hand. Dealing again leaves out whoever has unticked, and adding latecomers doesn't.
 - A deal counts every earlier result, from any season. Someone with none counts as the group's average.
-- A newer score takes the place of one that isn't confirmed yet. Whoever gave that one, or an organizer, can also withdraw it.
-- A result can be corrected for a week after it's first confirmed. It stands until both sides agree on the new score.
+- A newer score takes the place of one that isn't confirmed yet.
+- Until it's final, a result can be corrected. It stands until both sides agree on the new score, and anyone on a side can turn the correction down.
 - No two players have the same name, so that nobody names the wrong friend. Whoever joins with a name that's taken gets a number after it, and can change it.
 - Someone who is disabled is unticked from the games that haven't begun, and keeps their points.

@@ -16,24 +16,36 @@ Open http://127.0.0.1:8081, sign in, and plan some games. The server also starts
     stet accept         # records the saved types, after they change
 
 ## What's proved
-No call to the server can break these rules (src/rules.stet):
-- Only an organizer changes the schedule or publishes sides. Only you or an organizer can change your tick, and only you can change your friend request.
-- When sides are published, everyone coming is on exactly one, and nobody is given a side unless they're coming. A tick never changes the sides.
-- Two players who have named each other are never dealt apart. If they only did so once they were on opposite sides, they may stay there. That a full deal then brings them together is only tested, and so is saving and looking up a request.
-- Only a player on a side gives a score, in their own name, and after kickoff. A result is made or changed only when a player from the other side confirms that score, and it's never removed.
+No call to the server can break these rules (src/rules.stet), which are also checked on every save:
+- Only an organizer changes the schedule or publishes sides. Only you or an organizer can change your tick or your profile, and only you can change your friend request.
+- Whenever the sides change, everyone coming is on exactly one, and neither is empty. Nobody else is on one, and no two players who have named each other are apart. The one exception is when latecomers are added: everyone who had a side then keeps it, even if they've since unticked or made a friend of an opponent.
+- A tick never changes the sides.
+- Only a player on a side gives a score, in their own name, and after kickoff. Only they or an organizer can withdraw it, though anyone on a side can replace it, or turn down a correction.
+- A result is made or changed only when a player from the other side confirms that score, and it's saved under those two players. It's never removed, and it's final a week after it was first confirmed.
 - While a game has a score, its sides and its time can't change, and it can't be called off or deleted.
 
-Two more things are proved:
-- For any list of games, a player gets 3 points for each win of their published side and 1 for each draw, whatever their ticks say (src/tally.stet). Choosing a season's games, goal difference and the order of the table are only tested.
-- Friend requests are read only by the function that shows you your own, by the deal and by the rules (src/main.stet).
+These calls do their jobs:
+- **Publishing** saves such sides, and a full deal makes no exception. It's accepted from an organizer who has seen the current deal, if the game is on and has no score, and three are coming or a latecomer is waiting (src/sides.stet).
+- **Your own tick, request or score** is accepted whenever the rules allow it, and saved as you gave it.
+- **The standings** that the page is sent have one row for each player with a result, and no others. They count all the games from 1 July to 30 June that have kicked off, by the published sides and whatever the ticks say. Each row has the right name, games, wins, draws, losses, points, goal difference and place, and they're in order of place (src/standings.stet).
+- **The balancing** finds the most even way to share out the groups that it's given (src/balance.stet).
 
-That neither side is empty, and that players change only their own profiles, is checked on every save.
+Friend requests are kept secret (src/main.stet, src/privacy.stet):
+- They're read only by the query that shows you your own, by the deal that an organizer previews or publishes, and by the rules. What you're shown of yours doesn't depend on anyone else's.
+- A one-sided request makes no difference to any deal or preview. Nor does any request affect a deal that its player isn't in. The sides and the preview can still hint at mutual friends who both play.
+
+### Where the proofs stop
+- They cover the server's calls that don't panic, and not the page. They trust Stet's store, and that signing in found the right person and role.
+- That adding latecomers leaves neither side empty, and that a result's two players are on opposite sides, holds for data that this code has saved from the start. Data from elsewhere isn't checked when it's loaded.
+- They say nothing of how long a reply takes, and nor do the tests.
 
 ## What's only tested
-- That a deal is the most even one possible, by comparing it with every split of up to eight players, and that a one-sided request doesn't affect it.
-- That nobody else can tell that you've made a one-sided request, and that players can't tell that one is mutual before the sides are out. The sides themselves can hint at mutual friends.
-- The ratings, the deadlines, and who may see what.
-- That calls which should work do, along with everything on the page. The tests include screens that are out of date, races, lost replies and restarts.
+- The ratings, and adding them up for the balancing. That the whole deal is the most even one is tested against every split of up to eight players, including some who have dropped out.
+- That no reply or refusal gives away a request or an email address, by playing scenes twice with a different secret (src/access.tests).
+- Who may see what else, and who may invite people, disable them or give roles.
+- Which season is shown first, points per game, the last five results, and the place and the list of games on a player's page.
+- The limits on scheduling, and that the other calls which should work do.
+- Everything on the page. The tests include screens that are out of date, races, lost replies and restarts.
 
 ## Finding your way
 - src/ is the server. Start with game.stet and state.stet for the data, access.stet for who may do what, and dealing.stet for the sides.
