@@ -29,9 +29,9 @@ pub fn mine_ignores_others(
   proof_only(identical(before, after))
 }
 
-// Making, changing or clearing a request that isn't returned changes no deal, even in its order.
+// Making, changing or clearing a request that doesn't bind changes no deal, even in its order.
 // Nor does it change the preview that an organizer is sent, which publishing compares.
-pub fn deals_ignore_one_sided_requests(
+pub fn deals_ignore_unbound_requests(
   edit db: State,
   saved: Game,
   kind: DealKind,
@@ -41,14 +41,14 @@ pub fn deals_ignore_one_sided_requests(
   claim result
 
   proof maps_go_by_entries()
-  if has_partner(db, player_id) { return true }
+  if is_bound(db, saved, kind, player_id) { return true }
 
   // The facts are only named so that the proof can compare them.
   (_old_facts, old_sides) = (sides.facts(db, saved, kind), sides.deal(db, saved, kind))
   old_preview = sides.proposal_of(db, saved, old_sides)
 
   db.set_request(player_id, friend)
-  if has_partner(db, player_id) { return true }
+  if is_bound(db, saved, kind, player_id) { return true }
   (_new_facts, new_sides) = (sides.facts(db, saved, kind), sides.deal(db, saved, kind))
   prove identical(_old_facts.ratings, _new_facts.ratings)
   proof dealing.only_mutual_requests_count(_old_facts, _new_facts)
@@ -61,8 +61,16 @@ pub fn deals_ignore_one_sided_requests(
     and sides.proposal_of(db, saved, new_sides) == old_preview
 }
 
-fn has_partner(db: State, player_id: Str) -> Bool {
-  db.friend_named_by(player_id) is some(friend) and db.friend_named_by(friend) == player_id
+// A request binds if it's mutual, and both players are in the deal.
+fn is_bound(db: State, saved: Game, kind: DealKind, player_id: Str) -> Bool {
+  db.friend_named_by(player_id) is some(friend)
+    and db.friend_named_by(friend) == player_id
+    and is_in_deal(saved, kind, player_id)
+    and is_in_deal(saved, kind, friend)
+}
+
+fn is_in_deal(saved: Game, kind: DealKind, id: Str) -> Bool {
+  saved.coming.has(id) or (kind is :latecomers and saved.sides.has(id))
 }
 
 proof fn same_entries(first: Sides, second: Sides) {
