@@ -27,6 +27,19 @@ test "a result goes to the published sides, whatever the ticks say later" {
   })
 }
 
+test "a game that has been played isn't dealt again, so a loser who unticks still gets the result" {
+  play(() => {
+    group = kick_off()
+    wait(2h)
+    group.tick("cy", false)
+    wait(1h)
+    expect group.publish(:afresh) fails e and e.message == "This game is over."
+
+    group.finish(2, 0)
+    expect points(group) == ["ann 3", "bo 3", "cy 0", "di 0"]
+  })
+}
+
 test "a correction moves the points" {
   play(() => {
     group = kick_off()
