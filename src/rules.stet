@@ -99,6 +99,15 @@ pub fn friends_are_together(before: State, after: State) -> Bool {
   })
 }
 
+// A game may wait days for its score, and its result still has to go to those who played.
+pub fn played_sides_stand(before: State, after: State, tx: Tx) -> Bool {
+  after.games.all_changes(before.games, (_, old_game, new_game) => {
+    was = old_game else return true
+    if was.sides.is_empty() or tx.now < was.kickoff + 3h { return true }
+    new_game is some(now) and only_adds_latecomers(was, now)
+  })
+}
+
 // ## The results
 
 pub fn scored_games_are_fixed(before: State, after: State) -> Bool {

@@ -130,6 +130,12 @@ pub State is saved_state.Stored {
     )
     proved require kept_friends
 
+    kept_played = tx.keeps_rule(
+      "once a game is over, everyone keeps their side",
+      rules.played_sides_stand(before, after, tx),
+    )
+    proved require kept_played
+
     // Adding latecomers relies on the sides that were saved before.
     has_two_sides = rules.no_side_is_empty(before, after)
     tx.guard_rule("neither side is empty", has_two_sides)

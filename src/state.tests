@@ -156,6 +156,20 @@ test "opponents who name each other stay apart when latecomers are added, but no
     == "mutual friends are never dealt apart"
 }
 
+test "once a game is over, everyone keeps their side" {
+  (rule, over) = ("once a game is over, everyone keeps their side", kickoff + 3h)
+  before = published_and(it => it.set_coming("di", true))
+  dealt_again = split(["ann", "di"], ["bo", "cy"])
+  expect broken_in_game(before, "olga", over - 1ms, it => { it.sides = dealt_again }) is none
+  expect broken_in_game(before, "olga", over, it => { it.sides = dealt_again }) == rule
+  expect broken(before, "olga", over, db => db.games.remove("game")) == rule
+
+  // Whoever played without a side can still be given one.
+  expect broken_in_game(before, "olga", over, it => { it.sides["di"] = :blue }) is none
+  expect broken_in_game(planned(), "olga", over, it => { it.sides = split(["ann", "bo"], ["cy"]) })
+    is none
+}
+
 // ## The results
 
 const three_one = Score { orange: 3, blue: 1 }
