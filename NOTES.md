@@ -23,6 +23,7 @@ The sides:
 - Two players who named each other are never dealt to opposite sides.
 - A request that isn't mutual makes no difference to anything. A mutual one only affects a deal that both players are in.
 - Ticking or unticking never changes published sides.
+- Once a game is over, which is three hours after kickoff, everyone who has a side keeps it, unless the game is moved to a new time.
 - The sides can't change while the game has a score, confirmed or not.
 
 The results:

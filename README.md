@@ -20,12 +20,13 @@ No call to the server can break these rules (src/rules.stet), which are also che
 - Only an organizer changes the schedule or publishes sides. Only you or an organizer can change your tick or your profile, and only you can change your friend request.
 - Whenever the sides change, everyone coming is on exactly one, and neither is empty. Nobody else is on one, and no two players who have named each other are apart. The one exception is when latecomers are added: everyone who had a side then keeps it, even if they've since unticked or made a friend of an opponent.
 - A tick never changes the sides.
+- From three hours after kickoff, everyone who has a side keeps it. An organizer can still move a game that has no score to a new time, and then deal it again.
 - Only a player on a side gives a score, in their own name, and after kickoff. Only they or an organizer can withdraw it, though anyone on a side can replace it, or turn down a correction.
 - A result is made or changed only when a player from the other side confirms that score, and it's saved under those two players. It's never removed, and it's final a week after it was first confirmed.
 - While a game has a score, its sides and its time can't change, and it can't be called off or deleted.
 
 These calls do their jobs:
-- **Publishing** saves such sides, and a full deal makes no exception. It's accepted from an organizer who has seen the current deal, if the game is on and has no score, and three are coming or a latecomer is waiting (src/sides.stet).
+- **Publishing** saves such sides, and a full deal makes no exception. It's accepted from an organizer who has seen the current deal, if the game is on and has no score, and three are coming or a latecomer is waiting. Dealing again ends three hours after kickoff (src/sides.stet).
 - **Your own tick, request or score** is accepted whenever the rules allow it, and saved as you gave it.
 - **The standings** that the page is sent have one row for each player with a result, and no others. They count all the games from 1 July to 30 June that have kicked off, by the published sides and whatever the ticks say. Each row has the right name, games, wins, draws, losses, points, goal difference and place, and they're in order of place (src/standings.stet).
 - **The balancing** finds the most even way to share out the groups that it's given (src/balance.stet).

@@ -86,6 +86,8 @@ fn refusal(asker: Asker, saved: Game, action: Action) -> CallError? {
       calls.forbidden("Only an organizer can withdraw someone else's score.")
     :deal | :add_latecomers | :change | :call_off | :put_back_on | :delete if saved.has_score() =>
       calls.invalid("This game has a score, so it can't be changed.")
+    :deal if saved.is_over(asker.now) and not saved.sides.is_empty() =>
+      calls.invalid("This game is over.")
     // Two players might be mutual friends, and refusing only then would give that away.
     :deal if saved.coming.size < 3 =>
       calls.invalid("It takes at least three players to deal sides.")

@@ -33,7 +33,7 @@ export query proposal(staff: Staff, db: State, now: Now, id: Text, kind: DealKin
   claim succeeds
     == (staff.role >= Role.organizer.rank()
       and db.games.row(id) is some(it)
-      and is_ready_for(it, kind))
+      and is_ready_for(it, kind, now))
 
   // privacy.stet shows that no one-sided request affects this.
   claim if succeeds {
@@ -64,7 +64,7 @@ export mutation publish(
   // An organizer who has seen the current deal can publish it, whenever there's one to make.
   claim if (old db).games.row(id) is some(was)
       and tx.role >= Role.organizer.rank()
-      and is_ready_for(was, kind)
+      and is_ready_for(was, kind, tx.now)
       and seen.value == proposal_of(old db, was, deal(old db, was, kind)) {
     succeeds
   }
@@ -78,10 +78,10 @@ export mutation publish(
   db.games.put(id, Game { ..saved, sides })
 }
 
-spec fn is_ready_for(saved: Game, kind: DealKind) -> Bool {
+spec fn is_ready_for(saved: Game, kind: DealKind, now: Moment) -> Bool {
   if saved.is_called_off or saved.report is not none or saved.agreed is not none { return false }
   match kind {
-    :afresh => saved.coming.size >= 3
+    :afresh => saved.coming.size >= 3 and (saved.sides.is_empty() or now < saved.kickoff + 3h)
     :latecomers => not saved.sides.is_empty() and any id in saved.coming { not saved.sides.has(id) }
   }
 }

@@ -9,7 +9,7 @@ import ./friends
 import ./game { Agreed }
 import ./main { play }
 import ./people { invited }
-import ./scenes { gather, kick_off, names, thursday }
+import ./scenes { gather, kick_off, names, seen_by, thursday, until_kickoff }
 import ./schedule
 import ./scores
 
@@ -66,6 +66,20 @@ test "opponents who then name each other are brought together by the next deal" 
     expect group.seen_by("ann").my_side != group.seen_by("cy").my_side
     group.publish(:afresh)
     expect group.seen_by("ann").my_side == group.seen_by("cy").my_side
+  })
+}
+
+test "a game that's over can still get its first sides and its latecomers, but no new deal" {
+  play(() => {
+    group = gather(["ann", "bo", "cy"])
+    wait(until_kickoff + 24h)
+    group.publish(:afresh)
+    admin = group.organizer.send(Server.players.me())
+    group.organizer.send(Server.attendance.set_for(group.game_id, admin.id, true))
+    expect not seen_by(group.organizer, group.game_id).allowed.has(:deal)
+
+    group.publish(:latecomers)
+    expect seen_by(group.organizer, group.game_id).my_side is not none
   })
 }
 
