@@ -1,9 +1,10 @@
 import calls { Seen }
 import test_tabs { css, open_tab }
-import server/scenarios { anonymous }
+import server/scenarios { anonymous, wait }
 import ./account { join_by_form }
+import ./attendance
 import ./main { play }
-import ./scenes { fixture_on, gather, kick_off, plan, thursday }
+import ./scenes { fixture_on, gather, kick_off, plan, thursday, two_pairs, until_kickoff }
 import ./schedule
 
 with scenarios
@@ -42,6 +43,21 @@ test "the next game is the earliest that hasn't been called off" with test_tabs 
       "Thursday, Mar 4 6:00 PM · Rabet Called off",
       "Thursday, Mar 18 6:00 PM · Rabet I'm coming",
     ]
+  })
+}
+
+test "a game that's called off after its sides are out leaves nobody waiting" with test_tabs {
+  play(() => {
+    group = two_pairs()
+    group.publish(:afresh)
+    group.organizer.send(Server.attendance.set_mine(group.game_id, true))
+    group.organizer.send(Server.schedule.call_off(group.game_id, Seen.of(thursday())))
+    wait(until_kickoff + 24h)
+
+    tab = group.client("ann").open_tab("/")
+    expect not tab.is_visible("Thursday, Mar 4: your side still has to confirm the score.")
+    tab.click("Thursday, Mar 4")
+    expect tab.texts(css(".alert")) == ["This game has been called off."]
   })
 }
 

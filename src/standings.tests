@@ -1,8 +1,10 @@
+import calls { Seen }
 import test_tabs { css }
 import server/scenarios { becomes_true, kill, start, wait }
 import ./account { joined, signed_in }
 import ./main { play }
-import ./scenes { Group, kick_off }
+import ./scenes { Group, fixture_on, kick_off, plan }
+import ./schedule
 
 with scenarios
 
@@ -81,6 +83,18 @@ test "the table follows each player from side to side" with test_tabs {
     expect tab.texts(css(".stats dd")) == ["2", "4", "3", "1.33"]
     expect tab.texts(css(".outcome")) == ["Drawn", "Lost", "Won"]
     expect group.client("di").open_tab("/").texts(css(".stats dd")) == ["4", "0", "2", "0.00"]
+  })
+}
+
+test "a game that's called off doesn't open a new season" {
+  play(() => {
+    var group = kick_off()
+    group.finish(1, 0)
+    july = fixture_on("2027-07-01")
+    group.organizer.send(Server.schedule.call_off(plan(group.organizer, july), Seen.of(july)))
+    wait(24h * 120)
+    group.organizer = signed_in("admin")
+    expect points(group) == ["ann 3", "bo 3", "cy 0", "di 0"]
   })
 }
 
