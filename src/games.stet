@@ -38,6 +38,9 @@ pub data Overview {
 const recent_count = 5
 
 export query overview(user: User, db: State, now: Now) -> Overview {
+  // Nobody is asked for a score that would be refused.
+  claim succeeds and every it in result.needing_my_score { it.allowed.has(:give_score) }
+
   var found = Overview {}
   for (id, saved) in access.all_games(db, user).reversed() {
     if not saved.is_over(now) {
@@ -71,6 +74,11 @@ fn shown(db: State, user: User, now: Moment, id: Str, saved: Game) -> ShownGame 
   claim every player_id: Text {
     result.orange.any(it => it.id == player_id) == (saved.sides.get(player_id) == :orange)
       and result.blue.any(it => it.id == player_id) == (saved.sides.get(player_id) == :blue)
+  }
+
+  // Nobody is told to wait for a side that an organizer couldn't give them.
+  claim if not result.latecomers.is_empty() and not saved.has_score() {
+    access.allowed(Asker { id: "", is_organizer: true, now }, saved).has(:add_latecomers)
   }
 
   ShownGame {

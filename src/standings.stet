@@ -45,6 +45,9 @@ export query for_season(user: User, db: State, now: Now, season: Season?) -> Sta
   claim succeeds and is_table_of(result.rows, games_of(db, result.season, now))
   claim succeeds and every row in result.rows { db.players.row(row.id)?.profile.name == row.name }
 
+  // A season is offered once one of its games has gone ahead.
+  claim succeeds and every it: Season { result.seasons.has(it) == has_begun(db, it, now) }
+
   found = season_games(db, user, now, season)
   Standings { season: found.season, seasons: found.all_seasons, rows: ranked(db, found.games) }
 }
@@ -81,6 +84,7 @@ data SeasonGames { season: Season, all_seasons: List<Season>, games: List<(Text,
 fn season_games(db: State, user: User, now: Moment, wanted: Season?) -> SeasonGames {
   claim if wanted is some(season) { result.season == season }
   claim is_permutation(result.games.map(((_, saved)) => saved), games_of(db, result.season, now))
+  claim every it: Season { result.all_seasons.has(it) == has_begun(db, it, now) }
 
   begun = access.all_games(db, user).filter(((_, saved)) => saved.kickoff <= now)
   all_seasons = Set.of(begun.map(((_, saved)) => season_of(saved.fixture.day))).keys()
@@ -137,6 +141,12 @@ spec fn games_of(db: State, season: Int, now: Moment) -> [Game] {
     .filter(((_, saved)) => saved.kickoff <= now)
     .filter(((_, saved)) => is_in_season(saved.fixture.day, season))
     .map(((_, saved)) => saved)
+}
+
+spec fn has_begun(db: State, season: Int, now: Moment) -> Bool {
+  db.games.entries().any(((_, saved)) => {
+    saved.kickoff <= now and not saved.is_called_off and is_in_season(saved.fixture.day, season)
+  })
 }
 
 spec fn is_in_season(day: time.Date, season: Int) -> Bool {
