@@ -39,6 +39,7 @@ The results:
 - You can change your tick until three hours after kickoff, or until the game has a result. An organizer can at any time.
 - A friend request lasts from week to week until you change it, so it also holds when an organizer ticks you.
 - A win earns 3 points, a draw 1 and a loss 0. The standings go by points and then goal difference, and players who are level on both share a place.
+- The standings open on the latest season that has a game which has kicked off and wasn't called off.
 - A deal first makes the sides as equal in number as it can, and then their total points per game, so a side that's a player short gets stronger players.
 - A deal takes three players, and nobody can be moved by hand. Dealing again leaves out whoever has unticked, and adding latecomers doesn't.
 - A deal counts every earlier result, from any season. Someone with none counts as the group's average.

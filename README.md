@@ -29,6 +29,7 @@ These calls do their jobs:
 - **Publishing** saves such sides, and a full deal makes no exception. It's accepted from an organizer who has seen the current deal, if the game is on and has no score, and three are coming or a latecomer is waiting. Dealing again ends three hours after kickoff (src/sides.stet).
 - **Your own tick, request or score** is accepted whenever the rules allow it, and saved as you gave it.
 - **The standings** that the page is sent have one row for each player with a result, and no others. They count all the games from 1 July to 30 June that have kicked off, by the published sides and whatever the ticks say. Each row has the right name, games, wins, draws, losses, points, goal difference and place, and they're in order of place (src/standings.stet).
+- **A reminder** to give a score only goes to someone who may give one, and a latecomer is only told to wait if an organizer could add them (src/games.stet). That they do appear is only tested.
 - **The balancing** finds the most even way to share out the groups that it's given (src/balance.stet).
 
 Friend requests are kept secret (src/main.stet, src/privacy.stet):

@@ -45,9 +45,10 @@ pub fn Game.set_coming(edit self, player_id: Str, is_coming: Bool) {
   if is_coming { _ = @coming.add(player_id) } else { _ = @coming.swap_remove(player_id) }
 }
 
-// Those who have ticked since the sides were published.
+// Those who have ticked since the sides were published, for a game that's on.
 pub fn Game.latecomers(self) -> List<Text> {
-  if @sides.is_empty() { [] } else { @coming.keys().filter(id => not @sides.has(id)) }
+  if @is_called_off or @sides.is_empty() { return [] }
+  @coming.keys().filter(id => not @sides.has(id))
 }
 
 pub fn Game.give_score(edit self, player_id: Str, score: Score, now: Moment) {
@@ -80,7 +81,8 @@ pub fn Game.give_score(edit self, player_id: Str, score: Score, now: Moment) {
 
 // Whether it's the turn of this player's side to give a score.
 pub fn Game.awaits_score_from(self, player_id: Str, now: Moment) -> Bool {
-  if not @sides.has(player_id) or now < @kickoff or @is_final(now) { return false }
+  if @is_called_off or now < @kickoff or @is_final(now) { return false }
+  if not @sides.has(player_id) { return false }
   report = @report else return @agreed is none
   @are_opponents(report.player_id, player_id)
 }

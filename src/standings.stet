@@ -87,7 +87,13 @@ fn season_games(db: State, user: User, now: Moment, wanted: Season?) -> SeasonGa
   claim every it: Season { result.all_seasons.has(it) == has_begun(db, it, now) }
 
   begun = access.all_games(db, user).filter(((_, saved)) => saved.kickoff <= now)
-  all_seasons = Set.of(begun.map(((_, saved)) => season_of(saved.fixture.day))).keys()
+  held = begun.filter(((_, saved)) => not saved.is_called_off)
+  all_seasons = Set.of(held.map(((_, saved)) => season_of(saved.fixture.day))).keys()
+
+  // Each season that's listed comes from a saved game.
+  prove every (_, saved) in held { has_begun(db, season_of(saved.fixture.day), now) }
+  prove every it in all_seasons { has_begun(db, it, now) }
+
   season = wanted else all_seasons.last() else season_of(time.date(now))
   games = begun.filter(((_, saved)) => season_of(saved.fixture.day) == season)
   prove identical(games, begun.filter(((_, saved)) => is_in_season(saved.fixture.day, season)))
