@@ -115,6 +115,13 @@ test "the sides don't give away that a friend who is away has named you back" {
   expect deal.sides() == one_sided
 }
 
+test "the colors don't give away which of three players are friends" {
+  plain = List.filled_by(50, seed => rated([150, 150, 150], seed).sides())
+  var deal = rated([150, 150, 150], seed: each(0..4))
+  (deal.requests["0"], deal.requests["1"]) = ("1", "0")
+  expect plain.has(deal.sides())
+}
+
 test "a latecomer fills the gap that someone has left" {
   var deal = rated([100, 100, 100, 100])
   (short, full) = each((Side.orange, Side.blue), (Side.blue, Side.orange))

@@ -9,7 +9,8 @@ import ./friends
 import ./game { Agreed }
 import ./main { play }
 import ./people { invited }
-import ./scenes { gather, kick_off, names, seen_by, thursday, until_kickoff }
+import ./player { Name }
+import ./scenes { Group, gather, kick_off, names, seen_by, thursday, until_kickoff }
 import ./schedule
 import ./scores
 
@@ -158,6 +159,36 @@ test "of a new deal and a score that are sent at once, exactly one is saved" {
     } else {
       expect after.sides == sheet.sides and replies[organizers_turn].contains("has a score")
     }
+  })
+}
+
+// Ann and Bo have named each other, and are among 24 who are coming.
+fn crowd() -> Group {
+  group = gather(["ann", "bo"])
+  group.befriend("ann", "bo")
+  for i in 0..22 {
+    name = Name.of("guest{i}") else panic("that's a name")
+    group.organizer.send(Server.people.invite(name, "{name}@example.com", :player))
+  }
+
+  for person in group.organizer.send(Server.players.everyone()) {
+    is_coming = person.name != "Admin"
+    group.organizer.send(Server.attendance.set_for(group.game_id, person.id, is_coming))
+  }
+
+  group
+}
+
+test "Bo can't confirm that Ann has named him back by working out the deal for himself" {
+  play(() => {
+    group = crowd()
+    group.publish(:afresh)
+    shown = group.seen_by("bo")
+    kickoff = time.parse("2027-03-04T17:00:00Z") else panic("that's a time")
+    var guess = Deal { coming: Set.of(shown.coming.map(it => it.id)), seed: kickoff.ms() }
+    guess.requests[group.id_of("ann")] = group.id_of("bo")
+    guess.requests[group.id_of("bo")] = group.id_of("ann")
+    expect guess.sides() != shown.scoresheet.sides
   })
 }
 
