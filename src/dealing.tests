@@ -90,6 +90,25 @@ test "the request of someone who isn't playing changes nothing" (
   expect only_players.sides() == deal.sides()
 }
 
+test "unless friends make the sides less even, the same sides could be dealt with no requests" (
+  entrants: List<Entrant>,
+  seed: u8,
+) {
+  for deal in deals_of(entrants, seed) {
+    (sides, plain) = (deal.sides(), Deal { ..deal, requests: Map() })
+    if gaps(deal, sides) == gaps(plain, plain.sides()) { expect can_come_out_as(plain, sides) }
+  }
+}
+
+// A split of eight players that can come out does so for at least one seed in 140.
+fn can_come_out_as(deal: Deal, sides: Sides) -> Bool {
+  for seed in 0..3000 {
+    if (Deal { ..deal, seed }).sides() == sides { return true }
+  }
+
+  false
+}
+
 fn rated(ratings: [Int], seed: Int = 0) -> Deal {
   var deal = Deal { coming: Set(), seed }
   for i, rating in ratings {

@@ -179,6 +179,16 @@ fn crowd() -> Group {
   group
 }
 
+// If they did, a player could work out the deal, and test a guess at who are friends.
+test "two servers that show their players the same facts don't deal the same sides" {
+  var oranges = List<List<Text>>()
+  for _ in 0..2 {
+    play(() => { oranges.push(names(crowd().proposal(:afresh).orange)) })
+  }
+
+  expect oranges[0] != oranges[1]
+}
+
 test "Bo can't confirm that Ann has named him back by working out the deal for himself" {
   play(() => {
     group = crowd()
