@@ -43,6 +43,7 @@ Friend requests are kept secret (src/main.stet, src/privacy.stet):
 
 ## What's only tested
 - The ratings, and adding them up for the balancing. That the whole deal is the most even one is tested against every split of up to eight players, including some who have dropped out.
+- That a player can't work out a deal for themselves, since its shuffle depends on a secret that the server draws at its first start. Also that sides which are as even as they could be might have been dealt with no requests at all.
 - That no reply or refusal gives away a request or an email address, by playing scenes twice with a different secret (src/access.tests).
 - Who may see what else, and who may invite people, disable them or give roles.
 - Which season is shown first, points per game, the last five results, and the place and the list of games on a player's page.

@@ -198,6 +198,11 @@ fn set_up_users(name: Str) -> Customer {
   expect signed_out.post("/_calls/sign_out", "").status() == 204
   ((clerk, _), (leaver, leaver_id)) =
     (invited("clerk-{name}", :organizer), invited("left-{name}", :organizer))
+
+  // The test copies these calls. One that it made up might disable the leaver too early.
+  (_, spare_id) = invited("spare-{name}")
+  for is_disabled in [true, false] { admin.send(Server.people.set_disabled(spare_id, is_disabled)) }
+
   _ = plan(admin, Fixture { ..thursday(), place: "Pitch {name}" })
   clients = [copy user, copy clerk, copy leaver]
   report_a_game(admin, clients)

@@ -128,7 +128,8 @@ fn choose_orange(cards: [Card], seed: Int) -> Set<Text> {
   }
 
   (groups, orange_lead) = weigh(cards)
-  leaders = shuffled(groups.keys(), seed)
+  var rng = random.new(seed)
+  leaders = shuffled(groups.keys(), edit rng)
 
   // The leaders are those of the free cards, once each.
   prove every i, a in leaders {
@@ -142,7 +143,12 @@ fn choose_orange(cards: [Card], seed: Int) -> Set<Text> {
 
   prove every card in cards { card.fixed_side is not none or leaders.has(card.leader) }
   weights = leaders.map(id => groups[id])
-  positions = balance.first_side(weights, orange_lead)
+
+  // How the balancing breaks a tie depends on who came as a pair, so a toss hides which side it
+  // took first.
+  is_orange_first = rng.below(2) == 0
+  lead = if is_orange_first { orange_lead } else { Weight {}.minus(orange_lead) }
+  positions = balance.first_side(weights, lead)
   chosen = Set.of(positions.map(position => leaders[position]))
 
   // So a position that's left out is a player who is left out.
@@ -152,14 +158,14 @@ fn choose_orange(cards: [Card], seed: Int) -> Set<Text> {
 
   prove every position, id in leaders { chosen.has(id) == positions.has(position) }
   prove if not positions.is_empty() { chosen.has(leaders[positions[0]]) }
-  chosen
+  if is_orange_first { chosen } else { Set.of(leaders.filter(id => not chosen.has(id))) }
 }
 
 // Sorting first makes the deal the same whatever order people ticked in.
-fn shuffled(ids: [Text], seed: Int) -> List<Text> {
+fn shuffled(ids: [Text], edit rng: random.Rng) -> List<Text> {
   claim is_permutation(result, ids)
 
-  var order = ids.sorted(), rng = random.new(seed)
+  var order = ids.sorted()
   rng.shuffle(edit order)
   order
 }

@@ -34,6 +34,7 @@ claim never uses access.own_friend except [friends.mine]
 
 // A deal hints at mutual friends, so only an organizer's preview and publishing make one.
 claim never uses sides.deal except [sides.proposal, sides.publish]
+claim never uses state.State.seed_for except [sides.deal]
 
 fn main() {
   system.private_file_modes()  // so that this machine's other users can't read what it saves
@@ -45,6 +46,7 @@ fn main() {
     // After a deploy, a returning visitor then downloads only what has changed in the scripts.
     earlier_pages.remember(edit page, database.upload_folder().path)
     people.add_first_admin()
+    state.draw_shuffle_secret()
 
     // Up to four cores serve requests. They share what's provided above, and each has its own
     // copy of anything that's created inside this call (stet doc SERVICE.cores).

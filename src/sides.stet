@@ -123,7 +123,7 @@ pub fn facts(db: State, saved: Game, kind: DealKind) -> Deal {
     staying: if kind is :latecomers { saved.sides } else { Map() },
     requests: db.all_requests(),
     ratings: ratings_before(db, saved),
-    seed: saved.kickoff.ms(),
+    seed: db.seed_for(saved),
   }
 }
 

@@ -189,6 +189,17 @@ test "two servers that show their players the same facts don't deal the same sid
   expect oranges[0] != oranges[1]
 }
 
+test "a deal that an organizer has seen can still be published after a restart" {
+  play(() => {
+    group = crowd()
+    seen = Seen.of(group.proposal(:afresh))
+    kill()
+    start([])
+    group.organizer.send(Server.sides.publish(group.game_id, :afresh, seen))
+    expect group.seen_by("ann").orange == seen.value.orange
+  })
+}
+
 test "Bo can't confirm that Ann has named him back by working out the deal for himself" {
   play(() => {
     group = crowd()

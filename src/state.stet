@@ -2,6 +2,7 @@
 // synced to a log on disk before the reply is sent.
 import server/members
 import server/private_rows { Private }
+import server/rules as store_rules { no_caller }
 import server/saved_state
 import server/store
 import ./game { Game }
@@ -18,6 +19,10 @@ pub type State {
 
   // By player. If this were pub, any export could see who has made one, or compare it with a guess.
   requests: store.Table<Text, Private<FriendRequest>> = store.Table(),
+
+  // Anyone who knew this could work out a deal, and so test a guess at who are friends. It's 0
+  // until the server has started.
+  shuffle_secret: Int = 0,
 }
 
 pub State is store.Tables
@@ -53,6 +58,14 @@ pub fn State.set_request(edit self, player_id: Str, friend: Text?) {
   }
 }
 
+// It's kept from then on, so that a restart doesn't change the deal that an organizer has seen.
+pub fn draw_shuffle_secret() {
+  if database.state().shuffle_secret != 0 { return }
+  database.change(no_caller(), (db, _) => db.shuffle_secret = 1 + Random.below(Int.max_value()))
+}
+
+pub fn State.seed_for(self, saved: Game) -> Int { @shuffle_secret ^ saved.kickoff.ms() }
+
 // A new server starts out like this, and `State.rules` proves that every change keeps it so.
 spec fn State.is_valid(self) -> Bool {
   every id: Text {
@@ -84,7 +97,7 @@ pub State is saved_state.Stored {
   // rule.
   fn rules(before: State, after: State, edit tx: saved_state.Tx) {
     // A new table won't compile until it's listed here, as a reminder to give it rules.
-    State { players: _, games: _, requests: _ } = after
+    State { players: _, games: _, requests: _, shuffle_secret: _ } = after
 
     kept_profiles = tx.keeps_rule(
       "only an organizer can change another player",
