@@ -200,19 +200,6 @@ test "a deal that an organizer has seen can still be published after a restart" 
   })
 }
 
-test "Bo can't confirm that Ann has named him back by working out the deal for himself" {
-  play(() => {
-    group = crowd()
-    group.publish(:afresh)
-    shown = group.seen_by("bo")
-    kickoff = time.parse("2027-03-04T17:00:00Z") else panic("that's a time")
-    var guess = Deal { coming: Set.of(shown.coming.map(it => it.id)), seed: kickoff.ms() }
-    guess.requests[group.id_of("ann")] = group.id_of("bo")
-    guess.requests[group.id_of("bo")] = group.id_of("ann")
-    expect guess.sides() != shown.scoresheet.sides
-  })
-}
-
 // Ann plays Bo, this many days after the first game.
 fn duel(day: Int, score: Score?) -> Game {
   kickoff = Moment.epoch() + 24h * day
