@@ -39,3 +39,14 @@ test "someone who joins or comes back gets a number if their name is taken" {
     ]
   })
 }
+
+test "a name is taken if it differs only in what can't be seen" {
+  play(() => {
+    bo = joined("bo")
+    signed_in("admin").send(Server.people.invite("Ali Hassan", "ali@example.com", :player))
+    lookalike: Name = each("Ali  Hassan", "Ali\u{a0}Hassan", "Ali Hassan\u{200f}")
+    renaming = Edit.of(Profile { name: "bo" }, Profile { name: lookalike })
+    expect bo.send(Server.players.change_profile(renaming)) fails e
+      and e.message.starts_with("Someone already has that name.")
+  })
+}
