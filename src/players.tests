@@ -50,3 +50,35 @@ test "a name is taken if it differs only in what can't be seen" {
       and e.message.starts_with("Someone already has that name.")
   })
 }
+
+table Unseen     | text: Str {
+  space          | " "
+  no_break_space | "\u{a0}"
+  wide_space     | "\u{3000}"
+  tab            | "\t"
+  new_line       | "\n"
+  direction_mark | "\u{200f}"
+  isolate        | "\u{2068}"
+  non_joiner     | "\u{200c}"
+  soft_hyphen    | "\u{ad}"
+}
+
+// What's typed before, between and after the two words of a name.
+data Padding { before: List<Unseen>, between: List<Unseen>, after: List<Unseen> }
+
+fn Padding.around(self, first: Str, last: Str) -> Profile {
+  gaps = [@before, @between, @after].map(gap => gap[..min(gap.size, 8)].map(it => it.text).join(""))
+  Profile { name: Name.of("{gaps[0]}{first} {gaps[1]}{last}{gaps[2]}") else panic("it's short") }
+}
+
+test "a name gets a number just when it reads like another, however either is padded" (
+  ours: Padding,
+  theirs: Padding,
+) {
+  var db = state.with_games([])
+  add(edit db, "first", ours.around("Ali", "Hassan"))
+  add(edit db, "second", theirs.around("ALI", "Hassan"))
+  add(edit db, "other", theirs.around("Ali", "Hasan"))
+  expect person(db, "second").name.ends_with(" 2")
+  expect person(db, "other").name == theirs.around("Ali", "Hasan").name
+}
