@@ -45,5 +45,5 @@ The results:
 - A deal counts every earlier result, from any season. Someone with none counts as the group's average.
 - A newer score takes the place of one that isn't confirmed yet.
 - Until it's final, a result can be corrected. It stands until both sides agree on the new score, and anyone on a side can turn the correction down.
-- No two players have the same name, so that nobody names the wrong friend. Whoever joins with a name that's taken gets a number after it, and can change it.
+- No two players have the same name, so that nobody names the wrong friend. Case, spacing and unseen characters make no difference, but a look-alike letter from another alphabet does. Whoever joins with a name that's taken gets a number after it, and can change it.
 - Someone who is disabled is unticked from the games that haven't begun, and keeps their points.

@@ -14,10 +14,23 @@ pub data Profile { name: Name, languages: Languages = "" }
 // Someone who has left keeps their row, since the games that they played in still name them.
 pub data Player { profile: Profile, has_left: Bool = false }
 
-pub data PlayerIndexes { name: store.Index<Text> }
+// Two names have the same key if they differ only in case, in spacing or in what can't be seen.
+pub fn reading_of(name: Str) -> Text {
+  var visible = ""
+  for c in name.chars {
+    if not unicode.is_default_ignorable(c) { visible.push_char(c) }
+  }
+
+  unicode.name_key(unicode.words(visible).join(" "))
+}
+
+// `reading` isn't unique, so that the server still starts if saved names read alike.
+pub data PlayerIndexes { name: store.Index<Text>, reading: store.Index<Text> }
 
 pub PlayerIndexes is store.Indexes<Text, Player> {
   fn add_keys(edit self, _id: Text, saved: Player) {
-    if not saved.has_left { @name.add_unique(unicode.name_key(saved.profile.name)) }
+    if saved.has_left { return }
+    @name.add_unique(unicode.name_key(saved.profile.name))
+    @reading.add(reading_of(saved.profile.name))
   }
 }

@@ -1,7 +1,6 @@
 // The people in the group, by the names that they go by.
 import calls { Edit }
 import text_search
-import unicode
 import server/backend { User }
 import ./player { Name, Player, Profile }
 import ./state { State }
@@ -35,7 +34,7 @@ export query my_profile(user: User, db: State) -> Profile { saved_player(db, use
 
 export mutation change_profile(user: User, edit db: State, edited: Edit<Profile>) -> Profile {
   profile = edited.over(saved_player(db, user.id).profile)
-  if owner_of(db, profile.name) is some(owner) and owner != user.id {
+  if is_someone_elses(db, profile.name, user.id) {
     fail calls.invalid(
       "Someone already has that name. Add an initial or a nickname.",
       field: "name",
@@ -60,7 +59,7 @@ pub fn come_back(edit db: State, id: Str) { add(edit db, id, saved_player(db, id
 
 fn free_name(db: State, id: Str, wanted: Name) -> Name {
   var name = wanted, number = 1
-  while owner_of(db, name) is some(owner) and owner != id {
+  while is_someone_elses(db, name, id) {
     number += 1
     name = Name.of("{wanted.first_bytes(30)} {number}") else panic("that's short enough")
   }
@@ -68,8 +67,8 @@ fn free_name(db: State, id: Str, wanted: Name) -> Name {
   name
 }
 
-fn owner_of(db: State, name: Str) -> Text? {
-  db.players.find(it => it.name, unicode.name_key(name)).map(((id, _)) => id)
+fn is_someone_elses(db: State, name: Str, own_id: Str) -> Bool {
+  db.players.all_with_key(it => it.reading, player.reading_of(name)).keys().any(id => id != own_id)
 }
 
 fn saved_player(db: State, id: Str) -> Player {
