@@ -82,3 +82,9 @@ test "a name gets a number just when it reads like another, however either is pa
   expect person(db, "second").name.ends_with(" 2")
   expect person(db, "other").name == theirs.around("Ali", "Hasan").name
 }
+
+test "a name in Ukrainian is kept whole when it gets a number" {
+  var db = state.with_games([])
+  for id in ["first", "second"] { add(edit db, id, Profile { name: "Олександра Шевченко" }) }
+  expect person(db, "second").name == "Олександра Шевченко 2"
+}
