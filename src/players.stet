@@ -61,7 +61,7 @@ fn free_name(db: State, id: Str, wanted: Name) -> Name {
   var name = wanted, number = 1
   while is_someone_elses(db, name, id) {
     number += 1
-    name = Name.of("{wanted.first_bytes(30)} {number}") else panic("that's short enough")
+    name = Name.of("{wanted.first_chars(30)} {number}") else panic("that's short enough")
   }
 
   name
