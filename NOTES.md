@@ -1,10 +1,13 @@
 # Notes
 
 ## Open questions
-- **What about someone who ticks after the sides are published?** The brief puts everyone coming on a side, but also says that later ticks don't change whom a result goes to. So they're shown as waiting, until the organizer adds the latecomers or deals again.
-- **May the organizer see friend requests?** No, since organizers play too. Nor is anyone told whether their request is mutual. The sides are public, though, so people may guess at two friends who are together every week, and an organizer who tries out deals could guess sooner.
-- **What if two players name each other when they already have published sides?** That counts from the next full deal. Moving one of them would change published sides, and show everyone their requests.
-- **What if the sides never agree on a score?** The game earns no points. The organizer can't decide it for them.
+The first three let one of the brief's rules be broken, so please decide them before a release.
+- **May an organizer be able to work out friend requests?** They're never shown one, but the preview lets them find out, and no player would notice. If an organizer names someone and the preview changes, that person has named them. And any mutual pair can be found by previewing them with a third player, in games that are then deleted. The alternative is to have no preview, so that every deal is public. Players, too, may notice two friends who are together every week, or sides that are less even than they could be.
+- **What if two players name each other when they already have published sides?** They stay apart for that game, even when latecomers are added, unless the organizer deals again. Moving one of them would change published sides, and show everyone their requests. The alternative is that nobody can name an opponent until that game is over.
+- **What about someone who ticks after the sides are published?** The brief puts everyone coming on a side, but also says that later ticks don't change whom a result goes to. So they're shown as waiting, until the organizer adds the latecomers or deals again. If a score is confirmed first, they get no result. If they're added after the game, the app chooses their side, which may not be the one they played on. The alternative is to give them a side as they tick.
+- **May an organizer undo a game that has no result yet?** They can withdraw its score, and then call it off, or move it and deal again, since the app can't tell that it was played. That includes a game that they lost. The alternative is to fix a game once it's over, so that one which was rained off would have to be called off in time.
+- **What if the sides never agree on a score?** The game earns no points, so a losing side can keep it from counting. Any player in it can also replace the other side's score, and then withdraw their own. The alternative is to let the organizer decide.
+- **What if someone was invited at the wrong address, and has played?** Inviting them at the right one makes a new player, and their points stay with the old one. The alternative is to let an organizer correct an invitation's address.
 - **When does a season end?** On 30 June, as German football's does.
 - **Who may join?** Anyone with an email address, and they then see the players' names and who is coming. Someone with no address can't be put on a side.
 
@@ -14,7 +17,7 @@ Who may see and do what:
 - A player sees the games, who is coming, the published sides, the scores and the standings.
 - Only an organizer schedules, changes, calls off or deletes a game, or publishes its sides.
 - Only you or an organizer can tick or untick you.
-- Only you can make or change your friend request, and nobody else is ever shown it.
+- Only you can make or change your friend request. Nobody else is ever shown it, or told whether theirs is mutual.
 - Only organizers see email addresses, and invite or disable players. Only admins give roles.
 
 The sides:

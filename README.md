@@ -28,25 +28,28 @@ No call to the server can break these rules (src/rules.stet), which are also che
 These calls do their jobs:
 - **Publishing** saves such sides, and a full deal makes no exception. It's accepted from an organizer who has seen the current deal, if the game is on and has no score, and three are coming or a latecomer is waiting. Dealing again ends three hours after kickoff (src/sides.stet).
 - **Your own tick, request or score** is accepted whenever the rules allow it, and saved as you gave it.
-- **The standings** that the page is sent have one row for each player with a result, and no others. They count all the games from 1 July to 30 June that have kicked off, by the published sides and whatever the ticks say. Each row has the right name, games, wins, draws, losses, points, goal difference and place, and they're in order of place (src/standings.stet).
+- **The standings** that the page is sent have one row for each player with a result, and no others. They count all the games from 1 July to 30 June that have kicked off, by the published sides and whatever the ticks say. Each row has the right name, games, wins, draws, losses, points, goal difference and place, and they're in order of place. A season is offered once it has a game that has kicked off and wasn't called off (src/standings.stet).
 - **A reminder** to give a score only goes to someone who may give one, and a latecomer is only told to wait if an organizer could add them (src/games.stet). That they do appear is only tested.
 - **The balancing** finds the most even way to share out the groups that it's given (src/balance.stet).
 
 Friend requests are kept secret (src/main.stet, src/privacy.stet):
 - They're read only by the query that shows you your own, by the deal that an organizer previews or publishes, and by the rules. What you're shown of yours doesn't depend on anyone else's.
-- A one-sided request makes no difference to any deal or preview. Nor does any request affect a deal that its player isn't in. The sides and the preview can still hint at mutual friends who both play.
+- A one-sided request makes no difference to any deal or preview. Nor does any request affect a deal that its player isn't in. The sides can still hint at mutual friends who both play, and an organizer who tries out previews can work out who they are, and who has named the organizer (NOTES.md).
 
 ### Where the proofs stop
 - They cover the server's calls that don't panic, and not the page. They trust Stet's store, and that signing in found the right person and role.
 - That adding latecomers leaves neither side empty, and that a result's two players are on opposite sides, holds for data that this code has saved from the start. Data from elsewhere isn't checked when it's loaded.
 - They say nothing of how long a reply takes, and nor do the tests.
+- Whoever runs the server can read the requests in its data, and its log shows who has made one.
 
 ## What's only tested
 - The ratings, and adding them up for the balancing. That the whole deal is the most even one is tested against every split of up to eight players, including some who have dropped out.
 - That a player can't work out a deal for themselves, since its shuffle depends on a secret that the server draws at its first start. Also that sides which are as even as they could be might have been dealt with no requests at all.
 - That no reply or refusal gives away a request or an email address, by playing scenes twice with a different secret (src/access.tests).
 - Who may see what else, and who may invite people, disable them or give roles.
-- Which season is shown first, points per game, the last five results, and the place and the list of games on a player's page.
+- Which of the seasons is shown first, points per game, the last five results, and the place and the list of games on a player's page.
+- Turning a game's day and time into its kickoff, which the proofs take as it's saved.
+- That no two players' names read alike.
 - The limits on scheduling, and that the other calls which should work do.
 - Everything on the page. The tests include screens that are out of date, races, lost replies and restarts.
 
