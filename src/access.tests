@@ -201,7 +201,9 @@ fn set_up_users(name: Str) -> Customer {
 
   // The test copies these calls. One that it made up might disable the leaver too early.
   (_, spare_id) = invited("spare-{name}")
-  for is_disabled in [true, false] { admin.send(Server.people.set_disabled(spare_id, is_disabled)) }
+  for is_disabled in [true, false] {
+    admin.send(Server.people.set_disabled(spare_id, is_disabled))
+  }
 
   _ = plan(admin, Fixture { ..thursday(), place: "Pitch {name}" })
   clients = [copy user, copy clerk, copy leaver]
