@@ -19,6 +19,7 @@
 
 dialog.deal { width: 46rem }
 .strengths { font-weight: 600; text-align: center }
+.strengths p { margin: 0 }
 
 .eyebrow { font-size: 0.8rem; font-weight: 700; letter-spacing: 0.06em; text-transform: uppercase }
 .alert { max-width: none }

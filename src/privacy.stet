@@ -45,7 +45,7 @@ pub fn deals_ignore_unbound_requests(
 
   // The facts are only named so that the proof can compare them.
   (_old_facts, old_sides) = (sides.facts(db, saved, kind), sides.deal(db, saved, kind))
-  old_preview = sides.proposal_of(db, saved, old_sides)
+  old_preview = sides.proposal_of(db, old_sides)
 
   db.set_request(player_id, friend)
   if is_bound(db, saved, kind, player_id) { return true }
@@ -58,7 +58,7 @@ pub fn deals_ignore_unbound_requests(
 
   new_sides == old_sides
     and new_sides.keys() == old_sides.keys()
-    and sides.proposal_of(db, saved, new_sides) == old_preview
+    and sides.proposal_of(db, new_sides) == old_preview
 }
 
 // A request binds if it's mutual, and both players are in the deal.

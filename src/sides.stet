@@ -1,7 +1,7 @@
 // How an organizer sees a deal, and publishes it. They can't move anyone by hand, since refusing to
 // split two friends would give their requests away.
 import calls { Seen }
-import server/backend { Now, Staff, Tx }
+import server/backend { Now, Staff, Tx, User }
 import ../share/football { Side, Sides }
 import ./access { Action, Asker }
 import ./dealing { Deal }
@@ -20,13 +20,7 @@ table DealKind.action(self) -> Action {
   :latecomers => :add_latecomers
 }
 
-// A side's strength is the sum of the ratings of those on it who are coming.
-pub data Proposal {
-  orange: List<Person>,
-  blue: List<Person>,
-  orange_strength: Int,
-  blue_strength: Int,
-}
+pub data Proposal { orange: List<Person>, blue: List<Person> }
 
 // Nothing is saved until it's published. The same facts always give the same deal.
 export query proposal(staff: Staff, db: State, now: Now, id: Text, kind: DealKind) -> Proposal {
@@ -37,11 +31,11 @@ export query proposal(staff: Staff, db: State, now: Now, id: Text, kind: DealKin
 
   // privacy.stet shows that no one-sided request affects this.
   claim if succeeds {
-    db.games.row(id) is some(it) and result == proposal_of(db, it, deal(db, it, kind))
+    db.games.row(id) is some(it) and result == proposal_of(db, deal(db, it, kind))
   }
 
   saved = access.game_for_asker(db, Asker(staff.id, staff.role, now), id, kind.action())
-  proposal_of(db, saved, deal(db, saved, kind))
+  proposal_of(db, deal(db, saved, kind))
 }
 
 // The sides are dealt again here, and those from the browser are only compared with them.
@@ -65,14 +59,14 @@ export mutation publish(
   claim if (old db).games.row(id) is some(was)
       and tx.role >= Role.organizer.rank()
       and is_ready_for(was, kind, tx.now)
-      and seen.value == proposal_of(old db, was, deal(old db, was, kind)) {
+      and seen.value == proposal_of(old db, deal(old db, was, kind)) {
     succeeds
   }
 
   saved = access.game_for(db, tx, id, kind.action())
   sides = deal(db, saved, kind)
   seen.check_unchanged(
-    proposal_of(db, saved, sides),
+    proposal_of(db, sides),
     "The deal has changed since you saw it. Look again, and then publish.",
   )
   db.games.put(id, Game { ..saved, sides })
@@ -131,18 +125,21 @@ fn ratings_before(db: State, saved: Game) -> Ratings {
   ratings.from_games(db.games.all().values().filter(other => other.kickoff < saved.kickoff))
 }
 
-pub fn proposal_of(db: State, saved: Game, sides: Sides) -> Proposal {
-  rated = ratings_before(db, saved)
-  strengths = [Side.orange, Side.blue].map(side => {
-    saved.coming.keys().filter(id => sides.get(id) == side).sum(id => rated.for_player(id))
-  })
+pub fn proposal_of(db: State, sides: Sides) -> Proposal {
+  Proposal { orange: team(db, sides, :orange), blue: team(db, sides, :blue) }
+}
 
-  Proposal {
-    orange: team(db, sides, :orange),
-    blue: team(db, sides, :blue),
-    orange_strength: strengths[0],
-    blue_strength: strengths[1],
-  }
+// A side's strength is the sum of the ratings of those on it who are coming.
+pub data Strengths { orange: Int, blue: Int }
+
+export query strengths(staff: Staff, db: State, id: Text) -> Strengths {
+  saved = access.game_to_show(db, User.of_staff(staff), id)
+  rated = ratings_before(db, saved)
+  Strengths { orange: strength(saved, rated, :orange), blue: strength(saved, rated, :blue) }
+}
+
+fn strength(saved: Game, rated: Ratings, side: Side) -> Int {
+  saved.coming.keys().filter(id => saved.sides.get(id) == side).sum(id => rated.for_player(id))
 }
 
 // A team is in alphabetical order, so that its order says nothing of who came as a pair.

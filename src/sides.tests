@@ -273,8 +273,8 @@ test "last week's winners are split up, and newcomers count as average" with tes
     }
 
     // Each side has a winner at 2.00, a loser at 0.50 and a newcomer at 1.25.
+    group.publish(:afresh)
     office = group.organizer.open_tab("/games/{group.game_id}")
-    office.click("Deal the sides")
     expect office.texts(css(".strengths p")) == List.filled(2, Text("3.75 points per game in all"))
   })
 }
@@ -285,8 +285,8 @@ test "friends stay together even if that makes the sides uneven, which the organ
     var group = kick_off()
     group.finish(3, 0)
     group.plan_next("2027-03-11")
+    group.publish(:afresh)
     office = group.organizer.open_tab("/games/{group.game_id}")
-    office.click("Deal the sides")
     (winners, losers) = if office.texts(css(".orange .name")) == ["ann", "bo"] {
       (0, 1)
     } else {
@@ -295,5 +295,26 @@ test "friends stay together even if that makes the sides uneven, which the organ
 
     strengths = office.texts(css(".strengths p"))
     expect strengths[winners].starts_with("6.00") and strengths[losers].starts_with("0.00")
+  })
+}
+
+test "only organizers see the strengths, which count those on a side who are coming"
+    with test_tabs {
+  play(() => {
+    group = gather(["ann", "bo", "cy", "di"])
+    office = group.organizer.open_tab("/games/{group.game_id}")
+    expect not office.is_visible(css(".strengths"))
+
+    group.publish(:afresh)
+    group.tick(group.seen_by("ann").blue[0].name, false)
+    group.organizer.send(Server.attendance.set_mine(group.game_id, true))
+    wait(5s)
+    expect office.texts(css(".strengths > div"))
+      == ["Orange 3.00 points per game in all", "Blue 1.50 points per game in all"]
+
+    ann = group.open_game("ann")
+    expect ann.is_visible(css(".pitch")) and not ann.is_visible(css(".strengths"))
+    expect group.client("ann").send(Server.sides.strengths(group.game_id)) fails e
+      and e.kind is :forbidden
   })
 }

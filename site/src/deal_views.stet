@@ -4,9 +4,10 @@ import icons { Icon }
 import locale
 import messages { translate }
 import widgets/dialog
+import ../../share/football { Side }
 import ../../src/games { ShownGame }
 import ../../src/sides { DealKind, Proposal }
-import ./pitch { Pitch }
+import ./pitch { Pitch, side_name }
 import ./wording { say }
 
 pub view DealButtons(shown: ShownGame) {
@@ -43,10 +44,6 @@ view DealDialog(shown: ShownGame, kind: DealKind, on.close) {
       </p>
       if @proposal is some(proposal) {
         <Pitch orange={proposal.orange} blue={proposal.blue} coming={shown.coming}/>
-        <div class="pair strengths">
-          <Strength hundredths={proposal.orange_strength}/>
-          <Strength hundredths={proposal.blue_strength}/>
-        </div>
       }
       <footer class="row">
         if @proposal is some(proposal) {
@@ -56,10 +53,6 @@ view DealDialog(shown: ShownGame, kind: DealKind, on.close) {
       </footer>
     </div>
   </dialog.Dialog>
-}
-
-view Strength(hundredths: Int) {
-  <p>{say(:strength(locale.number(F64(hundredths) / 100.0, decimals: 2)))}</p>
 }
 
 view PublishButton(id: Str, kind: DealKind, proposal: Proposal, on.published) {
@@ -74,4 +67,23 @@ view PublishButton(id: Str, kind: DealKind, proposal: Proposal, on.published) {
   >
     {translate("Publish the sides")}
   </button>
+}
+
+pub view Strengths(id: Str) {
+  live strengths = Server.sides.strengths(id)
+
+  if @strengths is some(strengths) {
+    <div class="pair strengths">
+      <Strength side={:orange} hundredths={strengths.orange}/>
+      <Strength side={:blue} hundredths={strengths.blue}/>
+    </div>
+  }
+}
+
+// It names its side, since on a phone the halves of the pitch aren't side by side.
+view Strength(side: Side, hundredths: Int) {
+  <div>
+    <small class="muted">{side_name(side)}</small>
+    <p>{say(:strength(locale.number(F64(hundredths) / 100.0, decimals: 2)))}</p>
+  </div>
 }

@@ -2,12 +2,13 @@
 import icons { Icon }
 import locale
 import messages { translate }
+import ../../src/account
 import ../../src/friends
 import ../../src/games { ShownGame }
 import ../../src/players
 import ./attendance_views { Tick, WhoIsComing }
 import ./dates { TimeAndPlace, day_name }
-import ./deal_views { DealButtons }
+import ./deal_views { DealButtons, Strengths }
 import ./friend_card { FriendCard }
 import ./pitch { MySide, Pitch }
 import ./schedule_forms { ManageMenu }
@@ -17,6 +18,7 @@ import ./wording { say }
 
 view GameScreen(id: Text) at "/games/{id}" in Shell {
   live shown = await Server.games.one(id)
+  live is_organizer = await Server.account.is_organizer()
   live me = await Server.players.me()
   live friend = await Server.friends.mine()
   live may_tick = @shown.allowed.has(:tick)
@@ -32,7 +34,7 @@ view GameScreen(id: Text) at "/games/{id}" in Shell {
         </div>
       }
       if has_score(@shown) or @shown.allowed.has(:give_score) { <ScoreCard shown={@shown}/> }
-      <PublishedSides shown={@shown} my_id={@me.id}/>
+      <PublishedSides shown={@shown} my_id={@me.id} is_organizer={@is_organizer}/>
       if @may_tick { <FriendCard me={@me} friend={@friend}/> }
     </div>
     <aside><WhoIsComing shown={@shown}/></aside>
@@ -58,11 +60,12 @@ view Heading(shown: ShownGame) {
   if not shown.fixture.note.is_blank() { <p class="note"><bdi>{shown.fixture.note}</bdi></p> }
 }
 
-view PublishedSides(shown: ShownGame, my_id: Str) {
+view PublishedSides(shown: ShownGame, my_id: Str, is_organizer: Bool) {
   live latecomers = locale.list(shown.latecomers.map(it => it.name))
 
   if not shown.orange.is_empty() {
     <Pitch orange={shown.orange} blue={shown.blue} coming={shown.coming} my_id={my_id}/>
+    if is_organizer { <Strengths id={shown.id}/> }
   } else if not shown.is_called_off {
     <div class="no-sides grass">
       <Icon name={icons.shuffle}/>
