@@ -1,4 +1,5 @@
 import calls { Edit, Seen }
+import test_tabs
 import time
 import server/access_test { Customer }
 import server/scenarios { TestClient, anonymous, checkpoint, wait }
@@ -139,6 +140,73 @@ test "Bo can't tell whether Ann has named him back, before the sides are out" wi
     )
     try_scoring(group, [bo, group.client("cy")])
     try_resetting(bo)
+  })
+}
+
+// Jana is an organizer, and is one of the twelve who are coming.
+fn twelve_with_jana() -> Group {
+  var group = gather(["ali", "bo", "dina"])
+  group.clients["jana"] = invited("jana", :organizer).0
+  group.tick("jana", true)
+  group.add_guests(8)
+  group
+}
+
+// Jana names each of the others in turn, presses "Deal the sides" and cancels. This returns all
+// that her browser is sent.
+fn probe(group: Group, browser: Str) -> List<Text> {
+  jana = group.client("jana")
+  jana.send(Server.friends.clear())
+  office = jana.open_tab("/games/{group.game_id}", browser)
+  for person in group.seen_by("jana").coming {
+    if person.name == "jana" { continue }
+    jana.send(Server.friends.name(person.id))
+    wait(1s)
+    office.click("Deal the sides")
+    office.click("Cancel")
+  }
+
+  replies = office.received_text().lines().map(without_session_tag)
+  office.close()
+  replies.sorted()  // A screen's queries are answered in any order.
+}
+
+// Each live update begins with a tag that differs from one browser to the next.
+fn without_session_tag(reply: Str) -> Text {
+  (_, update) = reply.cut_text(".\u{1e}")
+  Text(update else reply)
+}
+
+test "an organizer who names each player in turn, and cancels each deal, learns of no request"
+    with scenarios, test_tabs {
+  play(() => {
+    group = twelve_with_jana()
+    with_no_requests = probe(group, "first")
+    expect with_no_requests.any(reply => reply.contains("dina"))
+    expect probe(group, "second") == with_no_requests
+
+    group.client("dina").send(Server.friends.name(group.id_of("jana")))
+    expect probe(group, "third") == with_no_requests
+    group.befriend("ali", "bo")
+    expect probe(group, "fourth") == with_no_requests
+  })
+}
+
+// The sides that a deal publishes may tell, so the test doesn't get to make up one of those.
+test "an organizer who publishes no sides can't tell that two players have named each other"
+    with scenarios {
+  set_time_limit(5m)
+  friend_name = each("bo", "jana")
+  two_worlds.run(play, except: ["POST /_calls/sides/publish"], worlds => {
+    var group = gather(["ali", "bo"])
+    group.clients["jana"] = invited("jana", :organizer).0
+    group.tick("jana", true)
+    (ali, jana) = (group.client("ali"), group.client("jana"))
+    naming = Server.friends.name(group.id_of(friend_name))
+    group.client(friend_name).send(Server.friends.name(group.id_of("ali")))
+    _ = worlds.secretly(owner: ali, outsiders: [jana], () => ali.post_call(naming))
+    try_scheduling(jana, [])
+    try_scoring(group, [jana])
   })
 }
 

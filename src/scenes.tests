@@ -9,6 +9,8 @@ import ./attendance
 import ./friends
 import ./game { Fixture }
 import ./games { ShownGame }
+import ./people
+import ./player { Name }
 import ./players { Person }
 import ./schedule { Series }
 import ./scores
@@ -61,6 +63,20 @@ pub fn Group.open_game(self, name: Str) -> BrowserTab {
 
 pub fn Group.tick(self, name: Str, is_coming: Bool) {
   @clients[name].send(Server.attendance.set_mine(@game_id, is_coming))
+}
+
+// Has the organizer invite more players, and tick them. They never sign in.
+pub fn Group.add_guests(self, count: Int) {
+  for i in 0..count {
+    name = Name.of("guest{i}") else panic("that's a name")
+    @organizer.send(Server.people.invite(name, "{name}@example.com", :player))
+  }
+
+  for person in @organizer.send(Server.players.everyone()) {
+    if person.name.starts_with("guest") {
+      @organizer.send(Server.attendance.set_for(@game_id, person.id, true))
+    }
+  }
 }
 
 // Has two players name each other.

@@ -9,7 +9,6 @@ import ./friends
 import ./game { Agreed }
 import ./main { play }
 import ./people { invited }
-import ./player { Name }
 import ./scenes { Group, gather, kick_off, names, seen_by, thursday, until_kickoff }
 import ./schedule
 import ./scores
@@ -166,16 +165,7 @@ test "of a new deal and a score that are sent at once, exactly one is saved" {
 fn crowd() -> Group {
   group = gather(["ann", "bo"])
   group.befriend("ann", "bo")
-  for i in 0..22 {
-    name = Name.of("guest{i}") else panic("that's a name")
-    group.organizer.send(Server.people.invite(name, "{name}@example.com", :player))
-  }
-
-  for person in group.organizer.send(Server.players.everyone()) {
-    is_coming = person.name != "Admin"
-    group.organizer.send(Server.attendance.set_for(group.game_id, person.id, is_coming))
-  }
-
+  group.add_guests(22)
   group
 }
 
