@@ -32,8 +32,8 @@ claim never uses state.State.friend_named_by except [
 claim never uses state.State.all_requests except [sides.deal]
 claim never uses access.own_friend except [friends.mine]
 
-// A deal hints at mutual friends, so only an organizer's preview and publishing make one.
-claim never uses sides.deal except [sides.proposal, sides.publish]
+// A deal hints at mutual friends, so one is only ever made to be published.
+claim never uses sides.deal except [sides.publish]
 claim never uses state.State.seed_for except [sides.deal]
 
 fn main() {

@@ -63,6 +63,9 @@ export mutation publish(
     succeeds
   }
 
+  // Nobody else sees a refusal, so it's decided before any request is read.
+  claim if fails { deal never called }
+
   saved = access.game_for(db, tx, id, kind.action())
   sides = deal(db, saved, kind)
   seen.check_unchanged(
