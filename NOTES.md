@@ -1,7 +1,7 @@
 # Notes
 
 ## Open questions
-- **May an organizer be able to work out friend requests?** They're never shown one, but the preview lets them find out, and no player would notice. If an organizer names someone and the preview changes, that person has named them. And any mutual pair can be found by previewing them with a third player, in games that are then deleted. The alternative is to have no preview, so that every deal is public. Players, too, may notice two friends who are together every week, or sides that are less even than they could be.
+None.
 
 ## Rules that always hold
 Who may see and do what:
@@ -16,6 +16,8 @@ The sides:
 - When sides are published, everyone coming is on exactly one, and neither is empty.
 - Nobody is put on a side unless they're coming.
 - Two players who named each other are never dealt to opposite sides.
+- There's no preview: a deal is published as it's made. Nothing that depends on another player's request reaches anyone, organizers included, except through published sides.
+- A deal is refused if the people to be dealt have changed since the organizer looked. A request never decides whether a deal is refused, or how.
 - A request that isn't mutual makes no difference to anything. A mutual one only affects a deal that both players are in.
 - Ticking or unticking never changes published sides, and nor does naming a friend. So opponents who name each other keep their sides until the next full deal, even when latecomers are added.
 - Once a game is over, which is three hours after kickoff, everyone who has a side keeps it, unless the game is moved to a new time.
@@ -39,6 +41,7 @@ The results:
 - A win earns 3 points, a draw 1 and a loss 0. The standings go by points and then goal difference, and players who are level on both share a place.
 - A season ends on 30 June. The standings open on the latest season that has a game which has kicked off and wasn't called off.
 - A deal first makes the sides as equal in number as it can, and then their total points per game, so a side that's a player short gets stronger players.
+- Organizers see each published side's strength, which is the total points per game of those on it who are coming.
 - A deal takes three players, and nobody can be moved by hand. Dealing again leaves out whoever has unticked, and adding latecomers doesn't.
 - A deal counts every earlier result, from any season. Someone with none counts as the group's average.
 - A newer score takes the place of one that isn't confirmed yet. A score that the sides never agree on earns nothing, so a losing side can keep a game from counting.

@@ -17,7 +17,7 @@
 .orange { --bib: #ffa23e }
 .blue { --bib: #7cc4ff }
 
-dialog.deal { width: 46rem }
+dialog.deal ul { columns: 9rem; overflow-wrap: anywhere }
 .strengths { font-weight: 600; text-align: center }
 .strengths p { margin: 0 }
 

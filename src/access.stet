@@ -45,12 +45,8 @@ pub fn game_to_show(db: State, _user: User, id: Str) -> Game { find_game(db, id)
 
 // Returns the game if the caller may do `action` to it. Otherwise the page shows why they may not.
 pub fn game_for(db: State, tx: Tx, id: Str, action: Action) -> Game {
-  game_for_asker(db, Asker(tx.user_id, tx.role, tx.now), id, action)
-}
-
-pub fn game_for_asker(db: State, asker: Asker, id: Str, action: Action) -> Game {
   saved = find_game(db, id)
-  if refusal(asker, saved, action) is some(reason) { fail reason }
+  if refusal(Asker(tx.user_id, tx.role, tx.now), saved, action) is some(reason) { fail reason }
   saved
 }
 

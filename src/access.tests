@@ -198,15 +198,25 @@ test "an organizer who publishes no sides can't tell that two players have named
   set_time_limit(5m)
   friend_name = each("bo", "jana")
   two_worlds.run(play, except: ["POST /_calls/sides/publish"], worlds => {
-    var group = gather(["ali", "bo"])
-    group.clients["jana"] = invited("jana", :organizer).0
-    group.tick("jana", true)
-    (ali, jana) = (group.client("ali"), group.client("jana"))
+    // This week's game has begun, so that she can give scores. Next week's has no sides yet.
+    var played = gather(["ann", "bo"])
+    played.clients["jana"] = invited("jana", :organizer).0
+    played.tick("jana", true)
+    played.publish(:afresh)
+    wait(until_kickoff)
+    var group = copy played
+    group.plan_next("2027-03-18")
+
+    (ann, jana) = (group.client("ann"), group.client("jana"))
     naming = Server.friends.name(group.id_of(friend_name))
-    group.client(friend_name).send(Server.friends.name(group.id_of("ali")))
-    _ = worlds.secretly(owner: ali, outsiders: [jana], () => ali.post_call(naming))
+    group.client(friend_name).send(Server.friends.name(group.id_of("ann")))
+    _ = worlds.secretly(owner: ann, outsiders: [jana], () => ann.post_call(naming))
+
+    _ = jana.post_call(Server.sides.publish(group.game_id, :afresh, Seen.of(Set<Text>())))
+    _ = jana.post_call(Server.sides.publish(group.game_id, :latecomers, group.to_deal(:afresh)))
     try_scheduling(jana, [])
-    try_scoring(group, [jana])
+    try_scoring(played, [jana])
+    try_withdrawing_an_invitation(jana)
   })
 }
 
@@ -214,7 +224,7 @@ test "an organizer who publishes no sides can't tell that two players have named
 // The others try each one before whoever may make it, so that their refusals are compared too.
 fn try_everything_else(group: Group, kind: DealKind, others: [TestClient]) {
   try_scheduling(group.organizer, others)
-  publishing = Server.sides.publish(group.game_id, kind, Seen.of(group.proposal(kind)))
+  publishing = Server.sides.publish(group.game_id, kind, group.to_deal(kind))
   for client in others { _ = client.post_call(publishing) }
   group.organizer.send(publishing)
 
@@ -243,6 +253,13 @@ fn try_scoring(group: Group, clients: [TestClient]) {
     _ = client.post_call(
       Server.scores.withdraw(group.game_id, Seen.of(group.seen_by("bo").scoresheet))
     )
+  }
+}
+
+fn try_withdrawing_an_invitation(organizer: TestClient) {
+  organizer.send(Server.people.invite("Eve", "eve@example.com", :player))
+  for account in organizer.send(Server.people.list()) {
+    if account.is_invited { organizer.send(Server.people.withdraw(account.id)) }
   }
 }
 

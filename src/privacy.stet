@@ -1,6 +1,5 @@
 // Proves what a friend request makes no difference to, by comparing two runs. Nothing calls this.
 import server/backend { User }
-import ../share/football { Sides }
 import ./dealing
 import ./friends
 import ./game { Game }
@@ -30,7 +29,6 @@ pub fn mine_ignores_others(
 }
 
 // Making, changing or clearing a request that doesn't bind changes no deal, even in its order.
-// Nor does it change the preview that an organizer is sent, which publishing compares.
 pub fn deals_ignore_unbound_requests(
   edit db: State,
   saved: Game,
@@ -40,25 +38,18 @@ pub fn deals_ignore_unbound_requests(
 ) -> Bool fails nothing {
   claim result
 
-  proof maps_go_by_entries()
   if is_bound(db, saved, kind, player_id) { return true }
 
   // The facts are only named so that the proof can compare them.
   (_old_facts, old_sides) = (sides.facts(db, saved, kind), sides.deal(db, saved, kind))
-  old_preview = sides.proposal_of(db, old_sides)
 
   db.set_request(player_id, friend)
   if is_bound(db, saved, kind, player_id) { return true }
   (_new_facts, new_sides) = (sides.facts(db, saved, kind), sides.deal(db, saved, kind))
   prove identical(_old_facts.ratings, _new_facts.ratings)
   proof dealing.only_mutual_requests_count(_old_facts, _new_facts)
-  prove old_sides == new_sides and old_sides.keys() == new_sides.keys()
-  proof same_entries(old_sides, new_sides)
-  prove identical(old_sides, new_sides)
 
-  new_sides == old_sides
-    and new_sides.keys() == old_sides.keys()
-    and sides.proposal_of(db, new_sides) == old_preview
+  new_sides == old_sides and new_sides.keys() == old_sides.keys()
 }
 
 // A request binds if it's mutual, and both players are in the deal.
@@ -71,9 +62,4 @@ fn is_bound(db: State, saved: Game, kind: DealKind, player_id: Str) -> Bool {
 
 fn is_in_deal(saved: Game, kind: DealKind, id: Str) -> Bool {
   saved.coming.has(id) or (kind is :latecomers and saved.sides.has(id))
-}
-
-proof fn same_entries(first: Sides, second: Sides) {
-  require first == second and first.keys() == second.keys()
-  claim first.entry_list() == second.entry_list()
 }

@@ -14,7 +14,7 @@ import ./player { Name }
 import ./players { Person }
 import ./schedule { Series }
 import ./scores
-import ./sides { DealKind, Proposal }
+import ./sides { DealKind }
 
 pub fn fixture_on(day: Str, starts: Str = "18:00") -> Fixture {
   Fixture {
@@ -85,12 +85,15 @@ pub fn Group.befriend(self, first: Str, second: Str) {
   @clients[second].send(Server.friends.name(@id_of(first)))
 }
 
-pub fn Group.proposal(self, kind: DealKind) -> Proposal {
-  @organizer.send(Server.sides.proposal(@game_id, kind))
+// Whom the organizer's page would now say that this deal is for.
+pub fn Group.to_deal(self, kind: DealKind) -> Seen<Set<Text>> {
+  shown = seen_by(@organizer, @game_id)
+  people = if kind is :afresh { shown.coming } else { shown.latecomers }
+  Seen.of(Set.of(people.map(it => it.id)))
 }
 
 pub fn Group.publish(self, kind: DealKind) {
-  @organizer.send(Server.sides.publish(@game_id, kind, Seen.of(@proposal(kind))))
+  @organizer.send(Server.sides.publish(@game_id, kind, @to_deal(kind)))
 }
 
 // Any deal of these puts Ann and Bo against Cy and Di.

@@ -1,9 +1,9 @@
-// How an organizer sees a deal, and publishes it. They can't move anyone by hand, since refusing to
-// split two friends would give their requests away.
+// How an organizer deals the sides, which publishes them. There's no preview, and they can't move
+// anyone by hand, since either would give away who are friends.
 import calls { Seen }
-import server/backend { Now, Staff, Tx, User }
+import server/backend { Staff, Tx, User }
 import ../share/football { Side, Sides }
-import ./access { Action, Asker }
+import ./access { Action }
 import ./dealing { Deal }
 import ./game { Game }
 import ./players { Person }
@@ -20,32 +20,14 @@ table DealKind.action(self) -> Action {
   :latecomers => :add_latecomers
 }
 
-pub data Proposal { orange: List<Person>, blue: List<Person> }
-
-// Nothing is saved until it's published. The same facts always give the same deal.
-export query proposal(staff: Staff, db: State, now: Now, id: Text, kind: DealKind) -> Proposal {
-  claim succeeds
-    == (staff.role >= Role.organizer.rank()
-      and db.games.row(id) is some(it)
-      and is_ready_for(it, kind, now))
-
-  // privacy.stet shows that no one-sided request affects this.
-  claim if succeeds {
-    db.games.row(id) is some(it) and result == proposal_of(db, deal(db, it, kind))
-  }
-
-  saved = access.game_for_asker(db, Asker(staff.id, staff.role, now), id, kind.action())
-  proposal_of(db, deal(db, saved, kind))
-}
-
-// The sides are dealt again here, and those from the browser are only compared with them.
+// `seen` has the ids of the players whom the organizer was told would be dealt.
 export mutation publish(
   _: Staff,
   edit db: State,
   edit tx: Tx,
   id: Text,
   kind: DealKind,
-  seen: Seen<Proposal>,
+  seen: Seen<Set<Text>>,
 ) {
   // The rules in rules.stet pass a change that does nothing, so this says what has to be saved.
   claim if succeeds {
@@ -55,24 +37,28 @@ export mutation publish(
       and is_lawful(old db, was, kind, now.sides)
   }
 
-  // An organizer who has seen the current deal can publish it, whenever there's one to make.
-  claim if (old db).games.row(id) is some(was)
+  // It's accepted just when there's a deal to make, and an organizer has seen who is in it.
+  claim succeeds
+    == ((old db).games.row(id) is some(was)
       and tx.role >= Role.organizer.rank()
       and is_ready_for(was, kind, tx.now)
-      and seen.value == proposal_of(old db, deal(old db, was, kind)) {
-    succeeds
-  }
+      and are_to_be_dealt(was, kind, seen.value))
 
   // Nobody else sees a refusal, so it's decided before any request is read.
   claim if fails { deal never called }
 
   saved = access.game_for(db, tx, id, kind.action())
-  sides = deal(db, saved, kind)
   seen.check_unchanged(
-    proposal_of(db, sides),
-    "The deal has changed since you saw it. Look again, and then publish.",
+    if kind is :afresh { saved.coming } else { Set.of(saved.latecomers()) },
+    "The players to be dealt have changed. Look again, and then confirm.",
   )
-  db.games.put(id, Game { ..saved, sides })
+  db.games.put(id, Game { ..saved, sides: deal(db, saved, kind) })
+}
+
+spec fn are_to_be_dealt(saved: Game, kind: DealKind, ids: Set<Text>) -> Bool {
+  every id: Text {
+    ids.has(id) == (saved.coming.has(id) and (kind is :afresh or not saved.sides.has(id)))
+  }
 }
 
 spec fn is_ready_for(saved: Game, kind: DealKind, now: Moment) -> Bool {
@@ -126,10 +112,6 @@ pub fn facts(db: State, saved: Game, kind: DealKind) -> Deal {
 
 fn ratings_before(db: State, saved: Game) -> Ratings {
   ratings.from_games(db.games.all().values().filter(other => other.kickoff < saved.kickoff))
-}
-
-pub fn proposal_of(db: State, sides: Sides) -> Proposal {
-  Proposal { orange: team(db, sides, :orange), blue: team(db, sides, :blue) }
 }
 
 // A side's strength is the sum of the ratings of those on it who are coming.

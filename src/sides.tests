@@ -1,3 +1,4 @@
+import calls { Edit }
 import tasks
 import test_tabs { css }
 import time
@@ -9,6 +10,7 @@ import ./friends
 import ./game { Agreed }
 import ./main { play }
 import ./people { invited }
+import ./player { Profile }
 import ./scenes { Group, gather, kick_off, names, seen_by, thursday, until_kickoff }
 import ./schedule
 import ./scores
@@ -21,7 +23,6 @@ test "everyone coming gets one side, mutual friends share theirs, and that outla
     friend = each("bo", "cy", "di")
     group.befriend("ann", friend)
     group.tick("ed", false)
-    _ = group.proposal(:afresh)
     expect group.seen_by("ann").orange.is_empty()
 
     group.publish(:afresh)
@@ -83,19 +84,33 @@ test "a game that's over can still get its first sides and its latecomers, but n
   })
 }
 
-test "a deal isn't published if someone has ticked since, or if it has been tampered with" {
+test "a deal is refused if the players aren't those whom the organizer saw" {
   play(() => {
     group = gather(["ann", "bo", "cy", "di"])
+    with_di = group.to_deal(:afresh)
     group.tick("di", false)
-    stale = group.proposal(:afresh)
-    group.tick("di", true)
-    var forged = group.proposal(:afresh)
-    forged.orange.push(forged.blue.remove(0))
-    for seen in [stale, forged] {
-      expect group.organizer.send(
-        Server.sides.publish(group.game_id, :afresh, Seen.of(seen))
-      ) fails e and e.message.starts_with("The deal has changed")
-    }
+    without_di = group.to_deal(:afresh)
+    (di_is_coming, ann_is_coming, stale) =
+      each((true, true, without_di), (false, true, with_di), (true, false, without_di))
+    group.tick("di", di_is_coming)
+    group.tick("ann", ann_is_coming)
+    expect group.organizer.send(Server.sides.publish(group.game_id, :afresh, stale)) fails e
+      and e.message == "The players to be dealt have changed. Look again, and then confirm."
+    expect group.seen_by("bo").orange.is_empty()
+  })
+}
+
+test "a deal isn't refused for a new name or request, or a tick that was taken back and made again" {
+  play(() => {
+    group = gather(["ann", "bo", "cy", "di"])
+    seen = group.to_deal(:afresh)
+    group.tick("ann", false)
+    group.tick("ann", true)
+    group.befriend("bo", "di")
+    renaming = Edit.of(Profile { name: "bo" }, Profile { name: "zo" })
+    _ = group.client("bo").send(Server.players.change_profile(renaming))
+    group.organizer.send(Server.sides.publish(group.game_id, :afresh, seen))
+    expect group.seen_by("bo").my_side == group.seen_by("di").my_side
   })
 }
 
@@ -103,8 +118,7 @@ test "only an organizer deals, and only when there's something to deal" {
   play(() => {
     group = gather(["ann", "bo", "cy"])
     (ann, id) = (group.client("ann"), group.game_id)
-    expect ann.send(Server.sides.proposal(id, :afresh)) fails e and e.kind is :forbidden
-    expect ann.send(Server.sides.publish(id, :afresh, Seen.of(group.proposal(:afresh)))) fails e
+    expect ann.send(Server.sides.publish(id, :afresh, group.to_deal(:afresh))) fails e
       and e.kind is :forbidden
     expect group.publish(:latecomers) fails e and e.message == "Nobody is waiting for a side."
 
@@ -118,7 +132,7 @@ test "only an organizer deals, and only when there's something to deal" {
   })
 }
 
-test "neither a player nor an organizer who has been disabled can preview or publish any deal" {
+test "neither a player nor an organizer who has been disabled can publish any deal" {
   play(() => {
     (group, kind) = (gather(["ann", "bo", "cy"]), each(DealKind.afresh, DealKind.latecomers))
     group.publish(:afresh)
@@ -126,11 +140,8 @@ test "neither a player nor an organizer who has been disabled can preview or pub
     group.organizer.send(Server.people.set_disabled(former_id, true))
     group.organizer.send(Server.attendance.set_mine(group.game_id, true))
 
-    previewing = Server.sides.proposal(group.game_id, kind)
-    publishing = Server.sides.publish(group.game_id, kind, Seen.of(group.proposal(kind)))
-    expect group.client("ann").send(previewing) fails e and e.kind is :forbidden
+    publishing = Server.sides.publish(group.game_id, kind, group.to_deal(kind))
     expect group.client("ann").send(publishing) fails e and e.kind is :forbidden
-    expect former.send(previewing) fails e and e.kind is :signed_out
     expect former.send(publishing) fails e and e.kind is :signed_out
     group.organizer.send(publishing)
   })
@@ -141,7 +152,7 @@ test "of a new deal and a score that are sent at once, exactly one is saved" {
     group = kick_off()
     group.tick("di", false)
     sheet = group.seen_by("ann").scoresheet
-    publishing = Server.sides.publish(group.game_id, :afresh, Seen.of(group.proposal(:afresh)))
+    publishing = Server.sides.publish(group.game_id, :afresh, group.to_deal(:afresh))
     scoring = Server.scores.give(group.game_id, Seen.of(sheet), group.score(1, 0))
     organizers_turn = each(0, 1)
     replies = simulate(only: [], () => tasks.map_index(2, turn => {
@@ -173,20 +184,25 @@ fn crowd() -> Group {
 test "two servers that show their players the same facts don't deal the same sides" {
   var oranges = List<List<Text>>()
   for _ in 0..2 {
-    play(() => { oranges.push(names(crowd().proposal(:afresh).orange)) })
+    play(() => {
+      group = crowd()
+      group.publish(:afresh)
+      oranges.push(names(group.seen_by("ann").orange))
+    })
   }
 
   expect oranges[0] != oranges[1]
 }
 
-test "a deal that an organizer has seen can still be published after a restart" {
+test "dealing again gives the same sides if nothing has changed, even after a restart" {
   play(() => {
     group = crowd()
-    seen = Seen.of(group.proposal(:afresh))
+    group.publish(:afresh)
+    orange = group.seen_by("ann").orange
     kill()
     start([])
-    group.organizer.send(Server.sides.publish(group.game_id, :afresh, seen))
-    expect group.seen_by("ann").orange == seen.value.orange
+    group.publish(:afresh)
+    expect group.seen_by("ann").orange == orange
   })
 }
 
@@ -210,19 +226,24 @@ test "a deal counts every earlier result, from any season, and no later one" {
 
 // ## Through the page
 
-test "the pitch shows players the sides that the organizer saw, once they're published"
+test "the organizer sees who will be dealt, and nobody sees any sides until they confirm"
     with test_tabs {
   play(() => {
     group = gather(["ann", "bo", "cy", "di"])
     group.befriend("ann", "di")
     (office, ann) = (group.organizer.open_tab("/games/{group.game_id}"), group.open_game("ann"))
     office.click("Deal the sides")
-    is_ann_orange = office.texts(css(".orange .name")) == ["ann", "di"]
-    (ours, theirs) = if is_ann_orange { ("Orange", "Blue") } else { ("Blue", "Orange") }
+    expect office.texts(css(".deal li")) == ["ann", "bo", "cy", "di"]
+    expect not office.is_visible(css(".pitch"))
+    office.click("Cancel")
     wait(5s)
+    expect not office.is_visible(css(".pitch"))
     expect not ann.is_visible(css(".pitch")) and not ann.is_visible("Deal the sides")
 
-    office.click("Publish the sides")
+    office.click("Deal the sides")
+    office.click("Deal and publish")
+    is_ann_orange = office.texts(css(".orange .name")) == ["ann", "di"]
+    (ours, theirs) = if is_ann_orange { ("Orange", "Blue") } else { ("Blue", "Orange") }
     expect becomes_true(5s, () => ann.is_visible("Your side: {ours}"))
     expect ann.texts(css(".{ours.lower_ascii()} .name")) == ["ann", "di"]
     expect ann.texts(css(".{theirs.lower_ascii()} .name")) == ["bo", "cy"]
@@ -243,7 +264,7 @@ test "the page shows who has dropped out and who is waiting, until they're added
     expect office.texts(css(".pitch .away .name")) == ["bo"]
     expect office.is_visible("Waiting for the organizer to give them a side: di")
     office.click("Add latecomers")
-    office.click("Publish the sides")
+    office.click("Deal and publish")
     expect office.texts(css(".pitch .name")).sorted() == ["ann", "bo", "cy", "di"]
     expect not office.screen().lower_ascii().contains("waiting")
   })

@@ -58,7 +58,7 @@ pub fn State.set_request(edit self, player_id: Str, friend: Text?) {
   }
 }
 
-// It's kept from then on, so that a restart doesn't change the deal that an organizer has seen.
+// It's kept from then on, so that the same facts give the same sides after a restart.
 pub fn draw_shuffle_secret() {
   if database.state().shuffle_secret != 0 { return }
   database.change(no_caller(), (db, _) => db.shuffle_secret = 1 + Random.below(Int.max_value()))

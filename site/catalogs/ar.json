@@ -131,12 +131,12 @@
   "text: Back to the games": "العودة إلى المباريات",
   "text: I'm coming": "سأحضر",
   "text: Tick someone else": "تسجيل حضور شخص آخر",
-  "text: Publish the sides": "نشر الفريقين",
   "text: Add latecomers": "إضافة المتأخرين",
   "text: Deal the sides": "توزيع الفريقين",
   "text: Deal again": "إعادة التوزيع",
-  "text: The proposed sides": "الفريقان المقترحان",
-  "text: These are the most even sides that keep friends together. Players see them once you publish.": "هذا أكثر توزيع متوازن يُبقي الأصدقاء معًا. يراه اللاعبون بعد أن تنشره.",
+  "text: Who will be dealt": "من سيشملهم التوزيع",
+  "text: They'll get the most even sides that keep friends together.": "سيُوزَّعون على فريقين بأكبر توازن ممكن مع إبقاء الأصدقاء معًا.",
+  "text: Deal and publish": "توزيع ونشر",
   "text: Everyone who already has a side keeps it.": "من لديه فريق يبقى فيه.",
   "text: Cancel": "إلغاء",
   "text: A friend beside you": "صديق إلى جانبك",
@@ -296,6 +296,6 @@
   "text: You sign in with your organization's account, so you can't add another way to sign in.": "تسجّل الدخول بحساب مؤسستك، فلا يمكنك إضافة طريقة أخرى.",
   "text: You've already been invited. To choose a password, open the link in your invitation. If that's lost or has expired, ask to be invited again.": "تمت دعوتك بالفعل. لاختيار كلمة مرور افتح رابط الدعوة. إذا ضاع أو انتهت صلاحيته فاطلب دعوة جديدة.",
   "text: Your account has been created. Please sign in.": "تم إنشاء حسابك. يرجى تسجيل الدخول.",
-  "text: The deal has changed since you saw it. Look again, and then publish.": "تغيّر التوزيع منذ رأيته. راجعه ثم انشره.",
+  "text: The players to be dealt have changed. Look again, and then confirm.": "تغيّر اللاعبون الذين سيشملهم التوزيع. راجع القائمة ثم أكّد.",
   "text: The score or the sides have just changed. Look again.": "تغيّرت النتيجة أو الفريقان للتو. راجع مرة أخرى."
 }

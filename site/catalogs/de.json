@@ -131,12 +131,12 @@
   "text: Back to the games": "Zurück zu den Spielen",
   "text: I'm coming": "Ich komme",
   "text: Tick someone else": "Jemand anderen eintragen",
-  "text: Publish the sides": "Teams veröffentlichen",
   "text: Add latecomers": "Nachzügler einteilen",
   "text: Deal the sides": "Teams einteilen",
   "text: Deal again": "Neu einteilen",
-  "text: The proposed sides": "Vorschlag für die Teams",
-  "text: These are the most even sides that keep friends together. Players see them once you publish.": "Das sind die ausgeglichensten Teams, bei denen Freunde zusammenbleiben. Die anderen sehen sie, sobald du sie veröffentlichst.",
+  "text: Who will be dealt": "Wer eingeteilt wird",
+  "text: They'll get the most even sides that keep friends together.": "Daraus entstehen die ausgeglichensten Teams, bei denen Freunde zusammenbleiben.",
+  "text: Deal and publish": "Einteilen und veröffentlichen",
   "text: Everyone who already has a side keeps it.": "Wer schon ein Team hat, behält es.",
   "text: Cancel": "Abbrechen",
   "text: A friend beside you": "Jemand an deiner Seite",
@@ -296,6 +296,6 @@
   "text: You sign in with your organization's account, so you can't add another way to sign in.": "Du meldest dich mit dem Konto deiner Organisation an und kannst keine weitere Anmeldeart hinzufügen.",
   "text: You've already been invited. To choose a password, open the link in your invitation. If that's lost or has expired, ask to be invited again.": "Du wurdest schon eingeladen. Öffne den Link in der Einladung, um ein Passwort zu wählen. Ist er verloren oder abgelaufen, bitte um eine neue Einladung.",
   "text: Your account has been created. Please sign in.": "Dein Konto wurde erstellt. Bitte melde dich an.",
-  "text: The deal has changed since you saw it. Look again, and then publish.": "Die Einteilung hat sich inzwischen geändert. Sieh sie dir noch einmal an und veröffentliche sie dann.",
+  "text: The players to be dealt have changed. Look again, and then confirm.": "Wer eingeteilt wird, hat sich geändert. Sieh noch einmal nach und bestätige dann.",
   "text: The score or the sides have just changed. Look again.": "Das Ergebnis oder die Teams haben sich gerade geändert. Sieh noch einmal nach."
 }

@@ -131,12 +131,12 @@
   "text: Back to the games": "Назад до ігор",
   "text: I'm coming": "Я прийду",
   "text: Tick someone else": "Записати когось іншого",
-  "text: Publish the sides": "Опублікувати склади",
   "text: Add latecomers": "Додати тих, хто спізнився",
   "text: Deal the sides": "Поділити на команди",
   "text: Deal again": "Поділити заново",
-  "text: The proposed sides": "Запропоновані склади",
-  "text: These are the most even sides that keep friends together. Players see them once you publish.": "Це найрівніші склади, у яких друзі залишаються разом. Гравці побачать їх після публікації.",
+  "text: Who will be dealt": "Кого буде розподілено",
+  "text: They'll get the most even sides that keep friends together.": "З них буде складено найрівніші команди, у яких друзі залишаються разом.",
+  "text: Deal and publish": "Поділити й опублікувати",
   "text: Everyone who already has a side keeps it.": "Хто вже має команду, залишається в ній.",
   "text: Cancel": "Скасувати",
   "text: A friend beside you": "Друг поруч",
@@ -296,6 +296,6 @@
   "text: You sign in with your organization's account, so you can't add another way to sign in.": "Ви входите через акаунт організації, тож не можете додати інший спосіб входу.",
   "text: You've already been invited. To choose a password, open the link in your invitation. If that's lost or has expired, ask to be invited again.": "Вас уже запрошено. Щоб вибрати пароль, відкрийте посилання із запрошення. Якщо воно загубилося або прострочене, попросіть нове.",
   "text: Your account has been created. Please sign in.": "Акаунт створено. Будь ласка, увійдіть.",
-  "text: The deal has changed since you saw it. Look again, and then publish.": "Поділ тим часом змінився. Перегляньте його ще раз і опублікуйте.",
+  "text: The players to be dealt have changed. Look again, and then confirm.": "Список гравців для поділу змінився. Перегляньте його ще раз і підтвердьте.",
   "text: The score or the sides have just changed. Look again.": "Рахунок або склади щойно змінилися. Перегляньте ще раз."
 }

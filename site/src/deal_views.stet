@@ -1,4 +1,4 @@
-// An organizer's controls for dealing the sides and publishing them.
+// An organizer's controls for dealing the sides, and how strong they came out.
 import calls
 import icons { Icon }
 import locale
@@ -6,8 +6,8 @@ import messages { translate }
 import widgets/dialog
 import ../../share/football { Side }
 import ../../src/games { ShownGame }
-import ../../src/sides { DealKind, Proposal }
-import ./pitch { Pitch, side_name }
+import ../../src/sides { DealKind }
+import ./pitch { side_name }
 import ./wording { say }
 
 pub view DealButtons(shown: ShownGame) {
@@ -31,42 +31,35 @@ pub view DealButtons(shown: ShownGame) {
 }
 
 view DealDialog(shown: ShownGame, kind: DealKind, on.close) {
-  live proposal = Server.sides.proposal(shown.id, kind)
+  live people = if kind is :afresh { shown.coming } else { shown.latecomers }
+  live decision = calls.deciding_on(Set.of(@people.map(it => it.id)))
 
-  <dialog.Dialog class="deal" aria-label={translate("The proposed sides")} on.close={on.close()}>
+  <dialog.Dialog class="deal" aria-label={translate("Who will be dealt")} on.close={on.close()}>
     <div class="stack">
-      <h2>{translate("The proposed sides")}</h2>
+      <h2>{translate("Who will be dealt")}</h2>
       <p class="muted">
         match kind {
-          :afresh => "{translate("These are the most even sides that keep friends together. Players see them once you publish.")}"
+          :afresh => "{translate("They'll get the most even sides that keep friends together.")}"
           :latecomers => "{translate("Everyone who already has a side keeps it.")}"
         }
       </p>
-      if @proposal is some(proposal) {
-        <Pitch orange={proposal.orange} blue={proposal.blue} coming={shown.coming}/>
-      }
+      <ul>
+        for person in @people { <li><bdi>{person.name}</bdi></li> }
+      </ul>
       <footer class="row">
-        if @proposal is some(proposal) {
-          <PublishButton id={shown.id} kind={kind} proposal={proposal} on.published={on.close()}/>
-        }
-        <button on.click={on.close()}>{translate("Cancel")}</button>
+        <button
+          class="primary"
+          on.click={
+            await Server.sides.publish(shown.id, kind, @decision.seen)
+            await on.close()
+          }
+        >
+          {translate("Deal and publish")}
+        </button>
+        <button autofocus on.click={on.close()}>{translate("Cancel")}</button>
       </footer>
     </div>
   </dialog.Dialog>
-}
-
-view PublishButton(id: Str, kind: DealKind, proposal: Proposal, on.published) {
-  live decision = calls.deciding_on(proposal)
-
-  <button
-    class="primary"
-    on.click={
-      await Server.sides.publish(id, kind, @decision.seen)
-      await on.published()
-    }
-  >
-    {translate("Publish the sides")}
-  </button>
 }
 
 pub view Strengths(id: Str) {
