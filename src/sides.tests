@@ -329,3 +329,15 @@ test "only organizers see the strengths, which count those on a side who are com
       and e.kind is :forbidden
   })
 }
+
+test "a player can see that there has been a deal, even if it left the sides as they were"
+    with test_tabs {
+  play(() => {
+    group = gather(["ann", "bo", "cy", "dina"])
+    group.publish(:afresh)
+    dina = group.open_game("dina")
+    before = dina.screen()
+    group.publish(:afresh)
+    expect becomes_true(5s, () => dina.screen() != before)
+  })
+}
