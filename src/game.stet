@@ -16,12 +16,20 @@ pub data Report { score: Score, player_id: Text }
 // A game's result.
 pub data Agreed { score: Score, reporter_id: Text, confirmer_id: Text, final_at: Moment }
 
+// A deal either starts from nothing, or adds the latecomers and leaves everyone else where they
+// are.
+pub type DealKind = afresh | latecomers
+
+// The trace that a deal leaves for every player to see.
+pub data DealEntry { dealer_id: Text, at: Moment, kind: DealKind }
+
 pub data Game {
   fixture: Fixture,
   kickoff: Moment,  // This is the fixture's day and time as an instant, to compare with the clock.
   is_called_off: Bool = false,
   coming: Set<Text> = Set(),  // the players' ids
   sides: Sides = Map(),       // This is empty until they're published.
+  deals: List<DealEntry> = [],  // oldest first
   agreed: Agreed? = none,
   report: Report? = none,  // If there's a result too, this is a correction of it.
 }

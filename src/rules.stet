@@ -37,7 +37,7 @@ pub fn only_own_tick(before: State, after: State, tx: Tx) -> Bool {
 pub fn games_start_unplayed(before: State, after: State) -> Bool {
   after.games.all_changes(before.games, (_, old_game, new_game) => {
     (none, some(added)) = (old_game, new_game) else return true
-    added.sides.is_empty() and added.report is none and added.agreed is none
+    added.sides.is_empty() and added.deals.is_empty() and added.report is none and added.agreed is none
   })
 }
 
@@ -105,6 +105,29 @@ pub fn played_sides_stand(before: State, after: State, tx: Tx) -> Bool {
     was = old_game else return true
     if was.sides.is_empty() or tx.now < was.kickoff + 3h { return true }
     new_game is some(now) and only_adds_latecomers(was, now)
+  })
+}
+
+// Dealing again and again can give a request away, so it mustn't be possible to do it unseen.
+pub fn deals_are_listed(before: State, after: State, tx: Tx) -> Bool {
+  after.games.all_changes(before.games, (_, old_game, new_game) => {
+    (some(was), some(now)) = (old_game, new_game) else return true
+    if now.deals.size <= was.deals.size { return now.sides == was.sides }
+
+    entry = now.deals[was.deals.size]
+    now.deals.size == was.deals.size + 1
+      and is_organizer(tx)
+      and entry.dealer_id == tx.user_id
+      and entry.at == tx.now
+      and (entry.kind is :afresh or only_adds_latecomers(was, now))
+  })
+}
+
+pub fn listed_deals_stay(before: State, after: State) -> Bool {
+  after.games.all_changes(before.games, (_, old_game, new_game) => {
+    was = old_game else return true
+    now = new_game else return was.deals.is_empty()
+    now.deals.size >= was.deals.size and now.deals[..was.deals.size] == was.deals
   })
 }
 

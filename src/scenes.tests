@@ -7,14 +7,14 @@ import ../share/football { Goals, Score }
 import ./account { joined, signed_in }
 import ./attendance
 import ./friends
-import ./game { Fixture }
+import ./game { DealKind, Fixture }
 import ./games { ShownGame }
 import ./people
 import ./player { Name }
 import ./players { Person }
 import ./schedule { Series }
 import ./scores
-import ./sides { DealKind }
+import ./sides
 
 pub fn fixture_on(day: Str, starts: Str = "18:00") -> Fixture {
   Fixture {

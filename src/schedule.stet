@@ -36,7 +36,7 @@ export mutation add(_: Staff, edit db: State, edit tx: Tx, series: Series) -> Li
 
 spec fn is_untouched_or_new(before: Game?, after: Game?) -> Bool {
   (none, some(added)) = (before, after) else return identical(before, after)
-  added.sides.is_empty() and not added.has_score()
+  added.sides.is_empty() and added.deals.is_empty() and not added.has_score()
 }
 
 export mutation change(

@@ -5,17 +5,13 @@ import server/backend { Staff, Tx, User }
 import ../share/football { Side, Sides }
 import ./access { Action }
 import ./dealing { Deal }
-import ./game { Game }
+import ./game { DealEntry, DealKind, Game }
 import ./players { Person }
 import ./ratings { Ratings }
 import ./roles { Role }
 import ./state { State }
 
-// A deal either starts from nothing, or adds the latecomers and leaves everyone else where they
-// are.
-pub type DealKind = afresh | latecomers
-
-table DealKind.action(self) -> Action {
+table action_for(kind: DealKind) -> Action {
   :afresh     => :deal
   :latecomers => :add_latecomers
 }
@@ -33,7 +29,8 @@ export mutation publish(
   claim if succeeds {
     (old db).games.row(id) is some(was)
       and db.games.row(id) is some(now)
-      and identical(now, Game { ..was, sides: now.sides })
+      and identical(now, Game { ..was, sides: now.sides, deals: now.deals })
+      and now.deals == was.deals + [DealEntry { dealer_id: tx.user_id, at: tx.now, kind }]
       and is_lawful(old db, was, kind, now.sides)
   }
 
@@ -47,7 +44,7 @@ export mutation publish(
   // Nobody else sees a refusal, so it's decided before any request is read.
   claim if fails { deal never called }
 
-  saved = access.game_for(db, tx, id, kind.action())
+  saved = access.game_for(db, tx, id, action_for(kind))
   seen.check_unchanged(
     if kind is :afresh { saved.coming } else { Set.of(saved.latecomers()) },
     "The players to be dealt have changed. Look again, and then confirm.",

@@ -121,8 +121,10 @@ pub State is saved_state.Stored {
     )
     proved require kept_requests
 
-    kept_start =
-      tx.keeps_rule("a new game has no sides or score", rules.games_start_unplayed(before, after))
+    kept_start = tx.keeps_rule(
+      "a new game has no sides, deals or score",
+      rules.games_start_unplayed(before, after),
+    )
     proved require kept_start
 
     kept_publishing = tx.keeps_rule(
@@ -189,5 +191,17 @@ pub State is saved_state.Stored {
       rules.results_are_final_after_a_week(before, after, tx),
     )
     proved require kept_final
+
+    kept_entries = tx.keeps_rule(
+      "a listed deal is never removed or altered",
+      rules.listed_deals_stay(before, after),
+    )
+    proved require kept_entries
+
+    kept_listing = tx.keeps_rule(
+      "each deal is listed once, as it was made",
+      rules.deals_are_listed(before, after, tx),
+    )
+    proved require kept_listing
   }
 }

@@ -1,7 +1,7 @@
 // These tests break each rule in `State.rules` on purpose. The mutations never do, so nothing else
 // would notice if a rule were weakened or removed.
 import ../share/football { Score, Sides }
-import ./game { Agreed, Report }
+import ./game { Agreed, DealEntry, DealKind, Report }
 import ./scenes { thursday }
 
 const kickoff = Moment.epoch() + 100h
@@ -95,14 +95,23 @@ fn published() -> State {
   sample
 }
 
-fn broken_by_publishing(before: State, orange: [Str], blue: [Str]) -> Text? {
-  broken_in_game(before, "olga", it => { it.sides = split(orange, blue) })
+fn olgas_entry(kind: DealKind = :afresh, at: Moment = kickoff) -> DealEntry {
+  DealEntry { dealer_id: "olga", at, kind }
 }
 
-test "a new game has no sides or score" {
+fn broken_by_publishing(before: State, orange: [Str], blue: [Str], now: Moment = kickoff) -> Text? {
+  broken_in_game(before, "olga", now, it => {
+    it.sides = split(orange, blue)
+    it.deals.push(olgas_entry(at: now))
+  })
+}
+
+test "a new game has no sides, deals or score" {
   with_sides = published().games.get("game") else panic("it has that game")
-  expect broken(State {}, "olga", db => db.games.put("game", with_sides))
-    == "a new game has no sides or score"
+  with_entry = Game { fixture: thursday(), kickoff, deals: [olgas_entry()] }
+  added = each(with_sides, with_entry)
+  expect broken(State {}, "olga", db => db.games.put("game", added))
+    == "a new game has no sides, deals or score"
 }
 
 test "only an organizer publishes sides" {
@@ -159,15 +168,45 @@ test "opponents who name each other stay apart when latecomers are added, but no
 test "once a game is over, everyone keeps their side" {
   (rule, over) = ("once a game is over, everyone keeps their side", kickoff + 3h)
   before = published_and(it => it.set_coming("di", true))
-  dealt_again = split(["ann", "di"], ["bo", "cy"])
-  expect broken_in_game(before, "olga", over - 1ms, it => { it.sides = dealt_again }) is none
-  expect broken_in_game(before, "olga", over, it => { it.sides = dealt_again }) == rule
+  expect broken_by_publishing(before, ["ann", "di"], ["bo", "cy"], over - 1ms) is none
+  expect broken_by_publishing(before, ["ann", "di"], ["bo", "cy"], over) == rule
   expect broken(before, "olga", over, db => db.games.remove("game")) == rule
 
   // Whoever played without a side can still be given one.
-  expect broken_in_game(before, "olga", over, it => { it.sides["di"] = :blue }) is none
-  expect broken_in_game(planned(), "olga", over, it => { it.sides = split(["ann", "bo"], ["cy"]) })
-    is none
+  expect broken_by_publishing(before, ["ann", "bo"], ["cy", "di"], over) is none
+  expect broken_by_publishing(planned(), ["ann", "bo"], ["cy"], over) is none
+}
+
+test "each deal is listed once, as it was made" {
+  rule = "each deal is listed once, as it was made"
+  before = published_and(it => it.set_coming("di", true))
+  (added_to, dealt_again) = (split(["ann", "bo"], ["cy", "di"]), split(["ann", "di"], ["bo", "cy"]))
+  expect broken_by_listing(before, dealt_again, [olgas_entry()]) is none
+  expect broken_by_listing(before, added_to, [olgas_entry(:latecomers)]) is none
+
+  expect broken_by_listing(before, added_to, []) == rule
+  expect broken_by_listing(before, added_to, [olgas_entry(), olgas_entry()]) == rule
+  expect broken_by_listing(before, added_to, [olgas_entry(at: kickoff - 1ms)]) == rule
+  expect broken_by_listing(before, added_to, [DealEntry { ..olgas_entry(), dealer_id: "bo" }])
+    == rule
+  expect broken_by_listing(before, dealt_again, [olgas_entry(:latecomers)]) == rule
+  expect rule == broken_in_game(before, "bo", it => {
+    it.deals.push(DealEntry { ..olgas_entry(), dealer_id: "bo" })
+  })
+}
+
+fn broken_by_listing(before: State, sides: Sides, entries: List<DealEntry>) -> Text? {
+  broken_in_game(before, "olga", it => { (it.sides, it.deals) = (sides, entries) })
+}
+
+test "a listed deal is never removed or altered" {
+  rule = "a listed deal is never removed or altered"
+  before = published_and(it => { it.deals = [olgas_entry(), olgas_entry(:latecomers)] })
+  expect broken_in_game(before, "olga", it => it.deals.push(olgas_entry())) is none
+  expect broken_in_game(before, "olga", it => it.deals.truncate(1)) == rule
+  expect broken_in_game(before, "olga", it => it.deals.reverse()) == rule
+  expect broken_in_game(before, "olga", it => { it.deals[0].dealer_id = "bo" }) == rule
+  expect broken(before, "olga", db => db.games.remove("game")) == rule
 }
 
 // ## The results

@@ -5,8 +5,9 @@ import locale
 import messages { translate }
 import widgets/dialog
 import ../../share/football { Side }
+import ../../src/game { DealKind }
 import ../../src/games { ShownGame }
-import ../../src/sides { DealKind }
+import ../../src/sides
 import ./pitch { side_name }
 import ./wording { say }
 
