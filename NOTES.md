@@ -6,7 +6,7 @@ None.
 ## Rules that always hold
 Who may see and do what:
 - A visitor sees only how to sign in or join.
-- A player sees the games, who is coming, the published sides, the scores and the standings.
+- A player sees the games, who is coming, the published sides, the list of deals, the scores and the standings.
 - Only an organizer schedules, changes, calls off or deletes a game, or publishes its sides.
 - Only you or an organizer can tick or untick you.
 - Only you can make or change your friend request. Nobody else is ever shown it, or told whether theirs is mutual.
@@ -18,6 +18,7 @@ The sides:
 - Two players who named each other are never dealt to opposite sides.
 - There's no preview: a deal is published as it's made. Nothing that depends on another player's request reaches anyone, organizers included, except through published sides.
 - A deal is refused if the people to be dealt have changed since the organizer looked. A request never decides whether a deal is refused, or how.
+- Every deal leaves one entry that all players can see, even if it moves nobody. A refused deal leaves none. Nothing removes or alters an entry.
 - A request that isn't mutual makes no difference to anything. A mutual one only affects a deal that both players are in.
 - Ticking or unticking never changes published sides, and nor does naming a friend. So opponents who name each other keep their sides until the next full deal, even when latecomers are added.
 - Once a game is over, which is three hours after kickoff, everyone who has a side keeps it, unless the game is moved to a new time.
@@ -41,6 +42,7 @@ The results:
 - A win earns 3 points, a draw 1 and a loss 0. The standings go by points and then goal difference, and players who are level on both share a place.
 - A season ends on 30 June. The standings open on the latest season that has a game which has kicked off and wasn't called off.
 - A deal first makes the sides as equal in number as it can, and then their total points per game, so a side that's a player short gets stronger players.
+- A game's page lists its deals, oldest first: who dealt, when, and whether it was a full deal or added latecomers. It shows no earlier sides. The dealer goes by the name that they have now, so a borrowed name hides nobody. Deals from before the list was kept have no entries.
 - Organizers see each published side's strength, which is the total points per game of those on it who are coming.
 - A deal takes three players, and nobody can be moved by hand. Dealing again leaves out whoever has unticked, and adding latecomers doesn't.
 - A deal counts every earlier result, from any season. Someone with none counts as the group's average.

@@ -3,7 +3,7 @@ import server/backend { Now, User }
 import ../share/football { Score, Side }
 import ../share/seasons { Season, season_of }
 import ./access { Action, Asker }
-import ./game { Fixture, Game }
+import ./game { DealKind, Fixture, Game }
 import ./players { Person }
 import ./scores { Scoresheet }
 import ./sides
@@ -67,6 +67,25 @@ export query played_in(user: User, db: State, now: Now, season: Season) -> List<
 
 export query one(user: User, db: State, now: Now, id: Text) -> ShownGame {
   shown(db, user, now, id, access.game_to_show(db, user, id))
+}
+
+pub data ShownDeal { dealer: Person, at: Moment, kind: DealKind }
+
+// These aren't in ShownGame, since the lists of games have no use for them.
+export query deals(user: User, db: State, id: Text) -> List<ShownDeal> {
+  // Whoever asks is sent every entry, in the order that they were made.
+  claim succeeds == (db.games.row(id) is not none)
+  claim if succeeds and db.games.row(id) is some(saved) {
+    result.size == saved.deals.size and every i, entry in saved.deals {
+      result[i].dealer.id == entry.dealer_id and result[i].at == entry.at and result[i].kind == entry.kind
+    }
+  }
+
+  access.game_to_show(db, user, id).deals.map(it => ShownDeal {
+    dealer: players.person(db, it.dealer_id),
+    at: it.at,
+    kind: it.kind,
+  })
 }
 
 fn shown(db: State, user: User, now: Moment, id: Str, saved: Game) -> ShownGame {

@@ -49,7 +49,8 @@ export mutation publish(
     if kind is :afresh { saved.coming } else { Set.of(saved.latecomers()) },
     "The players to be dealt have changed. Look again, and then confirm.",
   )
-  db.games.put(id, Game { ..saved, sides: deal(db, saved, kind) })
+  entry = DealEntry { dealer_id: tx.user_id, at: tx.now, kind }
+  db.games.put(id, Game { ..saved, sides: deal(db, saved, kind), deals: saved.deals + [entry] })
 }
 
 spec fn are_to_be_dealt(saved: Game, kind: DealKind, ids: Set<Text>) -> Bool {

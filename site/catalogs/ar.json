@@ -37,6 +37,8 @@
   "site/src/wording.Say.player_count: {count, plural, one {# player} other {# players}}": "{count, plural, one {لاعب واحد} two {لاعبان} few {# لاعبين} many {# لاعبًا} other {# لاعب}}",
   "site/src/wording.Say.your_side: Your side: {side}": "فريقك: {side}",
   "site/src/wording.Say.waiting_for_side: Waiting for the organizer to give them a side: {names}": "بانتظار أن يضعهم المنظّم في فريق: {names}",
+  "site/src/wording.Say.full_deal_by: Full deal by {name}": "توزيع كامل بواسطة {name}",
+  "site/src/wording.Say.latecomers_added_by: Latecomers added by {name}": "إضافة المتأخرين بواسطة {name}",
   "site/src/wording.Say.confirmed_by: Confirmed by {names}.": "أكّدها {names}.",
   "site/src/wording.Say.reported_by: {name} gave this score. It counts once a player from the other side confirms it.": "هذه النتيجة من {name}. تُحتسب عندما يؤكّدها لاعب من الفريق الآخر.",
   "site/src/wording.Say.score_needed: {day}: your side still has to confirm the score.": "{day}: على فريقك تأكيد النتيجة.",
@@ -137,6 +139,8 @@
   "text: Who will be dealt": "من سيشملهم التوزيع",
   "text: They'll get the most even sides that keep friends together.": "سيُوزَّعون على فريقين بأكبر توازن ممكن مع إبقاء الأصدقاء معًا.",
   "text: Deal and publish": "توزيع ونشر",
+  "text: Everyone will see the sides at once, and that you dealt them.": "سيرى الجميع الفريقين فورًا، وأنك من وزّعهما.",
+  "text: Deals so far": "التوزيعات حتى الآن",
   "text: Everyone who already has a side keeps it.": "من لديه فريق يبقى فيه.",
   "text: Cancel": "إلغاء",
   "text: A friend beside you": "صديق إلى جانبك",

@@ -37,6 +37,8 @@
   "site/src/wording.Say.player_count: {count, plural, one {# player} other {# players}}": "{count, plural, one {# Person} other {# Leute}}",
   "site/src/wording.Say.your_side: Your side: {side}": "Dein Team: {side}",
   "site/src/wording.Say.waiting_for_side: Waiting for the organizer to give them a side: {names}": "Noch nicht von der Spielleitung eingeteilt: {names}",
+  "site/src/wording.Say.full_deal_by: Full deal by {name}": "Alle eingeteilt von {name}",
+  "site/src/wording.Say.latecomers_added_by: Latecomers added by {name}": "Nachzügler eingeteilt von {name}",
   "site/src/wording.Say.confirmed_by: Confirmed by {names}.": "Bestätigt von {names}.",
   "site/src/wording.Say.reported_by: {name} gave this score. It counts once a player from the other side confirms it.": "{name} hat dieses Ergebnis eingetragen. Es zählt, sobald es jemand aus dem anderen Team bestätigt.",
   "site/src/wording.Say.score_needed: {day}: your side still has to confirm the score.": "{day}: Dein Team muss das Ergebnis noch bestätigen.",
@@ -137,6 +139,8 @@
   "text: Who will be dealt": "Wer eingeteilt wird",
   "text: They'll get the most even sides that keep friends together.": "Daraus entstehen die ausgeglichensten Teams, bei denen Freunde zusammenbleiben.",
   "text: Deal and publish": "Einteilen und veröffentlichen",
+  "text: Everyone will see the sides at once, and that you dealt them.": "Alle sehen sofort die Teams und dass du sie eingeteilt hast.",
+  "text: Deals so far": "Bisherige Einteilungen",
   "text: Everyone who already has a side keeps it.": "Wer schon ein Team hat, behält es.",
   "text: Cancel": "Abbrechen",
   "text: A friend beside you": "Jemand an deiner Seite",

@@ -37,6 +37,8 @@
   "site/src/wording.Say.player_count: {count, plural, one {# player} other {# players}}": "{count, plural, one {# гравець} few {# гравці} many {# гравців} other {# гравця}}",
   "site/src/wording.Say.your_side: Your side: {side}": "Ваша команда: {side}",
   "site/src/wording.Say.waiting_for_side: Waiting for the organizer to give them a side: {names}": "Чекають, поки організатор дасть їм команду: {names}",
+  "site/src/wording.Say.full_deal_by: Full deal by {name}": "Повний поділ: {name}",
+  "site/src/wording.Say.latecomers_added_by: Latecomers added by {name}": "Додавання тих, хто спізнився: {name}",
   "site/src/wording.Say.confirmed_by: Confirmed by {names}.": "Підтвердили: {names}.",
   "site/src/wording.Say.reported_by: {name} gave this score. It counts once a player from the other side confirms it.": "Рахунок від гравця {name}. Його буде зараховано, коли підтвердить гравець іншої команди.",
   "site/src/wording.Say.score_needed: {day}: your side still has to confirm the score.": "{day}: ваша команда ще має підтвердити рахунок.",
@@ -137,6 +139,8 @@
   "text: Who will be dealt": "Кого буде розподілено",
   "text: They'll get the most even sides that keep friends together.": "З них буде складено найрівніші команди, у яких друзі залишаються разом.",
   "text: Deal and publish": "Поділити й опублікувати",
+  "text: Everyone will see the sides at once, and that you dealt them.": "Усі одразу побачать склади і те, що поділ зробили ви.",
+  "text: Deals so far": "Історія поділів",
   "text: Everyone who already has a side keeps it.": "Хто вже має команду, залишається в ній.",
   "text: Cancel": "Скасувати",
   "text: A friend beside you": "Друг поруч",

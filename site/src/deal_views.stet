@@ -1,4 +1,4 @@
-// An organizer's controls for dealing the sides, and how strong they came out.
+// An organizer's controls for dealing the sides, and what a game's page says about its deals.
 import calls
 import icons { Icon }
 import locale
@@ -6,8 +6,9 @@ import messages { translate }
 import widgets/dialog
 import ../../share/football { Side }
 import ../../src/game { DealKind }
-import ../../src/games { ShownGame }
+import ../../src/games { ShownDeal, ShownGame }
 import ../../src/sides
+import ./dates { leipzig_time }
 import ./pitch { side_name }
 import ./wording { say }
 
@@ -47,6 +48,7 @@ view DealDialog(shown: ShownGame, kind: DealKind, on.close) {
       <ul>
         for person in @people { <li><bdi>{person.name}</bdi></li> }
       </ul>
+      <p>{translate("Everyone will see the sides at once, and that you dealt them.")}</p>
       <footer class="row">
         <button
           class="primary"
@@ -79,5 +81,25 @@ view Strength(side: Side, hundredths: Int) {
   <div>
     <small class="muted">{side_name(side)}</small>
     <p>{say(:strength(locale.number(F64(hundredths) / 100.0, decimals: 2)))}</p>
+  </div>
+}
+
+pub view DealList(deals: List<ShownDeal>) {
+  if deals.is_empty() { return }
+  <div class="card stack deals">
+    <h2>{translate("Deals so far")}</h2>
+    <ol class="list">
+      for i, entry in deals key i {
+        <li>
+          <div>
+            match entry.kind {
+              :afresh => "{say(:full_deal_by(entry.dealer.name))}"
+              :latecomers => "{say(:latecomers_added_by(entry.dealer.name))}"
+            }
+            <small>{leipzig_time(entry.at)}</small>
+          </div>
+        </li>
+      }
+    </ol>
   </div>
 }

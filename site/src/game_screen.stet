@@ -8,7 +8,7 @@ import ../../src/games { ShownGame }
 import ../../src/players
 import ./attendance_views { Tick, WhoIsComing }
 import ./dates { TimeAndPlace, day_name }
-import ./deal_views { DealButtons, Strengths }
+import ./deal_views { DealButtons, DealList, Strengths }
 import ./friend_card { FriendCard }
 import ./pitch { MySide, Pitch }
 import ./schedule_forms { ManageMenu }
@@ -18,6 +18,7 @@ import ./wording { say }
 
 view GameScreen(id: Text) at "/games/{id}" in Shell {
   live shown = await Server.games.one(id)
+  live deals = await Server.games.deals(id)
   live is_organizer = await Server.account.is_organizer()
   live me = await Server.players.me()
   live friend = await Server.friends.mine()
@@ -35,6 +36,7 @@ view GameScreen(id: Text) at "/games/{id}" in Shell {
       }
       if has_score(@shown) or @shown.allowed.has(:give_score) { <ScoreCard shown={@shown}/> }
       <PublishedSides shown={@shown} my_id={@me.id} is_organizer={@is_organizer}/>
+      <DealList deals={@deals}/>
       if @may_tick { <FriendCard me={@me} friend={@friend}/> }
     </div>
     <aside><WhoIsComing shown={@shown}/></aside>

@@ -9,6 +9,8 @@ pub table Say                    | text: Literal? {
   player_count(count: Int)       | `{count, plural, one {# player} other {# players}}`
   your_side(side: Text)          | `Your side: {side}`
   waiting_for_side(names: Text)  | `Waiting for the organizer to give them a side: {names}`
+  full_deal_by(name: Text) | `Full deal by {name}`
+  latecomers_added_by(name: Text) | `Latecomers added by {name}`
   confirmed_by(names: Text)      | `Confirmed by {names}.`
   reported_by(name: Text)        | `{name} gave this score. It counts once a player from the other side confirms it.`
   score_needed(day: Text)        | `{day}: your side still has to confirm the score.`
