@@ -1,17 +1,19 @@
 import calls { Edit }
 import tasks
-import test_tabs { css }
+import test_tabs { BrowserTab, css }
 import time
+import server/backend { fake_user }
 import server/scenarios { becomes_true, kill, start, wait }
 import ../share/football { Score }
-import ./account { joined }
+import ./account { joined, signed_in }
 import ./attendance
 import ./friends
+import ./games
 import ./game { Agreed }
 import ./main { play }
 import ./people { invited }
 import ./player { Profile }
-import ./scenes { Group, gather, kick_off, names, seen_by, thursday, until_kickoff }
+import ./scenes { Group, fixture_on, gather, kick_off, names, seen_by, thursday, until_kickoff }
 import ./schedule
 import ./scores
 
@@ -330,6 +332,8 @@ test "only organizers see the strengths, which count those on a side who are com
   })
 }
 
+// ## The list of deals
+
 test "a player can see that there has been a deal, even if it left the sides as they were"
     with test_tabs {
   play(() => {
@@ -340,4 +344,152 @@ test "a player can see that there has been a deal, even if it left the sides as 
     group.publish(:afresh)
     expect becomes_true(5s, () => dina.screen() != before)
   })
+}
+
+// Ann, Bo, Cy and Di are coming, and Jana is the organizer.
+fn janas_group() -> Group {
+  Group { ..gather(["ann", "bo", "cy", "di"]), organizer: invited("jana", :organizer).0 }
+}
+
+fn open_office(group: Group) -> BrowserTab { group.organizer.open_tab("/games/{group.game_id}") }
+
+fn entries_on(tab: BrowserTab) -> List<Text> { tab.texts(css(".deals li")) }
+
+fn entry_count(group: Group) -> Int {
+  group.client("bo").send(Server.games.deals(group.game_id)).size
+}
+
+// The two sides, whichever colors they have.
+fn sides_on(tab: BrowserTab) -> List<List<Text>> {
+  [tab.texts(css(".orange .name")), tab.texts(css(".blue .name"))].sorted()
+}
+
+test "each deal is listed for every player, a refused one isn't, and the list stays"
+    with test_tabs {
+  play(() => {
+    var group = janas_group()
+    group.befriend("ann", "di")
+    for name in ["ed", "flo"] { group.clients[name] = joined(name) }
+    (office, bo) = (open_office(group), group.open_game("bo"))
+    office.click("Deal the sides")
+    office.click("Cancel")
+    wait(5s)
+    expect not bo.is_visible(css(".deals")) and not office.is_visible(css(".deals"))
+
+    // It's 9:00 by the browser's clock, and 10:00 in Leipzig.
+    first = "Full deal by jana Mar 1, 2027, 10:00 AM"
+    office.click("Deal the sides")
+    office.click("Deal and publish")
+    wait(1m)
+    expect sides_on(bo) == [["ann", "di"], ["bo", "cy"]] and entries_on(bo) == [first]
+    expect office.texts(css(".strengths p")) == List.filled(2, Text("3.00 points per game in all"))
+    expect not bo.is_visible(css(".strengths"))
+
+    (before, second) = (group.seen_by("bo"), "Full deal by jana Mar 1, 2027, 10:01 AM")
+    office.click("Deal again")
+    office.click("Deal and publish")
+    wait(1m)
+    expect group.seen_by("bo") == before and entries_on(bo) == [first, second]
+
+    group.tick("ed", true)
+    wait(2s)
+    office.click("Add latecomers")
+    expect office.texts(css(".deal li")) == ["ed"]
+
+    // Her page has heard of Flo by the time that she confirms, or else only the server has.
+    if each(true, false) {
+      group.tick("flo", true)
+      wait(2s)
+      office.click("Deal and publish")
+    } else {
+      office.set_network(:late_request(2s))
+      office.click("Deal and publish")
+      group.tick("flo", true)
+    }
+
+    wait(5s)
+    expect entries_on(bo) == [first, second] and group.seen_by("ed").my_side is none
+    expect office.screen().contains("changed") and office.texts(css(".deal li")) == ["ed", "flo"]
+
+    office.click("Deal and publish")
+    wait(2s)
+    (after, third) = (group.seen_by("bo"), "Latecomers added by jana Mar 1, 2027, 10:02 AM")
+    expect entries_on(bo) == [first, second, third]
+    expect after.orange.size == 3 and before.orange.all(it => after.orange.has(it))
+    expect after.blue.size == 3 and before.blue.all(it => after.blue.has(it))
+
+    (jana, id) = (group.organizer, group.game_id)
+    jana.send(Server.schedule.call_off(id, Seen.of(thursday())))
+    expect jana.send(Server.schedule.delete(id, Seen.of(thursday()))) fails e
+      and e.message.contains("can't be deleted")
+    expect entry_count(group) == 3
+    jana.send(Server.schedule.put_back_on(id))
+    _ = jana.send(Server.schedule.change(id, Edit.of(thursday(), fixture_on("2027-03-05"))))
+    kill()
+    start([])
+    bo.reload()
+    expect bo.title() == "Friday, Mar 5" and entries_on(bo) == [first, second, third]
+  })
+}
+
+test "a deal follows requests that are made while it's being confirmed, and a resend isn't listed"
+    with test_tabs {
+  play(() => {
+    group = janas_group()
+    office = open_office(group)
+    office.click("Deal the sides")
+    group.befriend("di", "bo")
+    wait(2s)
+    office.set_network(each(:lost_reply(1), :repeat(5s)))
+    office.click("Deal and publish")
+    if each(false, true) {
+      kill()
+      start([])
+    }
+
+    wait(30s)
+    expect not office.is_visible("Who will be dealt")
+    expect sides_on(office) == [["ann", "cy"], ["bo", "di"]] and entry_count(group) == 1
+  })
+}
+
+test "if two organizers deal at once, both full deals are listed, but latecomers are added once" {
+  play(() => {
+    group = janas_group()
+    group.publish(:afresh)
+    group.organizer.send(Server.attendance.set_mine(group.game_id, true))
+    (kind, accepted) = each((DealKind.afresh, 2), (DealKind.latecomers, 1))
+    publishing = Server.sides.publish(group.game_id, kind, group.to_deal(kind))
+    (organizers, dealers) = ([group.organizer, signed_in("admin")], ["jana", "Admin"])
+    replies = simulate(only: [], () => tasks.map_index(2, i => organizers[i].post_call(publishing)))
+
+    added = group.client("bo").send(Server.games.deals(group.game_id))[1..]
+    expect added.size == accepted
+    for i, reply in replies {
+      expect added.any(it => it.dealer.name == dealers[i]) == (reply.status() == 200)
+    }
+  })
+}
+
+test "a dealer who borrows a name, or who leaves, is still listed as themselves" {
+  play(() => {
+    group = janas_group()
+    (jana, own, borrowed) = (group.organizer, Profile { name: "jana" }, Profile { name: "olga" })
+    _ = jana.send(Server.players.change_profile(Edit.of(own, borrowed)))
+    group.publish(:afresh)
+    _ = jana.send(Server.players.change_profile(Edit.of(borrowed, own)))
+    signed_in("admin").send(Server.people.set_disabled(jana.send(Server.players.me()).id, true))
+    entries = group.client("bo").send(Server.games.deals(group.game_id))
+    expect entries.map(it => it.dealer.name) == ["jana"]
+  })
+}
+
+// No scene can save such a game any more. state.tests gives one its first entry.
+test "a game that was dealt before there was a list opens with its sides, and no entries" {
+  var db = state.with_games([duel(1, none)])
+  players.add(edit db, "ann", Profile { name: "Ann" })
+  players.add(edit db, "bo", Profile { name: "Bo" })
+  shown = games.one(fake_user("bo"), db, Moment.epoch(), "0")
+  expect (names(shown.orange), names(shown.blue)) == (["Ann"], ["Bo"])
+  expect games.deals(fake_user("bo"), db, "0").is_empty()
 }
