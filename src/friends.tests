@@ -19,6 +19,7 @@ test "a player finds a friend by a language that they speak, and can change thei
     })))
 
     tab = ann.open_tab("/")
+    expect tab.is_visible("The sides may let others guess when two people have named each other.")
     tab.type("Name a friend", "dari")
     tab.press("enter")
     tab.reload()

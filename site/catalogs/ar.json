@@ -147,6 +147,7 @@
   "text: Remove": "إزالة",
   "text: Name a friend": "اختر صديقًا",
   "text: If you name each other, you'll be dealt to the same side every week. Sides that are already out stay as they are.": "إذا اختار كلٌّ منكما الآخر فستكونان في الفريق نفسه كل أسبوع. الفرق المنشورة تبقى كما هي.",
+  "text: The sides may let others guess when two people have named each other.": "قد يخمّن الآخرون من تشكيلة الفريقين أن شخصين اختار كلٌّ منهما الآخر.",
   "text: Only you can see this, so tell your friend yourself.": "لا يرى هذا أحد غيرك، فأخبر صديقك بنفسك.",
   "text: Called off": "أُلغيت",
   "text: No result yet": "لا نتيجة بعد",

@@ -147,6 +147,7 @@
   "text: Remove": "Entfernen",
   "text: Name a friend": "Person auswählen",
   "text: If you name each other, you'll be dealt to the same side every week. Sides that are already out stay as they are.": "Wenn ihr euch gegenseitig wählt, kommt ihr jede Woche ins selbe Team. Schon veröffentlichte Teams bleiben, wie sie sind.",
+  "text: The sides may let others guess when two people have named each other.": "An den Teams können andere vielleicht erraten, dass sich zwei Personen gegenseitig gewählt haben.",
   "text: Only you can see this, so tell your friend yourself.": "Nur du siehst das. Sag der Person also selbst Bescheid.",
   "text: Called off": "Abgesagt",
   "text: No result yet": "Noch kein Ergebnis",

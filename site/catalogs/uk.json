@@ -147,6 +147,7 @@
   "text: Remove": "Прибрати",
   "text: Name a friend": "Вибрати друга",
   "text: If you name each other, you'll be dealt to the same side every week. Sides that are already out stay as they are.": "Якщо ви виберете одне одного, то щотижня будете в одній команді. Уже опубліковані склади не зміняться.",
+  "text: The sides may let others guess when two people have named each other.": "За складами інші можуть здогадатися, що двоє людей вибрали одне одного.",
   "text: Only you can see this, so tell your friend yourself.": "Це бачите лише ви, тож скажіть другові самі.",
   "text: Called off": "Скасовано",
   "text: No result yet": "Результату ще немає",

@@ -29,6 +29,7 @@ pub view FriendCard(me: Person, friend: Person?) {
         "If you name each other, you'll be dealt to the same side every week. Sides that are already out stay as they are."
       )}
     </p>
+    <p>{translate("The sides may let others guess when two people have named each other.")}</p>
     <p class="hint">
       <Icon name={icons.lock}/>{translate("Only you can see this, so tell your friend yourself.")}
     </p>
