@@ -27,8 +27,8 @@ pub data Game {
   fixture: Fixture,
   kickoff: Moment,  // This is the fixture's day and time as an instant, to compare with the clock.
   is_called_off: Bool = false,
-  coming: Set<Text> = Set(),  // the players' ids
-  sides: Sides = Map(),       // This is empty until they're published.
+  coming: Set<Text> = Set(),    // the players' ids
+  sides: Sides = Map(),         // This is empty until they're published.
   deals: List<DealEntry> = [],  // oldest first
   agreed: Agreed? = none,
   report: Report? = none,  // If there's a result too, this is a correction of it.

@@ -77,15 +77,14 @@ export query deals(user: User, db: State, id: Text) -> List<ShownDeal> {
   claim succeeds == (db.games.row(id) is not none)
   claim if succeeds and db.games.row(id) is some(saved) {
     result.size == saved.deals.size and every i, entry in saved.deals {
-      result[i].dealer.id == entry.dealer_id and result[i].at == entry.at and result[i].kind == entry.kind
+      result[i].dealer.id == entry.dealer_id
+        and result[i].at == entry.at
+        and result[i].kind == entry.kind
     }
   }
 
-  access.game_to_show(db, user, id).deals.map(it => ShownDeal {
-    dealer: players.person(db, it.dealer_id),
-    at: it.at,
-    kind: it.kind,
-  })
+  access.game_to_show(db, user, id).deals
+    .map(it => ShownDeal { dealer: players.person(db, it.dealer_id), at: it.at, kind: it.kind })
 }
 
 fn shown(db: State, user: User, now: Moment, id: Str, saved: Game) -> ShownGame {

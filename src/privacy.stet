@@ -48,6 +48,7 @@ pub fn deals_ignore_unbound_requests(
   (_new_facts, new_sides) = (sides.facts(db, saved, kind), sides.deal(db, saved, kind))
   prove identical(_old_facts.ratings, _new_facts.ratings)
   proof dealing.only_mutual_requests_count(_old_facts, _new_facts)
+  prove old_sides == new_sides and old_sides.keys() == new_sides.keys()
 
   new_sides == old_sides and new_sides.keys() == old_sides.keys()
 }

@@ -37,7 +37,10 @@ pub fn only_own_tick(before: State, after: State, tx: Tx) -> Bool {
 pub fn games_start_unplayed(before: State, after: State) -> Bool {
   after.games.all_changes(before.games, (_, old_game, new_game) => {
     (none, some(added)) = (old_game, new_game) else return true
-    added.sides.is_empty() and added.deals.is_empty() and added.report is none and added.agreed is none
+    added.sides.is_empty()
+      and added.deals.is_empty()
+      and added.report is none
+      and added.agreed is none
   })
 }
 

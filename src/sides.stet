@@ -45,8 +45,10 @@ export mutation publish(
   claim if fails { deal never called }
 
   saved = access.game_for(db, tx, id, action_for(kind))
+  to_deal = if kind is :afresh { saved.coming } else { Set.of(saved.latecomers()) }
+  prove are_to_be_dealt(saved, kind, to_deal)
   seen.check_unchanged(
-    if kind is :afresh { saved.coming } else { Set.of(saved.latecomers()) },
+    to_deal,
     "The players to be dealt have changed. Look again, and then confirm.",
   )
   entry = DealEntry { dealer_id: tx.user_id, at: tx.now, kind }
