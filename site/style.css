@@ -17,7 +17,9 @@
 .orange { --bib: #ffa23e }
 .blue { --bib: #7cc4ff }
 
-dialog.deal ul { columns: 9rem; overflow-wrap: anywhere }
+/* The names run on, since two columns would look like two sides. */
+dialog.deal ul { display: flex; flex-wrap: wrap; gap: 0.4rem; padding: 0; list-style: none }
+dialog.deal li { margin: 0; padding: 0.15em 0.7em; border: 1px solid var(--border); border-radius: 1em; overflow-wrap: anywhere }
 .strengths { font-weight: 600; text-align: center }
 .strengths p { margin: 0 }
 
