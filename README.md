@@ -1,8 +1,10 @@
 # Drop-in Football
 
-A football season for a welcome group in Leipzig, whose players change every week. Players tick that they're coming, and may privately name one friend to have beside them. The app deals two sides by past points per game, an organizer publishes them, and a player from each confirms the score. Everyone on a side earns its result in the personal standings.
+A football season for a welcome group in Leipzig, whose players change every week. Players tick that they're coming, and may privately name one friend to have beside them. When an organizer says so, the app deals two sides by past points per game and publishes them, and a player from each confirms the score. Everyone on a side earns its result in the personal standings.
 
-The page is in English, German, Ukrainian and Arabic. No native speaker has checked the translations, and mail is only in English. NOTES.md has the rules and the open questions.
+The page is in English, German, Ukrainian and Arabic. No native speaker has checked the translations, and mail is only in English. NOTES.md has the rules.
+
+**The sides can still give a request away.** Players may guess from them that two people have named each other. An organizer who deals again and again can still work out a request, but not unseen: there's no preview, and every deal is listed for good on its game's page. Nobody is alerted, and the deals may be in a game that was planned just for that.
 
 ## Starting it
 It needs Node 22.15 or later.
@@ -20,32 +22,36 @@ No call to the server can break these rules (src/rules.stet), which are also che
 - Only an organizer changes the schedule or publishes sides. Only you or an organizer can change your tick or your profile, and only you can change your friend request.
 - Whenever the sides change, everyone coming is on exactly one, and neither is empty. Nobody else is on one, and no two players who have named each other are apart. The one exception is when latecomers are added: everyone who had a side then keeps it, even if they've since unticked or made a friend of an opponent.
 - A tick never changes the sides.
+- Whenever the sides change, the game gets exactly one entry, with the organizer who did it and the time. An entry only says that latecomers were added if nobody else moved. No entry is ever removed or altered, and a game that has one is never deleted.
 - From three hours after kickoff, everyone who has a side keeps it. An organizer can still move a game that has no score to a new time, and then deal it again.
 - Only a player on a side gives a score, in their own name, and after kickoff. Only they or an organizer can withdraw it, though anyone on a side can replace it, or turn down a correction.
 - A result is made or changed only when a player from the other side confirms that score, and it's saved under those two players. It's never removed, and it's final a week after it was first confirmed.
 - While a game has a score, its sides and its time can't change, and it can't be called off or deleted.
 
 These calls do their jobs:
-- **Publishing** saves such sides, and a full deal makes no exception. It's accepted from an organizer who has seen the current deal, if the game is on and has no score, and three are coming or a latecomer is waiting. Dealing again ends three hours after kickoff (src/sides.stet).
+- **Publishing** saves such sides, and a full deal makes no exception. It adds one entry of the right kind, even if the sides stay as they were. It's accepted just when an organizer confirms exactly the people who are to be dealt, the game is on and has no score, and three are coming or a latecomer is waiting. Dealing again ends three hours after kickoff (src/sides.stet).
+- **The list of deals** that any player is sent has all of the game's entries, in the order that they were made (src/games.stet).
 - **Your own tick, request or score** is accepted whenever the rules allow it, and saved as you gave it.
 - **The standings** that the page is sent have one row for each player with a result, and no others. They count all the games from 1 July to 30 June that have kicked off, by the published sides and whatever the ticks say. Each row has the right name, games, wins, draws, losses, points, goal difference and place, and they're in order of place. A season is offered once it has a game that has kicked off and wasn't called off (src/standings.stet).
 - **A reminder** to give a score only goes to someone who may give one, and a latecomer is only told to wait if an organizer could add them (src/games.stet). That they do appear is only tested.
 - **The balancing** finds the most even way to share out the groups that it's given (src/balance.stet).
 
 Friend requests are kept secret (src/main.stet, src/privacy.stet):
-- They're read only by the query that shows you your own, by the deal that an organizer previews or publishes, and by the rules. What you're shown of yours doesn't depend on anyone else's.
-- A one-sided request makes no difference to any deal or preview. Nor does any request affect a deal that its player isn't in. The sides can still hint at mutual friends who both play, and an organizer who tries out previews can work out who they are, and who has named the organizer (NOTES.md).
+- They're read only by the query that shows you your own, by publishing a deal, and by the rules. What you're shown of yours doesn't depend on anyone else's.
+- When publishing is refused, no request has been read, so none decides whether it's refused, or how (src/sides.stet).
+- A one-sided request makes no difference to any deal. Nor does any request affect a deal that its player isn't in.
 
 ### Where the proofs stop
 - They cover the server's calls that don't panic, and not the page. They trust Stet's store, and that signing in found the right person and role.
 - That adding latecomers leaves neither side empty, and that a result's two players are on opposite sides, holds for data that this code has saved from the start. Data from elsewhere isn't checked when it's loaded.
-- They say nothing of how long a reply takes, and nor do the tests.
+- They say nothing of how long a reply takes, and nor do the tests. That includes a deal of so many hundreds that the server gives up on it.
 - Whoever runs the server can read the requests in its data, and its log shows who has made one.
 
 ## What's only tested
-- The ratings, and adding them up for the balancing. That the whole deal is the most even one is tested against every split of up to eight players, including some who have dropped out.
+- The ratings, and adding them up for the balancing and for the strengths that organizers see. That the whole deal is the most even one is tested against every split of up to eight players, including some who have dropped out.
 - That a player can't work out a deal for themselves, since its shuffle depends on a secret that the server draws at its first start. Also that sides which are as even as they could be might have been dealt with no requests at all.
 - That no reply or refusal gives away a request or an email address, by playing scenes twice with a different secret (src/access.tests).
+- That a deal which the page sends twice is listed once, and the name that an entry is shown with.
 - Who may see what else, and who may invite people, disable them or give roles.
 - Which of the seasons is shown first, points per game, the last five results, and the place and the list of games on a player's page.
 - Turning a game's day and time into its kickoff, which the proofs take as it's saved.
