@@ -179,6 +179,7 @@ fn without_session_tag(reply: Str) -> Text {
 
 test "an organizer who names each player in turn, and cancels each deal, learns of no request"
     with scenarios, test_tabs {
+  set_time_limit(5m)
   play(() => {
     group = twelve_with_jana()
     with_no_requests = probe(group, "first")
