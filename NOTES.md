@@ -1,7 +1,7 @@
 # Notes
 
 ## Open questions
-None.
+- Should a disabled player's name be refused for a new guest? For now it's free, as it is for someone who joins. So a disabled guest who comes back can be written down twice, which a handover mends.
 
 ## Rules that always hold
 Who may see and do what:
@@ -9,31 +9,47 @@ Who may see and do what:
 - A player sees the games, who is coming, the published sides, the list of deals, the scores and the standings.
 - Only an organizer schedules, changes, calls off or deletes a game, or publishes its sides.
 - Only you or an organizer can tick or untick you.
-- Only you can make or change your friend request. Nobody else is ever shown it, or told whether theirs is mutual.
+- Only you can make or change your friend request, though a handover forgets one that named the guest. Nobody else is ever shown it, or told whether theirs is mutual.
+- Only an organizer adds, changes or hands over a guest. A guest never signs in, and nobody becomes a guest or stops being one.
+- An organizer may enter, replace or clear a request for a guest, and for nobody else. Nobody is ever shown it, or whether there is one.
 - Only organizers see email addresses, and invite or disable players. Only admins give roles.
 
-The sides:
-- When sides are published, everyone coming is on exactly one, and neither is empty.
-- Nobody is put on a side unless they're coming.
+The sides, which only a deal or a handover changes:
+- When sides are published, everyone coming is on exactly one, and neither is empty. Nobody is ever on a game's sides twice.
+- No deal puts anyone on a side unless they're coming.
 - Two players who named each other are never dealt to opposite sides.
 - There's no preview: a deal is published as it's made. Nothing that depends on another player's request reaches anyone, organizers included, except through published sides.
 - A deal is refused if the people to be dealt have changed since the organizer looked. A request never decides whether a deal is refused, or how.
 - Every deal leaves one entry that all players can see, even if it moves nobody. A refused deal leaves none. Nothing removes or alters an entry.
 - A request that isn't mutual makes no difference to anything. A mutual one only affects a deal that both players are in.
 - Ticking or unticking never changes published sides, and nor does naming a friend. So opponents who name each other keep their sides until the next full deal, even when latecomers are added.
-- Once a game is over, which is three hours after kickoff, everyone who has a side keeps it, unless the game is moved to a new time.
-- The sides can't change while the game has a score, confirmed or not.
+- Once a game is over, which is three hours after kickoff, everyone who has a side keeps it, unless the game is moved to a new time, or they're a guest whose games are handed over.
+- The sides can't change while the game has a score, confirmed or not, except by a handover.
 
 The results:
-- Nobody enters a score before kickoff, for a game that they're not in, or in someone else's name.
+- Nobody enters a score before kickoff, for a game that they're not in, or in someone else's name, even a guest's.
 - A score counts only once a player from each side has given it, and so does a correction.
 - Everyone on a published side earns its result, whatever their tick says now, and nobody else does.
 - Only whoever gave a score, or an organizer, can withdraw it.
 - A result is final a week after it's first confirmed.
 - A game that has a result is never called off or deleted.
 
+Handing over a guest's games:
+- Only a guest's games are handed over, even a disabled guest's, and only to another player who isn't disabled.
+- The receiver takes the guest's place on every side, in every season, and is coming wherever either was. No result is made, lost or doubled, and nobody else's side or points change.
+- It's refused if both have a side in the same game, even one that was called off. A request never decides whether it's refused, or how.
+- It isn't a deal, and adds no entry. Friends whom it leaves on opposite sides stay there until the next full deal.
+- The guest is gone afterwards, with their request and every request that named them. No other request changes.
+- Every handover leaves one line that all players can see on the receiver's page. Nothing removes or alters a line, and it goes along if that receiver is handed over in turn.
+
 ## Other rules
-- Anyone with an email address may join, and then sees the players' names and who is coming. Someone with no address can't be put on a side.
+- Anyone with an email address may join, and then sees the players' names and who is coming. Someone with no address plays as a guest.
+- An organizer adds a guest on a game's page, whenever they may tick someone, and that ticks the guest. A guest stays in the group, is marked on the People screen and among those coming, and is dealt, rated and ranked like anyone else.
+- On the People screen, organizers change a guest's name and languages, enter their request, disable or enable them, and hand over their games.
+- If a published side has only guests, the game's page says that it has nobody to confirm, and the score waits. A deal doesn't avoid that.
+- Before a handover, the organizer sees both names, the games that the guest has a side in or is ticked for, and that it can't be undone. It's refused if those have changed since they looked. They're always told that friends must name each other again.
+- When a shared game stops a handover, the refusal gives the earliest one's day.
+- A handover frees the guest's name, and the receiver keeps their own name and languages. Its line has the name that the guest had then and the one that the organizer has now, and shows in every season.
 - Times are Leipzig's. A game can't be scheduled in the past, or over a year ahead. Once its sides are published, it can be called off but not deleted.
 - An organizer may call off or move a game that has no score, even once it's over, since games get rained off. That includes one whose unconfirmed score they've withdrawn.
 - You can change your tick until three hours after kickoff, or until the game has a result. An organizer can at any time.
@@ -48,6 +64,6 @@ The results:
 - A deal counts every earlier result, from any season. Someone with none counts as the group's average.
 - A newer score takes the place of one that isn't confirmed yet. A score that the sides never agree on earns nothing, so a losing side can keep a game from counting.
 - Until it's final, a result can be corrected. It stands until both sides agree on the new score, and anyone on a side can turn the correction down.
-- No two players have the same name, so that nobody names the wrong friend. Case, spacing and unseen characters make no difference, but a look-alike letter from another alphabet does. Whoever joins with a name that's taken gets a number after it, and can change it.
+- No two players have the same name, so that nobody names the wrong friend. Case, spacing and unseen characters make no difference, but a look-alike letter from another alphabet does. Whoever joins with a name that's taken gets a number after it, and can change it. A guest is refused such a name, since it may be someone coming back.
 - Someone who is disabled is unticked from the games that haven't begun, and keeps their points.
-- Points stay with the player who was on the side, even one who was invited at a wrong address. Inviting them at the right one makes a new player.
+- Only a guest's points can be handed over. Anyone else's stay with the player who was on the side, even one who was invited at a wrong address. Inviting them at the right one makes a new player.
