@@ -148,7 +148,7 @@ fn twelve_with_jana() -> Group {
   var group = gather(["ali", "bo", "dina"])
   group.clients["jana"] = invited("jana", :organizer).0
   group.tick("jana", true)
-  group.add_guests(8)
+  group.add_invited(8)
   group
 }
 
@@ -305,6 +305,7 @@ fn set_up_users(name: Str) -> Customer {
     staff: [copy admin, copy clerk],  // They may see every user's data.
     staff_only: [
       "/_calls/people/*", "/_calls/schedule/*", "/_calls/sides/*", "/_calls/attendance/set_for",
+      "/_calls/guests/*",
     ],
     refused: [(signed_out, "/_calls/players/me"), (clerk, only_for_admins)],
     leavers: [(leaver, admin.new_call(Server.people.set_disabled(leaver_id, true)))],

@@ -11,8 +11,9 @@ pub type Languages = Text where it.char_count() <= 100, "Keep the languages to 1
 // What a player tells the others. Their languages help a newcomer to find someone to interpret.
 pub data Profile { name: Name, languages: Languages = "" }
 
-// Someone who has left keeps their row, since the games that they played in still name them.
-pub data Player { profile: Profile, has_left: Bool = false }
+// Someone who has left keeps their row, since the games that they played in still name them. A
+// guest has no account.
+pub data Player { profile: Profile, has_left: Bool = false, is_guest: Bool = false }
 
 // Two names have the same key if they differ only in case, in spacing or in what can't be seen.
 pub fn reading_of(name: Str) -> Text {

@@ -6,11 +6,16 @@ import ./player { Name, Player, Profile }
 import ./state { State }
 
 // A player as the others see them.
-pub data Person { key id: Text, name: Text, languages: Text }
+pub data Person { key id: Text, name: Text, languages: Text, is_guest: Bool }
 
 pub fn person(db: State, id: Str) -> Person {
-  Profile { name, languages } = saved_player(db, id).profile
-  Person { id, name, languages }
+  saved = saved_player(db, id)
+  Person {
+    id,
+    name: saved.profile.name,
+    languages: saved.profile.languages,
+    is_guest: saved.is_guest,
+  }
 }
 
 // Returns these players in alphabetical order.
@@ -24,6 +29,8 @@ pub fn check_in_group(db: State, id: Str) {
 
 fn is_in_group(db: State, id: Str) -> Bool { db.players.get(id)?.has_left == false }
 
+pub fn is_guest(db: State, id: Str) -> Bool { db.players.get(id)?.is_guest == true }
+
 export query everyone(_: User, db: State) -> List<Person> {
   by_name(db, db.players.all().keys().filter(id => is_in_group(db, id)))
 }
@@ -33,7 +40,8 @@ export query me(user: User, db: State) -> Person { person(db, user.id) }
 export query my_profile(user: User, db: State) -> Profile { saved_player(db, user.id).profile }
 
 export mutation change_profile(user: User, edit db: State, edited: Edit<Profile>) -> Profile {
-  profile = edited.over(saved_player(db, user.id).profile)
+  saved = saved_player(db, user.id)
+  profile = edited.over(saved.profile)
   if is_someone_elses(db, profile.name, user.id) {
     fail calls.invalid(
       "Someone already has that name. Add an initial or a nickname.",
@@ -41,14 +49,14 @@ export mutation change_profile(user: User, edit db: State, edited: Edit<Profile>
     )
   }
 
-  db.players.put(user.id, Player { profile })
+  db.players.put(user.id, Player { ..saved, profile })
   profile
 }
 
 // Nobody is turned away for their name. If it's taken they get a number after it, for the moment.
 pub fn add(edit db: State, id: Str, profile: Profile) {
   name = free_name(db, id, profile.name)
-  db.players.put(id, Player { profile: Profile { ..profile, name } })
+  db.players.put(id, Player { profile: Profile { ..profile, name }, is_guest: is_guest(db, id) })
 }
 
 pub fn leave(edit db: State, id: Str) {
@@ -67,7 +75,7 @@ fn free_name(db: State, id: Str, wanted: Name) -> Name {
   name
 }
 
-fn is_someone_elses(db: State, name: Str, own_id: Str) -> Bool {
+pub fn is_someone_elses(db: State, name: Str, own_id: Str) -> Bool {
   db.players.all_with_key(it => it.reading, player.reading_of(name)).keys().any(id => id != own_id)
 }
 

@@ -6,6 +6,7 @@ import ./account_mail
 import ./attendance
 import ./friends
 import ./games
+import ./guests
 import ./people
 import ./players
 import ./reset
@@ -28,6 +29,7 @@ pub fn add(edit router: backend.Router) {
   attendance.add_routes(edit router)
   friends.add_routes(edit router)
   games.add_routes(edit router)
+  guests.add_routes(edit router)
   people.add_routes(edit router)
   players.add_routes(edit router)
   reset.add_routes(edit router)

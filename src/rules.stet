@@ -13,6 +13,16 @@ pub fn only_own_profile(before: State, after: State, tx: Tx) -> Bool {
   is_organizer(tx) or after.players.all_changes(before.players, (id, _, _) => id == tx.user_id)
 }
 
+// An organizer may do more to a guest than to anyone else, so they mustn't be able to make one of
+// someone who has an account.
+pub fn guests_stay_guests(before: State, after: State, tx: Tx) -> Bool {
+  after.players.all_changes(before.players, (_, old_player, new_player) => {
+    now = new_player else return true
+    was = old_player else return is_organizer(tx) or not now.is_guest
+    now.is_guest == was.is_guest
+  })
+}
+
 pub fn only_organizers_plan(before: State, after: State, tx: Tx) -> Bool {
   is_organizer(tx) or after.games.all_changes(before.games, (_, old_game, new_game) => {
     old_game is some(was) and new_game is some(now) and has_same_plan(was, now)

@@ -9,8 +9,9 @@ import ./attendance
 import ./friends
 import ./game { DealKind, Fixture }
 import ./games { ShownGame }
-import ./people
-import ./player { Name }
+import ./guests
+import ./people { invited }
+import ./player { Name, Profile }
 import ./players { Person }
 import ./schedule { Series }
 import ./scores
@@ -53,6 +54,11 @@ pub fn gather(player_names: [Str]) -> Group {
   group
 }
 
+// The same, with Jana as the organizer.
+pub fn janas_group(player_names: [Str] = ["ann", "bo", "cy", "di"]) -> Group {
+  Group { ..gather(player_names), organizer: invited("jana", :organizer).0 }
+}
+
 pub fn Group.client(self, name: Str) -> TestClient { @clients[name] }
 pub fn Group.id_of(self, name: Str) -> Text { @clients[name].send(Server.players.me()).id }
 pub fn Group.seen_by(self, name: Str) -> ShownGame { seen_by(@clients[name], @game_id) }
@@ -61,19 +67,26 @@ pub fn Group.open_game(self, name: Str) -> BrowserTab {
   @clients[name].open_tab("/games/{@game_id}")
 }
 
+pub fn Group.open_office(self) -> BrowserTab { @organizer.open_tab("/games/{@game_id}") }
+
 pub fn Group.tick(self, name: Str, is_coming: Bool) {
   @clients[name].send(Server.attendance.set_mine(@game_id, is_coming))
 }
 
+// Has the organizer add a guest, and returns their id.
+pub fn Group.add_guest(self, name: Name) -> Text {
+  @organizer.send(Server.guests.add(@game_id, Profile { name }))
+}
+
 // Has the organizer invite more players, and tick them. They never sign in.
-pub fn Group.add_guests(self, count: Int) {
+pub fn Group.add_invited(self, count: Int) {
   for i in 0..count {
-    name = Name.of("guest{i}") else panic("that's a name")
+    name = Name.of("invited{i}") else panic("that's a name")
     @organizer.send(Server.people.invite(name, "{name}@example.com", :player))
   }
 
   for person in @organizer.send(Server.players.everyone()) {
-    if person.name.starts_with("guest") {
+    if person.name.starts_with("invited") {
       @organizer.send(Server.attendance.set_for(@game_id, person.id, true))
     }
   }

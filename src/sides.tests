@@ -13,7 +13,9 @@ import ./game { Agreed }
 import ./main { play }
 import ./people { invited }
 import ./player { Profile }
-import ./scenes { Group, fixture_on, gather, kick_off, names, seen_by, thursday, until_kickoff }
+import ./scenes {
+  Group, fixture_on, gather, janas_group, kick_off, names, seen_by, thursday, until_kickoff,
+}
 import ./schedule
 import ./scores
 
@@ -178,7 +180,7 @@ test "of a new deal and a score that are sent at once, exactly one is saved" {
 fn crowd() -> Group {
   group = gather(["ann", "bo"])
   group.befriend("ann", "bo")
-  group.add_guests(22)
+  group.add_invited(22)
   group
 }
 
@@ -346,13 +348,6 @@ test "a player can see that there has been a deal, even if it left the sides as 
   })
 }
 
-// Ann, Bo, Cy and Di are coming, and Jana is the organizer.
-fn janas_group() -> Group {
-  Group { ..gather(["ann", "bo", "cy", "di"]), organizer: invited("jana", :organizer).0 }
-}
-
-fn open_office(group: Group) -> BrowserTab { group.organizer.open_tab("/games/{group.game_id}") }
-
 fn entries_on(tab: BrowserTab) -> List<Text> { tab.texts(css(".deals li")) }
 
 fn entry_count(group: Group) -> Int {
@@ -370,7 +365,7 @@ test "each deal is listed for every player, a refused one isn't, and the list st
     var group = janas_group()
     group.befriend("ann", "di")
     for name in ["ed", "flo"] { group.clients[name] = joined(name) }
-    (office, bo) = (open_office(group), group.open_game("bo"))
+    (office, bo) = (group.open_office(), group.open_game("bo"))
     office.click("Deal the sides")
     office.click("Cancel")
     wait(5s)
@@ -436,7 +431,7 @@ test "a deal follows requests that are made while it's being confirmed, and a re
     with test_tabs {
   play(() => {
     group = janas_group()
-    office = open_office(group)
+    office = group.open_office()
     office.click("Deal the sides")
     group.befriend("di", "bo")
     wait(2s)

@@ -13,7 +13,7 @@ import ./rules
 data FriendRequest { friend_id: Text }
 
 pub type State {
-  // A player's id is their account's.
+  // A player's id is their account's. A guest's is no account's, so nobody can sign in as one.
   pub players: store.Table<Text, Player, store.InMemory, PlayerIndexes> = store.Table(),
   pub games: store.Table<Text, Game> = store.Table(),  // by id
 
@@ -104,6 +104,12 @@ pub State is saved_state.Stored {
       rules.only_own_profile(before, after, tx),
     )
     proved require kept_profiles
+
+    kept_guests = tx.keeps_rule(
+      "only an organizer adds a guest, and nobody becomes one or stops being one",
+      rules.guests_stay_guests(before, after, tx),
+    )
+    proved require kept_guests
 
     kept_plans =
       tx.keeps_rule("only an organizer plans a game", rules.only_organizers_plan(before, after, tx))

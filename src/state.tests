@@ -52,6 +52,20 @@ test "only an organizer can change another player" {
   expect broken(State {}, "bo", db => db.players.put("ann", ann)) == rule
 }
 
+fn account(name: player.Name) -> Player { Player { profile: player.Profile { name } } }
+fn guest(name: player.Name) -> Player { Player { ..account(name), is_guest: true } }
+
+test "only an organizer adds a guest, and nobody becomes one or stops being one" {
+  rule = "only an organizer adds a guest, and nobody becomes one or stops being one"
+  expect broken(State {}, "olga", db => db.players.put("sam", guest("Sam"))) is none
+  expect broken(State {}, "sam", db => db.players.put("sam", guest("Sam"))) == rule
+
+  (was, now) = each((account("Sam"), guest("Sam")), (guest("Sam"), account("Sam")))
+  var before = State {}
+  before.players.put("sam", was)
+  expect broken(before, "olga", db => db.players.put("sam", now)) == rule
+}
+
 test "only an organizer plans a game" {
   rule = "only an organizer plans a game"
   new_game = Game { fixture: thursday(), kickoff }

@@ -302,5 +302,12 @@
   "text: You've already been invited. To choose a password, open the link in your invitation. If that's lost or has expired, ask to be invited again.": "تمت دعوتك بالفعل. لاختيار كلمة مرور افتح رابط الدعوة. إذا ضاع أو انتهت صلاحيته فاطلب دعوة جديدة.",
   "text: Your account has been created. Please sign in.": "تم إنشاء حسابك. يرجى تسجيل الدخول.",
   "text: The players to be dealt have changed. Look again, and then confirm.": "تغيّر اللاعبون الذين سيشملهم التوزيع. راجع القائمة ثم أكّد.",
-  "text: The score or the sides have just changed. Look again.": "تغيّرت النتيجة أو الفريقان للتو. راجع مرة أخرى."
+  "text: The score or the sides have just changed. Look again.": "تغيّرت النتيجة أو الفريقان للتو. راجع مرة أخرى.",
+  "text: Guest": "ضيف",
+  "text: Add a guest": "إضافة ضيف",
+  "text: New guest": "ضيف جديد",
+  "text: A guest needs no email address, and stays in the group for later weeks.": "لا يحتاج الضيف إلى بريد إلكتروني، ويبقى في المجموعة للأسابيع القادمة.",
+  "text: Their languages, if known": "لغاته، إن كانت معروفة",
+  "text: Add and tick": "إضافة وتسجيل الحضور",
+  "text: Someone already has that name. If it's the same person, tick them. If not, add an initial.": "هذا الاسم مستخدم. إن كان الشخص نفسه فسجّل حضوره، وإلا فأضف حرفًا إلى الاسم."
 }

@@ -302,5 +302,12 @@
   "text: You've already been invited. To choose a password, open the link in your invitation. If that's lost or has expired, ask to be invited again.": "Du wurdest schon eingeladen. Öffne den Link in der Einladung, um ein Passwort zu wählen. Ist er verloren oder abgelaufen, bitte um eine neue Einladung.",
   "text: Your account has been created. Please sign in.": "Dein Konto wurde erstellt. Bitte melde dich an.",
   "text: The players to be dealt have changed. Look again, and then confirm.": "Wer eingeteilt wird, hat sich geändert. Sieh noch einmal nach und bestätige dann.",
-  "text: The score or the sides have just changed. Look again.": "Das Ergebnis oder die Teams haben sich gerade geändert. Sieh noch einmal nach."
+  "text: The score or the sides have just changed. Look again.": "Das Ergebnis oder die Teams haben sich gerade geändert. Sieh noch einmal nach.",
+  "text: Guest": "Gast",
+  "text: Add a guest": "Gast hinzufügen",
+  "text: New guest": "Neuer Gast",
+  "text: A guest needs no email address, and stays in the group for later weeks.": "Gäste brauchen keine E-Mail-Adresse und bleiben auch für spätere Wochen in der Gruppe.",
+  "text: Their languages, if known": "Sprachen, falls bekannt",
+  "text: Add and tick": "Hinzufügen und eintragen",
+  "text: Someone already has that name. If it's the same person, tick them. If not, add an initial.": "Diesen Namen hat schon jemand. Ist es dieselbe Person, trage sie ein. Sonst ergänze einen Anfangsbuchstaben."
 }

@@ -302,5 +302,12 @@
   "text: You've already been invited. To choose a password, open the link in your invitation. If that's lost or has expired, ask to be invited again.": "Вас уже запрошено. Щоб вибрати пароль, відкрийте посилання із запрошення. Якщо воно загубилося або прострочене, попросіть нове.",
   "text: Your account has been created. Please sign in.": "Акаунт створено. Будь ласка, увійдіть.",
   "text: The players to be dealt have changed. Look again, and then confirm.": "Список гравців для поділу змінився. Перегляньте його ще раз і підтвердьте.",
-  "text: The score or the sides have just changed. Look again.": "Рахунок або склади щойно змінилися. Перегляньте ще раз."
+  "text: The score or the sides have just changed. Look again.": "Рахунок або склади щойно змінилися. Перегляньте ще раз.",
+  "text: Guest": "Гість",
+  "text: Add a guest": "Додати гостя",
+  "text: New guest": "Новий гість",
+  "text: A guest needs no email address, and stays in the group for later weeks.": "Гостю не потрібна електронна адреса, і він залишається в групі на наступні тижні.",
+  "text: Their languages, if known": "Мови, якщо відомо",
+  "text: Add and tick": "Додати й записати",
+  "text: Someone already has that name. If it's the same person, tick them. If not, add an initial.": "Це ім’я вже зайняте. Якщо це та сама людина, запишіть її. Якщо ні, додайте ініціал."
 }

@@ -5,6 +5,7 @@ import messages { translate }
 import ../../src/attendance
 import ../../src/games { ShownGame }
 import ./dates { day_name }
+import ./guest_forms { AddGuestButton, GuestBadge }
 import ./person_picker { PersonPicker }
 import ./wording { say }
 
@@ -39,6 +40,7 @@ pub view WhoIsComing(shown: ShownGame) {
         except={shown.coming}
         on.pick={Server.attendance.set_for(shown.id, value.id, true)}
       />
+      <AddGuestButton game_id={shown.id}/>
     }
     <ul>
       for person in shown.coming {
@@ -46,6 +48,7 @@ pub view WhoIsComing(shown: ShownGame) {
           <Avatar name={person.name}/>
           <div>
             <bdi class="name">{person.name}</bdi>
+            if person.is_guest { " " <GuestBadge/> }
             <small class="muted"><bdi>{person.languages}</bdi></small>
           </div>
           if @may_change {

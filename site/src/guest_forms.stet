@@ -1,0 +1,48 @@
+// An organizer's controls for guests.
+import icons { Icon }
+import messages { translate }
+import widgets/dialog
+import ../../src/guests
+import ./layout { Field }
+
+pub view GuestBadge() { <span class="badge">{translate("Guest")}</span> }
+
+pub view AddGuestButton(game_id: Str) {
+  var is_open = false
+
+  <button on.click={@is_open = true}>
+    <Icon name={icons.user_plus}/>{translate("Add a guest")}
+  </button>
+  if @is_open {
+    <AddGuestDialog game_id={game_id} on.close={@is_open = false}/>
+  }
+}
+
+view AddGuestDialog(game_id: Str, on.close) {
+  <dialog.Dialog aria-label={translate("New guest")} on.close={on.close()}>
+    <form
+      on.submit={
+        _ = await Server.guests.add(game_id, form)
+        await on.close()
+      }
+    >
+      <hgroup>
+        <h2>{translate("New guest")}</h2>
+        <p>
+          {translate("A guest needs no email address, and stays in the group for later weeks.")}
+        </p>
+      </hgroup>
+      <Field label={translate("Their name")} name="name" required autocomplete="off" dir="auto"/>
+      <Field
+        label={translate("Their languages, if known")}
+        name="languages"
+        autocomplete="off"
+        dir="auto"
+      />
+      <footer>
+        <button class="primary">{translate("Add and tick")}</button>
+        <button type="button" on.click={on.close()}>{translate("Cancel")}</button>
+      </footer>
+    </form>
+  </dialog.Dialog>
+}
