@@ -1,8 +1,9 @@
 // Who may see and do what. Queries and mutations get their rows from these functions, and don't
 // test the user themselves.
 import calls { CallError }
-import server/backend { Tx, User }
+import server/backend { Staff, Tx, User }
 import ./game { Game }
+import ./player { Player }
 import ./roles { Role }
 import ./state { State }
 
@@ -31,6 +32,16 @@ pub table Action | needs_organizer: Bool {
 
 // Nobody is shown a request but their own, whatever their role.
 pub fn own_friend(db: State, user: User) -> Text? { db.friend_named_by(user.id) }
+
+// ## Guests
+
+// What an organizer may do for a guest, they may not do for someone with an account or an
+// invitation.
+pub fn guest(db: State, _staff: Staff, id: Str) -> Player {
+  saved = db.players.get(id) else fail calls.not_found("That person isn't in the group.")
+  if not saved.is_guest { fail calls.forbidden("That can only be done for a guest.") }
+  saved
+}
 
 // ## Games
 

@@ -1,5 +1,5 @@
 // Walk-ins, who play without an account. An organizer does for them what others do for themselves.
-import calls
+import calls { Edit }
 import server/backend { Staff, Tx }
 import ./access
 import ./player { Player, Profile }
@@ -28,4 +28,14 @@ export mutation add(_: Staff, edit db: State, edit tx: Tx, id: Text, profile: Pr
   saved.set_coming(guest_id, true)
   db.games.put(id, saved)
   guest_id
+}
+
+export mutation change_profile(
+  staff: Staff,
+  edit db: State,
+  id: Text,
+  edited: Edit<Profile>,
+) -> Profile {
+  _ = access.guest(db, staff, id)
+  players.save_profile(edit db, id, edited)
 }

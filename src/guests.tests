@@ -1,4 +1,4 @@
-import calls { Seen }
+import calls { Edit, Seen }
 import tasks
 import test_tabs { css }
 import server/scenarios { checkpoint, kill, start, wait }
@@ -6,6 +6,7 @@ import ./account { signed_in }
 import ./attendance
 import ./guests
 import ./main { play }
+import ./people
 import ./scenes { fixture_on, janas_group, kick_off, names, plan, seen_by, thursday }
 import ./schedule
 
@@ -80,5 +81,73 @@ test "if two organizers add the same guest at once, one is refused" {
     replies = simulate(only: [], () => tasks.map_index(2, i => organizers[i].post_call(adding)))
     expect replies.count(it => it.contains("Someone already has that name.")) == 1
     expect names(seen_by(group.organizer, group.game_id).coming) == ["Samir"]
+  })
+}
+
+// ## On the People screen
+
+test "an organizer changes a guest's name and languages, but not to someone else's name"
+    with test_tabs {
+  play(() => {
+    group = janas_group(["ann"])
+    _ = group.add_guest("Tam")
+    office = group.organizer.open_tab("/people")
+    expect office.texts(css("tbody .badge")) == ["Guest"]
+    office.click("Manage Tam")
+    office.click("Change name or languages")
+    office.type(css("dialog input[required]"), "Ann")
+    office.click("Save")
+    expect office.is_visible("Someone already has that name. Add an initial or a nickname.")
+
+    office.type(css("dialog input[required]"), "Tam K")
+    office.type("Their languages, if known", "Tigrinya")
+    office.click("Save")
+    expect office.is_visible("Manage Tam K") and not office.is_visible(css("dialog"))
+    expect group.open_game("ann").texts(css(".coming li > div")) == ["ann", "Tam K Guest Tigrinya"]
+  })
+}
+
+test "a disabled guest is unticked and stays disabled when renamed, until they're enabled"
+    with test_tabs {
+  play(() => {
+    group = janas_group(["ann"])
+    (jana, tam) = (group.organizer, group.add_guest("Tam"))
+    office = jana.open_tab("/people")
+    office.click("Manage Tam")
+    office.click("Disable")
+    expect names(group.seen_by("ann").coming) == ["ann"]
+    _ = jana.send(
+      Server.guests.change_profile(tam, Edit.of(Profile { name: "Tam" }, Profile { name: "Tam K" }))
+    )
+    expect jana.send(Server.attendance.set_for(group.game_id, tam, true)) fails e
+      and e.kind is :invalid
+
+    // As with any player, the name is free meanwhile.
+    _ = group.add_guest("Tam K")
+    jana.send(Server.people.set_disabled(tam, false))
+    jana.send(Server.attendance.set_for(group.game_id, tam, true))
+    expect group.seen_by("ann").coming.filter(it => it.is_guest).map(it => it.name)
+      == ["Tam K", "Tam K 2"]
+  })
+}
+
+test "only an organizer changes a guest, who gets no role, and an account isn't changed that way"
+    with test_tabs {
+  play(() => {
+    group = janas_group(["ann"])
+    (ann, admin, tam) = (group.client("ann"), signed_in("admin"), group.add_guest("Tam"))
+    renaming = Edit.of(Profile { name: "Tam" }, Profile { name: "Zed" })
+    expect ann.send(Server.guests.change_profile(tam, renaming)) fails e and e.kind is :forbidden
+    expect ann.send(Server.people.set_disabled(tam, true)) fails e and e.kind is :forbidden
+    expect admin.send(Server.people.set_role(tam, :organizer)) fails e and e.kind is :not_found
+    expect admin.send(Server.people.withdraw(tam)) fails e and e.kind is :not_found
+
+    office = admin.open_tab("/people")
+    office.click("Manage Tam")
+    expect not office.is_visible("Change role to Organizer")
+
+    anns = Edit.of(Profile { name: "ann" }, Profile { name: "Zed" })
+    expect admin.send(Server.guests.change_profile(group.id_of("ann"), anns)) fails e
+      and e.message == "That can only be done for a guest."
   })
 }

@@ -27,6 +27,7 @@ pub fn add_first_admin() {
   )
 }
 
+// A row of the People screen. Guests are listed too, with no address.
 pub data Account {
   key id: Text,
   name: Text,
@@ -35,11 +36,14 @@ pub data Account {
   is_invited: Bool,
   is_disabled: Bool,
   may_change: Bool,
+  guest_profile: Profile? = none,
 }
 
 pub Account is fields.Fields
 
-export query list(staff: Staff) -> List<Account> {
+export query list(staff: Staff) -> List<Account> { accounts(staff) + guests(database.state()) }
+
+fn accounts(staff: Staff) -> List<Account> {
   database.members().list().items.map(member => Account {
     id: member.id,
     name: players.person(database.state(), member.id).name,
@@ -49,6 +53,19 @@ export query list(staff: Staff) -> List<Account> {
     is_disabled: member.disabled,
     may_change: member.role < staff.role
       or (member.role == staff.role and staff.role >= Role.admin.rank() and member.id != staff.id),
+  })
+}
+
+fn guests(db: State) -> List<Account> {
+  db.players.all().to_list().filter(((_, saved)) => saved.is_guest).map(((id, saved)) => Account {
+    id,
+    name: saved.profile.name,
+    email: "",
+    role: :player,
+    is_invited: false,
+    is_disabled: saved.has_left,
+    may_change: true,
+    guest_profile: saved.profile,
   })
 }
 
@@ -90,11 +107,18 @@ export mutation set_disabled(
   id: Text,
   is_disabled: Bool,
 ) {
+  has_account = not players.is_guest(db, id)
   if is_disabled {
-    members.disable(edit tx, id, members.as_staff(staff), database)
+    if has_account {
+      members.disable(edit tx, id, members.as_staff(staff), database)
+    }
+
     leave(edit db, id, tx.now)
   } else {
-    members.enable(edit tx, id, members.as_staff(staff), database)
+    if has_account {
+      members.enable(edit tx, id, members.as_staff(staff), database)
+    }
+
     players.come_back(edit db, id)
   }
 }

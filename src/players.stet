@@ -40,16 +40,20 @@ export query me(user: User, db: State) -> Person { person(db, user.id) }
 export query my_profile(user: User, db: State) -> Profile { saved_player(db, user.id).profile }
 
 export mutation change_profile(user: User, edit db: State, edited: Edit<Profile>) -> Profile {
-  saved = saved_player(db, user.id)
+  save_profile(edit db, user.id, edited)
+}
+
+pub fn save_profile(edit db: State, id: Str, edited: Edit<Profile>) -> Profile {
+  saved = saved_player(db, id)
   profile = edited.over(saved.profile)
-  if is_someone_elses(db, profile.name, user.id) {
+  if is_someone_elses(db, profile.name, id) {
     fail calls.invalid(
       "Someone already has that name. Add an initial or a nickname.",
       field: "name",
     )
   }
 
-  db.players.put(user.id, Player { ..saved, profile })
+  db.players.put(id, Player { ..saved, profile })
   profile
 }
 

@@ -309,5 +309,7 @@
   "text: A guest needs no email address, and stays in the group for later weeks.": "لا يحتاج الضيف إلى بريد إلكتروني، ويبقى في المجموعة للأسابيع القادمة.",
   "text: Their languages, if known": "لغاته، إن كانت معروفة",
   "text: Add and tick": "إضافة وتسجيل الحضور",
-  "text: Someone already has that name. If it's the same person, tick them. If not, add an initial.": "هذا الاسم مستخدم. إن كان الشخص نفسه فسجّل حضوره، وإلا فأضف حرفًا إلى الاسم."
+  "text: Someone already has that name. If it's the same person, tick them. If not, add an initial.": "هذا الاسم مستخدم. إن كان الشخص نفسه فسجّل حضوره، وإلا فأضف حرفًا إلى الاسم.",
+  "text: Change name or languages": "تغيير الاسم أو اللغات",
+  "text: That can only be done for a guest.": "لا يمكن فعل ذلك إلا لضيف."
 }

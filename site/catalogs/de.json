@@ -309,5 +309,7 @@
   "text: A guest needs no email address, and stays in the group for later weeks.": "Gäste brauchen keine E-Mail-Adresse und bleiben auch für spätere Wochen in der Gruppe.",
   "text: Their languages, if known": "Sprachen, falls bekannt",
   "text: Add and tick": "Hinzufügen und eintragen",
-  "text: Someone already has that name. If it's the same person, tick them. If not, add an initial.": "Diesen Namen hat schon jemand. Ist es dieselbe Person, trage sie ein. Sonst ergänze einen Anfangsbuchstaben."
+  "text: Someone already has that name. If it's the same person, tick them. If not, add an initial.": "Diesen Namen hat schon jemand. Ist es dieselbe Person, trage sie ein. Sonst ergänze einen Anfangsbuchstaben.",
+  "text: Change name or languages": "Name oder Sprachen ändern",
+  "text: That can only be done for a guest.": "Das geht nur bei Gästen."
 }

@@ -309,5 +309,7 @@
   "text: A guest needs no email address, and stays in the group for later weeks.": "Гостю не потрібна електронна адреса, і він залишається в групі на наступні тижні.",
   "text: Their languages, if known": "Мови, якщо відомо",
   "text: Add and tick": "Додати й записати",
-  "text: Someone already has that name. If it's the same person, tick them. If not, add an initial.": "Це ім’я вже зайняте. Якщо це та сама людина, запишіть її. Якщо ні, додайте ініціал."
+  "text: Someone already has that name. If it's the same person, tick them. If not, add an initial.": "Це ім’я вже зайняте. Якщо це та сама людина, запишіть її. Якщо ні, додайте ініціал.",
+  "text: Change name or languages": "Змінити ім’я або мови",
+  "text: That can only be done for a guest.": "Це можна зробити лише для гостя."
 }

@@ -1,8 +1,10 @@
 // An organizer's controls for guests.
+import editing { Draft }
 import icons { Icon }
 import messages { translate }
 import widgets/dialog
 import ../../src/guests
+import ../../src/player { Profile }
 import ./layout { Field }
 
 pub view GuestBadge() { <span class="badge">{translate("Guest")}</span> }
@@ -41,6 +43,33 @@ view AddGuestDialog(game_id: Str, on.close) {
       />
       <footer>
         <button class="primary">{translate("Add and tick")}</button>
+        <button type="button" on.click={on.close()}>{translate("Cancel")}</button>
+      </footer>
+    </form>
+  </dialog.Dialog>
+}
+
+pub view GuestProfileDialog(id: Str, profile: Profile, on.close) {
+  var draft = Draft.of(profile)
+
+  <dialog.Dialog aria-label={translate("Change name or languages")} on.close={on.close()}>
+    <form
+      edits={edit @draft}
+      key={id}
+      on.submit={
+        await Server.guests.change_profile(id, form)
+        await on.close()
+      }
+    >
+      <h2>{translate("Change name or languages")}</h2>
+      <Field label={translate("Name")} value={edit @draft.name} required dir="auto"/>
+      <Field
+        label={translate("Their languages, if known")}
+        value={edit @draft.languages}
+        dir="auto"
+      />
+      <footer>
+        <button class="primary">{translate("Save")}</button>
         <button type="button" on.click={on.close()}>{translate("Cancel")}</button>
       </footer>
     </form>

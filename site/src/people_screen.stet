@@ -1,5 +1,5 @@
-// The organizers' list of accounts. For anyone else the query is refused, and they get the error
-// page.
+// The organizers' list of accounts and guests. For anyone else the query is refused, and they get
+// the error page.
 import icons { Icon }
 import messages { translate }
 import extra/data_table { column }
@@ -8,6 +8,7 @@ import widgets/toasts
 import ../../src/account
 import ../../src/people { Account }
 import ../../src/roles { Role }
+import ./guest_forms { GuestBadge, GuestProfileDialog }
 import ./layout { Field }
 import ./shell { Shell }
 import ./wording { say }
@@ -62,7 +63,11 @@ view InvitationForm(is_admin: Bool) {
   </form>
 }
 
+// What an organizer does for a guest, each in a dialog.
+type Errand = change_profile
+
 view AccountTable(accounts: List<Account>, is_admin: Bool) {
+  var open: (Text, Errand)? = none
   live columns = [
     column("name", translate("Name")),
     column("email", translate("Email")),
@@ -76,24 +81,45 @@ view AccountTable(accounts: List<Account>, is_admin: Bool) {
     view cell(person, field) {
       match field {
         "role" => <RoleAndStatus person={person}/>
-        "actions" => if person.may_change { <AccountMenu person={person} is_admin={is_admin}/> }
+        "actions" => if person.may_change {
+          <AccountMenu person={person} is_admin={is_admin} on.errand={@open = (person.id, value)}/>
+        }
         else => "{@table.cell_text(person, field)}"
       }
     }
   </data_table.Table>
   <data_table.Footer table={@table}/>
+  if @open is some((id, errand)) and accounts.first_where(it => it.id == id) is some(guest) {
+    <GuestDialog guest={guest} errand={errand} on.close={@open = none}/>
+  }
+}
+
+view GuestDialog(guest: Account, errand: Errand, on.close) {
+  profile = guest.guest_profile else return
+
+  match errand {
+    :change_profile => <GuestProfileDialog id={guest.id} profile={profile} on.close={on.close()}/>
+  }
 }
 
 view RoleAndStatus(person: Account) {
   "{role_name(person.role)} "
+  if person.guest_profile is not none { <GuestBadge/> " " }
   if person.is_invited { <span class="badge">{translate("Invited")}</span> }
   if person.is_disabled { <span class="badge danger">{translate("Disabled")}</span> }
 }
 
-view AccountMenu(person: Account, is_admin: Bool) {
+view AccountMenu(person: Account, is_admin: Bool, on.errand: Errand) {
+  live is_guest = person.guest_profile is not none
+
   <menus.Menu class="icon ghost small" aria-label={say(:manage(person.name))}>
     view label() { <Icon name={icons.ellipsis}/> }
-    for role in Role.all.filter(it => is_admin and it != person.role) key role {
+    if @is_guest {
+      <menus.MenuItem on.click={on.errand(:change_profile)}>
+        {translate("Change name or languages")}
+      </menus.MenuItem>
+    }
+    for role in Role.all.filter(it => is_admin and not @is_guest and it != person.role) key role {
       <menus.MenuItem on.click={Server.people.set_role(person.id, role)}>
         {say(:give_role(role_name(role)))}
       </menus.MenuItem>
