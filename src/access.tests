@@ -199,26 +199,56 @@ test "an organizer who publishes no sides can't tell that two players have named
   set_time_limit(5m)
   friend_name = each("bo", "jana")
   two_worlds.run(play, except: ["POST /_calls/sides/publish"], worlds => {
-    // This week's game has begun, so that she can give scores. Next week's has no sides yet.
-    var played = gather(["ann", "bo"])
-    played.clients["jana"] = invited("jana", :organizer).0
-    played.tick("jana", true)
-    played.publish(:afresh)
-    wait(until_kickoff)
-    var group = copy played
-    group.plan_next("2027-03-18")
-
+    (played, group) = janas_two_weeks()
     (ann, jana) = (group.client("ann"), group.client("jana"))
     naming = Server.friends.name(group.id_of(friend_name))
     group.client(friend_name).send(Server.friends.name(group.id_of("ann")))
     _ = worlds.secretly(owner: ann, outsiders: [jana], () => ann.post_call(naming))
-
-    _ = jana.post_call(Server.sides.publish(group.game_id, :afresh, Seen.of(Set<Text>())))
-    _ = jana.post_call(Server.sides.publish(group.game_id, :latecomers, group.to_deal(:afresh)))
-    try_scheduling(jana, [])
-    try_scoring(played, [jana])
-    try_withdrawing_an_invitation(jana)
+    try_all_but_dealing(played, group)
   })
+}
+
+// The test needs an owner who can tell the worlds apart, so the admin also names a friend of their
+// own.
+test "nobody can tell whether a guest has a request, even by replacing or clearing it"
+    with scenarios {
+  set_time_limit(5m)
+  is_cleared = each(false, true)
+  two_worlds.run(play, except: ["POST /_calls/sides/publish"], worlds => {
+    (played, group) = janas_two_weeks()
+    (admin, jana, ann) = (group.organizer, group.client("jana"), group.client("ann"))
+    (samir, ann_id) = (group.add_guest("Samir"), group.id_of("ann"))
+    ann.send(Server.friends.name(samir))
+    _ = worlds.secretly(owner: admin, outsiders: [jana, ann], () => {
+      admin.send(Server.friends.set_for_guest(samir, ann_id))
+      admin.post_call(Server.friends.name(ann_id))
+    })
+
+    _ = jana.post_call(Server.friends.set_for_guest(samir, if is_cleared { none } else { ann_id }))
+    try_all_but_dealing(played, group)
+  })
+}
+
+// Jana is an organizer. This week's game has begun, so that she can give scores, and next week's
+// has no sides yet.
+fn janas_two_weeks() -> (Group, Group) {
+  var played = gather(["ann", "bo"])
+  played.clients["jana"] = invited("jana", :organizer).0
+  played.tick("jana", true)
+  played.publish(:afresh)
+  wait(until_kickoff)
+  var group = copy played
+  group.plan_next("2027-03-18")
+  (played, group)
+}
+
+fn try_all_but_dealing(played: Group, group: Group) {
+  jana = group.client("jana")
+  _ = jana.post_call(Server.sides.publish(group.game_id, :afresh, Seen.of(Set<Text>())))
+  _ = jana.post_call(Server.sides.publish(group.game_id, :latecomers, group.to_deal(:afresh)))
+  try_scheduling(jana, [])
+  try_scoring(played, [jana])
+  try_withdrawing_an_invitation(jana)
 }
 
 // two_worlds can't make up the calls below, since their arguments have to agree with saved data.
@@ -305,7 +335,7 @@ fn set_up_users(name: Str) -> Customer {
     staff: [copy admin, copy clerk],  // They may see every user's data.
     staff_only: [
       "/_calls/people/*", "/_calls/schedule/*", "/_calls/sides/*", "/_calls/attendance/set_for",
-      "/_calls/guests/*",
+      "/_calls/guests/*", "/_calls/friends/set_for_guest",
     ],
     refused: [(signed_out, "/_calls/players/me"), (clerk, only_for_admins)],
     leavers: [(leaver, admin.new_call(Server.people.set_disabled(leaver_id, true)))],

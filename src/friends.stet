@@ -1,7 +1,7 @@
-// A player's own friend request. Nothing here reads anyone else's, so no answer or refusal can tell
-// them whether it's mutual.
+// Making friend requests. Nothing here reads one but the caller's own, so no answer or refusal can
+// tell them whether it's mutual, or whether a guest has one.
 import calls
-import server/backend { User }
+import server/backend { Staff, User }
 import ./access
 import ./players { Person }
 import ./state { State }
@@ -26,6 +26,22 @@ export mutation clear(user: User, edit db: State) {
   claim succeeds and only_sets_request(old db, db, user.id, none)
 
   db.set_request(user.id, none)
+}
+
+// Enters, replaces or clears the request of the guest `id`. Nothing reads it back.
+export mutation set_for_guest(staff: Staff, edit db: State, id: Text, friend_id: Text?) {
+  claim succeeds
+    == ((old db).players.row(id)?.is_guest == true
+      and if friend_id is some(friend) {
+        friend != id and (old db).players.row(friend)?.has_left == false
+      })
+
+  claim if succeeds { only_sets_request(old db, db, id, friend_id) }
+
+  _ = access.guest(db, staff, id)
+  if friend_id == id { fail calls.invalid("Choose someone other than the guest.") }
+  if friend_id is some(friend) { players.check_in_group(db, friend) }
+  db.set_request(id, friend_id)
 }
 
 // The request is saved, and leaves no trace in the tables that others can read.

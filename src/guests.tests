@@ -1,14 +1,18 @@
 import calls { Edit, Seen }
 import tasks
-import test_tabs { css }
+import test_tabs { BrowserTab, css }
 import server/scenarios { checkpoint, kill, start, wait }
-import ./account { signed_in }
+import ./account { joined, signed_in }
 import ./attendance
+import ./friends
 import ./guests
 import ./main { play }
 import ./people
-import ./scenes { fixture_on, janas_group, kick_off, names, plan, seen_by, thursday }
+import ./scenes {
+  Group, fixture_on, janas_group, kick_off, names, plan, seen_by, thursday, until_kickoff,
+}
 import ./schedule
+import ./sides
 
 with scenarios
 
@@ -149,5 +153,116 @@ test "only an organizer changes a guest, who gets no role, and an account isn't 
     anns = Edit.of(Profile { name: "ann" }, Profile { name: "Zed" })
     expect admin.send(Server.guests.change_profile(group.id_of("ann"), anns)) fails e
       and e.message == "That can only be done for a guest."
+  })
+}
+
+// ## A guest's friend
+
+test "an organizer enters a guest's friend, and is shown no sign of it afterwards" with test_tabs {
+  play(() => {
+    group = janas_group(["ann", "bo", "cy"])
+    samir = group.add_guest("Samir")
+    office = group.organizer.open_tab("/people")
+    before = screens_about_samir(group, office)
+    office.type("Name a friend", "ann")
+    office.press("enter")
+    office.click("Save")
+    expect office.is_visible("Saved. It won't be shown again.")
+    expect screens_about_samir(group, office) == before
+
+    group.client("ann").send(Server.friends.name(samir))
+    expect screens_about_samir(group, office) == before
+    group.publish(:afresh)
+    expect group.teams() == [["ann", "Samir"], ["bo", "cy"]]
+  })
+}
+
+// This reloads the page, and leaves the dialog for his friend open.
+fn screens_about_samir(group: Group, office: BrowserTab) -> List<Text> {
+  office.reload()
+  var screens = List<Text>()
+  for path in ["/", "/games/{group.game_id}", "/people"] {
+    office.visit(path)
+    screens.push(office.screen())
+  }
+
+  office.click("Manage Samir")
+  office.click("Name their friend")
+  screens + [office.screen(), office.value("Name a friend")]
+}
+
+test "nobody enters a request for an account or an invitation, and no player for a guest" {
+  play(() => {
+    group = janas_group(["ann", "bo"])
+    (jana, ann_id, samir) = (group.organizer, group.id_of("ann"), group.add_guest("Samir"))
+    group.add_invited(1)
+    friend: Text? = each(some(ann_id), none)
+    for person in group.seen_by("ann").coming.filter(it => not it.is_guest) {
+      expect jana.send(Server.friends.set_for_guest(person.id, friend)) fails e
+        and e.message == "That can only be done for a guest."
+    }
+
+    expect group.client("ann").send(Server.friends.set_for_guest(samir, friend)) fails e
+      and e.kind is :forbidden
+    expect jana.send(Server.friends.set_for_guest(samir, samir)) fails e
+      and e.message == "Choose someone other than the guest."
+    expect jana.send(Server.friends.set_for_guest(samir, "nobody")) fails e
+      and e.message == "That person isn't in the group."
+  })
+}
+
+// Ann and the guest Samir have named each other, and beaten Bo and Cy 3 to 1. Returns his id too.
+pub fn samirs_first_game() -> (Group, Text) {
+  group = janas_group(["ann", "bo", "cy"])
+  samir = group.add_guest("Samir")
+  group.befriend_guest("ann", samir)
+  group.publish(:afresh)
+  wait(until_kickoff)
+  group.finish(3, 1)
+  (group, samir)
+}
+
+// A week later Ann, Bo, Cy and Di are dealt, and then he's ticked.
+pub fn come_late(edit group: Group, samir: Str) {
+  group.clients["di"] = joined("di")
+  group.game_id = plan(group.organizer, fixture_on("2027-03-11"))
+  for name in ["ann", "bo", "cy", "di"] { group.tick(name, true) }
+  group.publish(:afresh)
+  group.organizer.send(Server.attendance.set_for(group.game_id, samir, true))
+}
+
+test "a guest is ranked and rated, and joins their friend as a latecomer unless that's cleared"
+    with test_tabs {
+  play(() => {
+    var (group, samir) = samirs_first_game()
+    expect group.standings().has("Samir: 1 games, 1-0-0, 3 points, 2 goals")
+
+    come_late(edit group, samir)
+    (is_cleared, beside, anns, others) = each((false, "ann", 600, 150), (true, "di", 300, 450))
+    if is_cleared {
+      office = group.organizer.open_tab("/people")
+      office.click("Manage Samir")
+      office.click("Name their friend")
+      office.click("Clear any request")
+    }
+
+    group.publish(:latecomers)
+    shown = group.seen_by(beside)
+    expect shown.scoresheet.sides.get(samir) == shown.my_side
+    strengths = group.organizer.send(Server.sides.strengths(group.game_id))
+    is_ann_orange = group.seen_by("ann").my_side == :orange
+    expect (strengths.orange, strengths.blue)
+      == if is_ann_orange { (anns, others) } else { (others, anns) }
+  })
+}
+
+test "a guest's new request takes the place of the old one" {
+  play(() => {
+    group = janas_group(["ann", "bo", "cy"])
+    (samir, friend) = (group.add_guest("Samir"), each("bo", "cy"))
+    group.befriend_guest("ann", samir)
+    group.befriend_guest(friend, samir)
+    group.publish(:afresh)
+    expect group.teams()[1] == [friend, "Samir"]
   })
 }

@@ -43,6 +43,10 @@ pub fn only_own_tick(before: State, after: State, tx: Tx) -> Bool {
   })
 }
 
+pub fn may_change_request(before: State, tx: Tx, player_id: Str) -> Bool {
+  player_id == tx.user_id or (is_organizer(tx) and before.players.get(player_id)?.is_guest == true)
+}
+
 // The rules below are about edits, so this keeps a new game from getting round them.
 pub fn games_start_unplayed(before: State, after: State) -> Bool {
   after.games.all_changes(before.games, (_, old_game, new_game) => {

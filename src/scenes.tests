@@ -16,6 +16,8 @@ import ./players { Person }
 import ./schedule { Series }
 import ./scores
 import ./sides
+import ./standings
+import ./tally { Tally }
 
 pub fn fixture_on(day: Str, starts: Str = "18:00") -> Fixture {
   Fixture {
@@ -96,6 +98,26 @@ pub fn Group.add_invited(self, count: Int) {
 pub fn Group.befriend(self, first: Str, second: Str) {
   @clients[first].send(Server.friends.name(@id_of(second)))
   @clients[second].send(Server.friends.name(@id_of(first)))
+}
+
+// Has a player name a guest, and the organizer enter the guest's request for them.
+pub fn Group.befriend_guest(self, name: Str, guest_id: Str) {
+  @clients[name].send(Server.friends.name(guest_id))
+  @organizer.send(Server.friends.set_for_guest(guest_id, @id_of(name)))
+}
+
+// The names on the two sides, whichever colors they have.
+pub fn Group.teams(self) -> List<List<Text>> {
+  shown = seen_by(@organizer, @game_id)
+  [names(shown.orange), names(shown.blue)].sorted_by(team => team.join(" ").lower_ascii())
+}
+
+// Each row of the standings, with its games, wins, draws, losses, points and goal difference.
+pub fn Group.standings(self) -> List<Text> {
+  @organizer.send(Server.standings.for_season(none)).rows.map(row => {
+    Tally { won, drawn, lost, points, goal_difference } = row.tally
+    "{row.name}: {row.played} games, {won}-{drawn}-{lost}, {points} points, {goal_difference} goals"
+  })
 }
 
 // Whom the organizer's page would now say that this deal is for.

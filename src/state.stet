@@ -122,8 +122,11 @@ pub State is saved_state.Stored {
     proved require kept_ticks
 
     kept_requests = tx.keeps_rule(
-      "only you can change your friend request",
-      after.requests.all_changes(before.requests, (player_id, _, _) => player_id == tx.user_id),
+      "only you can change your friend request, or an organizer a guest's",
+      after.requests.all_changes(
+        before.requests,
+        (player_id, _, _) => rules.may_change_request(before, tx, player_id),
+      ),
     )
     proved require kept_requests
 

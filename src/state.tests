@@ -84,13 +84,17 @@ test "only you or an organizer can change your tick" {
   expect broken_in_game(planned(), "bo", it => it.set_coming("di", true)) == rule
 }
 
-test "only you can change your friend request" {
-  rule = "only you can change your friend request"
+test "only you can change your friend request, or an organizer a guest's" {
+  rule = "only you can change your friend request, or an organizer a guest's"
   var before = State {}
+  before.players.put("ann", account("Ann"))
+  before.players.put("sam", guest("Sam"))
   before.set_request("ann", "cy")
   expect broken(before, "ann", db => db.set_request("ann", "bo")) is none
   expect broken(before, each("bo", "olga"), db => db.set_request("ann", "bo")) == rule
   expect broken(before, "olga", db => db.requests.remove("ann")) == rule
+  expect broken(before, "olga", db => db.set_request("sam", "ann")) is none
+  expect broken(before, "ann", db => db.set_request("sam", "ann")) == rule
 }
 
 // ## The sides

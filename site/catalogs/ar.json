@@ -311,5 +311,13 @@
   "text: Add and tick": "إضافة وتسجيل الحضور",
   "text: Someone already has that name. If it's the same person, tick them. If not, add an initial.": "هذا الاسم مستخدم. إن كان الشخص نفسه فسجّل حضوره، وإلا فأضف حرفًا إلى الاسم.",
   "text: Change name or languages": "تغيير الاسم أو اللغات",
-  "text: That can only be done for a guest.": "لا يمكن فعل ذلك إلا لضيف."
+  "text: That can only be done for a guest.": "لا يمكن فعل ذلك إلا لضيف.",
+  "text: Name their friend": "اختيار صديق له",
+  "site/src/wording.Say.friend_for: A friend beside {name}": "صديق إلى جانب {name}",
+  "text: This replaces any earlier request. It only counts if the friend names the guest too.": "يحلّ هذا محلّ أي طلب سابق، ولا يسري إلا إذا اختار الصديقُ الضيفَ أيضًا.",
+  "text: Choose someone else": "اختيار شخص آخر",
+  "text: Nobody is shown a guest's request, or whether there is one. Not even you.": "لا يرى أحد طلب الضيف ولا إن كان له طلب، حتى أنت.",
+  "text: Clear any request": "مسح أي طلب",
+  "text: Saved. It won't be shown again.": "تم الحفظ، ولن يُعرض مرة أخرى.",
+  "text: Choose someone other than the guest.": "اختر شخصًا غير الضيف."
 }

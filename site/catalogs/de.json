@@ -311,5 +311,13 @@
   "text: Add and tick": "Hinzufügen und eintragen",
   "text: Someone already has that name. If it's the same person, tick them. If not, add an initial.": "Diesen Namen hat schon jemand. Ist es dieselbe Person, trage sie ein. Sonst ergänze einen Anfangsbuchstaben.",
   "text: Change name or languages": "Name oder Sprachen ändern",
-  "text: That can only be done for a guest.": "Das geht nur bei Gästen."
+  "text: That can only be done for a guest.": "Das geht nur bei Gästen.",
+  "text: Name their friend": "Begleitung wählen",
+  "site/src/wording.Say.friend_for: A friend beside {name}": "Jemand an der Seite von {name}",
+  "text: This replaces any earlier request. It only counts if the friend names the guest too.": "Das ersetzt einen etwaigen früheren Wunsch. Es gilt nur, wenn die Person auch den Gast wählt.",
+  "text: Choose someone else": "Jemand anderen wählen",
+  "text: Nobody is shown a guest's request, or whether there is one. Not even you.": "Niemand sieht den Wunsch eines Gastes oder ob es einen gibt. Auch du nicht.",
+  "text: Clear any request": "Etwaigen Wunsch löschen",
+  "text: Saved. It won't be shown again.": "Gespeichert. Es wird nicht wieder angezeigt.",
+  "text: Choose someone other than the guest.": "Wähle jemand anderen als den Gast."
 }

@@ -311,5 +311,13 @@
   "text: Add and tick": "Додати й записати",
   "text: Someone already has that name. If it's the same person, tick them. If not, add an initial.": "Це ім’я вже зайняте. Якщо це та сама людина, запишіть її. Якщо ні, додайте ініціал.",
   "text: Change name or languages": "Змінити ім’я або мови",
-  "text: That can only be done for a guest.": "Це можна зробити лише для гостя."
+  "text: That can only be done for a guest.": "Це можна зробити лише для гостя.",
+  "text: Name their friend": "Вибрати друга для гостя",
+  "site/src/wording.Say.friend_for: A friend beside {name}": "Друг поруч із гостем {name}",
+  "text: This replaces any earlier request. It only counts if the friend names the guest too.": "Це замінить попередній вибір, якщо він був. Вибір діє, лише якщо друг теж вибере гостя.",
+  "text: Choose someone else": "Вибрати когось іншого",
+  "text: Nobody is shown a guest's request, or whether there is one. Not even you.": "Ніхто не бачить, кого вибрав гість і чи вибрав узагалі. Навіть ви.",
+  "text: Clear any request": "Скасувати вибір, якщо він є",
+  "text: Saved. It won't be shown again.": "Збережено. Більше це не показуватиметься.",
+  "text: Choose someone other than the guest.": "Виберіть когось іншого, а не самого гостя."
 }

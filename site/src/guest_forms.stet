@@ -3,9 +3,14 @@ import editing { Draft }
 import icons { Icon }
 import messages { translate }
 import widgets/dialog
+import widgets/toasts
+import ../../src/friends
 import ../../src/guests
 import ../../src/player { Profile }
+import ../../src/players { Person }
 import ./layout { Field }
+import ./person_picker { PersonPicker }
+import ./wording { say }
 
 pub view GuestBadge() { <span class="badge">{translate("Guest")}</span> }
 
@@ -73,5 +78,52 @@ pub view GuestProfileDialog(id: Str, profile: Profile, on.close) {
         <button type="button" on.click={on.close()}>{translate("Cancel")}</button>
       </footer>
     </form>
+  </dialog.Dialog>
+}
+
+// This is the same whether or not the guest has a request, which the page is never told.
+pub view GuestFriendDialog(guest: Person, on.close) {
+  var friend: Person? = none
+
+  fn save(friend_id: Text?) {
+    await Server.friends.set_for_guest(guest.id, friend_id)
+    toasts.show(translate("Saved. It won't be shown again."), kind: :success)
+    await on.close()
+  }
+
+  <dialog.Dialog aria-label={say(:friend_for(guest.name))} on.close={on.close()}>
+    <div class="stack">
+      <h2>{say(:friend_for(guest.name))}</h2>
+      <p>
+        {translate(
+          "This replaces any earlier request. It only counts if the friend names the guest too."
+        )}
+      </p>
+      if @friend is some(chosen) {
+        <div class="row">
+          <strong><bdi>{chosen.name}</bdi></strong>
+          <button class="ghost small end" on.click={@friend = none}>
+            {translate("Choose someone else")}
+          </button>
+        </div>
+      } else {
+        <PersonPicker
+          label={translate("Name a friend")}
+          except={[guest]}
+          on.pick={@friend = value}
+        />
+      }
+      <p class="hint">
+        <Icon name={icons.lock}/>
+        {translate("Nobody is shown a guest's request, or whether there is one. Not even you.")}
+      </p>
+      <footer class="row">
+        <button class="primary" disabled={@friend is none} on.click={await save(@friend?.id)}>
+          {translate("Save")}
+        </button>
+        <button on.click={await save(none)}>{translate("Clear any request")}</button>
+        <button on.click={on.close()}>{translate("Cancel")}</button>
+      </footer>
+    </div>
   </dialog.Dialog>
 }

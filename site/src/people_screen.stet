@@ -7,8 +7,9 @@ import widgets/menus
 import widgets/toasts
 import ../../src/account
 import ../../src/people { Account }
+import ../../src/players { Person }
 import ../../src/roles { Role }
-import ./guest_forms { GuestBadge, GuestProfileDialog }
+import ./guest_forms { GuestBadge, GuestFriendDialog, GuestProfileDialog }
 import ./layout { Field }
 import ./shell { Shell }
 import ./wording { say }
@@ -64,7 +65,7 @@ view InvitationForm(is_admin: Bool) {
 }
 
 // What an organizer does for a guest, each in a dialog.
-type Errand = change_profile
+type Errand = change_profile | name_friend
 
 view AccountTable(accounts: List<Account>, is_admin: Bool) {
   var open: (Text, Errand)? = none
@@ -97,8 +98,11 @@ view AccountTable(accounts: List<Account>, is_admin: Bool) {
 view GuestDialog(guest: Account, errand: Errand, on.close) {
   profile = guest.guest_profile else return
 
+  person = Person { id: guest.id, name: profile.name, languages: profile.languages, is_guest: true }
+
   match errand {
     :change_profile => <GuestProfileDialog id={guest.id} profile={profile} on.close={on.close()}/>
+    :name_friend => <GuestFriendDialog guest={person} on.close={on.close()}/>
   }
 }
 
@@ -117,6 +121,9 @@ view AccountMenu(person: Account, is_admin: Bool, on.errand: Errand) {
     if @is_guest {
       <menus.MenuItem on.click={on.errand(:change_profile)}>
         {translate("Change name or languages")}
+      </menus.MenuItem>
+      <menus.MenuItem on.click={on.errand(:name_friend)}>
+        {translate("Name their friend")}
       </menus.MenuItem>
     }
     for role in Role.all.filter(it => is_admin and not @is_guest and it != person.role) key role {

@@ -1,4 +1,5 @@
-// A field for finding a player, by their name or by a language that they speak.
+// A field for finding a player, by their name or by a language that they speak. What's typed may
+// give a request away, so it isn't kept on the device.
 import messages { translate }
 import text_search
 import widgets/combobox
@@ -16,6 +17,7 @@ pub view PersonPicker(label: Str, except: List<Person>, on.pick: Person) {
     <combobox.Combobox
       aria-label={label}
       placeholder={label}
+      data-never-store=""
       text={@typed}
       options={@offered}
       mode={:auto_highlight}

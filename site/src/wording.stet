@@ -20,6 +20,7 @@ pub table Say                     | text: Literal? {
   ticked_count(count: Int)        | `{count, plural, one {# player ticked} other {# players ticked}}`
   manage(name: Text)              | `Manage {name}`
   give_role(role: Text)           | `Change role to {role}`
+  friend_for(name: Text)          | `A friend beside {name}`
   day(weekday: Text, date: Text)  | `{weekday}, {date}`
 }
 
