@@ -266,3 +266,41 @@ test "a guest's new request takes the place of the old one" {
     expect group.teams()[1] == [friend, "Samir"]
   })
 }
+
+// ## Scores
+
+// The guests Lina and Nour are friends, and have kicked off against Ann and Bo. Returns Lina's id
+// too.
+pub fn guests_against_players() -> (Group, Text) {
+  group = janas_group(["ann", "bo"])
+  (lina, nour) = (group.add_guest("Lina"), group.add_guest("Nour"))
+  group.organizer.send(Server.friends.set_for_guest(lina, nour))
+  group.organizer.send(Server.friends.set_for_guest(nour, lina))
+  group.publish(:afresh)
+  wait(until_kickoff)
+  (group, lina)
+}
+
+test "a side of guests has nobody to confirm, not even the organizer, so the score waits"
+    with test_tabs {
+  play(() => {
+    var (group, _) = guests_against_players()
+    expect group.teams() == [["ann", "bo"], ["Lina", "Nour"]]
+    theirs = if group.seen_by("ann").my_side == :orange { "Blue" } else { "Orange" }
+    expect group.open_game("bo").texts(css(".only-guests"))
+      == ["{theirs} has only guests, so it has nobody to confirm the score. The score waits."]
+
+    group.give("ann", 0, 2)
+    group.clients["jana"] = group.organizer
+    expect group.give("jana", 0, 2) fails e and e.kind is :forbidden
+    expect group.standings().is_empty()
+  })
+}
+
+test "a side with one account among its guests has somebody to confirm" with test_tabs {
+  play(() => {
+    (group, _) = samirs_first_game()
+    bo = group.open_game("bo")
+    expect bo.is_visible(css(".pitch")) and not bo.is_visible(css(".only-guests"))
+  })
+}

@@ -319,5 +319,6 @@
   "text: Nobody is shown a guest's request, or whether there is one. Not even you.": "لا يرى أحد طلب الضيف ولا إن كان له طلب، حتى أنت.",
   "text: Clear any request": "مسح أي طلب",
   "text: Saved. It won't be shown again.": "تم الحفظ، ولن يُعرض مرة أخرى.",
-  "text: Choose someone other than the guest.": "اختر شخصًا غير الضيف."
+  "text: Choose someone other than the guest.": "اختر شخصًا غير الضيف.",
+  "site/src/wording.Say.nobody_to_confirm: {side} has only guests, so it has nobody to confirm the score. The score waits.": "{side}: كل لاعبي الفريق ضيوف، فلا أحد فيه يؤكّد النتيجة. ستبقى النتيجة معلّقة."
 }

@@ -319,5 +319,6 @@
   "text: Nobody is shown a guest's request, or whether there is one. Not even you.": "Niemand sieht den Wunsch eines Gastes oder ob es einen gibt. Auch du nicht.",
   "text: Clear any request": "Etwaigen Wunsch löschen",
   "text: Saved. It won't be shown again.": "Gespeichert. Es wird nicht wieder angezeigt.",
-  "text: Choose someone other than the guest.": "Wähle jemand anderen als den Gast."
+  "text: Choose someone other than the guest.": "Wähle jemand anderen als den Gast.",
+  "site/src/wording.Say.nobody_to_confirm: {side} has only guests, so it has nobody to confirm the score. The score waits.": "Bei {side} spielen nur Gäste, also kann dort niemand das Ergebnis bestätigen. Es bleibt vorerst offen."
 }

@@ -319,5 +319,6 @@
   "text: Nobody is shown a guest's request, or whether there is one. Not even you.": "Ніхто не бачить, кого вибрав гість і чи вибрав узагалі. Навіть ви.",
   "text: Clear any request": "Скасувати вибір, якщо він є",
   "text: Saved. It won't be shown again.": "Збережено. Більше це не показуватиметься.",
-  "text: Choose someone other than the guest.": "Виберіть когось іншого, а не самого гостя."
+  "text: Choose someone other than the guest.": "Виберіть когось іншого, а не самого гостя.",
+  "site/src/wording.Say.nobody_to_confirm: {side} has only guests, so it has nobody to confirm the score. The score waits.": "{side}: у команді лише гості, тож підтвердити рахунок нікому. Рахунок чекатиме."
 }

@@ -2,6 +2,7 @@
 import icons { Icon }
 import locale
 import messages { translate }
+import ../../share/football { Side }
 import ../../src/account
 import ../../src/friends
 import ../../src/games { ShownGame }
@@ -10,7 +11,7 @@ import ./attendance_views { Tick, WhoIsComing }
 import ./dates { TimeAndPlace, day_name }
 import ./deal_views { DealButtons, DealList, Strengths }
 import ./friend_card { FriendCard }
-import ./pitch { MySide, Pitch }
+import ./pitch { MySide, Pitch, side_name }
 import ./schedule_forms { ManageMenu }
 import ./score_card { ScoreCard }
 import ./shell { Shell }
@@ -68,6 +69,12 @@ view PublishedSides(shown: ShownGame, my_id: Str, is_organizer: Bool) {
   if not shown.orange.is_empty() {
     <Pitch orange={shown.orange} blue={shown.blue} coming={shown.coming} my_id={my_id}/>
     if is_organizer { <Strengths id={shown.id}/> }
+    for side in Side.all key side {
+      team = if side is :orange { shown.orange } else { shown.blue }
+      if team.all(it => it.is_guest) {
+        <p class="alert warning only-guests">{say(:nobody_to_confirm(side_name(side)))}</p>
+      }
+    }
   } else if not shown.is_called_off {
     <div class="no-sides grass">
       <Icon name={icons.shuffle}/>
