@@ -53,6 +53,20 @@ pub fn Game.set_coming(edit self, player_id: Str, is_coming: Bool) {
   if is_coming { _ = @coming.add(player_id) } else { _ = @coming.swap_remove(player_id) }
 }
 
+pub fn Game.involves(self, player_id: Str) -> Bool {
+  @sides.has(player_id) or @coming.has(player_id)
+}
+
+// The receiver takes the guest's side and their tick.
+pub fn Game.hand_over(edit self, guest_id: Str, receiver_id: Str) {
+  // A guest never signs in, so no score has their name on it.
+  require @report?.player_id != guest_id
+  require @agreed?.reporter_id != guest_id and @agreed?.confirmer_id != guest_id
+
+  if @sides.swap_remove(guest_id) is some(side) { @sides[receiver_id] = side }
+  if @coming.swap_remove(guest_id) { @set_coming(receiver_id, true) }
+}
+
 // Those who have ticked since the sides were published, for a game that's on.
 pub fn Game.latecomers(self) -> List<Text> {
   if @is_called_off or @sides.is_empty() { return [] }

@@ -14,22 +14,26 @@ import server/private_rows
 import server/saved_state
 import ./access
 import ./friends
+import ./handovers
 import ./people
 import ./privacy
 import ./routes
 import ./sides
 import ./state { database }
 
-// A friend request is only ever read for the player who made it, or to deal the sides.
+// A friend request is only ever read for the player who made it, to deal the sides, or to be
+// forgotten along with a guest.
 claim never uses private_rows.read_as except [state.State.friend_named_by]
 
 claim never uses state.State.friend_named_by except [
   access.own_friend,
   state.State.all_requests,
+  state.State.forget_requests_about,
   state.State.rules,
 ]
 
 claim never uses state.State.all_requests except [sides.deal]
+claim never uses state.State.forget_requests_about except [handovers.confirm]
 claim never uses access.own_friend except [friends.mine]
 
 // A deal hints at mutual friends, so one is only ever made to be published.

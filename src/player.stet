@@ -15,6 +15,9 @@ pub data Profile { name: Name, languages: Languages = "" }
 // guest has no account.
 pub data Player { profile: Profile, has_left: Bool = false, is_guest: Bool = false }
 
+// The trace that a guest leaves when their games are handed over, for every player to see.
+pub data Handover { guest_name: Text, receiver_id: Text, organizer_id: Text, at: Moment }
+
 // Two names have the same key if they differ only in case, in spacing or in what can't be seen.
 pub fn reading_of(name: Str) -> Text {
   var visible = ""
@@ -34,4 +37,10 @@ pub PlayerIndexes is store.Indexes<Text, Player> {
     @name.add_unique(unicode.name_key(saved.profile.name))
     @reading.add(reading_of(saved.profile.name))
   }
+}
+
+pub data HandoverIndexes { receiver: store.Index<Text> }
+
+pub HandoverIndexes is store.Indexes<Text, Handover> {
+  fn add_keys(edit self, _guest_id: Text, saved: Handover) { @receiver.add(saved.receiver_id) }
 }

@@ -7,6 +7,7 @@ import ./attendance
 import ./friends
 import ./games
 import ./guests
+import ./handovers
 import ./people
 import ./players
 import ./reset
@@ -30,6 +31,7 @@ pub fn add(edit router: backend.Router) {
   friends.add_routes(edit router)
   games.add_routes(edit router)
   guests.add_routes(edit router)
+  handovers.add_routes(edit router)
   people.add_routes(edit router)
   players.add_routes(edit router)
   reset.add_routes(edit router)

@@ -43,8 +43,15 @@ pub fn only_own_tick(before: State, after: State, tx: Tx) -> Bool {
   })
 }
 
-pub fn may_change_request(before: State, tx: Tx, player_id: Str) -> Bool {
-  player_id == tx.user_id or (is_organizer(tx) and before.players.get(player_id)?.is_guest == true)
+pub fn may_change_request(before: State, after: State, tx: Tx, player_id: Str) -> Bool {
+  if player_id == tx.user_id { return true }
+  if not is_organizer(tx) { return false }
+  if before.players.get(player_id)?.is_guest == true { return true }
+
+  // A request is forgotten along with the guest whom it named.
+  before.friend_named_by(player_id) is some(friend)
+    and is_handed_over(before, after, friend)
+    and after.friend_named_by(player_id) is none
 }
 
 // The rules below are about edits, so this keeps a new game from getting round them.
@@ -78,7 +85,7 @@ pub fn only_organizers_publish(before: State, after: State, tx: Tx) -> Bool {
 }
 
 pub fn sides_are_those_coming(before: State, after: State) -> Bool {
-  after.games.all_changes(before.games, (_, old_game, new_game) => {
+  is_handover(before, after) or after.games.all_changes(before.games, (_, old_game, new_game) => {
     (some(was), some(now)) = (old_game, new_game) else return true
     if now.sides == was.sides { return true }
 
@@ -102,7 +109,7 @@ pub fn no_side_is_empty(before: State, after: State) -> Bool {
 }
 
 pub fn friends_are_together(before: State, after: State) -> Bool {
-  after.games.all_changes(before.games, (_, old_game, new_game) => {
+  is_handover(before, after) or after.games.all_changes(before.games, (_, old_game, new_game) => {
     (some(was), some(now)) = (old_game, new_game) else return true
     is_adding = only_adds_latecomers(was, now)
     now.sides == was.sides or now.sides.all((id, side) => {
@@ -118,7 +125,7 @@ pub fn friends_are_together(before: State, after: State) -> Bool {
 
 // A game may wait days for its score, and its result still has to go to those who played.
 pub fn played_sides_stand(before: State, after: State, tx: Tx) -> Bool {
-  after.games.all_changes(before.games, (_, old_game, new_game) => {
+  is_handover(before, after) or after.games.all_changes(before.games, (_, old_game, new_game) => {
     was = old_game else return true
     if was.sides.is_empty() or tx.now < was.kickoff + 3h { return true }
     new_game is some(now) and only_adds_latecomers(was, now)
@@ -127,7 +134,7 @@ pub fn played_sides_stand(before: State, after: State, tx: Tx) -> Bool {
 
 // Dealing again and again can give a request away, so it mustn't be possible to do it unseen.
 pub fn deals_are_listed(before: State, after: State, tx: Tx) -> Bool {
-  after.games.all_changes(before.games, (_, old_game, new_game) => {
+  is_handover(before, after) or after.games.all_changes(before.games, (_, old_game, new_game) => {
     (some(was), some(now)) = (old_game, new_game) else return true
     if now.deals.size <= was.deals.size { return now.sides == was.sides }
 
@@ -151,7 +158,7 @@ pub fn listed_deals_stay(before: State, after: State) -> Bool {
 // ## The results
 
 pub fn scored_games_are_fixed(before: State, after: State) -> Bool {
-  after.games.all_changes(before.games, (_, old_game, new_game) => {
+  is_handover(before, after) or after.games.all_changes(before.games, (_, old_game, new_game) => {
     was = old_game else return true
     if was.report is none and was.agreed is none { return true }
     new_game is some(now) and now.sides == was.sides and has_same_plan(was, now)
@@ -209,4 +216,60 @@ pub fn results_are_final_after_a_week(before: State, after: State, tx: Tx) -> Bo
 
 fn has_played(saved: Game, tx: Tx) -> Bool {
   saved.sides.has(tx.user_id) and tx.now >= saved.kickoff and not saved.is_called_off
+}
+
+// ## Handovers
+
+// The rules about deals give way to such a change, since `receivers_take_guests_places` says
+// exactly what it does to every game.
+fn is_handover(before: State, after: State) -> Bool {
+  not after.handovers.all_changes(before.handovers, (_, _, _) => false)
+}
+
+fn is_handed_over(before: State, after: State, id: Str) -> Bool {
+  after.handovers.has(id) and not before.handovers.has(id)
+}
+
+pub fn handovers_are_listed(before: State, after: State, tx: Tx) -> Bool {
+  after.players.all_changes(before.players, (id, _, new_player) => {
+    new_player is not none or is_handed_over(before, after, id)
+  })
+    and after.handovers.all_changes(before.handovers, (guest_id, old_line, new_line) => {
+      (none, some(line)) = (old_line, new_line) else return false
+      guest = before.players.get(guest_id) else return false
+      is_organizer(tx)
+        and guest.is_guest
+        and not after.players.has(guest_id)
+        and after.players.get(line.receiver_id)?.has_left == false
+        and line.guest_name == guest.profile.name
+        and line.organizer_id == tx.user_id
+        and line.at == tx.now
+    })
+}
+
+pub fn receivers_take_guests_places(before: State, after: State) -> Bool {
+  after.handovers.all_changes(before.handovers, (guest_id, _, new_line) => {
+    line = new_line else return false
+
+    // A game that the guest was left in isn't among the changes, so this looks at them all.
+    after.games.all_changes(before.games, (_, old_game, _) => old_game is not none)
+      and before.games.all().to_list().all(((id, was)) => {
+        after.games.get(id) is some(now) and takes_place(was, now, guest_id, line.receiver_id)
+      })
+  })
+}
+
+pub fn takes_place(was: Game, now: Game, guest_id: Str, receiver_id: Str) -> Bool {
+  if was.sides.has(guest_id) and was.sides.has(receiver_id) { return false }
+  if now.sides.has(guest_id) or now.coming.has(guest_id) { return false }
+
+  now == Game { ..was, sides: now.sides, coming: now.coming }
+    and was.sides.all(
+      (id, side) => now.sides.get(if id == guest_id { receiver_id } else { id }) == side
+    )
+    and now.sides.all(
+      (id, _) => was.sides.has(id) or (id == receiver_id and was.sides.has(guest_id))
+    )
+    and was.coming.all(id => now.coming.has(if id == guest_id { receiver_id } else { id }))
+    and now.coming.all(id => was.coming.has(id) or (id == receiver_id and was.coming.has(guest_id)))
 }

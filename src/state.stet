@@ -6,7 +6,7 @@ import server/rules as store_rules { no_caller }
 import server/saved_state
 import server/store
 import ./game { Game }
-import ./player { Player, PlayerIndexes }
+import ./player { Handover, HandoverIndexes, Player, PlayerIndexes }
 import ./roles { Role }
 import ./rules
 
@@ -16,6 +16,9 @@ pub type State {
   // A player's id is their account's. A guest's is no account's, so nobody can sign in as one.
   pub players: store.Table<Text, Player, store.InMemory, PlayerIndexes> = store.Table(),
   pub games: store.Table<Text, Game> = store.Table(),  // by id
+
+  // By the id that the guest had.
+  pub handovers: store.Table<Text, Handover, store.InMemory, HandoverIndexes> = store.Table(),
 
   // By player. If this were pub, any export could see who has made one, or compare it with a guess.
   requests: store.Table<Text, Private<FriendRequest>> = store.Table(),
@@ -58,6 +61,13 @@ pub fn State.set_request(edit self, player_id: Str, friend: Text?) {
   }
 }
 
+// This forgets the guest's request and those that named them, and doesn't say if there were any.
+pub fn State.forget_requests_about(edit self, guest_id: Str) {
+  for id in @requests.all().keys() {
+    if id == guest_id or @friend_named_by(id) == guest_id { @requests.remove(id) }
+  }
+}
+
 // It's kept from then on, so that the same facts give the same sides after a restart.
 pub fn draw_shuffle_secret() {
   if database.state().shuffle_secret != 0 { return }
@@ -97,7 +107,7 @@ pub State is saved_state.Stored {
   // rule.
   fn rules(before: State, after: State, edit tx: saved_state.Tx) {
     // A new table won't compile until it's listed here, as a reminder to give it rules.
-    State { players: _, games: _, requests: _, shuffle_secret: _ } = after
+    State { players: _, games: _, handovers: _, requests: _, shuffle_secret: _ } = after
 
     kept_profiles = tx.keeps_rule(
       "only an organizer can change another player",
@@ -125,7 +135,7 @@ pub State is saved_state.Stored {
       "only you can change your friend request, or an organizer a guest's",
       after.requests.all_changes(
         before.requests,
-        (player_id, _, _) => rules.may_change_request(before, tx, player_id),
+        (player_id, _, _) => rules.may_change_request(before, after, tx, player_id),
       ),
     )
     proved require kept_requests
@@ -212,5 +222,17 @@ pub State is saved_state.Stored {
       rules.deals_are_listed(before, after, tx),
     )
     proved require kept_listing
+
+    kept_handovers = tx.keeps_rule(
+      "only an organizer hands over a guest, to someone who isn't disabled, and that's listed for good",
+      rules.handovers_are_listed(before, after, tx),
+    )
+    proved require kept_handovers
+
+    kept_places = tx.keeps_rule(
+      "a handover gives the receiver the guest's places, and changes no other",
+      rules.receivers_take_guests_places(before, after),
+    )
+    proved require kept_places
   }
 }

@@ -317,3 +317,110 @@ test "a result is final after a week" {
     if edit it.agreed is some(agreed) { agreed.final_at = shifted + 24h * 7 }
   })
 }
+
+// ## Handovers
+
+// Bo is a guest, and has a final result beside Ann. Di has an account, and Cy has named Bo.
+fn with_guest() -> State {
+  var sample = confirmed()
+  for id in ["ann", "cy", "di"] { sample.players.put(id, account("Someone {id}")) }
+  sample.players.put("bo", guest("bo"))
+  sample.set_request("cy", "bo")
+  sample.set_request("ann", "cy")
+  sample
+}
+
+fn olgas_line() -> Handover {
+  Handover { guest_name: "bo", receiver_id: "di", organizer_id: "olga", at: a_week_on }
+}
+
+// Hands Bo's games to Di, and then makes another edit in the same change.
+fn broken_by_handover(before: State, user_id: Str = "olga", also: fn(edit State)) -> Text? {
+  broken(before, user_id, a_week_on, db => {
+    _ = db.games.update("game", it => it.hand_over("bo", "di"))
+    db.forget_requests_about("bo")
+    db.players.remove("bo")
+    db.handovers.put("bo", olgas_line())
+    also(edit db)
+  })
+}
+
+test "only an organizer hands over a guest, to someone who isn't disabled, and that's listed for good" {
+  rule = "only an organizer hands over a guest, to someone who isn't disabled, and that's listed for good"
+  expect broken_by_handover(with_guest(), _ => {}) is none
+  expect broken_by_handover(with_guest(), "di", _ => {})
+    == "only an organizer can change another player"
+  expect broken(with_guest(), "olga", db => db.players.remove("bo")) == rule
+  expect broken_by_handover(with_guest(), db => db.players.put("bo", guest("bo"))) == rule
+  expect broken_by_handover(with_guest(), db => db.players.put("di", Player {
+    ..account("di"),
+    has_left: true,
+  })) == rule
+
+  for line in [
+    Handover { ..olgas_line(), guest_name: "Zed" },
+    Handover { ..olgas_line(), organizer_id: "ann" },
+    Handover { ..olgas_line(), at: kickoff },
+  ] {
+    expect broken_by_handover(with_guest(), db => db.handovers.put("bo", line)) == rule
+  }
+
+  var before = with_guest()
+  before.players.put("bo", account("bo"))
+  expect broken_by_handover(before, _ => {}) == rule
+
+  var listed = State {}
+  listed.handovers.put("bo", olgas_line())
+  expect broken(listed, "olga", db => db.handovers.remove("bo")) == rule
+  expect broken(listed, "olga", db => db.handovers.put("bo", Handover {
+    ..olgas_line(),
+    at: kickoff,
+  })) == rule
+}
+
+type Slip =
+  | swaps_sides
+  | drops_receiver
+  | keeps_guest
+  | adds_player
+  | unticks
+  | ticks
+  | adds_entry
+  | calls_off
+
+test "a handover gives the receiver the guest's places, and changes no other" {
+  slip = each(Slip.all)
+  expect "a handover gives the receiver the guest's places, and changes no other"
+    == broken_by_handover(with_guest(), db => {
+      _ = db.games.update("game", it => {
+        match slip {
+          :swaps_sides => it.sides["di"] = :blue
+          :drops_receiver => _ = it.sides.swap_remove("di")
+          :keeps_guest => it.sides["bo"] = :orange
+          :adds_player => it.sides["ed"] = :blue
+          :unticks => it.set_coming("di", false)
+          :ticks => it.set_coming("ed", true)
+          :adds_entry => it.deals.push(olgas_entry())
+          :calls_off => it.is_called_off = true
+        }
+      })
+    })
+}
+
+test "a handover misses no game, and doesn't merge two who both have a side" {
+  var before = with_guest()
+  if each(true, false) {
+    before.games.put("other", Game { fixture: thursday(), kickoff, coming: Set.of(["bo"]) })
+  } else {
+    _ = before.games.update("game", it => { it.sides["di"] = :orange })
+  }
+
+  expect broken_by_handover(before, _ => {})
+    == "a handover gives the receiver the guest's places, and changes no other"
+}
+
+test "a handover only forgets the requests that named the guest" {
+  (id, friend) = each(("ann", none), ("cy", some("di")))
+  expect broken_by_handover(with_guest(), db => db.set_request(id, friend))
+    == "only you can change your friend request, or an organizer a guest's"
+}

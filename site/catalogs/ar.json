@@ -320,5 +320,7 @@
   "text: Clear any request": "مسح أي طلب",
   "text: Saved. It won't be shown again.": "تم الحفظ، ولن يُعرض مرة أخرى.",
   "text: Choose someone other than the guest.": "اختر شخصًا غير الضيف.",
-  "site/src/wording.Say.nobody_to_confirm: {side} has only guests, so it has nobody to confirm the score. The score waits.": "{side}: كل لاعبي الفريق ضيوف، فلا أحد فيه يؤكّد النتيجة. ستبقى النتيجة معلّقة."
+  "site/src/wording.Say.nobody_to_confirm: {side} has only guests, so it has nobody to confirm the score. The score waits.": "{side}: كل لاعبي الفريق ضيوف، فلا أحد فيه يؤكّد النتيجة. ستبقى النتيجة معلّقة.",
+  "text: Both have a side in the game on {day}, so the games can't be handed over.": "لكلٍّ منهما فريق في مباراة يوم {day}، لذا لا يمكن نقل المباريات.",
+  "text: The names or the games have changed. Look again, and then confirm.": "تغيّرت الأسماء أو المباريات. راجعها ثم أكّد."
 }

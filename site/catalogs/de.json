@@ -320,5 +320,7 @@
   "text: Clear any request": "Etwaigen Wunsch löschen",
   "text: Saved. It won't be shown again.": "Gespeichert. Es wird nicht wieder angezeigt.",
   "text: Choose someone other than the guest.": "Wähle jemand anderen als den Gast.",
-  "site/src/wording.Say.nobody_to_confirm: {side} has only guests, so it has nobody to confirm the score. The score waits.": "Bei {side} spielen nur Gäste, also kann dort niemand das Ergebnis bestätigen. Es bleibt vorerst offen."
+  "site/src/wording.Say.nobody_to_confirm: {side} has only guests, so it has nobody to confirm the score. The score waits.": "Bei {side} spielen nur Gäste, also kann dort niemand das Ergebnis bestätigen. Es bleibt vorerst offen.",
+  "text: Both have a side in the game on {day}, so the games can't be handed over.": "Beide sind beim Spiel am {day} in einem Team. Die Spiele können daher nicht übertragen werden.",
+  "text: The names or the games have changed. Look again, and then confirm.": "Die Namen oder die Spiele haben sich geändert. Sieh noch einmal nach und bestätige dann."
 }

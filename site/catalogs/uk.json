@@ -320,5 +320,7 @@
   "text: Clear any request": "Скасувати вибір, якщо він є",
   "text: Saved. It won't be shown again.": "Збережено. Більше це не показуватиметься.",
   "text: Choose someone other than the guest.": "Виберіть когось іншого, а не самого гостя.",
-  "site/src/wording.Say.nobody_to_confirm: {side} has only guests, so it has nobody to confirm the score. The score waits.": "{side}: у команді лише гості, тож підтвердити рахунок нікому. Рахунок чекатиме."
+  "site/src/wording.Say.nobody_to_confirm: {side} has only guests, so it has nobody to confirm the score. The score waits.": "{side}: у команді лише гості, тож підтвердити рахунок нікому. Рахунок чекатиме.",
+  "text: Both have a side in the game on {day}, so the games can't be handed over.": "Обоє мають команду в грі {day}, тому передати ігри не можна.",
+  "text: The names or the games have changed. Look again, and then confirm.": "Імена або ігри змінилися. Перегляньте ще раз і підтвердьте."
 }

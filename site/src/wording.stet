@@ -14,7 +14,7 @@ pub table Say                     | text: Literal? {
   confirmed_by(names: Text)       | `Confirmed by {names}.`
   reported_by(name: Text)         | `{name} gave this score. It counts once a player from the other side confirms it.`
   score_needed(day: Text)         | `{day}: your side still has to confirm the score.`
-  nobody_to_confirm(side: Text) | `{side} has only guests, so it has nobody to confirm the score. The score waits.`
+  nobody_to_confirm(side: Text)   | `{side} has only guests, so it has nobody to confirm the score. The score waits.`
   season(years: Text)             | `Season {years}`
   strength(points: Text)          | `{points} points per game in all`
   without_side(names: Text)       | `Not on a side, so they get no result: {names}`
