@@ -11,7 +11,12 @@ import ./players
 import ./state { State }
 
 // What the organizer sees before they confirm.
-pub data Proposal { guest_name: Text, receiver_name: Text, games: List<GuestGame> }
+pub data Proposal {
+  guest_name: Text,
+  receiver_name: Text,
+  games: List<GuestGame>,
+  shared_day: time.Date?,  // the day of the earliest game that both have a side in
+}
 
 // A game that the guest has a side in, or is ticked for.
 pub data GuestGame { key id: Text, day: time.Date, side: Side?, score: Score? }
@@ -33,6 +38,7 @@ export query proposal(staff: Staff, db: State, id: Text, receiver_id: Text) -> P
     guest_name: guest.profile.name,
     receiver_name: players.person(db, receiver_id).name,
     games,
+    shared_day: first_shared_game(db, id, receiver_id)?.fixture.day,
   }
 }
 
@@ -45,9 +51,9 @@ export mutation confirm(
   seen: Seen<Proposal>,
 ) {
   current = proposal(staff, db, id, receiver_id)
-  if first_shared_game(db, id, receiver_id) is some(shared) {
+  if current.shared_day is some(day) {
     fail calls.invalid(`Both have a side in the game on {day}, so the games can't be handed over.`)
-      .with_value("day", "{shared.fixture.day}")
+      .with_value("day", "{day}")
   }
 
   seen.check_unchanged(

@@ -1,6 +1,8 @@
 import calls { Edit }
-import server/scenarios { kill, start, wait }
-import ./account { joined }
+import tasks
+import test_tabs { BrowserTab, css }
+import server/scenarios { becomes_true, kill, start, wait }
+import ./account { joined, signed_in }
 import ./attendance
 import ./friends
 import ./games
@@ -163,5 +165,121 @@ test "a disabled guest keeps their points and can hand them over, but can't rece
     expect group.standings()[..2]
       == ["ann: 1 games, 1-0-0, 3 points, 2 goals", "ed: 1 games, 1-0-0, 3 points, 2 goals"]
     expect names(group.seen_by("bo").coming) == ["Omar"]
+  })
+}
+
+test "if a guest is handed to two players at once, just one gets the games" {
+  play(() => {
+    var (group, samir) = samirs_first_game()
+    (organizers, receivers) = ([copy group.organizer, signed_in("admin")], ["ed", "flo"])
+    for name in receivers { group.clients[name] = joined(name) }
+    confirming = receivers.map(name => {
+      id = group.id_of(name)
+      Server.handovers.confirm(
+        samir,
+        id,
+        Seen.of(group.organizer.send(Server.handovers.proposal(samir, id))),
+      )
+    })
+
+    replies =
+      simulate(only: [], () => tasks.map_index(2, i => organizers[i].post_call(confirming[i])))
+    expect replies.map(it => it.status()).sorted() == [200, 404]
+    winner = if replies[0].status() == 200 { "ed" } else { "flo" }
+    expect group.teams() == [["ann", winner], ["bo", "cy"]]
+  })
+}
+
+// ## Through the page
+
+// Opens the People screen, and goes as far as the question whether to hand over.
+pub fn propose(group: Group, guest: Str, receiver: Str, browser: Str = "office") -> BrowserTab {
+  office = group.organizer.open_tab("/people", browser)
+  office.click("Manage {guest}")
+  office.click("Hand over their games")
+  office.type("Choose a player", receiver)
+  office.press("enter")
+  office
+}
+
+test "the organizer first sees both names, the games and the warnings, and a resend does no harm"
+    with test_tabs {
+  play(() => {
+    var (group, samir) = samirs_first_game()
+    side = if group.seen_by("ann").my_side == :orange { "Orange 3 : 1" } else { "Blue 1 : 3" }
+    come_late(edit group, samir)
+    _ = plan(group.organizer, fixture_on("2027-03-18"))
+    _ = joined("Samir")
+    office = propose(group, "Samir", "Samir 2")
+    expect office.is_visible("Hand the games of the guest Samir to Samir 2?")
+    expect office.texts(css(".handover li"))
+      == ["Mar 4, 2027 {side}", "Mar 11, 2027 Ticked, with no side"]
+    expect office.is_visible("This can't be undone.")
+    expect office.screen().contains("Friends must name each other again.")
+
+    office.set_network(each(:ok, :lost_reply(1)))
+    office.click("Hand over")
+    expect becomes_true(
+      30s,
+      () => office.is_visible(
+        "The games have been handed over. Friends must name each other again."
+      ),
+    )
+    expect not office.is_visible(css("dialog")) and not office.is_visible("Manage Samir")
+    expect not office.screen().contains("isn't in the group")
+    expect names(group.seen_by("ann").latecomers) == ["Samir 2"]
+  })
+}
+
+test "the page gives the day of a shared game in the reader's language" with test_tabs {
+  play(() => {
+    group = janas_group(["ann", "bo"])
+    _ = (group.add_guest("Omar"), group.add_guest("Umar"))
+    group.publish(:afresh)
+    office = propose(group, "Umar", "Omar")
+    expect not office.is_visible(css("dialog form"))
+    expect office.is_visible(
+      "Both have a side in the game on Mar 4, 2027, so the games can't be handed over."
+    )
+
+    office.visit("/people?lang=de")
+    office.reload()
+    office.click("Umar verwalten")
+    office.click("Spiele übertragen")
+    office.type("Person wählen", "Omar")
+    office.press("enter")
+    expect office.has_text(css("dialog"), "Beide sind beim Spiel am 04.03.2027 in einem Team.")
+  })
+}
+
+test "a handover is refused if the guest's games aren't those that the organizer saw"
+    with test_tabs {
+  play(() => {
+    group = janas_group(["ann"])
+    (samir, next_week) = (group.add_guest("Samir"), plan(group.organizer, fixture_on("2027-03-11")))
+    office = propose(group, "Samir", "ann")
+    office.set_network(:late_request(2s))
+    office.click("Hand over")
+    group.organizer.send(Server.attendance.set_for(next_week, samir, true))
+    wait(10s)
+    expect office.screen().contains("changed") and office.count(css(".handover li")) == 2
+    expect names(group.seen_by("ann").coming) == ["ann", "Samir"]
+
+    office.set_network(:ok)
+    office.click("Hand over")
+    expect names(seen_by(group.organizer, next_week).coming) == ["ann"]
+  })
+}
+
+test "the organizer is told if the receiver is disabled while they decide" with test_tabs {
+  play(() => {
+    group = janas_group(["ann"])
+    _ = group.add_guest("Samir")
+    office = propose(group, "Samir", "ann")
+    group.organizer.send(Server.people.set_disabled(group.id_of("ann"), true))
+    wait(5s)
+    expect office.has_text(css("dialog"), "That person isn't in the group.")
+    office.click("Hand over")
+    expect names(seen_by(group.organizer, group.game_id).coming) == ["Samir"]
   })
 }

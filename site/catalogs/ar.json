@@ -322,5 +322,17 @@
   "text: Choose someone other than the guest.": "اختر شخصًا غير الضيف.",
   "site/src/wording.Say.nobody_to_confirm: {side} has only guests, so it has nobody to confirm the score. The score waits.": "{side}: كل لاعبي الفريق ضيوف، فلا أحد فيه يؤكّد النتيجة. ستبقى النتيجة معلّقة.",
   "text: Both have a side in the game on {day}, so the games can't be handed over.": "لكلٍّ منهما فريق في مباراة يوم {day}، لذا لا يمكن نقل المباريات.",
-  "text: The names or the games have changed. Look again, and then confirm.": "تغيّرت الأسماء أو المباريات. راجعها ثم أكّد."
+  "text: The names or the games have changed. Look again, and then confirm.": "تغيّرت الأسماء أو المباريات. راجعها ثم أكّد.",
+  "text: Hand over their games": "نقل مبارياته",
+  "site/src/wording.Say.who_gets_games_of: Who gets the games of the guest {name}?": "لمن تُنقل مباريات الضيف {name}؟",
+  "site/src/wording.Say.hand_over: Hand the games of the guest {guest} to {receiver}?": "هل تريد نقل مباريات الضيف {guest} إلى {receiver}؟",
+  "text: Use this when a guest has joined, or was written down twice.": "استخدم هذا إذا أنشأ الضيف حسابًا أو سُجّل مرتين.",
+  "text: Choose a player": "اختر لاعبًا",
+  "text: The games have been handed over. Friends must name each other again.": "تم نقل المباريات. على الأصدقاء أن يختاروا بعضهم من جديد.",
+  "text: This guest has no games.": "ليس لهذا الضيف مباريات.",
+  "text: The guest will be removed, with any friend request of theirs or for them. Friends must name each other again.": "سيُحذف الضيف مع أي طلب صداقة منه أو له. على الأصدقاء أن يختاروا بعضهم من جديد.",
+  "text: This can't be undone.": "لا يمكن التراجع عن هذا.",
+  "text: Hand over": "نقل",
+  "text: Ticked, with no side": "مسجّل الحضور، بلا فريق",
+  "site/src/wording.Say.both_have_a_side: Both have a side in the game on {day}, so the games can''t be handed over.": "لكلٍّ منهما فريق في مباراة يوم {day}، لذا لا يمكن نقل المباريات."
 }

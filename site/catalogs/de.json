@@ -322,5 +322,17 @@
   "text: Choose someone other than the guest.": "Wähle jemand anderen als den Gast.",
   "site/src/wording.Say.nobody_to_confirm: {side} has only guests, so it has nobody to confirm the score. The score waits.": "Bei {side} spielen nur Gäste, also kann dort niemand das Ergebnis bestätigen. Es bleibt vorerst offen.",
   "text: Both have a side in the game on {day}, so the games can't be handed over.": "Beide sind beim Spiel am {day} in einem Team. Die Spiele können daher nicht übertragen werden.",
-  "text: The names or the games have changed. Look again, and then confirm.": "Die Namen oder die Spiele haben sich geändert. Sieh noch einmal nach und bestätige dann."
+  "text: The names or the games have changed. Look again, and then confirm.": "Die Namen oder die Spiele haben sich geändert. Sieh noch einmal nach und bestätige dann.",
+  "text: Hand over their games": "Spiele übertragen",
+  "site/src/wording.Say.who_gets_games_of: Who gets the games of the guest {name}?": "Wer bekommt die Spiele von Gast {name}?",
+  "site/src/wording.Say.hand_over: Hand the games of the guest {guest} to {receiver}?": "Die Spiele von Gast {guest} an {receiver} übertragen?",
+  "text: Use this when a guest has joined, or was written down twice.": "Das ist für Gäste, die jetzt ein Konto haben oder doppelt eingetragen wurden.",
+  "text: Choose a player": "Person wählen",
+  "text: The games have been handed over. Friends must name each other again.": "Die Spiele wurden übertragen. Wer zusammen spielen will, muss sich erneut gegenseitig wählen.",
+  "text: This guest has no games.": "Dieser Gast hat keine Spiele.",
+  "text: The guest will be removed, with any friend request of theirs or for them. Friends must name each other again.": "Der Gast wird entfernt, ebenso etwaige Wünsche von ihm oder für ihn. Wer zusammen spielen will, muss sich erneut gegenseitig wählen.",
+  "text: This can't be undone.": "Das lässt sich nicht rückgängig machen.",
+  "text: Hand over": "Übertragen",
+  "text: Ticked, with no side": "Eingetragen, ohne Team",
+  "site/src/wording.Say.both_have_a_side: Both have a side in the game on {day}, so the games can''t be handed over.": "Beide sind beim Spiel am {day} in einem Team. Die Spiele können daher nicht übertragen werden."
 }

@@ -322,5 +322,17 @@
   "text: Choose someone other than the guest.": "Виберіть когось іншого, а не самого гостя.",
   "site/src/wording.Say.nobody_to_confirm: {side} has only guests, so it has nobody to confirm the score. The score waits.": "{side}: у команді лише гості, тож підтвердити рахунок нікому. Рахунок чекатиме.",
   "text: Both have a side in the game on {day}, so the games can't be handed over.": "Обоє мають команду в грі {day}, тому передати ігри не можна.",
-  "text: The names or the games have changed. Look again, and then confirm.": "Імена або ігри змінилися. Перегляньте ще раз і підтвердьте."
+  "text: The names or the games have changed. Look again, and then confirm.": "Імена або ігри змінилися. Перегляньте ще раз і підтвердьте.",
+  "text: Hand over their games": "Передати ігри",
+  "site/src/wording.Say.who_gets_games_of: Who gets the games of the guest {name}?": "Хто отримає ігри гостя {name}?",
+  "site/src/wording.Say.hand_over: Hand the games of the guest {guest} to {receiver}?": "Передати ігри гостя {guest} гравцеві {receiver}?",
+  "text: Use this when a guest has joined, or was written down twice.": "Це потрібно, коли гість створив акаунт або його записали двічі.",
+  "text: Choose a player": "Вибрати гравця",
+  "text: The games have been handed over. Friends must name each other again.": "Ігри передано. Друзі мають знову вибрати одне одного.",
+  "text: This guest has no games.": "У цього гостя немає ігор.",
+  "text: The guest will be removed, with any friend request of theirs or for them. Friends must name each other again.": "Гостя буде видалено разом із його вибором друга та виборами тих, хто вибрав його. Друзі мають знову вибрати одне одного.",
+  "text: This can't be undone.": "Цю дію не можна скасувати.",
+  "text: Hand over": "Передати",
+  "text: Ticked, with no side": "Записано, без команди",
+  "site/src/wording.Say.both_have_a_side: Both have a side in the game on {day}, so the games can''t be handed over.": "Обоє мають команду в грі {day}, тому передати ігри не можна."
 }

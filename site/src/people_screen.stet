@@ -10,6 +10,7 @@ import ../../src/people { Account }
 import ../../src/players { Person }
 import ../../src/roles { Role }
 import ./guest_forms { GuestBadge, GuestFriendDialog, GuestProfileDialog }
+import ./handover_views { HandoverDialog }
 import ./layout { Field }
 import ./shell { Shell }
 import ./wording { say }
@@ -65,7 +66,7 @@ view InvitationForm(is_admin: Bool) {
 }
 
 // What an organizer does for a guest, each in a dialog.
-type Errand = change_profile | name_friend
+type Errand = change_profile | name_friend | hand_over
 
 view AccountTable(accounts: List<Account>, is_admin: Bool) {
   var open: (Text, Errand)? = none
@@ -103,6 +104,7 @@ view GuestDialog(guest: Account, errand: Errand, on.close) {
   match errand {
     :change_profile => <GuestProfileDialog id={guest.id} profile={profile} on.close={on.close()}/>
     :name_friend => <GuestFriendDialog guest={person} on.close={on.close()}/>
+    :hand_over => <HandoverDialog guest={person} on.close={on.close()}/>
   }
 }
 
@@ -124,6 +126,9 @@ view AccountMenu(person: Account, is_admin: Bool, on.errand: Errand) {
       </menus.MenuItem>
       <menus.MenuItem on.click={on.errand(:name_friend)}>
         {translate("Name their friend")}
+      </menus.MenuItem>
+      <menus.MenuItem on.click={on.errand(:hand_over)}>
+        {translate("Hand over their games")}
       </menus.MenuItem>
     }
     for role in Role.all.filter(it => is_admin and not @is_guest and it != person.role) key role {
