@@ -26,6 +26,7 @@ test "each route keeps users apart" with scenarios {
     :shared("/_calls/reset/*"),
     :shared("/_calls/games/*"),
     :shared("/_calls/standings/*"),
+    :shared("/_calls/handovers/received_by"),
     :shared_input("/_calls/friends/name", "friend_id"),
     :shared("/_calls/players/everyone"),
     :shared("/_calls/attendance/set_mine"),
@@ -335,7 +336,8 @@ fn set_up_users(name: Str) -> Customer {
     staff: [copy admin, copy clerk],  // They may see every user's data.
     staff_only: [
       "/_calls/people/*", "/_calls/schedule/*", "/_calls/sides/*", "/_calls/attendance/set_for",
-      "/_calls/guests/*", "/_calls/handovers/*", "/_calls/friends/set_for_guest",
+      "/_calls/guests/*", "/_calls/handovers/proposal", "/_calls/handovers/confirm",
+      "/_calls/friends/set_for_guest",
     ],
     refused: [(signed_out, "/_calls/players/me"), (clerk, only_for_admins)],
     leavers: [(leaver, admin.new_call(Server.people.set_disabled(leaver_id, true)))],

@@ -7,7 +7,7 @@ import ../share/football { Score, Side }
 import ./access
 import ./game { Game }
 import ./player { Handover }
-import ./players
+import ./players { Person }
 import ./state { State }
 
 // What the organizer sees before they confirm.
@@ -86,4 +86,21 @@ fn move_games(edit db: State, guest_id: Str, receiver_id: Str) {
       db.games.put(id, saved)
     }
   }
+}
+
+pub data ShownHandover { guest_name: Text, organizer: Person, at: Moment }
+
+// The guests whose games this player has, oldest handover first. That includes those whose games
+// came by way of another guest.
+export query received_by(_: User, db: State, id: Text) -> List<ShownHandover> {
+  var lines = List<ShownHandover>(), receivers: List<Text> = [id]
+  while receivers.pop() is some(receiver_id) {
+    for (guest_id, line) in db.handovers.all_with_key(it => it.receiver, receiver_id).to_list() {
+      organizer = players.person(db, line.organizer_id)
+      lines.push(ShownHandover { guest_name: line.guest_name, organizer, at: line.at })
+      receivers.push(guest_id)
+    }
+  }
+
+  lines.sorted_by(it => it.at)
 }

@@ -64,6 +64,9 @@ test "a guest who joins gets their games, even final ones, and nobody else's cha
     expect samir.send(Server.friends.mine()) is none
     expect group.client("ann").send(Server.friends.mine()) is none
     expect group.client("bo").send(Server.friends.mine())?.name == "cy"
+    lines = group.client("bo").send(Server.handovers.received_by(account))
+    expect lines.map(it => (it.organizer.name, it.guest_name, "{time.date(it.at)}"))
+      == [("jana", "Samir", "2027-03-26")]
     renaming = Edit.of(Profile { name: "Samir 2" }, Profile { name: "Samir" })
     expect samir.send(Server.players.change_profile(renaming)).name == "Samir"
 
@@ -281,5 +284,61 @@ test "the organizer is told if the receiver is disabled while they decide" with 
     expect office.has_text(css("dialog"), "That person isn't in the group.")
     office.click("Hand over")
     expect names(seen_by(group.organizer, group.game_id).coming) == ["Samir"]
+  })
+}
+
+test "a receiver's page lists each handover for every player, and a guest's lines go along"
+    with test_tabs {
+  play(() => {
+    var group = janas_group(["ann", "bo"])
+    (omar, umar, zed) = (group.add_guest("Omar"), group.add_guest("Umar"), group.add_guest("Zed"))
+    hand_over(group, umar, omar)
+    hand_over(group, zed, group.id_of("ann"))
+    bo = group.open_game("bo")
+    bo.click("Omar")
+    first = "jana handed over the games of the guest Umar Mar 1, 2027, 10:00 AM"
+    expect bo.texts(css(".handovers li")) == [first]
+
+    wait(5m)
+    group.clients["Omar 2"] = joined("Omar")
+    account = group.id_of("Omar 2")
+    hand_over(Group { ..group, organizer: signed_in("admin") }, omar, account)
+    for is_disabled in [true, false] {
+      group.organizer.send(Server.people.set_disabled(account, is_disabled))
+    }
+
+    bo.visit("/standings/{account}?season={each(2026, 2030)}")
+    expect bo.texts(css(".handovers li"))
+      == [first, "Admin handed over the games of the guest Omar Mar 1, 2027, 10:05 AM"]
+
+    bo.visit("/standings/{group.id_of("bo")}")
+    expect bo.is_visible("No result yet") and not bo.is_visible(css(".handovers"))
+  })
+}
+
+test "an invited player receives a guest's games, and keeps them and the line when invited again" {
+  play(() => {
+    (group, samir) = samirs_first_game()
+    jana = group.organizer
+    jana.send(Server.people.invite("Sam", "sam@example.com", :player))
+    sam = jana.send(Server.people.list()).filter(it => it.is_invited)[0].id
+    hand_over(group, samir, sam)
+    jana.send(Server.people.invite("Samir", "sam@example.com", :player))
+    expect group.standings().has("Samir: 1 games, 1-0-0, 3 points, 2 goals")
+    expect jana.send(Server.handovers.received_by(sam)).map(it => it.guest_name) == ["Samir"]
+  })
+}
+
+test "an invited player who is disabled receives nothing, even if they're invited again" {
+  play(() => {
+    group = janas_group([])
+    (jana, samir) = (group.organizer, group.add_guest("Samir"))
+    inviting = Server.people.invite("Sam", "sam@example.com", :player)
+    jana.send(inviting)
+    sam = jana.send(Server.people.list()).filter(it => it.is_invited)[0].id
+    jana.send(Server.people.set_disabled(sam, true))
+    _ = jana.post_call(inviting)
+    expect jana.send(Server.people.list()).any(it => it.id == sam and it.is_disabled)
+    expect hand_over(group, samir, sam) fails e and e.message == "That person isn't in the group."
   })
 }

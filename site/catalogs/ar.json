@@ -334,5 +334,7 @@
   "text: This can't be undone.": "لا يمكن التراجع عن هذا.",
   "text: Hand over": "نقل",
   "text: Ticked, with no side": "مسجّل الحضور، بلا فريق",
-  "site/src/wording.Say.both_have_a_side: Both have a side in the game on {day}, so the games can''t be handed over.": "لكلٍّ منهما فريق في مباراة يوم {day}، لذا لا يمكن نقل المباريات."
+  "site/src/wording.Say.both_have_a_side: Both have a side in the game on {day}, so the games can''t be handed over.": "لكلٍّ منهما فريق في مباراة يوم {day}، لذا لا يمكن نقل المباريات.",
+  "text: Games from guests": "مباريات منقولة من ضيوف",
+  "site/src/wording.Say.handed_over_by: {name} handed over the games of the guest {guest}": "نُقلت مباريات الضيف {guest} بواسطة {name}"
 }

@@ -334,5 +334,7 @@
   "text: This can't be undone.": "Das lässt sich nicht rückgängig machen.",
   "text: Hand over": "Übertragen",
   "text: Ticked, with no side": "Eingetragen, ohne Team",
-  "site/src/wording.Say.both_have_a_side: Both have a side in the game on {day}, so the games can''t be handed over.": "Beide sind beim Spiel am {day} in einem Team. Die Spiele können daher nicht übertragen werden."
+  "site/src/wording.Say.both_have_a_side: Both have a side in the game on {day}, so the games can''t be handed over.": "Beide sind beim Spiel am {day} in einem Team. Die Spiele können daher nicht übertragen werden.",
+  "text: Games from guests": "Spiele von Gästen",
+  "site/src/wording.Say.handed_over_by: {name} handed over the games of the guest {guest}": "{name} hat die Spiele von Gast {guest} übertragen"
 }

@@ -334,5 +334,7 @@
   "text: This can't be undone.": "Цю дію не можна скасувати.",
   "text: Hand over": "Передати",
   "text: Ticked, with no side": "Записано, без команди",
-  "site/src/wording.Say.both_have_a_side: Both have a side in the game on {day}, so the games can''t be handed over.": "Обоє мають команду в грі {day}, тому передати ігри не можна."
+  "site/src/wording.Say.both_have_a_side: Both have a side in the game on {day}, so the games can''t be handed over.": "Обоє мають команду в грі {day}, тому передати ігри не можна.",
+  "text: Games from guests": "Ігри від гостей",
+  "site/src/wording.Say.handed_over_by: {name} handed over the games of the guest {guest}": "Ігри гостя {guest} передано. Хто передав: {name}"
 }

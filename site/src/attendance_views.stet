@@ -47,7 +47,7 @@ pub view WhoIsComing(shown: ShownGame) {
         <li>
           <Avatar name={person.name}/>
           <div>
-            <bdi class="name">{person.name}</bdi>
+            <a href="/standings/{person.id}"><bdi class="name">{person.name}</bdi></a>
             if person.is_guest { " " <GuestBadge/> }
             <small class="muted"><bdi>{person.languages}</bdi></small>
           </div>

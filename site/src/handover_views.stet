@@ -1,11 +1,13 @@
-// Where an organizer hands a guest's games to another player.
+// Where an organizer hands a guest's games to another player, and what that player's page then
+// says.
 import calls
 import locale
 import messages { translate }
 import widgets/dialog
 import widgets/toasts
-import ../../src/handovers { GuestGame, Proposal }
+import ../../src/handovers { GuestGame, Proposal, ShownHandover }
 import ../../src/players { Person }
+import ./dates { leipzig_time }
 import ./person_picker { PersonPicker }
 import ./pitch { side_name }
 import ./scoreboard { Goals }
@@ -110,4 +112,21 @@ view GameRow(game: GuestGame) {
     </div>
     if game.score is some(score) { <Goals score={score}/> }
   </li>
+}
+
+pub view HandoverList(handovers: List<ShownHandover>) {
+  if handovers.is_empty() { return }
+  <section class="handovers">
+    <h2>{translate("Games from guests")}</h2>
+    <ol class="list">
+      for i, line in handovers key i {
+        <li>
+          <div>
+            {say(:handed_over_by(line.organizer.name, line.guest_name))}
+            <small>{leipzig_time(line.at)}</small>
+          </div>
+        </li>
+      }
+    </ol>
+  </section>
 }

@@ -3,8 +3,10 @@ import avatar { Avatar }
 import locale
 import messages { translate }
 import ../../share/seasons { Season, season_name }
+import ../../src/handovers
 import ../../src/standings { Appearance, Standing }
 import ./dates { day_name }
+import ./handover_views { HandoverList }
 import ./pitch { side_name }
 import ./scoreboard { Goals, OutcomeBadge }
 import ./shell { Shell }
@@ -12,6 +14,7 @@ import ./wording { say }
 
 view PlayerScreen(id: Text, season: Season? = none) at "/standings/{id}" in Shell {
   live found = await Server.standings.for_player(id, season)
+  live handovers = await Server.handovers.received_by(id)
 
   <title>{@found.person.name}</title>
   <header>
@@ -29,6 +32,7 @@ view PlayerScreen(id: Text, season: Season? = none) at "/standings/{id}" in Shel
       for appearance in @found.appearances.reversed() { <AppearanceRow appearance={appearance}/> }
     </ul>
   </section>
+  <HandoverList handovers={@handovers}/>
 }
 
 pub view Figures(standing: Standing) {
