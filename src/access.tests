@@ -8,10 +8,11 @@ import ../share/football { Score }
 import ./account { joined, mailed_code, signed_in }
 import ./friends
 import ./game { DealKind, Fixture }
+import ./handovers { hand_over }
 import ./main { play }
 import ./people { invited }
 import ./reset
-import ./scenes { Group, fixture_on, gather, plan, thursday, until_kickoff }
+import ./scenes { Group, fixture_on, gather, janas_group, plan, thursday, until_kickoff }
 import ./schedule { Series }
 import ./scores
 import ./sides
@@ -230,6 +231,54 @@ test "nobody can tell whether a guest has a request, even by replacing or cleari
   })
 }
 
+test "an organizer who hands over a guest's games can't tell whom that parts, or what it forgets"
+    with scenarios {
+  set_time_limit(5m)
+  names_the_guest = each(false, true)
+  two_worlds.run(play, except: ["POST /_calls/sides/publish"], worlds => {
+    var (played, group) = janas_two_weeks()
+    reza = group.add_guest("Reza")
+    group.befriend_guest("bo", reza)
+    group.publish(:afresh)
+    group.clients["Reza 2"] = joined("Reza")
+    (ann, account) = (group.client("ann"), group.id_of("Reza 2"))
+    group.client("Reza 2").send(Server.friends.name(group.id_of("ann")))
+
+    naming = Server.friends.name(if names_the_guest { reza } else { account })
+    _ = worlds.secretly(owner: ann, outsiders: [group.client("jana")], () => ann.post_call(naming))
+    _ = ann.send(Server.friends.mine())
+    hand_over(Group { ..group, organizer: group.client("jana") }, reza, account)
+    try_all_but_dealing(played, group)
+  })
+}
+
+// Jana clears the guest's request, and this returns all that her browser and Bo's are sent.
+fn watch_clearing(group: Group, browser: Str) -> List<List<Text>> {
+  office = group.organizer.open_tab("/people", browser)
+  bo = group.client("bo").open_tab("/games/{group.game_id}", "{browser} phone")
+  office.click("Manage Samir")
+  office.click("Name their friend")
+  office.click("Clear any request")
+  wait(5s)
+  [office, bo].map(tab => {
+    replies = tab.received_text().lines().map(without_session_tag)
+    tab.close()
+    replies.sorted()
+  })
+}
+
+test "clearing a guest's request sends open pages the same, whether or not there was one"
+    with scenarios, test_tabs {
+  play(() => {
+    group = janas_group()
+    samir = group.add_guest("Samir")
+    with_no_request = watch_clearing(group, "first")
+    expect with_no_request.all(replies => replies.any(it => it.contains("Samir")))
+    group.befriend_guest("ann", samir)
+    expect watch_clearing(group, "second") == with_no_request
+  })
+}
+
 // Jana is an organizer. This week's game has begun, so that she can give scores, and next week's
 // has no sides yet.
 fn janas_two_weeks() -> (Group, Group) {
@@ -250,6 +299,8 @@ fn try_all_but_dealing(played: Group, group: Group) {
   try_scheduling(jana, [])
   try_scoring(played, [jana])
   try_withdrawing_an_invitation(jana)
+  janas = Group { ..group, organizer: jana }
+  hand_over(janas, janas.add_guest("Spare"), janas.add_guest("Other spare"))
 }
 
 // two_worlds can't make up the calls below, since their arguments have to agree with saved data.

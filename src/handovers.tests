@@ -13,6 +13,7 @@ import ./people
 import ./player { Profile }
 import ./scenes { Group, fixture_on, janas_group, names, plan, seen_by, thursday }
 import ./schedule
+import ./sides
 
 with scenarios
 
@@ -140,6 +141,44 @@ test "a receiver is asked for the score that their side of guests couldn't confi
     group.give("Lina 2", 0, 2)
     expect group.standings()[..2]
       == ["Lina 2: 1 games, 1-0-0, 3 points, 2 goals", "Nour: 1 games, 1-0-0, 3 points, 2 goals"]
+  })
+}
+
+test "friends whom a handover leaves on opposite sides stay there until the next full deal" {
+  play(() => {
+    var group = janas_group(["ann", "bo", "cy"])
+    reza = group.add_guest("Reza")
+    group.befriend_guest("cy", reza)
+    group.publish(:afresh)
+    group.clients["Reza 2"] = joined("Reza")
+    group.befriend("ann", "Reza 2")
+    hand_over(group, reza, group.id_of("Reza 2"))
+    expect group.teams() == [["ann", "bo"], ["cy", "Reza 2"]] and group.seen_by("Reza 2").am_coming
+    expect group.client("ann").send(Server.friends.mine())?.name == "Reza 2"
+    expect group.client("Reza 2").send(Server.friends.mine())?.name == "ann"
+
+    _ = group.add_guest("Late")
+    group.publish(:latecomers)
+    expect group.seen_by("ann").my_side != group.seen_by("Reza 2").my_side
+    group.publish(:afresh)
+    expect group.seen_by("ann").my_side == group.seen_by("Reza 2").my_side
+  })
+}
+
+test "a later deal rates the receiver by the guest's games, from any season" {
+  play(() => {
+    var (group, samir) = samirs_first_game()
+    wait(24h * 150)
+    group = Group { organizer: signed_in("jana"), game_id: "" }
+    group.game_id = plan(group.organizer, fixture_on("2027-08-05"))
+    (sam, _, _) = (group.add_guest("Sam"), group.add_guest("Tam"), group.add_guest("Zed"))
+    hand_over(group, samir, sam)
+    group.publish(:afresh)
+
+    // He counts as 3.00, and each of the other two as 1.50.
+    strengths = group.organizer.send(Server.sides.strengths(group.game_id))
+    expect (strengths.orange, strengths.blue) == (300, 300)
+    expect group.teams() == [["Sam"], ["Tam", "Zed"]]
   })
 }
 
