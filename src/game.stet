@@ -62,9 +62,29 @@ pub fn Game.hand_over(edit self, guest_id: Str, receiver_id: Str) {
   // A guest never signs in, so no score has their name on it.
   require @report?.player_id != guest_id
   require @agreed?.reporter_id != guest_id and @agreed?.confirmer_id != guest_id
+  claim if guest_id != receiver_id { @is_handed_over_from(old self, guest_id, receiver_id) }
 
   if @sides.swap_remove(guest_id) is some(side) { @sides[receiver_id] = side }
   if @coming.swap_remove(guest_id) { @set_coming(receiver_id, true) }
+}
+
+pub spec fn Game.is_handed_over_from(self, was: Game, guest_id: Str, receiver_id: Str) -> Bool {
+  identical(self, Game { ..was, sides: @sides, coming: @coming })
+    and (if was.sides.has(guest_id) {
+      was.report?.player_id != guest_id
+        and was.agreed?.reporter_id != guest_id
+        and was.agreed?.confirmer_id != guest_id
+    })
+    and every id: Text {
+      if id == guest_id {
+        not @involves(id)
+      } else {
+        is_receiver = id == receiver_id
+        @sides.get(id)
+            == was.sides.get(if is_receiver and was.sides.has(guest_id) { guest_id } else { id })
+          and @coming.has(id) == (was.coming.has(id) or (is_receiver and was.coming.has(guest_id)))
+      }
+    }
 }
 
 // Those who have ticked since the sides were published, for a game that's on.

@@ -63,6 +63,11 @@ pub fn State.set_request(edit self, player_id: Str, friend: Text?) {
 
 // This forgets the guest's request and those that named them, and doesn't say if there were any.
 pub fn State.forget_requests_about(edit self, guest_id: Str) {
+  claim every id: Text {
+    was = (old self).friend_named_by(id)
+    @friend_named_by(id) == if id == guest_id or was == guest_id { none } else { was }
+  }
+
   for id in @requests.all().keys() {
     if id == guest_id or @friend_named_by(id) == guest_id { @requests.remove(id) }
   }

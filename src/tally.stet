@@ -51,7 +51,7 @@ pub spec fn has_result(player_id: Str, saved: Game) -> Bool {
   saved.agreed is not none and saved.sides.has(player_id)
 }
 
-spec fn margin(player_id: Str, saved: Game) -> Int {
+pub spec fn margin(player_id: Str, saved: Game) -> Int {
   score = saved.agreed?.score else return 0
   match saved.sides.get(player_id) {
     none => 0
@@ -61,7 +61,7 @@ spec fn margin(player_id: Str, saved: Game) -> Int {
 }
 
 // Points depend on the published sides and the confirmed score, and not on anyone's tick.
-spec fn points_earned(player_id: Str, saved: Game) -> Int {
+pub spec fn points_earned(player_id: Str, saved: Game) -> Int {
   score = saved.agreed?.score else return 0
   match saved.sides.get(player_id) {
     none => 0
