@@ -67,14 +67,14 @@ view PublishedSides(shown: ShownGame, my_id: Str, is_organizer: Bool) {
   live latecomers = locale.list(shown.latecomers.map(it => it.name))
 
   if not shown.orange.is_empty() {
-    <Pitch orange={shown.orange} blue={shown.blue} coming={shown.coming} my_id={my_id}/>
-    if is_organizer { <Strengths id={shown.id}/> }
     for side in Side.all key side {
       team = if side is :orange { shown.orange } else { shown.blue }
       if team.all(it => it.is_guest) {
         <p class="alert warning only-guests">{say(:nobody_to_confirm(side_name(side)))}</p>
       }
     }
+    <Pitch orange={shown.orange} blue={shown.blue} coming={shown.coming} my_id={my_id}/>
+    if is_organizer { <Strengths id={shown.id}/> }
   } else if not shown.is_called_off {
     <div class="no-sides grass">
       <Icon name={icons.shuffle}/>

@@ -109,10 +109,11 @@ view GuestDialog(guest: Account, errand: Errand, on.close) {
 }
 
 view RoleAndStatus(person: Account) {
-  "{role_name(person.role)} "
-  if person.guest_profile is not none { <GuestBadge/> " " }
-  if person.is_invited { <span class="badge">{translate("Invited")}</span> }
-  if person.is_disabled { <span class="badge danger">{translate("Disabled")}</span> }
+  <span class="row" style.gap="0.4rem">
+    if person.guest_profile is none { {role_name(person.role)} } else { <GuestBadge/> }
+    if person.is_invited { <span class="badge">{translate("Invited")}</span> }
+    if person.is_disabled { <span class="badge danger">{translate("Disabled")}</span> }
+  </span>
 }
 
 view AccountMenu(person: Account, is_admin: Bool, on.errand: Errand) {
