@@ -1,20 +1,20 @@
 # Notes
 
 ## Open questions
-- Should a disabled player's name be refused for a new guest? For now it's free, as it is for someone who joins. So a disabled guest who comes back can be written down twice, which a handover mends.
+- Should an organizer be able to take a no-show off once the game is over or has a score, or when they're the last on their side? The ticket says "any player" who is marked "not coming", but three rules below forbid those, so they're refused. A no-show who is only noticed over three hours after kickoff therefore still earns the result.
 
 ## Rules that always hold
 Who may see and do what:
 - A visitor sees only how to sign in or join.
 - A player sees the games, who is coming, the published sides, the list of deals, the scores and the standings.
-- Only an organizer schedules, changes, calls off or deletes a game, or publishes its sides.
+- Only an organizer schedules, changes, calls off or deletes a game, publishes its sides, or takes someone off one.
 - Only you or an organizer can tick or untick you.
 - Only you can make or change your friend request, though a handover forgets one that named the guest. Nobody else is ever shown it, or told whether theirs is mutual.
 - Only an organizer adds, changes or hands over a guest. A guest never signs in, and nobody becomes a guest or stops being one.
 - An organizer may enter, replace or clear a request for a guest, and for nobody else. Nobody is ever shown it, or whether there is one.
 - Only organizers see email addresses, and invite or disable players. Only admins give roles.
 
-The sides, which only a deal or a handover changes:
+The sides, which only change by a deal, by a handover or by taking someone off:
 - When sides are published, everyone coming is on exactly one, and neither is empty. Nobody is ever on a game's sides twice.
 - No deal puts anyone on a side unless they're coming.
 - Two players who named each other are never dealt to opposite sides.
@@ -22,7 +22,9 @@ The sides, which only a deal or a handover changes:
 - A deal is refused if the people to be dealt have changed since the organizer looked. A request never decides whether a deal is refused, or how.
 - Every deal leaves one entry that all players can see, even if it moves nobody. A refused deal leaves none. Nothing removes or alters an entry.
 - A request that isn't mutual makes no difference to anything. A mutual one only affects a deal that both players are in.
-- Ticking or unticking never changes published sides, and nor does naming a friend. So opponents who name each other keep their sides until the next full deal, even when latecomers are added.
+- Ticking or unticking never changes published sides, and nor does naming a friend. So opponents who name each other keep their sides until the next full deal, even when latecomers are added, unless one of them is taken off.
+- Nobody who is ticked is ever taken off their side, and nor is the last player on a side.
+- Taking someone off moves nobody else, and changes no tick or request. It leaves exactly one entry among the game's deals, which stays for good. A refusal leaves none.
 - Once a game is over, which is three hours after kickoff, everyone who has a side keeps it, unless the game is moved to a new time, or they're a guest whose games are handed over.
 - The sides can't change while the game has a score, confirmed or not, except by a handover.
 
@@ -58,12 +60,14 @@ Handing over a guest's games:
 - A win earns 3 points, a draw 1 and a loss 0. The standings go by points and then goal difference, and players who are level on both share a place.
 - A season ends on 30 June. The standings open on the latest season that has a game which has kicked off and wasn't called off.
 - A deal first makes the sides as equal in number as it can, and then their total points per game, so a side that's a player short gets stronger players.
+- An organizer takes off a player who is marked "not coming", even a guest or someone who is disabled, after confirming their name and that nobody else will move. It's refused while the game is called off, as a deal is. If they're ticked again, they're a latecomer.
+- The entry for taking someone off says who did it and when. It has the name that the player had then, even after a handover, and the one that the organizer has now.
 - A game's page lists its deals, oldest first: who dealt, when, and whether it was a full deal or added latecomers. It shows no earlier sides. The dealer goes by the name that they have now, so a borrowed name hides nobody. Deals from before the list was kept have no entries.
 - Organizers see each published side's strength, which is the total points per game of those on it who are coming.
 - A deal takes three players, and nobody can be moved by hand. Dealing again leaves out whoever has unticked, and adding latecomers doesn't.
 - A deal counts every earlier result, from any season. Someone with none counts as the group's average.
 - A newer score takes the place of one that isn't confirmed yet. A score that the sides never agree on earns nothing, so a losing side can keep a game from counting.
 - Until it's final, a result can be corrected. It stands until both sides agree on the new score, and anyone on a side can turn the correction down.
-- No two players have the same name, so that nobody names the wrong friend. Case, spacing and unseen characters make no difference, but a look-alike letter from another alphabet does. Whoever joins with a name that's taken gets a number after it, and can change it. A guest is refused such a name, since it may be someone coming back.
+- No two players have the same name, so that nobody names the wrong friend. Case, spacing and unseen characters make no difference, but a look-alike letter from another alphabet does. Whoever joins with a name that's taken gets a number after it, and can change it. A guest is refused such a name, since it may be someone coming back. A disabled player's name is free, for a guest too.
 - Someone who is disabled is unticked from the games that haven't begun, and keeps their points.
 - Only a guest's points can be handed over. Anyone else's stay with the player who was on the side, even one who was invited at a wrong address. Inviting them at the right one makes a new player.
