@@ -22,6 +22,7 @@ pub table Action | needs_organizer: Bool {
   tick_others    | true
   deal           | true
   add_latecomers | true
+  take_off       | true
   change         | true
   call_off       | true
   put_back_on    | true
@@ -91,10 +92,11 @@ fn refusal(asker: Asker, saved: Game, action: Action) -> CallError? {
     :withdraw_score if saved.report is none => calls.invalid("No score is waiting to be confirmed.")
     :withdraw_score if saved.report?.player_id != asker.id and not asker.is_organizer =>
       calls.forbidden("Only an organizer can withdraw someone else's score.")
-    :deal | :add_latecomers | :change | :call_off | :put_back_on | :delete if saved.has_score() =>
-      calls.invalid("This game has a score, so it can't be changed.")
+    :deal | :add_latecomers | :take_off | :change | :call_off | :put_back_on | :delete
+      if saved.has_score() => calls.invalid("This game has a score, so it can't be changed.")
     :deal if saved.is_over(asker.now) and not saved.sides.is_empty() =>
       calls.invalid("This game is over.")
+    :take_off if saved.is_over(asker.now) => calls.invalid("This game is over.")
     // Two players might be mutual friends, and refusing only then would give that away.
     :deal if saved.coming.size < 3 =>
       calls.invalid("It takes at least three players to deal sides.")

@@ -298,6 +298,7 @@ fn try_all_but_dealing(played: Group, group: Group) {
   _ = jana.post_call(Server.sides.publish(group.game_id, :latecomers, group.to_deal(:afresh)))
   try_scheduling(jana, [])
   try_scoring(played, [jana])
+  try_taking_off(Group { ..played, organizer: jana }, [])
   try_withdrawing_an_invitation(jana)
   janas = Group { ..group, organizer: jana }
   hand_over(janas, janas.add_guest("Spare"), janas.add_guest("Other spare"))
@@ -314,6 +315,7 @@ fn try_everything_else(group: Group, kind: DealKind, others: [TestClient]) {
   wait(until_kickoff)
   try_scoring(group, others)
   try_scoring(group, [group.organizer])
+  try_taking_off(group, others)
   try_resetting(others[0])
 }
 
@@ -337,6 +339,20 @@ fn try_scoring(group: Group, clients: [TestClient]) {
       Server.scores.withdraw(group.game_id, Seen.of(group.seen_by("bo").scoresheet))
     )
   }
+}
+
+fn try_taking_off(group: Group, others: [TestClient]) {
+  taking_off = Server.sides.take_off(group.game_id, untick_from_larger_side(group))
+  for client in others { _ = client.post_call(taking_off) }
+  group.organizer.send(taking_off)
+}
+
+// Returns the id of a player who can then be taken off.
+fn untick_from_larger_side(group: Group) -> Text {
+  shown = group.seen_by("bo")
+  team = if shown.orange.size > shown.blue.size { shown.orange } else { shown.blue }
+  group.organizer.send(Server.attendance.set_for(group.game_id, team[0].id, false))
+  team[0].id
 }
 
 fn try_withdrawing_an_invitation(organizer: TestClient) {
@@ -382,6 +398,8 @@ fn set_up_users(name: Str) -> Customer {
   late = deal_a_game(admin, clients, Fixture { ..thursday(), place: "Yard {name}" })
   admin.send(Server.attendance.set_mine(late.game_id, true))
   late.publish(:latecomers)
+  short = deal_a_game(admin, clients, Fixture { ..thursday(), place: "Field {name}" })
+  short.take_off(untick_from_larger_side(short))
   Customer {
     people: [user],
     staff: [copy admin, copy clerk],  // They may see every user's data.

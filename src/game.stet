@@ -20,8 +20,16 @@ pub data Agreed { score: Score, reporter_id: Text, confirmer_id: Text, final_at:
 // are.
 pub type DealKind = afresh | latecomers
 
-// The trace that a deal leaves for every player to see.
-pub data DealEntry { dealer_id: Text, at: Moment, kind: DealKind }
+// Someone who is taken off is saved by name alone, so a new name or a handover can't alter that.
+pub type EntryKind = afresh | latecomers | taken_off(player_name: Text)
+
+pub table entry_kind(kind: DealKind) -> EntryKind {
+  :afresh     => :afresh
+  :latecomers => :latecomers
+}
+
+// The trace that an organizer leaves for every player to see, when they deal or take someone off.
+pub data DealEntry { dealer_id: Text, at: Moment, kind: EntryKind }
 
 pub data Game {
   fixture: Fixture,

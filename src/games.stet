@@ -3,7 +3,7 @@ import server/backend { Now, User }
 import ../share/football { Score, Side }
 import ../share/seasons { Season, season_of }
 import ./access { Action, Asker }
-import ./game { DealKind, Fixture, Game }
+import ./game { EntryKind, Fixture, Game }
 import ./players { Person }
 import ./scores { Scoresheet }
 import ./sides
@@ -69,7 +69,7 @@ export query one(user: User, db: State, now: Now, id: Text) -> ShownGame {
   shown(db, user, now, id, access.game_to_show(db, user, id))
 }
 
-pub data ShownDeal { dealer: Person, at: Moment, kind: DealKind }
+pub data ShownDeal { dealer: Person, at: Moment, kind: EntryKind }
 
 // These aren't in ShownGame, since the lists of games have no use for them.
 export query deals(user: User, db: State, id: Text) -> List<ShownDeal> {

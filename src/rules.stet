@@ -87,7 +87,7 @@ pub fn only_organizers_publish(before: State, after: State, tx: Tx) -> Bool {
 pub fn sides_are_those_coming(before: State, after: State) -> Bool {
   is_handover(before, after) or after.games.all_changes(before.games, (_, old_game, new_game) => {
     (some(was), some(now)) = (old_game, new_game) else return true
-    if now.sides == was.sides { return true }
+    if now.sides == was.sides or name_taken_off(was, now) is not none { return true }
 
     is_adding = only_adds_latecomers(was, now)
     now.coming == was.coming
@@ -96,7 +96,7 @@ pub fn sides_are_those_coming(before: State, after: State) -> Bool {
   })
 }
 
-// Any other change to the sides is a full deal.
+// Any other deal that changes the sides is a full one.
 fn only_adds_latecomers(was: Game, now: Game) -> Bool {
   was.sides.all((id, side) => now.sides.get(id) == side)
 }
@@ -111,6 +111,8 @@ pub fn no_side_is_empty(before: State, after: State) -> Bool {
 pub fn friends_are_together(before: State, after: State) -> Bool {
   is_handover(before, after) or after.games.all_changes(before.games, (_, old_game, new_game) => {
     (some(was), some(now)) = (old_game, new_game) else return true
+    if name_taken_off(was, now) is not none { return true }
+
     is_adding = only_adds_latecomers(was, now)
     now.sides == was.sides or now.sides.all((id, side) => {
       friend = before.friend_named_by(id) else return true
@@ -143,7 +145,7 @@ pub fn deals_are_listed(before: State, after: State, tx: Tx) -> Bool {
       and is_organizer(tx)
       and entry.dealer_id == tx.user_id
       and entry.at == tx.now
-      and (entry.kind is :afresh or only_adds_latecomers(was, now))
+      and (entry.kind is not :latecomers or only_adds_latecomers(was, now))
   })
 }
 
@@ -152,6 +154,28 @@ pub fn listed_deals_stay(before: State, after: State) -> Bool {
     was = old_game else return true
     now = new_game else return was.deals.is_empty()
     now.deals.size >= was.deals.size and now.deals[..was.deals.size] == was.deals
+  })
+}
+
+// The name in the entry that this change adds, if it says that someone was taken off. Two rules
+// about deals give way then, since `only_no_shows_are_taken_off` says exactly what has to change.
+fn name_taken_off(was: Game, now: Game) -> Text? {
+  entry = try now.deals.get(was.deals.size)
+  if entry.kind is :taken_off(name) { name } else { none }
+}
+
+pub fn only_no_shows_are_taken_off(before: State, after: State) -> Bool {
+  after.games.all_changes(before.games, (_, old_game, new_game) => {
+    (some(was), some(now)) = (old_game, new_game) else return true
+    name = name_taken_off(was, now) else return true
+    now == Game { ..was, sides: now.sides, deals: now.deals }
+      and now.sides.all((id, side) => was.sides.get(id) == side)
+      and was.sides.any((id, _) => {
+        not now.sides.has(id)
+          and not was.coming.has(id)
+          and before.players.get(id)?.profile.name == name
+          and was.sides.all((other, _) => other == id or now.sides.has(other))
+      })
   })
 }
 

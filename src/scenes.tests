@@ -131,6 +131,10 @@ pub fn Group.publish(self, kind: DealKind) {
   @organizer.send(Server.sides.publish(@game_id, kind, @to_deal(kind)))
 }
 
+pub fn Group.take_off(self, player_id: Str) {
+  @organizer.send(Server.sides.take_off(@game_id, player_id))
+}
+
 // Any deal of these puts Ann and Bo against Cy and Di.
 pub fn two_pairs() -> Group {
   group = gather(["ann", "bo", "cy", "di"])

@@ -1,11 +1,11 @@
-// How an organizer deals the sides, which publishes them. There's no preview, and they can't move
-// anyone by hand, since either would give away who are friends.
+// How an organizer deals the sides, which publishes them, and takes a no-show off. There's no
+// preview, and they can't move anyone by hand, since either would give away who are friends.
 import calls { Seen }
 import server/backend { Staff, Tx, User }
 import ../share/football { Side, Sides }
 import ./access { Action }
 import ./dealing { Deal }
-import ./game { DealEntry, DealKind, Game }
+import ./game { DealEntry, DealKind, Game, entry_kind }
 import ./players { Person }
 import ./ratings { Ratings }
 import ./roles { Role }
@@ -30,7 +30,8 @@ export mutation publish(
     (old db).games.row(id) is some(was)
       and db.games.row(id) is some(now)
       and identical(now, Game { ..was, sides: now.sides, deals: now.deals })
-      and now.deals == was.deals + [DealEntry { dealer_id: tx.user_id, at: tx.now, kind }]
+      and now.deals
+        == was.deals + [DealEntry { dealer_id: tx.user_id, at: tx.now, kind: entry_kind(kind) }]
       and is_lawful(old db, was, kind, now.sides)
   }
 
@@ -51,7 +52,7 @@ export mutation publish(
     to_deal,
     "The players to be dealt have changed. Look again, and then confirm.",
   )
-  entry = DealEntry { dealer_id: tx.user_id, at: tx.now, kind }
+  entry = DealEntry { dealer_id: tx.user_id, at: tx.now, kind: entry_kind(kind) }
   db.games.put(id, Game { ..saved, sides: deal(db, saved, kind), deals: saved.deals + [entry] })
 }
 
@@ -112,6 +113,24 @@ pub fn facts(db: State, saved: Game, kind: DealKind) -> Deal {
 
 fn ratings_before(db: State, saved: Game) -> Ratings {
   ratings.from_games(db.games.all().values().filter(other => other.kickoff < saved.kickoff))
+}
+
+// Takes someone who isn't coming off their side.
+export mutation take_off(_: Staff, edit db: State, edit tx: Tx, id: Text, player_id: Text) {
+  var saved = access.game_for(db, tx, id, :take_off)
+  side = saved.sides.get(player_id) else fail calls.invalid("That player has no side in this game.")
+  if saved.coming.has(player_id) {
+    fail calls.invalid("That player is ticked, so they can't be taken off.")
+  }
+
+  _ = saved.sides.swap_remove(player_id)
+  if not saved.sides.values().has(side) {
+    fail calls.invalid("The last player on a side can't be taken off.")
+  }
+
+  name = players.person(db, player_id).name
+  saved.deals.push(DealEntry { dealer_id: tx.user_id, at: tx.now, kind: :taken_off(name) })
+  db.games.put(id, saved)
 }
 
 // A side's strength is the sum of the ratings of those on it who are coming.

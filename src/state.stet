@@ -228,6 +228,12 @@ pub State is saved_state.Stored {
     )
     proved require kept_listing
 
+    kept_others = tx.keeps_rule(
+      "only the player who is listed is taken off, and never one who is ticked",
+      rules.only_no_shows_are_taken_off(before, after),
+    )
+    proved require kept_others
+
     kept_handovers = tx.keeps_rule(
       "only an organizer hands over a guest, to someone who isn't disabled, and that's listed for good",
       rules.handovers_are_listed(before, after, tx),

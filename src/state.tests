@@ -1,7 +1,7 @@
 // These tests break each rule in `State.rules` on purpose. The mutations never do, so nothing else
 // would notice if a rule were weakened or removed.
 import ../share/football { Score, Sides }
-import ./game { Agreed, DealEntry, DealKind, Report }
+import ./game { Agreed, DealEntry, EntryKind, Report }
 import ./scenes { thursday }
 
 const kickoff = Moment.epoch() + 100h
@@ -113,7 +113,7 @@ fn published() -> State {
   sample
 }
 
-fn olgas_entry(kind: DealKind = :afresh, at: Moment = kickoff) -> DealEntry {
+fn olgas_entry(kind: EntryKind = :afresh, at: Moment = kickoff) -> DealEntry {
   DealEntry { dealer_id: "olga", at, kind }
 }
 
@@ -225,6 +225,67 @@ test "a listed deal is never removed or altered" {
   expect broken_in_game(before, "olga", it => it.deals.reverse()) == rule
   expect broken_in_game(before, "olga", it => { it.deals[0].dealer_id = "bo" }) == rule
   expect broken(before, "olga", db => db.games.remove("game")) == rule
+}
+
+// Olga lists this name as taken off, and leaves these sides.
+fn broken_by_taking_off(
+  before: State,
+  name: Str,
+  orange: [Str],
+  blue: [Str],
+  now: Moment = kickoff,
+) -> Text? {
+  var named = copy before
+  for id in ["ann", "bo", "cy"] { named.players.put(id, account("Name of {id}")) }
+  broken_in_game(named, "olga", now, it => {
+    it.sides = split(orange, blue)
+    it.deals.push(olgas_entry(:taken_off(name), now))
+  })
+}
+
+fn unticked(before: State, ids: [Str]) -> State {
+  var sample = copy before
+  for id in ids {
+    _ = sample.games.update("game", it => it.set_coming(id, false))
+  }
+
+  sample
+}
+
+test "only the player who is listed is taken off, and never one who is ticked" {
+  rule = "only the player who is listed is taken off, and never one who is ticked"
+  before = unticked(published(), ["bo"])
+  expect broken_by_taking_off(before, "Name of bo", ["ann"], ["cy"]) is none
+  expect broken_by_taking_off(published(), "Name of bo", ["ann"], ["cy"]) == rule
+  expect broken_by_taking_off(before, "Name of ann", ["ann"], ["cy"]) == rule
+  expect broken_by_taking_off(before, "Name of bo", ["ann", "bo"], ["cy"]) == rule
+  expect broken_by_taking_off(before, "Name of bo", ["cy"], ["ann"]) == rule
+  expect broken_by_taking_off(before, "Name of bo", ["ann", "di"], ["cy"]) == rule
+
+  var two_away = published_and(it => { it.sides["di"] = :blue })
+  two_away = unticked(two_away, ["bo"])
+  expect broken_by_taking_off(two_away, "Name of bo", ["ann"], ["cy"]) == rule
+
+  // Nobody is unticked and taken off in one change.
+  var ticked = published()
+  ticked.players.put("bo", account("bo"))
+  expect rule == broken_in_game(ticked, "olga", it => {
+    it.set_coming("bo", false)
+    it.sides = split(["ann"], ["cy"])
+    it.deals.push(olgas_entry(:taken_off("bo")))
+  })
+}
+
+test "taking someone off is bound by the other rules about the sides" {
+  before = unticked(published(), ["bo", "cy"])
+  expect broken_by_taking_off(before, "Name of cy", ["ann", "bo"], []) == "neither side is empty"
+  expect broken_by_taking_off(before, "Name of bo", ["ann"], ["cy"], kickoff + 3h)
+    == "once a game is over, everyone keeps their side"
+  expect broken_by_taking_off(unticked(reported(), ["bo"]), "Name of bo", ["ann"], ["cy"])
+    == "a game that has a score is fixed"
+  expect broken_by_listing(before, split(["ann"], ["cy"]), [
+    olgas_entry(:taken_off("bo"), Moment.epoch()),
+  ]) == "each deal is listed once, as it was made"
 }
 
 // ## The results

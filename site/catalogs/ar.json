@@ -336,5 +336,9 @@
   "text: Ticked, with no side": "مسجّل الحضور، بلا فريق",
   "site/src/wording.Say.both_have_a_side: Both have a side in the game on {day}, so the games can''t be handed over.": "لكلٍّ منهما فريق في مباراة يوم {day}، لذا لا يمكن نقل المباريات.",
   "text: Games from guests": "مباريات منقولة من ضيوف",
-  "site/src/wording.Say.handed_over_by: {name} handed over the games of the guest {guest}": "نُقلت مباريات الضيف {guest} بواسطة {name}"
+  "site/src/wording.Say.handed_over_by: {name} handed over the games of the guest {guest}": "نُقلت مباريات الضيف {guest} بواسطة {name}",
+  "site/src/wording.Say.taken_off_by: {name} took {player} off": "تم إخراج {player} من الفريق بواسطة {name}",
+  "text: That player has no side in this game.": "هذا اللاعب ليس في أي فريق في هذه المباراة.",
+  "text: That player is ticked, so they can't be taken off.": "هذا اللاعب مسجّل الحضور، لذا لا يمكن إخراجه من الفريق.",
+  "text: The last player on a side can't be taken off.": "لا يمكن إخراج آخر لاعب في الفريق."
 }

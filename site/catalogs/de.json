@@ -336,5 +336,9 @@
   "text: Ticked, with no side": "Eingetragen, ohne Team",
   "site/src/wording.Say.both_have_a_side: Both have a side in the game on {day}, so the games can''t be handed over.": "Beide sind beim Spiel am {day} in einem Team. Die Spiele können daher nicht übertragen werden.",
   "text: Games from guests": "Spiele von Gästen",
-  "site/src/wording.Say.handed_over_by: {name} handed over the games of the guest {guest}": "{name} hat die Spiele von Gast {guest} übertragen"
+  "site/src/wording.Say.handed_over_by: {name} handed over the games of the guest {guest}": "{name} hat die Spiele von Gast {guest} übertragen",
+  "site/src/wording.Say.taken_off_by: {name} took {player} off": "{name} hat {player} aus dem Team genommen",
+  "text: That player has no side in this game.": "Diese Person ist bei diesem Spiel in keinem Team.",
+  "text: That player is ticked, so they can't be taken off.": "Diese Person ist eingetragen und kann daher nicht aus dem Team genommen werden.",
+  "text: The last player on a side can't be taken off.": "Die letzte Person eines Teams kann nicht herausgenommen werden."
 }

@@ -336,5 +336,9 @@
   "text: Ticked, with no side": "Записано, без команди",
   "site/src/wording.Say.both_have_a_side: Both have a side in the game on {day}, so the games can''t be handed over.": "Обоє мають команду в грі {day}, тому передати ігри не можна.",
   "text: Games from guests": "Ігри від гостей",
-  "site/src/wording.Say.handed_over_by: {name} handed over the games of the guest {guest}": "Ігри гостя {guest} передано. Хто передав: {name}"
+  "site/src/wording.Say.handed_over_by: {name} handed over the games of the guest {guest}": "Ігри гостя {guest} передано. Хто передав: {name}",
+  "site/src/wording.Say.taken_off_by: {name} took {player} off": "Гравця {player} прибрано з команди. Хто прибрав: {name}",
+  "text: That player has no side in this game.": "Цей гравець не має команди в цій грі.",
+  "text: That player is ticked, so they can't be taken off.": "Цього гравця записано на гру, тому його не можна прибрати з команди.",
+  "text: The last player on a side can't be taken off.": "Не можна прибрати останнього гравця команди."
 }

@@ -95,6 +95,7 @@ pub view DealList(deals: List<ShownDeal>) {
             match entry.kind {
               :afresh => "{say(:full_deal_by(entry.dealer.name))}"
               :latecomers => "{say(:latecomers_added_by(entry.dealer.name))}"
+              :taken_off(name) => "{say(:taken_off_by(entry.dealer.name, name))}"
             }
             <small>{leipzig_time(entry.at)}</small>
           </div>

@@ -1,0 +1,289 @@
+// Taking a no-show off their side, which sides.stet does.
+import calls { Edit, Seen }
+import tasks
+import test_tabs { BrowserTab, css }
+import server/scenarios { kill, start, wait }
+import ./account { joined, signed_in }
+import ./attendance
+import ./friends
+import ./games
+import ./guests
+import ./handovers { hand_over }
+import ./main { play }
+import ./people
+import ./player { Profile }
+import ./players
+import ./scenes { Group, fixture_on, janas_group, names, thursday, until_kickoff }
+import ./schedule
+import ./scores
+import ./sides
+
+with scenarios
+
+const dealt: List<List<Text>> = [["ann", "bo"], ["cy", "di"]]
+
+// Ann and Bo have named each other, and Jana has dealt them against Cy and Di.
+fn dealt_by_jana() -> Group {
+  group = janas_group()
+  group.befriend("ann", "bo")
+  group.publish(:afresh)
+  group
+}
+
+// The same, with the guest Tam in Di's place. Returns Tam's id too.
+fn dealt_with_tam() -> (Group, Text) {
+  group = janas_group(["ann", "bo", "cy"])
+  tam = group.add_guest("Tam")
+  group.befriend("ann", "bo")
+  group.publish(:afresh)
+  (group, tam)
+}
+
+// Di has unticked, and Jana has taken her off ten minutes after kickoff.
+fn without_di() -> Group {
+  group = dealt_by_jana()
+  group.tick("di", false)
+  wait(until_kickoff + 10m)
+  group.take_off(group.id_of("di"))
+  group
+}
+
+// The game's entries, as Bo's page words them.
+fn lines(group: Group) -> List<Text> {
+  bo = group.open_game("bo")
+  found = bo.texts(css(".deals li")).map(line => Text(line.cut_text(" Mar ").0))
+  bo.close()
+  found
+}
+
+test "someone who is taken off can't confirm the score, and earns nothing" {
+  play(() => {
+    group = without_di()
+    group.give("ann", 2, 1)
+    expect group.give("di", 2, 1) fails e and e.kind is :forbidden
+    group.give("cy", 2, 1)
+    expect group.standings() == [
+      "ann: 1 games, 1-0-0, 3 points, 1 goals",
+      "bo: 1 games, 1-0-0, 3 points, 1 goals",
+      "cy: 1 games, 0-0-1, 0 points, -1 goals",
+    ]
+  })
+}
+
+test "someone who is taken off and then turns up is a latecomer" with test_tabs {
+  play(() => {
+    group = without_di()
+    group.tick("di", true)
+    expect group.open_game("di").is_visible("Waiting for the organizer to give them a side: di")
+    group.publish(:latecomers)
+    expect group.teams() == dealt
+    expect lines(group) == ["Full deal by jana", "jana took di off", "Latecomers added by jana"]
+  })
+}
+
+test "only an organizer takes someone off, and only if they have a side and aren't ticked"
+    with test_tabs {
+  play(() => {
+    var group = dealt_by_jana()
+    group.clients["ed"] = joined("ed")
+    group.tick("bo", false)
+    taking_bo_off = Server.sides.take_off(group.game_id, group.id_of("bo"))
+    expect group.client(each("ann", "bo")).send(taking_bo_off) fails e and e.kind is :forbidden
+    expect group.take_off(group.id_of("cy")) fails e
+      and e.message == "That player is ticked, so they can't be taken off."
+    for id in [group.id_of("ed"), "nobody"] {
+      expect group.take_off(id) fails e and e.message == "That player has no side in this game."
+    }
+
+    expect group.teams() == dealt and lines(group) == ["Full deal by jana"]
+  })
+}
+
+test "friends keep their requests when one is taken off, and are put together again"
+    with test_tabs {
+  play(() => {
+    group = dealt_by_jana()
+    for name in ["bo", "di"] { group.tick(name, false) }
+    for name in ["bo", "di"] { group.take_off(group.id_of(name)) }
+    expect group.teams() == [["ann"], ["cy"]]
+    expect lines(group) == ["Full deal by jana", "jana took bo off", "jana took di off"]
+    expect group.client("ann").send(Server.friends.mine())?.name == "bo"
+    expect group.client("bo").send(Server.friends.mine())?.name == "ann"
+
+    for name in ["bo", "di"] { group.tick(name, true) }
+    group.publish(:latecomers)
+    expect group.teams() == dealt
+  })
+}
+
+test "a side that's left with only a guest has nobody to confirm" with test_tabs {
+  play(() => {
+    (group, _) = dealt_with_tam()
+    tams = if group.seen_by("cy").my_side == :orange { "Orange" } else { "Blue" }
+    group.tick("cy", false)
+    expect not group.open_game("ann").is_visible(css(".only-guests"))
+    group.take_off(group.id_of("cy"))
+    expect group.open_game("bo").texts(css(".only-guests"))
+      == ["{tams} has only guests, so it has nobody to confirm the score. The score waits."]
+  })
+}
+
+test "the line keeps the player's old name, even after a handover, but not the organizer's"
+    with test_tabs {
+  play(() => {
+    var (group, tam) = dealt_with_tam()
+    group.clients["ed"] = joined("ed")
+    jana = group.organizer
+    jana.send(Server.attendance.set_for(group.game_id, tam, false))
+    group.take_off(tam)
+    _ = jana.send(Server.guests.change_profile(tam, renaming("Tam", "Tam K")))
+    hand_over(group, tam, group.id_of("ed"))
+    _ = jana.send(Server.players.change_profile(renaming("jana", "Jana M")))
+    expect group.teams() == [["ann", "bo"], ["cy"]]
+    expect lines(group) == ["Full deal by Jana M", "Jana M took Tam off"]
+  })
+}
+
+fn renaming(from: player.Name, to: player.Name) -> Edit<Profile> {
+  Edit.of(Profile { name: from }, Profile { name: to })
+}
+
+test "someone who is disabled can be taken off, while friends are apart and a latecomer waits" {
+  play(() => {
+    var group = dealt_by_jana()
+    group.befriend("ann", "cy")
+    group.clients["ed"] = joined("ed")
+    group.tick("ed", true)
+    di = group.id_of("di")
+    group.organizer.send(Server.people.set_disabled(di, true))
+    group.take_off(di)
+    expect group.teams() == [["ann", "bo"], ["cy"]]
+    expect names(group.seen_by("ed").latecomers) == ["ed"]
+  })
+}
+
+// ## Where an older rule comes first
+
+test "the last player on a side stays on it, until a latecomer has joined them" with test_tabs {
+  play(() => {
+    group = without_di()
+    group.tick("cy", false)
+    expect group.take_off(group.id_of("cy")) fails e
+      and e.message == "The last player on a side can't be taken off."
+    expect lines(group) == ["Full deal by jana", "jana took di off"]
+
+    group.tick("di", true)
+    group.publish(:latecomers)
+    group.take_off(group.id_of("cy"))
+    expect group.teams() == [["ann", "bo"], ["di"]]
+  })
+}
+
+test "nobody is taken off once the game is over" {
+  play(() => {
+    group = dealt_by_jana()
+    for name in ["bo", "di"] { group.tick(name, false) }
+    wait(until_kickoff + 3h - 1m)
+    group.take_off(group.id_of("bo"))
+    wait(1m)
+    expect group.take_off(group.id_of("di")) fails e and e.message == "This game is over."
+    expect group.teams() == [["ann"], ["cy", "di"]]
+  })
+}
+
+test "nobody is taken off while the game has a score, confirmed or not" {
+  play(() => {
+    group = dealt_by_jana()
+    group.tick("di", false)
+    wait(until_kickoff)
+    group.give("ann", 2, 1)
+    is_confirmed = each(false, true)
+    if is_confirmed { group.give("cy", 2, 1) }
+    expect group.take_off(group.id_of("di")) fails e
+      and e.message == "This game has a score, so it can't be changed."
+    expect group.teams() == dealt
+    if is_confirmed { return }
+
+    seen = Seen.of(group.seen_by("ann").scoresheet)
+    group.organizer.send(Server.scores.withdraw(group.game_id, seen))
+    group.take_off(group.id_of("di"))
+    expect group.teams() == [["ann", "bo"], ["cy"]]
+  })
+}
+
+test "nobody is taken off while the game is called off" {
+  play(() => {
+    group = dealt_by_jana()
+    group.tick("di", false)
+    group.organizer.send(Server.schedule.call_off(group.game_id, Seen.of(thursday())))
+    expect group.take_off(group.id_of("di")) fails e
+      and e.message == "This game has been called off."
+  })
+}
+
+// ## Races
+
+fn entry_count(group: Group) -> Int {
+  group.client("bo").send(Server.games.deals(group.game_id)).size
+}
+
+test "if two organizers take off the same player at once, or a side's last two, one is refused" {
+  play(() => {
+    group = dealt_by_jana()
+    for name in ["cy", "di"] { group.tick(name, false) }
+    organizers = [group.organizer, signed_in("admin")]
+    ids = [group.id_of("di"), group.id_of(each("di", "cy"))]
+    replies = simulate(only: [], () => tasks.map_index(2, i => {
+      organizers[i].post_call(Server.sides.take_off(group.game_id, ids[i]))
+    }))
+
+    expect replies.count(it => it.status() == 200) == 1 and entry_count(group) == 2
+    expect group.teams().map(team => team.size) == [2, 1]
+  })
+}
+
+test "someone who ticks just as they're taken off keeps their side, or else is a latecomer" {
+  play(() => {
+    group = dealt_by_jana()
+    group.tick("di", false)
+    taking_off = Server.sides.take_off(group.game_id, group.id_of("di"))
+    janas_turn = each(0, 1)
+    replies = simulate(only: [], () => tasks.map_index(2, turn => {
+      if turn == janas_turn {
+        group.organizer.post_call(taking_off)
+      } else {
+        group.client("di").post_call(Server.attendance.set_mine(group.game_id, true))
+      }
+    }))
+
+    if replies[janas_turn].status() == 200 {
+      expect names(group.seen_by("di").latecomers) == ["di"] and entry_count(group) == 2
+    } else {
+      expect replies[janas_turn].contains("is ticked")
+      expect group.teams() == dealt and entry_count(group) == 1
+    }
+  })
+}
+
+test "if a score is given just as someone is taken off, exactly one of those is saved" {
+  play(() => {
+    group = dealt_by_jana()
+    group.tick("di", false)
+    wait(until_kickoff)
+    taking_off = Server.sides.take_off(group.game_id, group.id_of("di"))
+    seen = Seen.of(group.seen_by("di").scoresheet)
+    scoring = Server.scores.give(group.game_id, seen, group.score(1, 0))
+    janas_turn = each(0, 1)
+    replies = simulate(only: [], () => tasks.map_index(2, turn => {
+      if turn == janas_turn {
+        group.organizer.post_call(taking_off)
+      } else {
+        group.client("di").post_call(scoring)
+      }
+    }))
+
+    after = group.seen_by("di")
+    expect replies.count(it => it.status() == 200) == 1
+    expect (after.my_side is none) == (after.report is none)
+  })
+}
