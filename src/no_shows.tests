@@ -162,6 +162,103 @@ test "someone who is disabled can be taken off, while friends are apart and a la
   })
 }
 
+// ## Through the page
+
+fn pitch_on(tab: BrowserTab) -> List<List<Text>> {
+  [tab.texts(css(".orange .name")), tab.texts(css(".blue .name"))]
+}
+
+test "an organizer takes a no-show off once, even if the reply is lost, and that outlasts a restart"
+    with test_tabs {
+  play(() => {
+    group = dealt_by_jana()
+    group.tick("di", false)
+    wait(until_kickoff + 10m)
+    (office, bo) = (group.open_office(), group.open_game("bo"))
+    before = pitch_on(bo)
+    expect before.sorted() == dealt and bo.texts(css(".away")) == ["di not coming"]
+
+    office.click("Take off di")
+    expect office.is_visible("Take di off their side?")
+    expect office.screen().contains("Nobody else will move.")
+    office.click("Cancel")
+    wait(5s)
+    expect pitch_on(bo) == before
+
+    office.click("Take off di")
+    office.set_network(each(:lost_reply(1), :repeat(5s)))
+    office.click("Take them off")
+    wait(30s)
+    expect not office.is_visible(css("dialog"))
+    if each(false, true) {
+      kill()
+      start([])
+      for tab in [office, bo] { tab.reload() }
+    }
+
+    after = before.map(team => team.filter(name => name != "di"))
+    expect pitch_on(bo) == after and pitch_on(office) == after
+    expect office.texts(css(".strengths p"))
+      == after.map(team => "{if team == ["cy"] { "1.50" } else { "3.00" }} points per game in all")
+    expect bo.texts(css(".deals li"))
+      == ["Full deal by jana Mar 1, 2027, 10:00 AM", "jana took di off Mar 4, 2027, 6:10 PM"]
+  })
+}
+
+test "only an organizer is offered it, and they're refused if the player ticks while they confirm"
+    with test_tabs {
+  play(() => {
+    group = dealt_by_jana()
+    group.tick("bo", false)
+    (office, ann) = (group.open_office(), group.open_game("ann"))
+    expect ann.texts(css(".away")) == ["bo not coming"] and ann.count(css(".pitch button")) == 0
+    expect office.count(css(".pitch button")) == 1
+    office.click("Take off bo")
+
+    // Her page has heard of his tick by the time that she confirms, or else only the server has.
+    if each(true, false) {
+      group.tick("bo", true)
+      wait(2s)
+      office.click("Take them off")
+    } else {
+      office.set_network(:late_request(2s))
+      office.click("Take them off")
+      group.tick("bo", true)
+    }
+
+    wait(3s)
+    expect office.is_visible("That player is ticked, so they can't be taken off.")
+    expect group.teams() == dealt and lines(group) == ["Full deal by jana"]
+  })
+}
+
+test "no-shows are taken off one at a time, and the last on a side is refused" with test_tabs {
+  play(() => {
+    group = dealt_by_jana()
+    for name in ["bo", "cy", "di"] { group.tick(name, false) }
+    office = group.open_office()
+    for name in ["bo", "di", "cy"] {
+      office.click("Take off {name}")
+      office.click("Take them off")
+    }
+
+    expect office.is_visible("The last player on a side can't be taken off.")
+    office.click("Cancel")
+    expect pitch_on(office).sorted() == [["ann"], ["cy"]]
+  })
+}
+
+test "the button goes once the game has a score, or is over" with test_tabs {
+  play(() => {
+    group = dealt_by_jana()
+    group.tick("di", false)
+    wait(until_kickoff)
+    if each(true, false) { group.give("ann", 1, 0) } else { wait(3h) }
+    office = group.open_office()
+    expect office.texts(css(".away")) == ["di not coming"]
+  })
+}
+
 // ## Where an older rule comes first
 
 test "the last player on a side stays on it, until a latecomer has joined them" with test_tabs {

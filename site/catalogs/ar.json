@@ -340,5 +340,10 @@
   "site/src/wording.Say.taken_off_by: {name} took {player} off": "تم إخراج {player} من الفريق بواسطة {name}",
   "text: That player has no side in this game.": "هذا اللاعب ليس في أي فريق في هذه المباراة.",
   "text: That player is ticked, so they can't be taken off.": "هذا اللاعب مسجّل الحضور، لذا لا يمكن إخراجه من الفريق.",
-  "text: The last player on a side can't be taken off.": "لا يمكن إخراج آخر لاعب في الفريق."
+  "text: The last player on a side can't be taken off.": "لا يمكن إخراج آخر لاعب في الفريق.",
+  "site/src/wording.Say.take_off: Take off {name}": "إخراج {name}",
+  "site/src/wording.Say.ask_to_take_off: Take {name} off their side?": "إخراج {name} من الفريق؟",
+  "text: Take off": "إخراج",
+  "text: Take them off": "إخراج من الفريق",
+  "text: Nobody else will move. This player will earn nothing from the game, and everyone will see that you took them off.": "لن ينتقل أي لاعب آخر. لن يحصل هذا اللاعب على شيء من المباراة، وسيرى الجميع أنك من أخرجه."
 }

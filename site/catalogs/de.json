@@ -340,5 +340,10 @@
   "site/src/wording.Say.taken_off_by: {name} took {player} off": "{name} hat {player} aus dem Team genommen",
   "text: That player has no side in this game.": "Diese Person ist bei diesem Spiel in keinem Team.",
   "text: That player is ticked, so they can't be taken off.": "Diese Person ist eingetragen und kann daher nicht aus dem Team genommen werden.",
-  "text: The last player on a side can't be taken off.": "Die letzte Person eines Teams kann nicht herausgenommen werden."
+  "text: The last player on a side can't be taken off.": "Die letzte Person eines Teams kann nicht herausgenommen werden.",
+  "site/src/wording.Say.take_off: Take off {name}": "{name} entfernen",
+  "site/src/wording.Say.ask_to_take_off: Take {name} off their side?": "{name} aus dem Team nehmen?",
+  "text: Take off": "Entfernen",
+  "text: Take them off": "Aus dem Team nehmen",
+  "text: Nobody else will move. This player will earn nothing from the game, and everyone will see that you took them off.": "Alle anderen bleiben in ihrem Team. Diese Person bekommt für das Spiel keine Punkte, und alle sehen, dass du sie herausgenommen hast."
 }

@@ -340,5 +340,10 @@
   "site/src/wording.Say.taken_off_by: {name} took {player} off": "Гравця {player} прибрано з команди. Хто прибрав: {name}",
   "text: That player has no side in this game.": "Цей гравець не має команди в цій грі.",
   "text: That player is ticked, so they can't be taken off.": "Цього гравця записано на гру, тому його не можна прибрати з команди.",
-  "text: The last player on a side can't be taken off.": "Не можна прибрати останнього гравця команди."
+  "text: The last player on a side can't be taken off.": "Не можна прибрати останнього гравця команди.",
+  "site/src/wording.Say.take_off: Take off {name}": "Прибрати: {name}",
+  "site/src/wording.Say.ask_to_take_off: Take {name} off their side?": "Прибрати гравця {name} з команди?",
+  "text: Take off": "Прибрати",
+  "text: Take them off": "Прибрати з команди",
+  "text: Nobody else will move. This player will earn nothing from the game, and everyone will see that you took them off.": "Усі інші залишаться у своїх командах. Цей гравець нічого не отримає за гру, і всі побачать, що його прибрали ви."
 }

@@ -1,4 +1,5 @@
-// An organizer's controls for dealing the sides, and what a game's page says about its deals.
+// An organizer's controls for dealing the sides and taking a no-show off, and what a game's page
+// says about those.
 import calls
 import icons { Icon }
 import locale
@@ -7,6 +8,7 @@ import widgets/dialog
 import ../../share/football { Side }
 import ../../src/game { DealKind }
 import ../../src/games { ShownDeal, ShownGame }
+import ../../src/players { Person }
 import ../../src/sides
 import ./dates { leipzig_time }
 import ./pitch { side_name }
@@ -62,6 +64,31 @@ view DealDialog(shown: ShownGame, kind: DealKind, on.close) {
         <button autofocus on.click={on.close()}>{translate("Cancel")}</button>
       </footer>
     </div>
+  </dialog.Dialog>
+}
+
+// This isn't a `dialog.confirm`, which would close without saying why if the player ticked again.
+pub view TakeOffDialog(game_id: Str, person: Person, on.close) {
+  live question = say(:ask_to_take_off(person.name))
+
+  <dialog.Dialog aria-label={@question} on.close={on.close()}>
+    <form
+      on.submit={
+        await Server.sides.take_off(game_id, person.id)
+        await on.close()
+      }
+    >
+      <h2>{@question}</h2>
+      <p>
+        {translate(
+          "Nobody else will move. This player will earn nothing from the game, and everyone will see that you took them off."
+        )}
+      </p>
+      <footer>
+        <button class="danger">{translate("Take them off")}</button>
+        <button type="button" autofocus on.click={on.close()}>{translate("Cancel")}</button>
+      </footer>
+    </form>
   </dialog.Dialog>
 }
 

@@ -6,10 +6,10 @@ import ../../share/football { Side }
 import ../../src/account
 import ../../src/friends
 import ../../src/games { ShownGame }
-import ../../src/players
+import ../../src/players { Person }
 import ./attendance_views { Tick, WhoIsComing }
 import ./dates { TimeAndPlace, day_name }
-import ./deal_views { DealButtons, DealList, Strengths }
+import ./deal_views { DealButtons, DealList, Strengths, TakeOffDialog }
 import ./friend_card { FriendCard }
 import ./pitch { MySide, Pitch, side_name }
 import ./schedule_forms { ManageMenu }
@@ -64,6 +64,7 @@ view Heading(shown: ShownGame) {
 }
 
 view PublishedSides(shown: ShownGame, my_id: Str, is_organizer: Bool) {
+  var no_show: Person? = none
   live latecomers = locale.list(shown.latecomers.map(it => it.name))
 
   if not shown.orange.is_empty() {
@@ -73,7 +74,10 @@ view PublishedSides(shown: ShownGame, my_id: Str, is_organizer: Bool) {
         <p class="alert warning only-guests">{say(:nobody_to_confirm(side_name(side)))}</p>
       }
     }
-    <Pitch orange={shown.orange} blue={shown.blue} coming={shown.coming} my_id={my_id}/>
+    <Pitch shown={shown} my_id={my_id} on.take_off={@no_show = value}/>
+    if @no_show is some(person) {
+      <TakeOffDialog game_id={shown.id} person={person} on.close={@no_show = none}/>
+    }
     if is_organizer { <Strengths id={shown.id}/> }
   } else if not shown.is_called_off {
     <div class="no-sides grass">

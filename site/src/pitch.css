@@ -41,6 +41,7 @@ li { display: grid; width: 33%; min-height: 4.8rem; margin: 0; align-content: st
 .me .name { color: #101820; background: #fff }
 .away .shirt { fill: none; stroke: var(--bib) }
 small { color: inherit; font-size: 0.75rem }
+button { margin-block: 0.25rem; padding-inline: 0.6em; font-size: 0.8rem }
 
 /* On a phone the pitch stands upright, which leaves room for long names. */
 @media (max-width: 36rem) {

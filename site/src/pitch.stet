@@ -2,6 +2,7 @@
 import icons { Icon }
 import messages { translate }
 import ../../share/football { Side }
+import ../../src/games { ShownGame }
 import ../../src/players { Person }
 import ./wording { say }
 
@@ -12,24 +13,36 @@ pub fn side_name(side: Side) -> Text {
   }
 }
 
-// Anyone on a side who isn't in `coming` is marked as away.
-pub view Pitch(orange: List<Person>, blue: List<Person>, coming: List<Person>, my_id: Str = "") {
+// Anyone on a side who isn't ticked is marked as away.
+pub view Pitch(shown: ShownGame, my_id: Str, on.take_off: Person) {
   <div class="pitch grass">
-    <Half side={:orange} team={orange} coming={coming} my_id={my_id}/>
-    <Half side={:blue} team={blue} coming={coming} my_id={my_id}/>
+    for side in Side.all key side {
+      <Half shown={shown} side={side} my_id={my_id} on.take_off={on.take_off(value)}/>
+    }
   </div>
 }
 
-view Half(side: Side, team: List<Person>, coming: List<Person>, my_id: Str) {
+view Half(shown: ShownGame, side: Side, my_id: Str, on.take_off: Person) {
+  live team = if side is :orange { shown.orange } else { shown.blue }
+
   <div class="half {side.name}">
-    <h3>{side_name(side)} " · " {say(:player_count(team.size))}</h3>
+    <h3>{side_name(side)} " · " {say(:player_count(@team.size))}</h3>
     <ul>
-      for person in team {
-        is_away = not coming.has(person)
+      for person in @team {
+        is_away = not shown.coming.has(person)
         <li class.away={is_away} class.me={person.id == my_id}>
           <Icon name={icons.shirt} class="shirt"/>
           <bdi class="name">{person.name}</bdi>
           if is_away { <small>{translate("not coming")}</small> }
+          if is_away and shown.allowed.has(:take_off) {
+            <button
+              class="small"
+              aria-label={say(:take_off(person.name))}
+              on.click={on.take_off(person)}
+            >
+              {translate("Take off")}
+            </button>
+          }
         </li>
       }
     </ul>
