@@ -31,7 +31,13 @@ export mutation publish(
       and db.games.row(id) is some(now)
       and identical(now, Game { ..was, sides: now.sides, deals: now.deals })
       and now.deals
-        == was.deals + [DealEntry { dealer_id: tx.user_id, at: tx.now, kind: entry_kind(kind) }]
+        == was.deals + [
+          DealEntry {
+            dealer_id: tx.user_id,
+            at: tx.now,
+            kind: if kind is :afresh { :afresh } else { :latecomers },
+          },
+        ]
       and is_lawful(old db, was, kind, now.sides)
   }
 
@@ -117,6 +123,34 @@ fn ratings_before(db: State, saved: Game) -> Ratings {
 
 // Takes someone who isn't coming off their side.
 export mutation take_off(_: Staff, edit db: State, edit tx: Tx, id: Text, player_id: Text) {
+  // They lose their side, one line says so, and nothing else changes in any game.
+  claim if succeeds {
+    (old db).games.row(id) is some(was)
+      and db.games.row(id) is some(now)
+      and db.games.differs_only_at((old db).games, id)
+      and identical(now, Game { ..was, sides: now.sides, deals: now.deals })
+      and (every other: Text {
+        now.sides.get(other) == if other == player_id { none } else { was.sides.get(other) }
+      })
+      and db.players.row(player_id) is some(player)
+      and now.deals
+        == was.deals
+          + [DealEntry { dealer_id: tx.user_id, at: tx.now, kind: :taken_off(player.profile.name) }]
+  }
+
+  // It's accepted just when an organizer asks, and the player is a no-show whom the rules let go.
+  claim succeeds
+    == ((old db).games.row(id) is some(was)
+      and tx.role >= Role.organizer.rank()
+      and may_be_taken_off(was, player_id, tx.now))
+
+  // Whoever is coming and has a side still has it, and nobody's request changes.
+  claim if (old db).games.row(id) is some(was) {
+    every other in was.coming { db.games.row(id)?.sides.get(other) == was.sides.get(other) }
+  }
+
+  claim every other: Text { db.friend_named_by(other) == (old db).friend_named_by(other) }
+
   var saved = access.game_for(db, tx, id, :take_off)
   side = saved.sides.get(player_id) else fail calls.invalid("That player has no side in this game.")
   if saved.coming.has(player_id) {
@@ -131,6 +165,13 @@ export mutation take_off(_: Staff, edit db: State, edit tx: Tx, id: Text, player
   name = players.person(db, player_id).name
   saved.deals.push(DealEntry { dealer_id: tx.user_id, at: tx.now, kind: :taken_off(name) })
   db.games.put(id, saved)
+}
+
+spec fn may_be_taken_off(saved: Game, player_id: Str, now: Moment) -> Bool {
+  if saved.is_called_off or saved.report is not none or saved.agreed is not none { return false }
+  now < saved.kickoff + 3h
+    and not saved.coming.has(player_id)
+    and any other, side in saved.sides { other != player_id and saved.sides.get(player_id) == side }
 }
 
 // A side's strength is the sum of the ratings of those on it who are coming.

@@ -11,8 +11,8 @@ pub table Say                             | text: Literal? {
   waiting_for_side(names: Text)           | `Waiting for the organizer to give them a side: {names}`
   full_deal_by(name: Text)                | `Full deal by {name}`
   latecomers_added_by(name: Text)         | `Latecomers added by {name}`
-  take_off(name: Text) | `Take off {name}`
-  ask_to_take_off(name: Text) | `Take {name} off their side?`
+  take_off(name: Text)                    | `Take off {name}`
+  ask_to_take_off(name: Text)             | `Take {name} off their side?`
   taken_off_by(name: Text, player: Text)  | `{name} took {player} off`
   confirmed_by(names: Text)               | `Confirmed by {names}.`
   reported_by(name: Text)                 | `{name} gave this score. It counts once a player from the other side confirms it.`
