@@ -40,7 +40,7 @@ Handing over a guest's games:
 - Only a guest's games are handed over, even a disabled guest's, and only to another player who isn't disabled.
 - The receiver takes the guest's place on every side, in every season, and is coming wherever either was. No result is made, lost or doubled, and nobody else's side or points change.
 - It's refused if both have a side in the same game, even one that was called off. A request never decides whether it's refused, or how.
-- It isn't a deal, and adds no entry. Friends whom it leaves on opposite sides stay there until the next full deal.
+- It isn't a deal, and adds no entry. Friends whom it leaves on opposite sides stay there until the next full deal, unless one of them is taken off.
 - The guest is gone afterwards, with their request and every request that named them. No other request changes.
 - Every handover leaves one line that all players can see on the receiver's page. Nothing removes or alters a line, and it goes along if that receiver is handed over in turn.
 

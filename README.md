@@ -1,12 +1,14 @@
 # Drop-in Football
 
-A football season for a welcome group in Leipzig, whose players change every week. Players tick that they're coming, and may privately name one friend to have beside them. When an organizer says so, the app deals two sides by past points per game and publishes them, and a player from each confirms the score. Everyone on a side earns its result in the personal standings.
+A football season for a welcome group in Leipzig, whose players change every week. Players tick that they're coming, and may privately name one friend to have beside them. When an organizer says so, the app deals two sides by past points per game and publishes them, and a player from each confirms the score. Everyone on a side earns its result in the personal standings. An organizer can take a no-show off their side, which moves nobody else.
 
 A walk-in with no email address plays as a guest, whom an organizer adds on the game's page and looks after on the People screen. When a guest joins, or was written down twice, an organizer hands their games to the right player.
 
 The page is in English, German, Ukrainian and Arabic. No native speaker has checked the translations, and mail is only in English. NOTES.md has the rules.
 
 **The sides can still give a request away.** Players may guess from them that two people have named each other. An organizer who deals again and again can still work out a request, but not unseen: there's no preview, and every deal is listed for good on its game's page. Nobody is alerted, and the deals may be in a game that was planned just for that.
+
+**A no-show has to be taken off in time,** which is before the game has a score, and within three hours of kickoff. The last player on a side can't be. The app takes the organizer's word for who didn't come: they can untick someone who played and take them off, and only the line among the game's deals shows it.
 
 **Guests depend on the organizers.**
 - Nobody can check a guest's request, since it's never shown. An organizer who enters one and then deals can find out whether that player has named the guest, though the deal is listed.
@@ -27,12 +29,13 @@ Open http://127.0.0.1:8081, sign in, and plan some games. The server also starts
 
 ## What's proved
 No call to the server can break these rules (src/rules.stet), which are also checked on every save:
-- Only an organizer changes the schedule or publishes sides. Only you or an organizer can change your tick or your profile, and only you can change your friend request. An organizer can change a guest's, and a request can be forgotten when the guest whom it named is handed over.
+- Only an organizer changes the schedule, publishes sides or takes someone off one. Only you or an organizer can change your tick or your profile, and only you can change your friend request. An organizer can change a guest's, and a request can be forgotten when the guest whom it named is handed over.
 - Only an organizer adds, changes or hands over a guest. Nobody becomes a guest or stops being one.
-- Only a deal or a handover changes the sides. Nobody is on them twice, since they're saved as one side for each player.
+- The sides only change by a deal, by a handover or by taking someone off. Nobody is on them twice, since they're saved as one side for each player.
 - Whenever a deal changes the sides, everyone coming is on exactly one, and neither is empty. Nobody else is on one, and no two players who have named each other are apart. The one exception is when latecomers are added: everyone who had a side then keeps it, even if they've since unticked or made a friend of an opponent.
 - A tick never changes the sides.
 - Whenever a deal changes the sides, the game gets exactly one entry, with the organizer who did it and the time. An entry only says that latecomers were added if nobody else moved. No entry is ever removed or altered, and a game that has one is never deleted.
+- Taking someone off removes just that player, who isn't ticked, and leaves neither side empty. The game gets exactly one entry, with the player's name, the organizer and the time, and nothing else in it changes.
 - From three hours after kickoff, everyone who has a side keeps it, apart from a guest who is handed over. An organizer can still move a game that has no score to a new time, and then deal it again.
 - Only a player on a side gives a score, in their own name, and after kickoff. Only they or an organizer can withdraw it, though anyone on a side can replace it, or turn down a correction.
 - A result is made or changed only when a player from the other side confirms that score, and it's saved under those two players. It's never removed, and it's final a week after it was first confirmed.
@@ -42,6 +45,7 @@ No call to the server can break these rules (src/rules.stet), which are also che
 
 These calls do their jobs:
 - **Publishing** saves such sides, and a full deal makes no exception. It adds one entry of the right kind, even if the sides stay as they were. It's accepted just when an organizer confirms exactly the people who are to be dealt, the game is on and has no score, and three are coming or a latecomer is waiting. Dealing again ends three hours after kickoff (src/sides.stet).
+- **Taking someone off** removes the player who was asked for, lists that, and changes no other game and no request. It's accepted just when an organizer asks, the player is unticked and has a teammate, and the game is on, has no score and isn't over (src/sides.stet).
 - **The list of deals** that any player is sent has all of the game's entries, in the order that they were made (src/games.stet).
 - **Your own tick, request or score** is accepted whenever the rules allow it, and saved as you gave it.
 - **Adding a guest** saves a new player as they were entered, and ticks them. **A guest's request** is accepted just when it's for a guest, and is cleared or names someone else in the group. It's saved as it was given (src/guests.stet, src/friends.stet).
@@ -57,7 +61,7 @@ Friend requests are kept secret (src/main.stet, src/privacy.stet):
 
 ### Where the proofs stop
 - They cover the server's calls that don't panic, and not the page. They trust Stet's store, and that signing in found the right person and role. That includes that nobody signs in as a guest, who has no account. That no score is in a guest's name is checked on every handover.
-- That adding latecomers leaves neither side empty, and that a result's two players are on opposite sides, holds for data that this code has saved from the start. Data from elsewhere isn't checked when it's loaded.
+- That adding latecomers or taking someone off leaves neither side empty, and that a result's two players are on opposite sides, holds for data that this code has saved from the start. Data from elsewhere isn't checked when it's loaded.
 - They say nothing of how long a reply takes, and nor do the tests. That includes a deal of so many hundreds that the server gives up on it.
 - Whoever runs the server can read the requests in its data, and its log shows who has made one, or for which guest.
 
@@ -65,7 +69,7 @@ Friend requests are kept secret (src/main.stet, src/privacy.stet):
 - The ratings, and adding them up for the balancing and for the strengths that organizers see. That the whole deal is the most even one is tested against every split of up to eight players, including some who have dropped out.
 - That a player can't work out a deal for themselves, since its shuffle depends on a secret that the server draws at its first start. Also that sides which are as even as they could be might have been dealt with no requests at all.
 - That no reply or refusal gives away a request or an email address, by playing scenes twice with a different secret (src/access.tests).
-- That a deal which the page sends twice is listed once, and the name that an entry is shown with.
+- That a deal or a taking off which the page sends twice is listed once, and the organizer's name that an entry is shown with.
 - What the organizer is shown before a handover, that it's refused if that has changed, and the day in a refusal. Also which lines a player's page has, including those that came by way of another guest.
 - That a guest can be added whenever someone may be ticked, and renaming, disabling or enabling one.
 - Who may see what else, and who may invite people, disable them or give roles.
@@ -76,7 +80,7 @@ Friend requests are kept secret (src/main.stet, src/privacy.stet):
 - Everything on the page. The tests include screens that are out of date, races, lost replies and restarts.
 
 ## Finding your way
-- src/ is the server. Start with game.stet and state.stet for the data, access.stet for who may do what, dealing.stet for the sides, and handovers.stet for a guest's games.
+- src/ is the server. Start with game.stet and state.stet for the data, access.stet for who may do what, dealing.stet and sides.stet for the sides, and handovers.stet for a guest's games.
 - site/src/ is the page, which starts in app.stet. To add a language, add its catalog to site/catalogs/ and a row to language_menu.stet (`stet doc PAGE-PARTS.translations`).
 - share/ has what both of them use.
 
