@@ -31,38 +31,40 @@ Open http://127.0.0.1:8081, sign in, and plan some games. The server also starts
 No call to the server can break these rules (src/rules.stet), which are also checked on every save:
 - Only an organizer changes the schedule, publishes sides or takes someone off one. Only you or an organizer can change your tick or your profile, and only you can change your friend request. An organizer can change a guest's, and a request can be forgotten when the guest whom it named is handed over.
 - Only an organizer adds, changes or hands over a guest. Nobody becomes a guest or stops being one.
-- The sides only change by a deal, by a handover or by taking someone off. Nobody is on them twice, since they're saved as one side for each player.
+- The sides only change by a deal, by a handover or by taking someone off, and never by a tick. Nobody is on them twice.
 - Whenever a deal changes the sides, everyone coming is on exactly one, and neither is empty. Nobody else is on one, and no two players who have named each other are apart. The one exception is when latecomers are added: everyone who had a side then keeps it, even if they've since unticked or made a friend of an opponent.
-- A tick never changes the sides.
-- Whenever a deal changes the sides, the game gets exactly one entry, with the organizer who did it and the time. An entry only says that latecomers were added if nobody else moved. No entry is ever removed or altered, and a game that has one is never deleted.
+- Whenever a deal changes the sides, the game's list of deals gets exactly one entry, with the organizer who did it and the time. An entry only says that latecomers were added if nobody else moved. No entry is ever removed or altered, and a game that has one is never deleted.
 - Taking someone off removes just that player, who isn't ticked, and leaves neither side empty. The game gets exactly one entry, with the player's name, the organizer and the time, and nothing else in it changes.
-- From three hours after kickoff, everyone who has a side keeps it, apart from a guest who is handed over. An organizer can still move a game that has no score to a new time, and then deal it again.
+- From three hours after kickoff, everyone who has a side keeps it, apart from a guest who is handed over. If the game has no score, an organizer can still call it off, or move it to a new time and deal it again.
 - Only a player on a side gives a score, in their own name, and after kickoff. Only they or an organizer can withdraw it, though anyone on a side can replace it, or turn down a correction.
 - A result is made or changed only when a player from the other side confirms that score, and it's saved under those two players. It's never removed, and it's final a week after it was first confirmed.
-- While a game has a score, its time can't change, and nor can its sides except by a handover. It can't be called off or deleted.
+- While a game has a score, its time can't change, and nor can its sides except by a handover. It can't be called off or deleted. But until there's a result, an organizer can withdraw the score and then make those changes.
 - Only a guest's games are handed over, to a player who isn't disabled and has no side in the same game. In every game the receiver takes the guest's side and tick, and nothing else changes, so there's no new entry.
 - A handover removes the guest, and nothing else removes a player. It saves one line with the guest's name, the receiver, the organizer and the time, which is never removed or altered.
 
 These calls do their jobs:
-- **Publishing** saves such sides, and a full deal makes no exception. It adds one entry of the right kind, even if the sides stay as they were. It's accepted just when an organizer confirms exactly the people who are to be dealt, the game is on and has no score, and three are coming or a latecomer is waiting. Dealing again ends three hours after kickoff (src/sides.stet).
+- **A full deal** gives a side to just those who are coming, and keeps all mutual friends together. **Adding latecomers** gives a side to everyone who is waiting, and moves nobody else. Each adds one entry that says which it was, even if the sides stay as they were (src/sides.stet).
+- **A deal is accepted** just when the game is on and has no score, an organizer confirms exactly who is to be dealt, and there's something to deal. For latecomers, someone has to be waiting. For a full deal, three have to be coming, and if there are sides already, it has to be less than three hours after kickoff.
 - **Taking someone off** removes the player who was asked for, lists that, and changes no other game and no request. It's accepted just when an organizer asks, the player is unticked and has a teammate, and the game is on, has no score and isn't over (src/sides.stet).
 - **The list of deals** that any player is sent has all of the game's entries, in the order that they were made (src/games.stet).
-- **Your own tick, request or score** is accepted whenever the rules allow it, and saved as you gave it.
+- **Your own tick, request or score** is accepted whenever the rules allow it, and saved as you gave it. For a score, your screen also has to be up to date.
 - **Adding a guest** saves a new player as they were entered, and ticks them. **A guest's request** is accepted just when it's for a guest, and is cleared or names someone else in the group. It's saved as it was given (src/guests.stet, src/friends.stet).
 - **A handover** makes, loses and doubles no result. From each game, the receiver gets just the result, points and goal difference that the two had, and everyone else keeps theirs. It forgets the guest's request and those that named them, and no other. It's accepted whenever the rules allow it and the organizer's screen is up to date (src/handovers.stet).
 - **The standings** that the page is sent have one row for each player with a result, and no others. They count all the games from 1 July to 30 June that have kicked off, by the published sides and whatever the ticks say. Each row has the right name, games, wins, draws, losses, points, goal difference and place, and they're in order of place. A season is offered once it has a game that has kicked off and wasn't called off (src/standings.stet).
-- **A reminder** to give a score only goes to someone who may give one, and a latecomer is only told to wait if an organizer could add them (src/games.stet). That they do appear is only tested.
-- **The balancing** finds the most even way to share out the groups that it's given (src/balance.stet).
+- **A reminder** to give a score only goes to someone who may give one. While a game has no score, latecomers are only listed if an organizer could add them (src/games.stet). That either does appear is only tested, and so is what latecomers are told once there's a score.
+- **The balancing** shares out single players and pairs of friends as evenly as can be, first by number and then by strength (src/balance.stet). That a deal gives it the right numbers and strengths, and so is the most even one, is only tested.
 
-Friend requests are kept secret (src/main.stet, src/privacy.stet):
+Friend requests are kept secret, apart from what the sides give away. This much of that is proved (src/main.stet, src/privacy.stet):
 - They're read only by the query that shows you your own, by publishing a deal, by a handover to forget them, and by the rules. What you're shown of yours doesn't depend on anyone else's.
 - When publishing or a handover is refused, no request has been read, so none decides whether it's refused, or how (src/sides.stet, src/handovers.stet).
 - A one-sided request makes no difference to any deal. Nor does any request affect a deal that its player isn't in.
 
 ### Where the proofs stop
-- They cover the server's calls that don't panic, and not the page. They trust Stet's store, and that signing in found the right person and role. That includes that nobody signs in as a guest, who has no account. That no score is in a guest's name is checked on every handover.
-- That adding latecomers or taking someone off leaves neither side empty, and that a result's two players are on opposite sides, holds for data that this code has saved from the start. Data from elsewhere isn't checked when it's loaded.
-- They say nothing of how long a reply takes, and nor do the tests. That includes a deal of so many hundreds that the server gives up on it.
+- They cover the server's calls that don't panic, and not the page. They trust Stet's store, and that signing in found the right person and role. So they take it as given that nobody signs in as a guest, and each handover checks that no score is in the guest's name.
+- They go by the saved player, and not by the name on the screen. Someone who is added again, after being disabled or having their invitation withdrawn, is a new player. A request for the old one doesn't count for them, though it looks the same. A second invitation to an address renames whoever has yet to accept the first, so their points and friends go to the new name (REVIEWS.md, bugs 1 and 2).
+- "Disabled" means marked as such in the list of players. That disabling someone sets that mark, and unticks them, is only tested. A deal includes a disabled player who is still ticked (REVIEWS.md, bug 3).
+- Two rules rely on this code having saved all of the data, since data from elsewhere isn't checked when it's loaded. One is that adding latecomers or taking someone off leaves neither side empty. The other is that a result's two players are on opposite sides.
+- They say nothing of how long a reply takes, and nor do the tests. The server may give up on a deal of several hundred players.
 - Whoever runs the server can read the requests in its data, and its log shows who has made one, or for which guest.
 
 ## What's only tested
@@ -75,7 +77,7 @@ Friend requests are kept secret (src/main.stet, src/privacy.stet):
 - Who may see what else, and who may invite people, disable them or give roles.
 - Which of the seasons is shown first, points per game, the last five results, and the place and the list of games on a player's page.
 - Turning a game's day and time into its kickoff, which the proofs take as it's saved.
-- That no two players' names read alike.
+- That no two players' names read alike. Some unseen characters get past that (REVIEWS.md, bug 4).
 - The limits on scheduling, and that the other calls which should work do.
 - Everything on the page. The tests include screens that are out of date, races, lost replies and restarts.
 
