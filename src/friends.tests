@@ -1,10 +1,11 @@
 import calls { Edit }
-import test_tabs { css }
-import server/scenarios
+import test_tabs { BrowserTab, css }
+import server/scenarios { becomes_true }
 import ./account { signed_in }
 import ./main { play }
 import ./people { invited }
 import ./player { Profile }
+import ./scenes { Group, janas_group }
 
 with scenarios
 
@@ -41,5 +42,79 @@ test "nobody can name themselves, a stranger or someone who has left" {
       expect ann.send(Server.friends.name(id)) fails e
         and e.message == "That person isn't in the group."
     }
+  })
+}
+
+// ## A friend who has left
+
+const promise = "If you name each other, you'll be dealt to the same side every week."
+
+fn shows_as_usual(tab: BrowserTab, name: Str) -> Bool {
+  tab.texts(css(".friend strong")) == [name]
+    and tab.has_text(css(".friend"), promise)
+    and not tab.has_text(css(".friend"), "has left the group")
+}
+
+fn warns_of(tab: BrowserTab, name: Str) -> Bool {
+  tab.has_text(css(".friend"), "You named {name}, who has left the group.")
+    and not tab.has_text(css(".friend"), promise)
+    and tab.is_visible("Name a friend")
+}
+
+test "Ann is told that the Ed she named has left, and is dealt with the new Ed once she names him"
+    with test_tabs {
+  play(() => {
+    var group = janas_group()
+    (jana, ann) = (copy group.organizer, copy group.client("ann"))
+    mistyped = group.invite("ed", "ed@exmaple.com")
+    ann.send(Server.friends.name(mistyped))
+    jana.send(Server.people.withdraw(mistyped))
+    group.clients["ed"] = invited("ed").0
+    group.tick("ed", true)
+    group.client("ed").send(Server.friends.name(group.id_of("ann")))
+    expect shows_as_usual(group.client("ed").open_tab("/"), "ann")
+
+    tab = ann.open_tab(each("/", "/games/{group.game_id}"))
+    expect warns_of(tab, "ed")
+    tab.type("Name a friend", "ed")
+    tab.press("enter")
+    expect shows_as_usual(tab, "ed")
+    group.publish(:afresh)
+    expect group.teams().any(team => team.has("ann") and team.has("ed"))
+  })
+}
+
+test "whoever named a disabled player gets the same warning, until that player is enabled"
+    with test_tabs {
+  play(() => {
+    var group = janas_group()
+    bo = group.id_of("bo")
+    group.befriend("ann", "bo")
+    group.client("cy").send(Server.friends.name(bo))
+    group.organizer.send(Server.people.set_disabled(bo, true))
+    (ann, cy) = (group.open_game("ann"), group.open_game("cy"))
+    expect warns_of(ann, "bo") and cy.texts(css(".friend")) == ann.texts(css(".friend"))
+
+    group.organizer.send(Server.people.set_disabled(bo, false))
+    group.clients["bo"] = signed_in("bo")
+    group.tick("bo", true)
+    expect becomes_true(5s, () => shows_as_usual(ann, "bo") and shows_as_usual(cy, "bo"))
+    group.publish(:afresh)
+    expect group.teams() == [["ann", "bo"], ["cy", "di"]]
+  })
+}
+
+test "a request for a disabled guest isn't taken for the guest who is added again, and can be removed"
+    with test_tabs {
+  play(() => {
+    group = janas_group(["ann"])
+    tam = group.add_guest("Tam")
+    group.befriend_guest("ann", tam)
+    group.organizer.send(Server.people.set_disabled(tam, true))
+    _ = group.add_guest("Tam")
+    tab = group.open_game("ann")
+    expect warns_of(tab, "Tam")
+    tab.click("Remove")
+    expect group.client("ann").send(Server.friends.mine()) is none
   })
 }

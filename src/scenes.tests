@@ -80,6 +80,12 @@ pub fn Group.add_guest(self, name: Name) -> Text {
   @organizer.send(Server.guests.add(@game_id, Profile { name }))
 }
 
+// Has the organizer invite someone, and returns their id.
+pub fn Group.invite(self, name: Name, email: Str) -> Text {
+  @organizer.send(Server.people.invite(name, email, :player))
+  @organizer.send(Server.people.list()).filter(it => it.email == email)[0].id
+}
+
 // Has the organizer invite more players, and tick them. They never sign in.
 pub fn Group.add_invited(self, count: Int) {
   for i in 0..count {
