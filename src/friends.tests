@@ -1,11 +1,11 @@
 import calls { Edit }
 import test_tabs { BrowserTab, css }
-import server/scenarios { becomes_true }
+import server/scenarios { becomes_true, wait }
 import ./account { signed_in }
 import ./main { play }
 import ./people { invited }
 import ./player { Profile }
-import ./scenes { Group, janas_group }
+import ./scenes { Group, janas_group, names }
 
 with scenarios
 
@@ -116,5 +116,47 @@ test "a request for a disabled guest isn't taken for the guest who is added agai
     expect warns_of(tab, "Tam")
     tab.click("Remove")
     expect group.client("ann").send(Server.friends.mine()) is none
+  })
+}
+
+type Pick = u8 where it < 3
+
+// Something that happens to one of the people who are called Sam.
+type Step = invite | add_guest | disable(Pick) | enable(Pick) | withdraw(Pick) | name(Pick)
+
+test "the same side is promised just while the name on Ann's page finds the person she named" (
+  steps: List<Step>,
+) with test_tabs {
+  set_time_limit(2m)
+  play(() => {
+    group = janas_group(["ann"])
+    (jana, ann) = (group.organizer, group.client("ann"))
+    var sams: List<Text> = [group.invite("Sam", "sam@example.com"), group.add_guest("Sam K")]
+    var named = copy sams[0]
+    ann.send(Server.friends.name(named))
+    tab = ann.open_tab("/")
+    for i, step in steps[..min(steps.size, 8)] {
+      match step {
+        :invite => sams.insert(0, group.invite("Sam", "sam{i}@example.com"))
+        :add_guest => if not names(ann.send(Server.players.everyone())).has("Sam") {
+          sams.insert(0, group.add_guest("Sam"))
+        }
+        :disable(k) => _ = jana.post_call(Server.people.set_disabled(sams[k % sams.size], true))
+        :enable(k) => _ = jana.post_call(Server.people.set_disabled(sams[k % sams.size], false))
+        :withdraw(k) => _ = jana.post_call(Server.people.withdraw(sams[k % sams.size]))
+        :name(k) => if ann.post_call(Server.friends.name(sams[k % sams.size])).status() < 400 {
+          named = sams[k % sams.size]
+        }
+      }
+
+      wait(2s)
+      on_page = tab.texts(css(".friend strong"))
+      everyone = ann.send(Server.players.everyone())
+      is_there = everyone.any(it => it.id == named)
+      expect tab.has_text(css(".friend"), promise) == is_there
+      expect tab.is_visible("Name a friend") == not is_there
+      expect everyone.filter(it => on_page.has(it.name)).map(it => it.id)
+        == if is_there { [copy named] } else { List<Text>() }
+    }
   })
 }
