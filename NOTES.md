@@ -57,6 +57,7 @@ Handing over a guest's games:
 - You can change your tick until three hours after kickoff, or until the game has a result. An organizer can at any time.
 - Whoever ticks after the sides are published waits for an organizer to add the latecomers or deal again. If a score is confirmed first, they get no result. If they're added after the game, the app chooses their side, which may not be the one they played on.
 - A friend request lasts from week to week until you change it, so it also holds when an organizer ticks you.
+- While the person you named is disabled, or their invitation is withdrawn, your page says that they've left the group, promises nothing, and offers to name someone. The request stays until you change it, and looks as before if they're enabled. Someone who is added again is a new player, and has to be named again.
 - A win earns 3 points, a draw 1 and a loss 0. The standings go by points and then goal difference, and players who are level on both share a place.
 - A season ends on 30 June. The standings open on the latest season that has a game which has kicked off and wasn't called off.
 - A deal first makes the sides as equal in number as it can, and then their total points per game, so a side that's a player short gets stronger players.

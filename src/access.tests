@@ -145,6 +145,21 @@ test "Bo can't tell whether Ann has named him back, before the sides are out" wi
   })
 }
 
+test "the warning that Cy has left doesn't tell Ann whether he had named her" with scenarios {
+  set_time_limit(5m)
+  two_worlds.run(play, worlds => {
+    group = gather(["ann", "bo", "cy", "di"])
+    (ann, cy, cy_id) = (group.client("ann"), group.client("cy"), group.id_of("cy"))
+    ann.send(Server.friends.name(cy_id))
+    naming = Server.friends.name(group.id_of("ann"))
+    _ = worlds.secretly(owner: cy, outsiders: [ann], () => cy.post_call(naming))
+    _ = cy.send(Server.friends.mine())
+    group.organizer.send(Server.people.set_disabled(cy_id, true))
+    expect ann.send(Server.friends.mine())?.has_left == true
+    try_everything_else(group, :afresh, [ann])
+  })
+}
+
 // Jana is an organizer, and is one of the twelve who are coming.
 fn twelve_with_jana() -> Group {
   var group = gather(["ali", "bo", "dina"])

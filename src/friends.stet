@@ -3,13 +3,20 @@
 import calls
 import server/backend { Staff, User }
 import ./access
-import ./players { Person }
+import ./players
 import ./state { State }
 
-export query mine(user: User, db: State) -> Person? {
-  claim succeeds and result?.id == db.friend_named_by(user.id)
+// Someone who has left may be added again under the same name, but is then another player.
+pub data Friend { id: Text, name: Text, has_left: Bool }
 
-  access.own_friend(db, user).map(id => players.person(db, id))
+export query mine(user: User, db: State) -> Friend? {
+  claim succeeds and result?.id == db.friend_named_by(user.id)
+  claim if succeeds and result is some(friend) {
+    db.players.row(friend.id)?.has_left == friend.has_left
+  }
+
+  id = try access.own_friend(db, user)
+  Friend { id, name: players.person(db, id).name, has_left: players.has_left(db, id) }
 }
 
 // This takes the place of any friend whom they named before.

@@ -29,6 +29,8 @@ pub fn check_in_group(db: State, id: Str) {
 
 fn is_in_group(db: State, id: Str) -> Bool { db.players.get(id)?.has_left == false }
 
+pub fn has_left(db: State, id: Str) -> Bool { db.players.get(id)?.has_left == true }
+
 pub fn is_guest(db: State, id: Str) -> Bool { db.players.get(id)?.is_guest == true }
 
 export query everyone(_: User, db: State) -> List<Person> {

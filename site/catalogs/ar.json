@@ -345,5 +345,6 @@
   "site/src/wording.Say.ask_to_take_off: Take {name} off their side?": "إخراج {name} من الفريق؟",
   "text: Take off": "إخراج",
   "text: Take them off": "إخراج من الفريق",
-  "text: Nobody else will move. This player will earn nothing from the game, and everyone will see that you took them off.": "لن ينتقل أي لاعب آخر. لن يحصل هذا اللاعب على شيء من المباراة، وسيرى الجميع أنك من أخرجه."
+  "text: Nobody else will move. This player will earn nothing from the game, and everyone will see that you took them off.": "لن ينتقل أي لاعب آخر. لن يحصل هذا اللاعب على شيء من المباراة، وسيرى الجميع أنك من أخرجه.",
+  "site/src/wording.Say.friend_has_left: You named {name}, who has left the group. If they''ve been added again, name them again.": "لقد اخترت {name}، لكن هذا الشخص غادر المجموعة. إذا أُضيف من جديد فاختره مرة أخرى."
 }

@@ -345,5 +345,6 @@
   "site/src/wording.Say.ask_to_take_off: Take {name} off their side?": "{name} aus dem Team nehmen?",
   "text: Take off": "Entfernen",
   "text: Take them off": "Aus dem Team nehmen",
-  "text: Nobody else will move. This player will earn nothing from the game, and everyone will see that you took them off.": "Alle anderen bleiben in ihrem Team. Diese Person bekommt für das Spiel keine Punkte, und alle sehen, dass du sie herausgenommen hast."
+  "text: Nobody else will move. This player will earn nothing from the game, and everyone will see that you took them off.": "Alle anderen bleiben in ihrem Team. Diese Person bekommt für das Spiel keine Punkte, und alle sehen, dass du sie herausgenommen hast.",
+  "site/src/wording.Say.friend_has_left: You named {name}, who has left the group. If they''ve been added again, name them again.": "Du hast {name} gewählt, aber diese Person hat die Gruppe verlassen. Falls sie neu hinzugefügt wurde, wähle sie noch einmal."
 }

@@ -345,5 +345,6 @@
   "site/src/wording.Say.ask_to_take_off: Take {name} off their side?": "Прибрати гравця {name} з команди?",
   "text: Take off": "Прибрати",
   "text: Take them off": "Прибрати з команди",
-  "text: Nobody else will move. This player will earn nothing from the game, and everyone will see that you took them off.": "Усі інші залишаться у своїх командах. Цей гравець нічого не отримає за гру, і всі побачать, що його прибрали ви."
+  "text: Nobody else will move. This player will earn nothing from the game, and everyone will see that you took them off.": "Усі інші залишаться у своїх командах. Цей гравець нічого не отримає за гру, і всі побачать, що його прибрали ви.",
+  "site/src/wording.Say.friend_has_left: You named {name}, who has left the group. If they''ve been added again, name them again.": "Ваш вибір — {name}, але ця людина залишила групу. Якщо її додали знову, виберіть її ще раз."
 }
