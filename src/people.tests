@@ -1,10 +1,12 @@
+import tasks
 import test_tabs { open_tab }
-import server/scenarios { TestClient, anonymous, checkpoint }
+import server/scenarios { TestClient, anonymous, checkpoint, wait }
 import ./account { mailed_code, signed_in }
 import ./main { play }
 import ./people
 import ./reset
 import ./roles { Role }
+import ./scenes { Group, janas_group, names, until_kickoff }
 
 // Returns someone whom the admin has invited, and their account's id.
 pub fn invited(name: Str, role: Role = :player) -> (TestClient, Text) {
@@ -58,5 +60,76 @@ test "an admin can disable another, even the first, but not themselves" with sce
     ann.send(Server.people.set_disabled(id_of(ann, "admin"), true))
     expect first.send(Server.people.list()) fails e and e.kind is :signed_out
     expect ann.send(Server.people.set_disabled(ann_id, true)) fails e and e.kind is :forbidden
+  })
+}
+
+// ## A second invitation to one address
+
+// Omar has won beside Ann, and has yet to accept. Returns the code in his link too.
+fn omar_has_won() -> (Group, Text) {
+  (group, since) = (janas_group(), checkpoint())
+  omar = group.invite("Omar", "family@example.com")
+  code = mailed_code("family", since)
+  group.organizer.send(Server.attendance.set_for(group.game_id, omar, true))
+  group.publish(:afresh)
+  wait(until_kickoff)
+  if group.teams()[0].has("Omar") { group.finish(1, 0) } else { group.finish(0, 1) }
+  (group, code)
+}
+
+const omars_row = "Omar: 1 games, 1-0-0, 3 points, 1 goals"
+
+fn refusal_for(name: Str) -> Text {
+  "That address belongs to {name}, who has been invited. Someone without their own address can play as a guest."
+}
+
+test "inviting Lina at Omar's address is refused, and he keeps his name, his points and his link"
+    with scenarios, test_tabs {
+  play(() => {
+    (group, code) = omar_has_won()
+    (accounts, teams) = (group.organizer.send(Server.people.list()), group.teams())
+    (office, since) = (group.organizer.open_tab("/people"), checkpoint())
+    office.type("Their name", "Lina")
+    office.type("Their email", "Family@Example.com")
+    office.click("Invite")
+    expect office.is_visible(refusal_for("Omar"))
+    wait(1m)
+    expect since.outgoing_calls("MAIL").is_empty()
+    expect group.organizer.send(Server.people.list()) == accounts and group.teams() == teams
+    expect group.standings().has(omars_row)
+
+    anonymous().send(Server.reset.set_password(code, "a-password"))
+    expect signed_in("family").send(Server.players.me()).name == "Omar"
+  })
+}
+
+test "inviting Omar again sends a new link, and leaves his name for him to correct" with scenarios {
+  play(() => {
+    ((group, _), since) = (omar_has_won(), checkpoint())
+    before = group.standings()
+    name: Name = each("omar", " OMAR\u{200f}")
+    group.organizer.send(Server.people.invite(name, "Family@Example.com", :player))
+    expect group.standings() == before and before.has(omars_row)
+
+    anonymous().send(Server.reset.set_password(mailed_code("family", since), "a-password"))
+    expect signed_in("family").send(Server.players.me()).name == "Omar"
+  })
+}
+
+test "if two people are invited at one address at once, one is refused" with scenarios {
+  play(() => {
+    group = janas_group([])
+    organizers = [signed_in("admin"), copy group.organizer]
+    invitees: List<Name> = ["Omar", "Lina"]
+    simulate(only: [], () => {
+      replies = tasks.map_index(2, i => {
+        organizers[i].post_call(Server.people.invite(invitees[i], "family@example.com", :player))
+      })
+
+      first = if replies[0].status() < 400 { 0 } else { 1 }
+      expect replies[1 - first].contains("That address belongs to")
+      expect names(group.organizer.send(Server.players.everyone()))
+        == ["Admin", "jana", invitees[first]]
+    })
   })
 }
