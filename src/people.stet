@@ -81,6 +81,14 @@ data Invitation { name: Name, email: Text, role: Role }
 
 Invitation is backend.Change {
   fn save(self, staff: Staff, edit db: State, edit tx: Tx) {
+    // Everyone keeps their name, their sides, their points and their friends.
+    claim every id: Text {
+      (if (old db).players.row(id) is some(was) { db.players.row(id) == was })
+        and db.friend_named_by(id) == (old db).friend_named_by(id)
+    }
+
+    claim identical(db.games, (old db).games)
+
     if @role is not :player { roles.check_at_least(staff.role, :admin) }
     member = password_reset.invite(edit tx, @email, members.as_staff(staff), database)
     members.set_role(edit tx, member.id, @role.rank(), members.as_staff(staff), database)

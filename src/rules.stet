@@ -13,6 +13,17 @@ pub fn only_own_profile(before: State, after: State, tx: Tx) -> Bool {
   is_organizer(tx) or after.players.all_changes(before.players, (id, _, _) => id == tx.user_id)
 }
 
+// Sides, points and requests stay with a player's row, so a new name can give them to someone else.
+pub fn only_own_name(before: State, after: State, tx: Tx) -> Bool {
+  after.players.all_changes(before.players, (id, old_player, new_player) => {
+    (some(was), some(now)) = (old_player, new_player) else return true
+
+    // Someone who is enabled gets a number, if their name has been taken meanwhile.
+    is_coming_back = was.has_left and not now.has_left
+    now.profile.name == was.profile.name or id == tx.user_id or was.is_guest or is_coming_back
+  })
+}
+
 // An organizer may do more to a guest than to anyone else, so they mustn't be able to make one of
 // someone who has an account.
 pub fn guests_stay_guests(before: State, after: State, tx: Tx) -> Bool {

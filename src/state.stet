@@ -120,6 +120,12 @@ pub State is saved_state.Stored {
     )
     proved require kept_profiles
 
+    kept_own_names = tx.keeps_rule(
+      "only you can change your name, or an organizer a guest's",
+      rules.only_own_name(before, after, tx),
+    )
+    proved require kept_own_names
+
     kept_guests = tx.keeps_rule(
       "only an organizer adds a guest, and nobody becomes one or stops being one",
       rules.guests_stay_guests(before, after, tx),

@@ -55,6 +55,22 @@ test "only an organizer can change another player" {
 fn account(name: player.Name) -> Player { Player { profile: player.Profile { name } } }
 fn guest(name: player.Name) -> Player { Player { ..account(name), is_guest: true } }
 
+test "only you can change your name, or an organizer a guest's" {
+  rule = "only you can change your name, or an organizer a guest's"
+  var before = State {}
+  before.players.put("omar", account("Omar"))
+  before.players.put("sam", guest("Sam"))
+  before.players.put("di", Player { ..account("Di"), has_left: true })
+  expect broken(before, "omar", db => db.players.put("omar", account("Lina"))) is none
+  expect broken(before, "olga", db => db.players.put("sam", guest("Lina"))) is none
+  expect broken(before, "olga", db => db.players.put("di", account("Di 2"))) is none
+  expect broken(before, "olga", db => db.players.put("omar", account("Lina"))) == rule
+  expect rule == broken(before, "olga", db => db.players.put("di", Player {
+    ..account("Lina"),
+    has_left: true,
+  }))
+}
+
 test "only an organizer adds a guest, and nobody becomes one or stops being one" {
   rule = "only an organizer adds a guest, and nobody becomes one or stops being one"
   expect broken(State {}, "olga", db => db.players.put("sam", guest("Sam"))) is none
@@ -414,7 +430,7 @@ test "only an organizer hands over a guest, to someone who isn't disabled, and t
   expect broken(with_guest(), "olga", db => db.players.remove("bo")) == rule
   expect broken_by_handover(with_guest(), db => db.players.put("bo", guest("bo"))) == rule
   expect broken_by_handover(with_guest(), db => db.players.put("di", Player {
-    ..account("di"),
+    ..account("Someone di"),
     has_left: true,
   })) == rule
 
