@@ -12,6 +12,8 @@ Who may see and do what:
 - Only you can make or change your friend request, though a handover forgets one that named the guest. Nobody else is ever shown it, or told whether theirs is mutual.
 - Only an organizer adds, changes or hands over a guest. A guest never signs in, and nobody becomes a guest or stops being one.
 - An organizer may enter, replace or clear a request for a guest, and for nobody else. Nobody is ever shown it, or whether there is one.
+- Only you can change your name, or an organizer a guest's, apart from the number that someone may get when they're enabled.
+- No invitation gives one person's sides, points or friends to another.
 - Only organizers see email addresses, and invite or disable players. Only admins give roles.
 
 The sides, which only change by a deal, by a handover or by taking someone off:
@@ -46,6 +48,7 @@ Handing over a guest's games:
 
 ## Other rules
 - Anyone with an email address may join, and then sees the players' names and who is coming. Someone with no address plays as a guest.
+- While an invitation is waiting, another to that address under a different name is refused, with no change and no mail. The refusal says whose address it is, and that someone without their own can play as a guest. Under the invited person's name, they're sent a new link, and their name stays exactly as it was. If they were given a number, the name without it also counts while it's still taken.
 - An organizer adds a guest on a game's page, whenever they may tick someone, and that ticks the guest. A guest stays in the group, is marked on the People screen and among those coming, and is dealt, rated and ranked like anyone else.
 - On the People screen, organizers change a guest's name and languages, enter their request, disable or enable them, and hand over their games.
 - If a published side has only guests, the game's page says that it has nobody to confirm, and the score waits. A deal doesn't avoid that.

@@ -362,8 +362,8 @@ test "an invited player receives a guest's games, and keeps them and the line wh
     jana.send(Server.people.invite("Sam", "sam@example.com", :player))
     sam = jana.send(Server.people.list()).filter(it => it.is_invited)[0].id
     hand_over(group, samir, sam)
-    jana.send(Server.people.invite("Samir", "sam@example.com", :player))
-    expect group.standings().has("Samir: 1 games, 1-0-0, 3 points, 2 goals")
+    jana.send(Server.people.invite("Sam", "sam@example.com", :player))
+    expect group.standings().has("Sam: 1 games, 1-0-0, 3 points, 2 goals")
     expect jana.send(Server.handovers.received_by(sam)).map(it => it.guest_name) == ["Samir"]
   })
 }

@@ -4,6 +4,7 @@
 //
 // Nothing here sets a password or an address, since whoever can do that can sign in as anyone, and
 // read what's private to them. People choose their own passwords, by a link that's mailed to them.
+import calls
 import fields
 import server/backend { After, Staff, Tx }
 import server/members
@@ -90,10 +91,23 @@ Invitation is backend.Change {
     claim identical(db.games, (old db).games)
 
     if @role is not :player { roles.check_at_least(staff.role, :admin) }
+    if tx.members.by_name(@email) is some(holder) and holder.invited {
+      check_is_invitee(db, holder.id, @name)
+    }
+
     member = password_reset.invite(edit tx, @email, members.as_staff(staff), database)
     members.set_role(edit tx, member.id, @role.rank(), members.as_staff(staff), database)
-    players.add(edit db, member.id, Profile { name: @name })
+    if not db.players.has(member.id) { players.add(edit db, member.id, Profile { name: @name }) }
   }
+}
+
+// An address has one player, so a second person who was invited there would get the first's games.
+fn check_is_invitee(db: State, id: Str, name: Name) {
+  if players.answers_to(db, id, name) { return }
+  fail calls.invalid(
+    `That address belongs to {name}, who has been invited. Someone without their own address can play as a guest.`,
+    field: "email",
+  ).with_value("name", players.person(db, id).name)
 }
 
 // Removes someone who hasn't accepted, which ends their link and frees their address.

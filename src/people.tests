@@ -116,6 +116,35 @@ test "inviting Omar again sends a new link, and leaves his name for him to corre
   })
 }
 
+test "no way of writing an address, and no role, gets a second person past the refusal"
+    with scenarios {
+  play(() => {
+    (admin, (jana, _)) = (signed_in("admin"), invited("jana", :organizer))
+    admin.send(Server.people.invite("Omar", "family@example.com", each(Role.all)))
+    accounts = admin.send(Server.people.list())
+    for organizer in [admin, jana] {
+      for email in ["family@example.com", "FAMILY@EXAMPLE.COM", " family@example.com "] {
+        expect organizer.send(Server.people.invite("Lina", email, :player)) fails e
+          and e.message == refusal_for("Omar")
+      }
+    }
+
+    expect admin.send(Server.people.list()) == accounts
+  })
+}
+
+test "someone who was given a number is invited again with it, or under the name that was typed"
+    with scenarios {
+  play(() => {
+    group = janas_group(["ann"])
+    id = group.invite("Ann", "second@example.com")
+    expect group.invite(each("Ann", "ann 2"), "second@example.com") == id
+    expect group.invite("Ann 3", "second@example.com") fails e and e.message == refusal_for("Ann 2")
+    expect names(group.organizer.send(Server.players.everyone()))
+      == ["Admin", "ann", "Ann 2", "jana"]
+  })
+}
+
 test "if two people are invited at one address at once, one is refused" with scenarios {
   play(() => {
     group = janas_group([])

@@ -69,7 +69,15 @@ pub fn leave(edit db: State, id: Str) {
   db.players.put(id, Player { ..saved_player(db, id), has_left: true })
 }
 
-pub fn come_back(edit db: State, id: Str) { add(edit db, id, saved_player(db, id).profile) }
+pub fn come_back(edit db: State, id: Str) {
+  if has_left(db, id) { add(edit db, id, saved_player(db, id).profile) }
+}
+
+// Whether this is the player's name, or is taken and would be numbered just as theirs is.
+pub fn answers_to(db: State, id: Str, name: Name) -> Bool {
+  own = player.reading_of(saved_player(db, id).profile.name)
+  player.reading_of(name) == own or player.reading_of(free_name(db, id, name)) == own
+}
 
 fn free_name(db: State, id: Str, wanted: Name) -> Name {
   var name = wanted, number = 1
