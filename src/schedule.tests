@@ -3,7 +3,10 @@ import time
 import server/scenarios { wait }
 import ./account { joined, signed_in }
 import ./main { play }
-import ./scenes { fixture_on, plan, seen_by, thursday }
+import ./scenes { Group, fixture_on, janas_group, names, plan, seen_by, thursday }
+import ./attendance
+import ./people
+import ./games
 
 with scenarios
 
@@ -102,5 +105,63 @@ test "a player can't change the schedule, with the page or without it" with test
     }
 
     expect not seen_by(ann, id).is_called_off
+  })
+}
+
+// ## Moving a game that someone has left
+
+const until_friday = 96h
+
+fn move(group: Group, to: Fixture) {
+  was = seen_by(group.organizer, group.game_id).fixture
+  _ = group.organizer.send(Server.schedule.change(group.game_id, Edit.of(was, to)))
+}
+
+test "someone who left while a game was called off isn't dealt into it once it's moved" {
+  play(() => {
+    group = janas_group()
+    (jana, id) = (group.organizer, group.game_id)
+    (ed, tam) = (group.invite("Ed", "ed@example.com"), group.add_guest("Tam"))
+    jana.send(Server.attendance.set_for(id, ed, true))
+    jana.send(Server.schedule.call_off(id, Seen.of(thursday())))
+    wait(until_friday)
+    for leaver in [group.id_of("di"), tam] { jana.send(Server.people.set_disabled(leaver, true)) }
+    jana.send(Server.people.withdraw(ed))
+    jana.send(Server.schedule.put_back_on(id))
+    move(group, fixture_on("2027-03-11"))
+    expect names(group.seen_by("ann").coming) == ["ann", "bo", "cy"]
+
+    group.publish(:afresh)
+    wait(24h * 7)
+    group.finish(1, 1)
+    expect group.standings()
+      == ["ann", "bo", "cy"].map(name => "{name}: 1 games, 0-1-0, 1 points, 0 goals")
+  })
+}
+
+test "a disabled player keeps their side in a game that's moved, until they're taken off"
+    with test_tabs {
+  play(() => {
+    group = janas_group()
+    (jana, id) = (group.organizer, group.game_id)
+    group.befriend("ann", "bo")
+    group.publish(:afresh)
+    wait(until_friday)
+    jana.send(Server.people.set_disabled(group.id_of("di"), true))
+    (dealt, deals) = (group.seen_by("ann"), jana.send(Server.games.deals(id)))
+
+    // A game that stays in the past keeps its ticks.
+    move(group, Fixture { ..thursday(), place: "Park", note: "Rained off" })
+    expect names(group.seen_by("ann").coming) == ["ann", "bo", "cy", "di"]
+
+    move(group, fixture_on("2027-03-11"))
+    moved = group.seen_by("ann")
+    expect moved.orange == dealt.orange and moved.blue == dealt.blue
+    expect jana.send(Server.games.deals(id)) == deals
+    office = group.open_office()
+    expect office.texts(css(".away .name")) == ["di"] and office.is_visible("not coming")
+    office.click("Take off di")
+    office.click("Take them off")
+    expect group.teams() == [["ann", "bo"], ["cy"]]
   })
 }
