@@ -54,6 +54,22 @@ pub fn only_own_tick(before: State, after: State, tx: Tx) -> Bool {
   })
 }
 
+// That could be broken by a new tick, by a new time for a game, or by someone leaving. A tick that's
+// left as it was isn't tested, so one that an older release saved can't block its game.
+pub fn leavers_are_not_coming(before: State, after: State, tx: Tx) -> Bool {
+  after.games.all_changes(before.games, (_, old_game, new_game) => {
+    now = new_game else return true
+    now.kickoff <= tx.now or now.coming.all(id => {
+      after.players.get(id)?.has_left != true
+        or (old_game is some(was) and was.kickoff == now.kickoff and was.coming.has(id))
+    })
+  })
+    and after.players.all_changes(before.players, (id, old_player, new_player) => {
+      if new_player?.has_left != true or old_player?.has_left == true { return true }
+      after.games.all().to_list().all(((_, saved)) => saved.kickoff <= tx.now or not saved.coming.has(id))
+    })
+}
+
 pub fn may_change_request(before: State, after: State, tx: Tx, player_id: Str) -> Bool {
   if player_id == tx.user_id { return true }
   if not is_organizer(tx) { return false }

@@ -251,5 +251,11 @@ pub State is saved_state.Stored {
       rules.receivers_take_guests_places(before, after),
     )
     proved require kept_places
+
+    kept_leavers = tx.keeps_rule(
+      "nobody who has left is coming to a game that has yet to kick off",
+      rules.leavers_are_not_coming(before, after, tx),
+    )
+    proved require kept_leavers
   }
 }

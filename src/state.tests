@@ -100,6 +100,27 @@ test "only you or an organizer can change your tick" {
   expect broken_in_game(planned(), "bo", it => it.set_coming("di", true)) == rule
 }
 
+test "nobody who has left is coming to a game that has yet to kick off" {
+  rule = "nobody who has left is coming to a game that has yet to kick off"
+  (early, leaver) = (kickoff - 1ms, Player { ..account("Cy"), has_left: true })
+  expect broken(planned(), "olga", early, db => db.players.put("cy", leaver)) == rule
+  expect broken(planned(), "olga", kickoff, db => db.players.put("cy", leaver)) is none
+  expect broken(planned(), "olga", early, db => db.players.put("di", leaver)) is none
+
+  var before = planned()
+  for id in ["cy", "di"] { before.players.put(id, leaver) }
+  expect broken_in_game(before, each("di", "olga"), early, it => it.set_coming("di", true)) == rule
+  expect broken_in_game(before, "olga", it => { it.kickoff = kickoff + 1h }) == rule
+  expect broken(before, "olga", early, db => db.games.put("new", Game {
+    fixture: thursday(),
+    kickoff,
+    coming: Set.of(["di"]),
+  })) == rule
+
+  // Cy's tick was saved by an older release, and doesn't stop anyone else's.
+  expect broken_in_game(before, "ann", early, it => it.set_coming("ann", false)) is none
+}
+
 test "only you can change your friend request, or an organizer a guest's" {
   rule = "only you can change your friend request, or an organizer a guest's"
   var before = State {}
