@@ -9,6 +9,7 @@ Who may see and do what:
 - A player sees the games, who is coming, the published sides, the list of deals, the scores and the standings.
 - Only an organizer schedules, changes, calls off or deletes a game, publishes its sides, or takes someone off one.
 - Only you or an organizer can tick or untick you.
+- Nobody who is disabled, or whose invitation was withdrawn, is coming to a game that has yet to kick off.
 - Only you can make or change your friend request, though a handover forgets one that named the guest. Nobody else is ever shown it, or told whether theirs is mutual.
 - Only an organizer adds, changes or hands over a guest. A guest never signs in, and nobody becomes a guest or stops being one.
 - An organizer may enter, replace or clear a request for a guest, and for nobody else. Nobody is ever shown it, or whether there is one.
@@ -73,5 +74,5 @@ Handing over a guest's games:
 - A newer score takes the place of one that isn't confirmed yet. A score that the sides never agree on earns nothing, so a losing side can keep a game from counting.
 - Until it's final, a result can be corrected. It stands until both sides agree on the new score, and anyone on a side can turn the correction down.
 - No two players have the same name, so that nobody names the wrong friend. Case, spacing and unseen characters make no difference, but a look-alike letter from another alphabet does. Whoever joins with a name that's taken gets a number after it, and can change it. A guest is refused such a name, since it may be someone coming back. A disabled player's name is free, for a guest too.
-- Someone who is disabled is unticked from the games that haven't begun, and keeps their points.
+- Someone who is disabled, or whose invitation is withdrawn, is unticked from the games that haven't begun, and from any that's moved later on. They keep their points, and any side that they have, like anyone who unticks. Games that stay in the past keep their ticks.
 - Only a guest's points can be handed over. Anyone else's stay with the player who was on the side, even one who was invited at a wrong address. Inviting them at the right one makes a new player.

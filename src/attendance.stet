@@ -7,10 +7,14 @@ import ./state { State }
 
 // These take the new value and don't toggle, since the screen may be out of date.
 export mutation set_mine(edit db: State, edit tx: Tx, id: Text, is_coming: Bool) {
-  claim succeeds == ((old db).games.row(id) is some(was) and is_open_for_ticks(was, tx.now))
+  claim succeeds
+    == ((old db).games.row(id) is some(was)
+      and is_open_for_ticks(was, tx.now)
+      and (not is_coming or (old db).players.row(tx.user_id)?.has_left == false))
   claim if succeeds { only_sets_tick(old db, db, id, tx.user_id, is_coming) }
 
   var saved = access.game_for(db, tx, id, :tick)
+  if is_coming { players.check_in_group(db, tx.user_id) }
   saved.set_coming(tx.user_id, is_coming)
   db.games.put(id, saved)
 }
@@ -33,9 +37,19 @@ export mutation set_for(
 }
 
 pub fn untick_from_future_games(edit db: State, player_id: Str, now: Moment) {
-  for id in db.games.all().keys() {
+  claim every id: Text {
+    is_unticked((old db).games.row(id), db.games.row(id), player_id, now)
+  }
+
+  ids = db.games.all().keys()
+  for done, id in ids {
     invariant every key: Text {
-      differs_only_in_ticks((old db).games.row(key), db.games.row(key))
+      (before, after) = ((old db).games.row(key), db.games.row(key))
+      if ids[..done].has(key) {
+        is_unticked(before, after, player_id, now)
+      } else {
+        identical(before, after)
+      }
     }
 
     var saved = db.games.get(id) else continue
@@ -43,6 +57,13 @@ pub fn untick_from_future_games(edit db: State, player_id: Str, now: Moment) {
       saved.set_coming(player_id, false)
       db.games.put(id, saved)
     }
+  }
+}
+
+spec fn is_unticked(before: Game?, after: Game?, player_id: Str, at: Moment) -> Bool {
+  (some(was), some(now)) = (before, after) else return before is none and after is none
+  differs_only_in_ticks(was, now) and every id: Text {
+    now.coming.has(id) == (was.coming.has(id) and (id != player_id or was.kickoff <= at))
   }
 }
 

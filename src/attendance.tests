@@ -70,6 +70,23 @@ test "nobody's tick is lost when several come at once" {
   })
 }
 
+test "someone who ticks just as they're disabled isn't coming" {
+  play(() => {
+    (admin, (ann, ann_id)) = (signed_in("admin"), invited("ann"))
+    id = plan(admin, thursday())
+    simulate(only: [], () => {
+      replies = tasks.map_index(2, i => {
+        if i == 0 { return ann.post_call(Server.attendance.set_mine(id, true)) }
+        admin.post_call(Server.people.set_disabled(ann_id, true))
+      })
+
+      expect replies[0].status() < 500 and replies[1].status() < 400
+    })
+
+    expect seen_by(admin, id).coming.is_empty()
+  })
+}
+
 test "a player can't tick a game that's called off or over" {
   play(() => {
     (admin, ann) = (signed_in("admin"), joined("ann"))

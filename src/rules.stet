@@ -54,8 +54,8 @@ pub fn only_own_tick(before: State, after: State, tx: Tx) -> Bool {
   })
 }
 
-// That could be broken by a new tick, by a new time for a game, or by someone leaving. A tick that's
-// left as it was isn't tested, so one that an older release saved can't block its game.
+// That could be broken by a new tick, by a new time for a game, or by someone leaving. A tick
+// that's left as it was isn't tested, so one that an older release saved can't block its game.
 pub fn leavers_are_not_coming(before: State, after: State, tx: Tx) -> Bool {
   after.games.all_changes(before.games, (_, old_game, new_game) => {
     now = new_game else return true
@@ -66,8 +66,16 @@ pub fn leavers_are_not_coming(before: State, after: State, tx: Tx) -> Bool {
   })
     and after.players.all_changes(before.players, (id, old_player, new_player) => {
       if new_player?.has_left != true or old_player?.has_left == true { return true }
-      after.games.all().to_list().all(((_, saved)) => saved.kickoff <= tx.now or not saved.coming.has(id))
+      has_no_tick_after(after, id, tx.now)
     })
+}
+
+fn has_no_tick_after(db: State, player_id: Str, now: Moment) -> Bool {
+  claim result == every id: Text {
+    if db.games.row(id) is some(saved) { saved.kickoff <= now or not saved.coming.has(player_id) }
+  }
+
+  db.games.all().values().all(saved => saved.kickoff <= now or not saved.coming.has(player_id))
 }
 
 pub fn may_change_request(before: State, after: State, tx: Tx, player_id: Str) -> Bool {

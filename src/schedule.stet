@@ -5,6 +5,7 @@ import zone
 import server/backend { Staff, Tx }
 import ./access
 import ./game { Fixture, Game }
+import ./players
 import ./state { State }
 
 pub type Weeks = Int where 1 <= it <= 52, "Choose from 1 to 52 weeks."
@@ -46,6 +47,18 @@ export mutation change(
   id: Text,
   edited: Edit<Fixture>,
 ) -> Fixture {
+  // A move unticks just those who have left. Nothing else does, and the sides and the deals stay.
+  claim if succeeds {
+    (old db).games.row(id) is some(was)
+      and db.games.row(id) is some(now)
+      and db.games.differs_only_at((old db).games, id)
+      and identical(now, Game { ..was, fixture: result, kickoff: now.kickoff, coming: now.coming })
+      and every player_id: Text {
+        is_unticked = now.kickoff != was.kickoff and db.players.row(player_id)?.has_left == true
+        now.coming.has(player_id) == (was.coming.has(player_id) and not is_unticked)
+      }
+  }
+
   var saved = access.game_for(db, tx, id, :change)
   saved.fixture = edited.over(saved.fixture)
   check_no_clash(db, id, saved.fixture)
@@ -53,6 +66,9 @@ export mutation change(
   // A game that has begun can still be given a new place or note.
   if kickoff_of(saved.fixture) != saved.kickoff {
     saved.kickoff = future_kickoff(saved.fixture, tx.now)
+
+    // Whoever left after the old kickoff wasn't unticked then.
+    saved.coming.retain(player_id => not players.has_left(db, player_id))
   }
 
   db.games.put(id, saved)

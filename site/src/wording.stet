@@ -25,7 +25,7 @@ pub table Say                             | text: Literal? {
   manage(name: Text)                      | `Manage {name}`
   give_role(role: Text)                   | `Change role to {role}`
   friend_for(name: Text)                  | `A friend beside {name}`
-  friend_has_left(name: Text) | `You named {name}, who has left the group. If they''ve been added again, name them again.`
+  friend_has_left(name: Text)             | `You named {name}, who has left the group. If they''ve been added again, name them again.`
   who_gets_games_of(name: Text)           | `Who gets the games of the guest {name}?`
   hand_over(guest: Text, receiver: Text)  | `Hand the games of the guest {guest} to {receiver}?`
   both_have_a_side(day: Text)             | `Both have a side in the game on {day}, so the games can''t be handed over.`
