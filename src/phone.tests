@@ -1,13 +1,17 @@
 // What people type has to fit a small phone. These need layout, so they run in Chromium.
 import calls { Edit }
-import test_tabs { BrowserTab, css }
+import test_tabs { BrowserTab, css, role }
 import server/scenarios { TestClient, wait }
-import ./game { Fixture }
+import ./game { Fixture, Note, Place }
+import ./handovers { hand_over }
 import ./main { play }
-import ./player { Name, Profile }
+import ./player { Languages, Name, Profile }
 import ./players
-import ./scenes { Group, janas_group, thursday, until_kickoff }
+import ./scenes { Group, fixture_on, janas_group, plan, thursday, until_kickoff }
 import ./schedule
+import ./guests
+import ./friends
+import ./people
 
 with scenarios, test_tabs
 
@@ -16,6 +20,7 @@ const phone_width = 360
 fn open_phone(client: TestClient, address: Str, language: Str) -> BrowserTab {
   tab = client.open_tab("{address}?lang={language}")
   tab.resize(phone_width, 740)
+  tab.reload()  // so that nothing of the wider window is left
   tab
 }
 
@@ -75,5 +80,138 @@ test "long names leave everyone's points in sight in the standings" {
     for selector in [".standings td bdi", ".standings td strong", ".standings"] {
       expect_in_sight(tab, selector)
     }
+  })
+}
+
+// ## Every screen
+
+// One word of the widest letters, which starts with `start`.
+fn word(start: Str, size: Int) -> Text { start.pad_end(size, fill: 'W') }
+
+fn longest_profile(start: Str) -> Profile {
+  Profile { name: Name(word(start, 40)), languages: Languages(word("", 100)) }
+}
+
+fn longest_fixture(day: Str) -> Fixture {
+  Fixture { ..fixture_on(day), place: Place(word("", 100)), note: Note(word("", 500)) }
+}
+
+fn longest_address() -> Text {
+  "{word("", 64)}@{word("", 63)}.{word("", 63)}.{word("", 57)}.com".lower_ascii()
+}
+
+// A season in which all that anyone has typed is as long as it may be. The games are one that has a
+// result, one that has a score to confirm, and the next, which has a no-show and a latecomer.
+data Season { group: Group, game_ids: List<Text> }
+
+fn longest_season() -> Season {
+  var group = janas_group(), game_ids = List<Text>()
+  jana = copy group.organizer
+  group.befriend("ann", "bo")
+  for day in ["2027-03-02", "2027-03-03", "2027-03-11"] {
+    group.game_id = plan(jana, longest_fixture(day))
+    game_ids.push(group.game_id)
+    for name in ["ann", "bo", "cy", "di"] { group.tick(name, true) }
+    group.publish(:afresh)
+  }
+
+  wait(until_kickoff + 4h)
+  Group { ..group, game_id: game_ids[0] }.finish(99, 98)
+  Group { ..group, game_id: game_ids[1] }.give("cy", 99, 98)
+  group.tick("di", false)
+  group.take_off(group.id_of("di"))
+  group.tick("bo", false)
+  _ = plan(jana, longest_fixture("2027-03-18"))
+
+  for name, client in group.clients { set_profile(client, longest_profile(name)) }
+  set_profile(jana, longest_profile("jana"))
+  _ = jana.send(Server.guests.add(game_ids[0], longest_profile("aguest")))
+  guest = jana.send(Server.guests.add(game_ids[2], longest_profile("gone")))
+  hand_over(group, guest, group.id_of("di"))
+  leaver = group.invite(Name(word("left", 40)), "left@example.com")
+  group.client("cy").send(Server.friends.name(leaver))
+  jana.send(Server.people.set_disabled(leaver, true))
+  _ = group.invite(Name(word("invited", 40)), longest_address())
+  Season { group, game_ids }
+}
+
+// This covers whatever holds text, apart from a field. A row's menu button overhangs its cell by
+// design.
+fn expect_all_in_sight(tab: BrowserTab) {
+  expect_in_sight(tab, """
+    main, dialog, form, .card, .standings, h1, h2, h3, p, li, th, td:not(:has(button)), label, button,
+    a, bdi, small, strong, span:not(.sr-only), [role=listbox], [role=option], [role=alert]
+    """)
+}
+
+test "everything that people type stays whole on a player's screens, in every language" {
+  set_time_limit(5m)
+  language = each("en", "de", "uk", "ar")
+  play(() => {
+    Season { group, game_ids } = longest_season()
+    tab = open_phone(group.client("ann"), "/", language)
+    expect_all_in_sight(tab)
+    others: List<Text> = ["/standings", "/standings/{group.id_of("di")}", "/account"]
+    for address in game_ids.map(id => "/games/{id}") + others {
+      tab.visit(address)
+      expect_all_in_sight(tab)
+    }
+
+    // The form shows what was saved elsewhere while she was typing.
+    tab.type(css("form:first-child input:not([required])"), word("Dari", 100))
+    set_profile(group.client("ann"), Profile {
+      ..longest_profile("ann"),
+      languages: Languages(word("Farsi", 100)),
+    })
+
+    wait(2s)
+    tab.click(css("form:first-child footer button"))
+    expect_all_in_sight(tab)
+    expect tab.screen().contains(word("Farsi", 100))
+
+    cy = open_phone(group.client("cy"), "/", language)
+    cy.type(css(".friend input"), "n")
+    expect cy.is_visible(css(".friend .alert")) and cy.is_visible(role(:option))
+    expect_all_in_sight(cy)
+  })
+}
+
+test "everything that people type stays whole on an organizer's screens, in every language" {
+  set_time_limit(5m)
+  language = each("en", "de", "uk", "ar")
+  play(() => {
+    Season { group, game_ids } = longest_season()
+    tab = open_phone(group.organizer, "/games/{game_ids[2]}", language)
+    expect_all_in_sight(tab)
+
+    // These add the latecomer, take off the no-show and add a guest.
+    for button in ["main > header > .primary", ".pitch button", ".coming > button"] {
+      tab.click(css(button))
+      expect tab.is_visible(role(:dialog))
+      expect_all_in_sight(tab)
+      tab.press("escape")
+    }
+
+    tab.visit("/people")
+    tab.type(css("input[type=search]"), "aguest")
+
+    // These items of the guest's menu name their friend, and hand over their games.
+    for item in [2, 3] {
+      tab.click(css("tbody button[aria-haspopup]"))
+      tab.click(css("[role=menuitem]:nth-child({item})"))
+      tab.type(css("dialog input"), "ann")
+      expect_all_in_sight(tab)
+      tab.press("enter")
+      expect tab.has_text(role(:dialog), word("ann", 40))
+      expect_all_in_sight(tab)
+      tab.press("escape")
+    }
+
+    tab.type(css("input[type=search]"), "")
+    tab.type(css("input[name=name]"), "Lina")
+    tab.type(css("input[name=email]"), longest_address())
+    tab.click(css("form .primary"))
+    expect tab.has_text(css("form"), word("invited", 40))
+    expect_all_in_sight(tab)
   })
 }
