@@ -56,6 +56,7 @@ Handing over a guest's games:
 - Before a handover, the organizer sees both names, the games that the guest has a side in or is ticked for, and that it can't be undone. It's refused if those have changed since they looked. They're always told that friends must name each other again.
 - When a shared game stops a handover, the refusal gives the earliest one's day.
 - A handover frees the guest's name, and the receiver keeps their own name and languages. Its line has the name that the guest had then and the one that the organizer has now, and shows in every season. The names of those who are coming link to their pages, since a receiver may not be in the standings yet.
+- On a screen that's 360 pixels wide, anything that people type wraps and stays whole, up to its limit and in every language, and pushes nothing else out of sight.
 - Times are Leipzig's. A game can't be scheduled in the past, or over a year ahead. Once its sides are published, it can be called off but not deleted.
 - An organizer may call off or move a game that has no score, even once it's over, since games get rained off. That includes one whose unconfirmed score they've withdrawn.
 - You can change your tick until three hours after kickoff, or until the game has a result. An organizer can at any time.

@@ -4,6 +4,14 @@
 
 :root { --radius: 12px; --font-size: 16px }
 
+/* What people type may be one long word, and can turn up in any sentence. Unlike break-word, this
+   also keeps such a word from widening a grid, a row or a table. */
+body { overflow-wrap: anywhere }
+
+/* The look keeps these to one line, which would cut off a game's place or a name in a picker. */
+.list small, .person { white-space: normal }
+.person { flex-wrap: wrap; row-gap: 0 }
+
 /* A mown pitch, which is the same in dark mode. */
 .grass {
   color: #fff;
@@ -19,13 +27,13 @@
 
 /* The names run on, since two columns would look like two sides. */
 dialog.deal ul { display: flex; flex-wrap: wrap; gap: 0.4rem; padding: 0; list-style: none }
-dialog.deal li { margin: 0; padding: 0.15em 0.7em; border: 1px solid var(--border); border-radius: 1em; overflow-wrap: anywhere }
+dialog.deal li { margin: 0; padding: 0.15em 0.7em; border: 1px solid var(--border); border-radius: 1em }
 .strengths { font-weight: 600; text-align: center }
 .strengths p { margin: 0 }
 
 .eyebrow { font-size: 0.8rem; font-weight: 700; letter-spacing: 0.06em; text-transform: uppercase }
 .alert { max-width: none }
-.note { white-space: pre-line; overflow-wrap: anywhere }
+.note { white-space: pre-line }
 .hint { display: grid; grid-template-columns: auto 1fr; gap: 0.5rem; align-items: center; color: var(--muted-foreground); font-size: 0.875rem }
 .pair { display: grid; grid-template-columns: repeat(2, minmax(0, 1fr)); gap: 1rem }
 
@@ -33,10 +41,14 @@ dialog.deal li { margin: 0; padding: 0.15em 0.7em; border: 1px solid var(--borde
 .standings .place { display: inline-block; width: 1.7rem; border-radius: 50%; line-height: 1.7rem; text-align: center }
 .standings .leader { color: #101820; background: #ffd24a; font-weight: 700 }
 
+/* With all of the columns, even an ordinary name would be broken to make room. */
+.standings { overflow-wrap: normal }
+
 /* A phone has room for the place, the name, the games and the points. */
 @media (max-width: 46rem) {
+  .standings bdi { overflow-wrap: anywhere }
   .standings tr > :is(:nth-child(n + 4):nth-child(-n + 8), :nth-child(10)) { display: none }
-  .standings tr > :nth-child(2) { width: 100% }
+  .standings tr > :nth-child(2) { width: 100%; min-width: 0 }
   .standings tr > * { padding-inline: 0.4rem }
 }
 

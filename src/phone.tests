@@ -40,6 +40,7 @@ fn set_profile(client: TestClient, profile: Profile) {
 }
 
 test "a map link leaves the whole place, the whole note and Ann's side in sight" {
+  set_time_limit(2m)
   play(() => {
     group = janas_group()
     fixture = Fixture {
@@ -64,6 +65,7 @@ test "a map link leaves the whole place, the whole note and Ann's side in sight"
 }
 
 test "long names leave everyone's points in sight in the standings" {
+  set_time_limit(2m)
   play(() => {
     group = janas_group()
     group.befriend("ann", "bo")

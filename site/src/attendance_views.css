@@ -25,7 +25,7 @@ ul {
 }
 ul:not(:has(li)) { display: none }
 li { display: flex; gap: 0.6rem; align-items: center; min-height: 2.4rem; margin: 0 }
-li > div { flex: 1; min-width: 0; line-height: 1.2; overflow-wrap: anywhere }
+li > div { flex: 1; min-width: 0; line-height: 1.2 }
 small { display: block }
 li a { color: inherit }
 li a:not(:hover) { text-decoration: none }

@@ -109,7 +109,7 @@ view GuestDialog(guest: Account, errand: Errand, on.close) {
 }
 
 view RoleAndStatus(person: Account) {
-  <span class="row" style.gap="0.4rem">
+  <span class="row" style.gap="0.4rem" style.flex-wrap="wrap">
     if person.guest_profile is none { {role_name(person.role)} } else { <GuestBadge/> }
     if person.is_invited { <span class="badge">{translate("Invited")}</span> }
     if person.is_disabled { <span class="badge danger">{translate("Disabled")}</span> }

@@ -21,6 +21,7 @@ pub view PersonPicker(label: Str, except: List<Person>, on.pick: Person) {
       text={@typed}
       options={@offered}
       mode={:auto_highlight}
+      option_class="person"
       no_options={translate("Nobody was found.")}
       on.input={@typed = value}
       on.pick={

@@ -37,7 +37,7 @@ h3 { justify-self: center; padding: 0.2em 0.7em; border-radius: 1em; font-size: 
 ul { display: flex; flex-wrap: wrap; gap: 0.25rem 0; place-content: center; margin: 0; padding: 0 }
 li { display: grid; width: 33%; min-height: 4.8rem; margin: 0; align-content: start; justify-items: center; text-align: center }
 .shirt { width: 2.5rem; height: 2.5rem; fill: var(--bib); stroke: #0b2e1a; stroke-width: 0.8 }
-.name { padding: 0.1em 0.35em; border-radius: 0.4em; font-size: 0.85rem; font-weight: 600; line-height: 1.2; overflow-wrap: anywhere }
+.name { padding: 0.1em 0.35em; border-radius: 0.4em; font-size: 0.85rem; font-weight: 600; line-height: 1.2 }
 .me .name { color: #101820; background: #fff }
 .away .shirt { fill: none; stroke: var(--bib) }
 small { color: inherit; font-size: 0.75rem }

@@ -1,4 +1,4 @@
-.scoreboard { display: grid; grid-template-columns: 1fr auto 1fr; gap: 0.8rem; align-items: center; font-weight: 600 }
+.scoreboard { display: grid; grid-template-columns: 1fr auto 1fr; gap: 0.8rem; align-items: center; font-weight: 600; overflow-wrap: normal }
 .scoreboard > :first-child { text-align: end }
 .scoreboard > :last-child { text-align: start }
 .scoreboard .goals { font-size: clamp(1.8rem, 7vw, 2.6rem) }
