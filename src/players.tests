@@ -1,8 +1,10 @@
 import test_tabs
-import server/scenarios
-import ./account { joined, signed_in }
+import server/scenarios { anonymous, checkpoint, wait }
+import ./account { joined, mailed_code, signed_in }
 import ./main { play }
 import ./people { invited }
+import ./scenes { Group, janas_group, names }
+import ./guests
 
 with scenarios
 
@@ -87,4 +89,90 @@ test "a name in Ukrainian is kept whole when it gets a number" {
   var db = state.with_games([])
   for id in ["first", "second"] { add(edit db, id, Profile { name: "Олександра Шевченко" }) }
   expect person(db, "second").name == "Олександра Шевченко 2"
+}
+
+// ## Names that are blank, or that pass for another
+
+// The places where a name is entered.
+type Door = own_profile | joining | invitation | new_guest | guests_profile
+
+// Enters a name, and returns it as it's saved. The group has to have Cy, and one guest.
+fn enter(group: Group, door: Door, name: Name) -> Text {
+  (jana, cy) = (group.organizer, group.client("cy"))
+  everyone = cy.send(Server.players.everyone())
+  match door {
+    :own_profile => {
+      renaming = Edit.of(cy.send(Server.players.my_profile()), Profile { name })
+      _ = cy.send(Server.players.change_profile(renaming))
+    }
+    :joining => {
+      since = checkpoint()
+      anonymous().send(Server.account.join(name, "new@example.com", "a-password", none))
+      code = mailed_code("new", since)
+      anonymous().send(Server.account.join(name, "new@example.com", "a-password", code))
+    }
+    :invitation => _ = group.invite(name, "new@example.com")
+    :new_guest => _ = group.add_guest(name)
+    :guests_profile => {
+      guest = everyone.filter(it => it.is_guest)[0]
+      renaming = Edit.of(Profile { name: Name(guest.name) }, Profile { name })
+      _ = jana.send(Server.guests.change_profile(guest.id, renaming))
+    }
+  }
+
+  cy.send(Server.players.everyone()).filter(it => not everyone.has(it))[0].name
+}
+
+fn group_with_guest() -> Group {
+  group = janas_group(["ann", "bo", "cy"])
+  _ = group.add_guest("Tam")
+  group
+}
+
+const blank_refusal = "Enter a name of up to 40 characters."
+const direction_refusal = "That name has a hidden character that forces the direction of its letters. Type it instead of pasting it."
+
+test "a name is refused everywhere if there's nothing to see, or its direction is forced" {
+  play(() => {
+    (group, door) = (group_with_guest(), each(Door.all))
+    (accounts, since) = (group.organizer.send(Server.people.list()), checkpoint())
+    for blank in ["\u{200b}", "\u{3164}", "\u{2800}"] {
+      expect enter(group, door, Name(blank)) fails e and e.message == blank_refusal
+    }
+
+    for forced in ["\u{202e}ob", "\u{202d}Ed"] {
+      expect enter(group, door, Name(forced)) fails e and e.message == direction_refusal
+    }
+
+    wait(1m)
+    expect since.outgoing_calls("MAIL").is_empty()
+    expect group.organizer.send(Server.people.list()) == accounts
+  })
+}
+
+test "a braille blank doesn't make Ann's name another one" {
+  play(() => {
+    (group, door) = (group_with_guest(), each(Door.all))
+    if door is :joining | :invitation {
+      expect enter(group, door, "ann\u{2800}") == "ann\u{2800} 2"
+    } else {
+      expect enter(group, door, "ann\u{2800}") fails e
+        and e.message.starts_with("Someone already has that name.")
+    }
+  })
+}
+
+test "a Persian name with a non-joiner is saved as it was typed" {
+  play(() => {
+    expect enter(group_with_guest(), each(Door.all), "علی\u{200c}رضا") == "علی\u{200c}رضا"
+  })
+}
+
+test "the page refuses a blank name as it does an empty one" with test_tabs {
+  play(() => {
+    tab = joined("cy").open_tab("/account")
+    tab.type("Name", each(" ", "\u{3164}"))
+    tab.click("Save")
+    expect tab.is_visible(blank_refusal) and tab.attribute("Name", "aria-invalid") == "true"
+  })
 }
