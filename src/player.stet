@@ -28,6 +28,9 @@ pub fn reading_of(name: Str) -> Text {
   unicode.name_key(unicode.words(visible).join(" "))
 }
 
+// With one of these, "ob" can be shown as "bo".
+pub fn forces_direction(name: Str) -> Bool { name.contains("\u{202d}") or name.contains("\u{202e}") }
+
 // `reading` isn't unique, so that the server still starts if saved names read alike.
 pub data PlayerIndexes { name: store.Index<Text>, reading: store.Index<Text> }
 

@@ -63,6 +63,12 @@ table Unseen     | text: Str {
   isolate        | "\u{2068}"
   non_joiner     | "\u{200c}"
   soft_hyphen    | "\u{ad}"
+  braille_blank  | "\u{2800}"
+  hangul_filler  | "\u{3164}"
+  variation      | "\u{fe0f}"
+  tag            | "\u{e0041}"
+  control        | "\u{1}"
+  annotation     | "\u{fff9}"
 }
 
 // What's typed before, between and after the two words of a name.
@@ -83,6 +89,21 @@ test "a name gets a number just when it reads like another, however either is pa
   add(edit db, "other", theirs.around("Ali", "Hasan"))
   expect person(db, "second").name.ends_with(" 2")
   expect person(db, "other").name == theirs.around("Ali", "Hasan").name
+}
+
+test "a name of unseen characters is refused, until it has a letter among them" (
+  unseen: List<Unseen>,
+) {
+  blank = unseen[..min(unseen.size, 39)].map(it => it.text).join("")
+  var db = state.with_games([])
+  cy = Profile { name: "Cy" }
+  add(edit db, "cy", cy)
+  if Name.of(blank) is some(name) {
+    expect save_profile(edit db, "cy", Edit.of(cy, Profile { name })) fails _
+  }
+
+  seen = Profile { name: Name("{blank}ع") }
+  expect save_profile(edit db, "cy", Edit.of(cy, seen)) == seen
 }
 
 test "a name in Ukrainian is kept whole when it gets a number" {

@@ -4,6 +4,7 @@ import server/saved_state { Tx }
 import ../share/football { Side }
 import ./dealing
 import ./game { Game }
+import ./player
 import ./roles { Role }
 import ./state { State }
 
@@ -21,6 +22,16 @@ pub fn only_own_name(before: State, after: State, tx: Tx) -> Bool {
     // Someone who is enabled gets a number, if their name has been taken meanwhile.
     is_coming_back = was.has_left and not now.has_left
     now.profile.name == was.profile.name or id == tx.user_id or was.is_guest or is_coming_back
+  })
+}
+
+// A name that an older release saved may stay, and may get a number when its player is enabled.
+pub fn new_names_are_legible(before: State, after: State) -> Bool {
+  after.players.all_changes(before.players, (_, old_player, new_player) => {
+    now = new_player else return true
+    name = now.profile.name
+    is_kept = old_player is some(was) and (was.profile.name == name or (was.has_left and not now.has_left))
+    is_kept or not (player.reading_of(name).is_empty() or player.forces_direction(name))
   })
 }
 

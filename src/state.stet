@@ -126,6 +126,11 @@ pub State is saved_state.Stored {
     )
     proved require kept_own_names
 
+    tx.guard_rule(
+      "a new name has something to see, and doesn't force its direction",
+      rules.new_names_are_legible(before, after),
+    )
+
     kept_guests = tx.keeps_rule(
       "only an organizer adds a guest, and nobody becomes one or stops being one",
       rules.guests_stay_guests(before, after, tx),

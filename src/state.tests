@@ -71,6 +71,18 @@ test "only you can change your name, or an organizer a guest's" {
   }))
 }
 
+test "a new name has something to see, and doesn't force its direction" {
+  rule = "a new name has something to see, and doesn't force its direction"
+  odd = account(each("\u{200b}", "\u{202d}Ed", "\u{202e}ob"))
+  var before = State {}
+  before.players.put("cy", account("Cy"))
+  expect broken(each(State {}, copy before), "cy", db => db.players.put("cy", odd)) == rule
+
+  before.players.put("cy", odd)
+  expect broken(before, "olga", db => db.players.put("cy", Player { ..odd, has_left: true }))
+    is none
+}
+
 test "only an organizer adds a guest, and nobody becomes one or stops being one" {
   rule = "only an organizer adds a guest, and nobody becomes one or stops being one"
   expect broken(State {}, "olga", db => db.players.put("sam", guest("Sam"))) is none
