@@ -75,5 +75,7 @@ Handing over a guest's games:
 - A newer score takes the place of one that isn't confirmed yet. A score that the sides never agree on earns nothing, so a losing side can keep a game from counting.
 - Until it's final, a result can be corrected. It stands until both sides agree on the new score, and anyone on a side can turn the correction down.
 - No two players have the same name, so that nobody names the wrong friend. Case, spacing and unseen characters make no difference, but a look-alike letter from another alphabet does. Whoever joins with a name that's taken gets a number after it, and can change it. A guest is refused such a name, since it may be someone coming back. A disabled player's name is free, for a guest too.
+- Wherever a name is entered, U+2800 counts as a space. A name with nothing to see is refused, as an empty one is, and so is one with U+202D or U+202E. Other unseen characters are allowed, since Persian needs them, and a name is saved as it was typed.
+- A name that an older release saved stays until it's changed, even if it reads like someone else's. If it would now be refused as blank or forced, its profile can only be saved with a new one.
 - Someone who is disabled, or whose invitation is withdrawn, is unticked from the games that haven't begun, and from any that's moved later on. They keep their points, and any side that they have, like anyone who unticks. Games that stay in the past keep their ticks.
 - Only a guest's points can be handed over. Anyone else's stay with the player who was on the side, even one who was invited at a wrong address. Inviting them at the right one makes a new player.

@@ -16,6 +16,7 @@ export mutation add(_: Staff, edit db: State, edit tx: Tx, id: Text, profile: Pr
   }
 
   var saved = access.game_for(db, tx, id, :tick_others)
+  players.check_name(profile.name)
   guest_id = tx.new_id()
   if players.is_someone_elses(db, profile.name, guest_id) {
     fail calls.invalid(

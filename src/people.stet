@@ -74,6 +74,7 @@ fn guests(db: State) -> List<Account> {
 // Checking the mail settings needs a port, which a transaction can't use. So this returns `After`,
 // and Invitation's `save` is the transaction.
 export mutation invite(_: Staff, name: Name, email: Text, role: Role) -> After<Invitation, ()> {
+  players.check_name(name)
   account_mail.check_can_send()
   After(Invitation { name, email, role })
 }

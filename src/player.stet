@@ -2,6 +2,8 @@
 import unicode
 import server/store
 
+// A name that's entered also has to pass `players.check_name`. That isn't part of this type, since
+// names that were saved without it still have to load.
 pub type Name = Text
   where not unicode.trim(it).is_empty() and it.char_count() <= 40,
     "Enter a name of up to 40 characters."
@@ -22,10 +24,21 @@ pub data Handover { guest_name: Text, receiver_id: Text, organizer_id: Text, at:
 pub fn reading_of(name: Str) -> Text {
   var visible = ""
   for c in name.chars {
-    if not unicode.is_default_ignorable(c) { visible.push_char(c) }
+    if c.is_space() or c == braille_blank {
+      visible.push(' ')
+    } else if not is_unseen(c) {
+      visible.push_char(c)
+    }
   }
 
   unicode.name_key(unicode.words(visible).join(" "))
+}
+
+const braille_blank: Char = '\u{2800}'
+
+// Unicode's own list leaves out the controls, and the marks around an annotation.
+fn is_unseen(c: Char) -> Bool {
+  unicode.is_default_ignorable(c) or unicode.category(c) is :control or c is '\u{fff9}'..='\u{fffb}'
 }
 
 // With one of these, "ob" can be shown as "bo".

@@ -48,7 +48,11 @@ export mutation change_profile(user: User, edit db: State, edited: Edit<Profile>
 pub fn save_profile(edit db: State, id: Str, edited: Edit<Profile>) -> Profile {
   saved = saved_player(db, id)
   profile = edited.over(saved.profile)
-  if is_someone_elses(db, profile.name, id) {
+  check_name(profile.name)
+
+  // Someone keeps their name even if an older release let another player have one that reads alike.
+  is_kept = profile.name == saved.profile.name and not saved.has_left
+  if not is_kept and is_someone_elses(db, profile.name, id) {
     fail calls.invalid(
       "Someone already has that name. Add an initial or a nickname.",
       field: "name",
@@ -59,7 +63,20 @@ pub fn save_profile(edit db: State, id: Str, edited: Edit<Profile>) -> Profile {
   profile
 }
 
-// Nobody is turned away for their name. If it's taken they get a number after it, for the moment.
+pub fn check_name(name: Name) {
+  if player.reading_of(name).is_empty() {
+    fail calls.invalid("Enter a name of up to 40 characters.", field: "name")
+  }
+
+  if player.forces_direction(name) {
+    fail calls.invalid(
+      "That name has a hidden character that forces the direction of its letters. Type it instead of pasting it.",
+      field: "name",
+    )
+  }
+}
+
+// Nobody is turned away because their name is taken. They get a number after it, for the moment.
 pub fn add(edit db: State, id: Str, profile: Profile) {
   name = free_name(db, id, profile.name)
   db.players.put(id, Player { profile: Profile { ..profile, name }, is_guest: is_guest(db, id) })

@@ -197,3 +197,18 @@ test "the page refuses a blank name as it does an empty one" with test_tabs {
     expect tab.is_visible(blank_refusal) and tab.attribute("Name", "aria-invalid") == "true"
   })
 }
+
+test "a name that an older release saved can be changed, and doesn't hold up the real Ann" {
+  (ann, odd) =
+    (Profile { name: "ann" }, Profile { name: each("ann\u{2800}", "\u{200b}", "\u{202e}nna") })
+  var db = state.with_games([])
+  db.players.put("ann", Player { profile: ann })
+  db.players.put("cy", Player { profile: odd })
+  speaking = Profile { ..ann, languages: "Dari" }
+  expect save_profile(edit db, "ann", Edit.of(ann, speaking)) == speaking
+  come_back(edit db, "ann")
+  expect person(db, "ann").name == "ann"
+
+  expect save_profile(edit db, "cy", Edit.of(odd, Profile { name: "Ann" })) fails _
+  expect save_profile(edit db, "cy", Edit.of(odd, Profile { name: "Cy" })).name == "Cy"
+}

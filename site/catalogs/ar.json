@@ -347,5 +347,6 @@
   "text: Take them off": "إخراج من الفريق",
   "text: Nobody else will move. This player will earn nothing from the game, and everyone will see that you took them off.": "لن ينتقل أي لاعب آخر. لن يحصل هذا اللاعب على شيء من المباراة، وسيرى الجميع أنك من أخرجه.",
   "site/src/wording.Say.friend_has_left: You named {name}, who has left the group. If they''ve been added again, name them again.": "لقد اخترت {name}، لكن هذا الشخص غادر المجموعة. إذا أُضيف من جديد فاختره مرة أخرى.",
-  "text: That address belongs to {name}, who has been invited. Someone without their own address can play as a guest.": "هذا العنوان يخصّ {name}، وقد أُرسلت إليه دعوة. من ليس له عنوان خاص يمكنه اللعب كضيف."
+  "text: That address belongs to {name}, who has been invited. Someone without their own address can play as a guest.": "هذا العنوان يخصّ {name}، وقد أُرسلت إليه دعوة. من ليس له عنوان خاص يمكنه اللعب كضيف.",
+  "text: That name has a hidden character that forces the direction of its letters. Type it instead of pasting it.": "في هذا الاسم رمز مخفي يفرض اتجاه حروفه. اكتبه بدلًا من لصقه."
 }

@@ -347,5 +347,6 @@
   "text: Take them off": "Aus dem Team nehmen",
   "text: Nobody else will move. This player will earn nothing from the game, and everyone will see that you took them off.": "Alle anderen bleiben in ihrem Team. Diese Person bekommt für das Spiel keine Punkte, und alle sehen, dass du sie herausgenommen hast.",
   "site/src/wording.Say.friend_has_left: You named {name}, who has left the group. If they''ve been added again, name them again.": "Du hast {name} gewählt, aber diese Person hat die Gruppe verlassen. Falls sie neu hinzugefügt wurde, wähle sie noch einmal.",
-  "text: That address belongs to {name}, who has been invited. Someone without their own address can play as a guest.": "Diese Adresse gehört {name} und hat schon eine Einladung bekommen. Wer keine eigene Adresse hat, kann als Gast mitspielen."
+  "text: That address belongs to {name}, who has been invited. Someone without their own address can play as a guest.": "Diese Adresse gehört {name} und hat schon eine Einladung bekommen. Wer keine eigene Adresse hat, kann als Gast mitspielen.",
+  "text: That name has a hidden character that forces the direction of its letters. Type it instead of pasting it.": "Dieser Name enthält ein unsichtbares Zeichen, das die Schreibrichtung erzwingt. Tippe ihn ein, statt ihn einzufügen."
 }

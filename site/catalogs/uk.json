@@ -347,5 +347,6 @@
   "text: Take them off": "Прибрати з команди",
   "text: Nobody else will move. This player will earn nothing from the game, and everyone will see that you took them off.": "Усі інші залишаться у своїх командах. Цей гравець нічого не отримає за гру, і всі побачать, що його прибрали ви.",
   "site/src/wording.Say.friend_has_left: You named {name}, who has left the group. If they''ve been added again, name them again.": "Ваш вибір — {name}, але ця людина залишила групу. Якщо її додали знову, виберіть її ще раз.",
-  "text: That address belongs to {name}, who has been invited. Someone without their own address can play as a guest.": "На цю адресу вже запрошено іншу людину: {name}. Хто не має власної адреси, може грати як гість."
+  "text: That address belongs to {name}, who has been invited. Someone without their own address can play as a guest.": "На цю адресу вже запрошено іншу людину: {name}. Хто не має власної адреси, може грати як гість.",
+  "text: That name has a hidden character that forces the direction of its letters. Type it instead of pasting it.": "У цьому імені є прихований символ, який примусово задає напрямок літер. Введіть ім’я вручну, а не вставляйте його."
 }
