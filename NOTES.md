@@ -1,7 +1,7 @@
 # Notes
 
 ## Open questions
-- Should an organizer be able to take a no-show off once the game is over or has a score, or when they're the last on their side? The ticket says "any player" who is marked "not coming", but three rules below forbid those, so they're refused. A no-show who is only noticed over three hours after kickoff therefore still earns the result.
+- Should the server untick a disabled player whom an older release has already carried into a moved game? It doesn't, since only you or an organizer may untick you. So look once through the games that were moved before this release: such a player is still coming, and would be dealt, until an organizer unticks them or moves the game again.
 
 ## Rules that always hold
 Who may see and do what:
@@ -10,7 +10,7 @@ Who may see and do what:
 - Only an organizer schedules, changes, calls off or deletes a game, publishes its sides, or takes someone off one.
 - Only you or an organizer can tick or untick you.
 - Nobody who is disabled, or whose invitation was withdrawn, is coming to a game that has yet to kick off.
-- Only you can make or change your friend request, though a handover forgets one that named the guest. Nobody else is ever shown it, or told whether theirs is mutual.
+- Only you can make or change your friend request, though a handover forgets one that named the guest. Nobody else is ever shown it, or told whether theirs is mutual. Nothing on your page tells you about anyone else's request.
 - Only an organizer adds, changes or hands over a guest. A guest never signs in, and nobody becomes a guest or stops being one.
 - An organizer may enter, replace or clear a request for a guest, and for nobody else. Nobody is ever shown it, or whether there is one.
 - Only you can change your name, or an organizer a guest's, apart from the number that someone may get when they're enabled.
@@ -66,7 +66,7 @@ Handing over a guest's games:
 - A win earns 3 points, a draw 1 and a loss 0. The standings go by points and then goal difference, and players who are level on both share a place.
 - A season ends on 30 June. The standings open on the latest season that has a game which has kicked off and wasn't called off.
 - A deal first makes the sides as equal in number as it can, and then their total points per game, so a side that's a player short gets stronger players.
-- An organizer takes off a player who is marked "not coming", even a guest or someone who is disabled, after confirming their name and that nobody else will move. It's refused while the game is called off, as a deal is. If they're ticked again, they're a latecomer.
+- An organizer takes off a player who is marked "not coming", even a guest or someone who is disabled, after confirming their name and that nobody else will move. It's refused while the game is called off, as a deal is, and also once it's over, while it has a score, and for the last player on a side. If they're ticked again, they're a latecomer.
 - The entry for taking someone off says who did it and when. It has the name that the player had then, even after a handover, and the one that the organizer has now.
 - A game's page lists its deals, oldest first: who dealt, when, and whether it was a full deal or added latecomers. It shows no earlier sides. The dealer goes by the name that they have now, so a borrowed name hides nobody. Deals from before the list was kept have no entries.
 - Organizers see each published side's strength, which is the total points per game of those on it who are coming.

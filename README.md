@@ -10,8 +10,11 @@ The page is in English, German, Ukrainian and Arabic. No native speaker has chec
 
 **A no-show has to be taken off in time,** which is before the game has a score, and within three hours of kickoff. The last player on a side can't be. The app takes the organizer's word for who didn't come: they can untick someone who played and take them off, and only the line among the game's deals shows it.
 
+**Names can still be confused.** A name with nothing to see is refused, and so is one that forces the direction of its letters. Case, spacing and unseen characters don't make a name different, but other look-alikes may get through, such as a letter from another alphabet. A second invitation to one address under the same name is taken to be for the same person.
+
 **Guests depend on the organizers.**
-- Nobody can check a guest's request, since it's never shown. An organizer who enters one and then deals can find out whether that player has named the guest, though the deal is listed.
+- A player is warned when the friend they named has left the group, but nobody is warned when a guest's friend has, since a guest's request is never shown. If that friend is added again, an organizer has to enter the request again.
+- Nobody can check a guest's request, either. An organizer who enters one and then deals can find out whether that player has named the guest, though the deal is listed.
 - The app takes the organizer's word for who a guest is. They can hand a guest's games to anyone, even themselves, who can then give a score for that side. The receiver isn't asked, it can't be undone, and only a line on the receiver's page shows it.
 - If both have a side in a game that can't be dealt again, such as one with a result, the guest's games can never be handed to that player.
 - A side of only guests can't confirm a score. Nobody earns that result until one of those guests' games are handed to someone who signs in.
@@ -24,12 +27,14 @@ It needs Node 22.15 or later.
 Open http://127.0.0.1:8081, sign in, and plan some games. The server also starts with no settings, but then it has no admin. Anyone can join as a player, with a code that's mailed to them, and which `stet run` prints. An admin can do all that an organizer can, and makes others organizers on the People screen. Admins can demote or disable each other.
 
     stet prove          # proves the claims
-    stet test           # runs the tests
+    stet test           # runs the tests, a few of them in Chromium
     stet accept         # records the saved types, after they change
 
 ## What's proved
 No call to the server can break these rules (src/rules.stet), which are also checked on every save:
 - Only an organizer changes the schedule, publishes sides or takes someone off one. Only you or an organizer can change your tick or your profile, and only you can change your friend request. An organizer can change a guest's, and a request can be forgotten when the guest whom it named is handed over.
+- Nobody else can change your name, except that it may change as you're enabled. An organizer can change a guest's.
+- Nobody who is disabled gets a tick for a game that has yet to kick off, or keeps one when they're disabled or the game is moved. That includes someone whose invitation was withdrawn.
 - Only an organizer adds, changes or hands over a guest. Nobody becomes a guest or stops being one.
 - The sides only change by a deal, by a handover or by taking someone off, and never by a tick. Nobody is on them twice.
 - Whenever a deal changes the sides, everyone coming is on exactly one, and neither is empty. Nobody else is on one, and no two players who have named each other are apart. The one exception is when latecomers are added: everyone who had a side then keeps it, even if they've since unticked or made a friend of an opponent.
@@ -48,6 +53,9 @@ These calls do their jobs:
 - **Taking someone off** removes the player who was asked for, lists that, and changes no other game and no request. It's accepted just when an organizer asks, the player is unticked and has a teammate, and the game is on, has no score and isn't over (src/sides.stet).
 - **The list of deals** that any player is sent has all of the game's entries, in the order that they were made (src/games.stet).
 - **Your own tick, request or score** is accepted whenever the rules allow it, and saved as you gave it. For a score, your screen also has to be up to date.
+- **Your own request** is sent to you with the right player, and says whether they've left the group (src/friends.stet).
+- **An invitation** changes no player who is already saved, no game and no request (src/people.stet). That a second person at one address is refused, and sent no mail, is only tested.
+- **Moving a game** unticks just those who are disabled, and leaves its sides and its deals as they were. A new place or note unticks nobody (src/schedule.stet).
 - **Adding a guest** saves a new player as they were entered, and ticks them. **A guest's request** is accepted just when it's for a guest, and is cleared or names someone else in the group. It's saved as it was given (src/guests.stet, src/friends.stet).
 - **A handover** makes, loses and doubles no result. From each game, the receiver gets just the result, points and goal difference that the two had, and everyone else keeps theirs. It forgets the guest's request and those that named them, and no other. It's accepted whenever the rules allow it and the organizer's screen is up to date (src/handovers.stet).
 - **The standings** that the page is sent have one row for each player with a result, and no others. They count all the games from 1 July to 30 June that have kicked off, by the published sides and whatever the ticks say. Each row has the right name, games, wins, draws, losses, points, goal difference and place, and they're in order of place. A season is offered once it has a game that has kicked off and wasn't called off (src/standings.stet).
@@ -61,8 +69,8 @@ Friend requests are kept secret, apart from what the sides give away. This much 
 
 ### Where the proofs stop
 - They cover the server's calls that don't panic, and not the page. They trust Stet's store, and that signing in found the right person and role. So they take it as given that nobody signs in as a guest, and each handover checks that no score is in the guest's name.
-- They go by the saved player, and not by the name on the screen. Someone who is added again, after being disabled or having their invitation withdrawn, is a new player. A request for the old one doesn't count for them, though it looks the same. A second invitation to an address renames whoever has yet to accept the first, so their points and friends go to the new name (REVIEWS.md, bugs 1 and 2).
-- "Disabled" means marked as such in the list of players. That disabling someone sets that mark, and unticks them, is only tested. A deal includes a disabled player who is still ticked (REVIEWS.md, bug 3).
+- They go by the saved player, and not by the name on the screen. Someone who is added again, after being disabled or having their invitation withdrawn, is a new player. A request for the old one doesn't count for them, and the page's warning of that is only tested.
+- "Disabled" means marked as such in the list of players. That disabling someone or withdrawing their invitation sets that mark is only tested. A deal includes a disabled player who is still ticked, which they can be if the game has kicked off, or if an older release moved it (NOTES.md).
 - Two rules rely on this code having saved all of the data, since data from elsewhere isn't checked when it's loaded. One is that adding latecomers or taking someone off leaves neither side empty. The other is that a result's two players are on opposite sides.
 - They say nothing of how long a reply takes, and nor do the tests. The server may give up on a deal of several hundred players.
 - Whoever runs the server can read the requests in its data, and its log shows who has made one, or for which guest.
@@ -77,9 +85,9 @@ Friend requests are kept secret, apart from what the sides give away. This much 
 - Who may see what else, and who may invite people, disable them or give roles.
 - Which of the seasons is shown first, points per game, the last five results, and the place and the list of games on a player's page.
 - Turning a game's day and time into its kickoff, which the proofs take as it's saved.
-- That no two players' names read alike. Some unseen characters get past that (REVIEWS.md, bug 4).
+- That no two players' names read alike, and that enabling someone does no more to their name than number it. That a new name isn't blank or forced is also checked on every save.
 - The limits on scheduling, and that the other calls which should work do.
-- Everything on the page. The tests include screens that are out of date, races, lost replies and restarts.
+- Everything on the page. The tests include screens that are out of date, races, lost replies and restarts. Others open the screens at 360 pixels in each language, with all that's typed at its limit (src/phone.tests).
 
 ## Finding your way
 - src/ is the server. Start with game.stet and state.stet for the data, access.stet for who may do what, dealing.stet and sides.stet for the sides, and handovers.stet for a guest's games.

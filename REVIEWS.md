@@ -1,4 +1,5 @@
 # Reviews
+Each review says what was true on its day. Bugs 1 to 5 and 7 have since been fixed, and 6, 8 and 9 are open.
 
 ## 2027-01-08, at 8573744
 Five bugs were found, and none is fixed. No proved rule was seen to break.
