@@ -55,7 +55,7 @@ These calls do their jobs:
 - **Your own tick, request or score** is accepted whenever the rules allow it, and saved as you gave it. For a score, your screen also has to be up to date.
 - **Your own request** is sent to you with the right player, and says whether they've left the group (src/friends.stet).
 - **An invitation** changes no player who is already saved, no game and no request (src/people.stet). That a second person at one address is refused, and sent no mail, is only tested.
-- **Moving a game** unticks just those who are disabled, and leaves its sides and its deals as they were. A new place or note unticks nobody (src/schedule.stet).
+- **Moving a game** unticks just those who are disabled, and leaves its sides and its deals as they were. A change that keeps its kickoff unticks nobody (src/schedule.stet).
 - **Adding a guest** saves a new player as they were entered, and ticks them. **A guest's request** is accepted just when it's for a guest, and is cleared or names someone else in the group. It's saved as it was given (src/guests.stet, src/friends.stet).
 - **A handover** makes, loses and doubles no result. From each game, the receiver gets just the result, points and goal difference that the two had, and everyone else keeps theirs. It forgets the guest's request and those that named them, and no other. It's accepted whenever the rules allow it and the organizer's screen is up to date (src/handovers.stet).
 - **The standings** that the page is sent have one row for each player with a result, and no others. They count all the games from 1 July to 30 June that have kicked off, by the published sides and whatever the ticks say. Each row has the right name, games, wins, draws, losses, points, goal difference and place, and they're in order of place. A season is offered once it has a game that has kicked off and wasn't called off (src/standings.stet).

@@ -4,7 +4,7 @@ import server/saved_state { Tx }
 import ../share/football { Side }
 import ./dealing
 import ./game { Game }
-import ./player
+import ./player { Player }
 import ./roles { Role }
 import ./state { State }
 
@@ -18,20 +18,22 @@ pub fn only_own_profile(before: State, after: State, tx: Tx) -> Bool {
 pub fn only_own_name(before: State, after: State, tx: Tx) -> Bool {
   after.players.all_changes(before.players, (id, old_player, new_player) => {
     (some(was), some(now)) = (old_player, new_player) else return true
-
-    // Someone who is enabled gets a number, if their name has been taken meanwhile.
-    is_coming_back = was.has_left and not now.has_left
-    now.profile.name == was.profile.name or id == tx.user_id or was.is_guest or is_coming_back
+    keeps_name_or_comes_back(was, now) or id == tx.user_id or was.is_guest
   })
 }
 
-// A name that an older release saved may stay, and may get a number when its player is enabled.
+// Someone who is enabled gets a number, if their name has been taken meanwhile.
+fn keeps_name_or_comes_back(was: Player, now: Player) -> Bool {
+  now.profile.name == was.profile.name or (was.has_left and not now.has_left)
+}
+
+// A name that an older release saved may stay, whatever it is.
 pub fn new_names_are_legible(before: State, after: State) -> Bool {
   after.players.all_changes(before.players, (_, old_player, new_player) => {
     now = new_player else return true
+    if old_player is some(was) and keeps_name_or_comes_back(was, now) { return true }
     name = now.profile.name
-    is_kept = old_player is some(was) and (was.profile.name == name or (was.has_left and not now.has_left))
-    is_kept or not (player.reading_of(name).is_empty() or player.forces_direction(name))
+    not player.reading_of(name).is_empty() and not player.forces_direction(name)
   })
 }
 
@@ -65,8 +67,8 @@ pub fn only_own_tick(before: State, after: State, tx: Tx) -> Bool {
   })
 }
 
-// That could be broken by a new tick, by a new time for a game, or by someone leaving. A tick
-// that's left as it was isn't tested, so one that an older release saved can't block its game.
+// This looks at each new tick, each game that's moved, and each player who leaves. A tick that's
+// left as it was isn't tested, so one that an older release saved can't block its game.
 pub fn leavers_are_not_coming(before: State, after: State, tx: Tx) -> Bool {
   after.games.all_changes(before.games, (_, old_game, new_game) => {
     now = new_game else return true
