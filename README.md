@@ -10,6 +10,8 @@ The page is in English, German, Ukrainian and Arabic. No native speaker has chec
 
 **A no-show has to be taken off in time,** which is before the game has a score, and within three hours of kickoff. The last player on a side can't be. The app takes the organizer's word for who didn't come: they can untick someone who played and take them off, and only the line among the game's deals shows it.
 
+**A losing side can keep a game from counting,** since a score that the sides never agree on earns nothing. Someone who is added after the game gets the side that the app chooses, which may not be the one they played on. A deal takes three players.
+
 **Names can still be confused.** A name with nothing to see is refused, and so is one that forces the direction of its letters. Case, spacing and unseen characters don't make a name different, but other look-alikes may get through, such as a letter from another alphabet. A second invitation to one address under the same name is taken to be for the same person.
 
 **Guests depend on the organizers.**
@@ -24,7 +26,7 @@ It needs Node 22.15 or later.
 
     ADMIN_EMAIL=you@example.com ADMIN_PASSWORD=… stet run --watch
 
-Open http://127.0.0.1:8081, sign in, and plan some games. The server also starts with no settings, but then it has no admin. Anyone can join as a player, with a code that's mailed to them, and which `stet run` prints. An admin can do all that an organizer can, and makes others organizers on the People screen. Admins can demote or disable each other.
+Open http://127.0.0.1:8081, sign in, and plan some games. The server also starts with no settings, but then it has no admin. Anyone can join as a player, and then sees the players' names and who is coming. They join with a code that's mailed to them, and which `stet run` prints. An admin can do all that an organizer can, and makes others organizers on the People screen. Admins can demote or disable each other.
 
     stet prove          # proves the claims
     stet test           # runs the tests, a few of them in Chromium
@@ -70,7 +72,7 @@ Friend requests are kept secret, apart from what the sides give away. This much 
 ### Where the proofs stop
 - They cover the server's calls that don't panic, and not the page. They trust Stet's store, and that signing in found the right person and role. So they take it as given that nobody signs in as a guest, and each handover checks that no score is in the guest's name.
 - They go by the saved player, and not by the name on the screen. Someone who is added again, after being disabled or having their invitation withdrawn, is a new player. A request for the old one doesn't count for them, and the page's warning of that is only tested.
-- "Disabled" means marked as such in the list of players. That disabling someone or withdrawing their invitation sets that mark is only tested. A deal includes a disabled player who is still ticked, which they can be if the game has kicked off, or if an older release moved it (NOTES.md).
+- "Disabled" means marked as such in the list of players. That disabling someone or withdrawing their invitation sets that mark is only tested. A deal includes a disabled player who is still ticked, which they can be if the game has kicked off, or if an older release moved it. Such a tick stays until an organizer unticks them or moves the game again.
 - Two rules rely on this code having saved all of the data, since data from elsewhere isn't checked when it's loaded. One is that adding latecomers or taking someone off leaves neither side empty. The other is that a result's two players are on opposite sides.
 - They say nothing of how long a reply takes, and nor do the tests. The server may give up on a deal of several hundred players.
 - Whoever runs the server can read the requests in its data, and its log shows who has made one, or for which guest.
