@@ -8,7 +8,6 @@ import ../share/football { Score }
 import ./account { joined, mailed_code, signed_in }
 import ./friends
 import ./game { DealKind, Fixture }
-import ./handovers { hand_over }
 import ./main { play }
 import ./people { invited }
 import ./reset
@@ -262,7 +261,7 @@ test "an organizer who hands over a guest's games can't tell whom that parts, or
     naming = Server.friends.name(if names_the_guest { reza } else { account })
     _ = worlds.secretly(owner: ann, outsiders: [group.client("jana")], () => ann.post_call(naming))
     _ = ann.send(Server.friends.mine())
-    hand_over(Group { ..group, organizer: group.client("jana") }, reza, account)
+    Group { ..group, organizer: group.client("jana") }.hand_over(reza, account)
     try_all_but_dealing(played, group)
   })
 }
@@ -316,7 +315,7 @@ fn try_all_but_dealing(played: Group, group: Group) {
   try_taking_off(Group { ..played, organizer: jana }, [])
   try_withdrawing_an_invitation(jana)
   janas = Group { ..group, organizer: jana }
-  hand_over(janas, janas.add_guest("Spare"), janas.add_guest("Other spare"))
+  janas.hand_over(janas.add_guest("Spare"), janas.add_guest("Other spare"))
 }
 
 // two_worlds can't make up the calls below, since their arguments have to agree with saved data.

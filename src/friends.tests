@@ -5,7 +5,7 @@ import ./account { signed_in }
 import ./main { play }
 import ./people { invited }
 import ./player { Profile }
-import ./scenes { Group, janas_group, names }
+import ./scenes { Group, janas_group, names, set_profile }
 
 with scenarios
 
@@ -13,12 +13,7 @@ test "a player finds a friend by a language that they speak, and can change thei
     with test_tabs {
   play(() => {
     ((ann, _), (bo, _), _) = (invited("ann"), invited("bo"), invited("cy"))
-    profile = Profile { name: "bo" }
-    _ = bo.send(Server.players.change_profile(Edit.of(profile, Profile {
-      ..profile,
-      languages: "Dari",
-    })))
-
+    set_profile(bo, Profile { name: "bo", languages: "Dari" })
     tab = ann.open_tab("/")
     expect tab.is_visible("The sides may let others guess when two people have named each other.")
     tab.type("Name a friend", "dari")

@@ -9,7 +9,8 @@ import ./guests
 import ./main { play }
 import ./people
 import ./scenes {
-  Group, fixture_on, janas_group, kick_off, names, plan, seen_by, thursday, until_kickoff,
+  Group, fixture_on, janas_group, guests_against_players, kick_off, names, plan, renaming,
+  samirs_first_game, seen_by, thursday,
 }
 import ./schedule
 import ./sides
@@ -120,9 +121,7 @@ test "a disabled guest is unticked and stays disabled when renamed, until they'r
     office.click("Manage Tam")
     office.click("Disable")
     expect names(group.seen_by("ann").coming) == ["ann"]
-    _ = jana.send(
-      Server.guests.change_profile(tam, Edit.of(Profile { name: "Tam" }, Profile { name: "Tam K" }))
-    )
+    group.rename_guest(tam, "Tam K")
     expect jana.send(Server.attendance.set_for(group.game_id, tam, true)) fails e
       and e.kind is :invalid
 
@@ -140,8 +139,8 @@ test "only an organizer changes a guest, who gets no role, and an account isn't 
   play(() => {
     group = janas_group(["ann"])
     (ann, admin, tam) = (group.client("ann"), signed_in("admin"), group.add_guest("Tam"))
-    renaming = Edit.of(Profile { name: "Tam" }, Profile { name: "Zed" })
-    expect ann.send(Server.guests.change_profile(tam, renaming)) fails e and e.kind is :forbidden
+    expect ann.send(Server.guests.change_profile(tam, renaming("Tam", "Zed"))) fails e
+      and e.kind is :forbidden
     expect ann.send(Server.people.set_disabled(tam, true)) fails e and e.kind is :forbidden
     expect admin.send(Server.people.set_role(tam, :organizer)) fails e and e.kind is :not_found
     expect admin.send(Server.people.withdraw(tam)) fails e and e.kind is :not_found
@@ -150,7 +149,7 @@ test "only an organizer changes a guest, who gets no role, and an account isn't 
     office.click("Manage Tam")
     expect not office.is_visible("Change role to Organizer")
 
-    anns = Edit.of(Profile { name: "ann" }, Profile { name: "Zed" })
+    anns = renaming("ann", "Zed")
     expect admin.send(Server.guests.change_profile(group.id_of("ann"), anns)) fails e
       and e.message == "That can only be done for a guest."
   })
@@ -211,33 +210,13 @@ test "nobody enters a request for an account or an invitation, and no player for
   })
 }
 
-// Ann and the guest Samir have named each other, and beaten Bo and Cy 3 to 1. Returns his id too.
-pub fn samirs_first_game() -> (Group, Text) {
-  group = janas_group(["ann", "bo", "cy"])
-  samir = group.add_guest("Samir")
-  group.befriend_guest("ann", samir)
-  group.publish(:afresh)
-  wait(until_kickoff)
-  group.finish(3, 1)
-  (group, samir)
-}
-
-// A week later Ann, Bo, Cy and Di are dealt, and then he's ticked.
-pub fn come_late(edit group: Group, samir: Str) {
-  group.clients["di"] = joined("di")
-  group.game_id = plan(group.organizer, fixture_on("2027-03-11"))
-  for name in ["ann", "bo", "cy", "di"] { group.tick(name, true) }
-  group.publish(:afresh)
-  group.organizer.send(Server.attendance.set_for(group.game_id, samir, true))
-}
-
 test "a guest is ranked and rated, and joins their friend as a latecomer unless that's cleared"
     with test_tabs {
   play(() => {
     var (group, samir) = samirs_first_game()
     expect group.standings().has("Samir: 1 games, 1-0-0, 3 points, 2 goals")
 
-    come_late(edit group, samir)
+    group.come_late(samir)
     (is_cleared, beside, anns, others) = each((false, "ann", 600, 150), (true, "di", 300, 450))
     if is_cleared {
       office = group.organizer.open_tab("/people")
@@ -268,18 +247,6 @@ test "a guest's new request takes the place of the old one" {
 }
 
 // ## Scores
-
-// The guests Lina and Nour are friends, and have kicked off against Ann and Bo. Returns Lina's id
-// too.
-pub fn guests_against_players() -> (Group, Text) {
-  group = janas_group(["ann", "bo"])
-  (lina, nour) = (group.add_guest("Lina"), group.add_guest("Nour"))
-  group.organizer.send(Server.friends.set_for_guest(lina, nour))
-  group.organizer.send(Server.friends.set_for_guest(nour, lina))
-  group.publish(:afresh)
-  wait(until_kickoff)
-  (group, lina)
-}
 
 test "a side of guests has nobody to confirm, not even the organizer, so the score waits"
     with test_tabs {

@@ -6,29 +6,24 @@ import ./account { joined, signed_in }
 import ./attendance
 import ./friends
 import ./games
-import ./guests { come_late, guests_against_players, samirs_first_game }
 import ./handovers
 import ./main { play }
 import ./people
 import ./player { Profile }
-import ./scenes { Group, fixture_on, janas_group, names, plan, seen_by, thursday }
+import ./scenes {
+  Group, fixture_on, guests_against_players, janas_group, names, plan, samirs_first_game, seen_by,
+  set_profile, thursday, wait_for_kickoff,
+}
 import ./schedule
 import ./sides
 
 with scenarios
 
-pub fn hand_over(group: Group, guest_id: Str, receiver_id: Str) {
-  seen = Seen.of(group.organizer.send(Server.handovers.proposal(guest_id, receiver_id)))
-  group.organizer.send(Server.handovers.confirm(guest_id, receiver_id, seen))
-}
-
-fn wait_for_kickoff(day: Str) { wait(fixture_on(day).day.start_of_day() + 17h - Clock.now()) }
-
 test "a guest who joins gets their games, even final ones, and nobody else's change" {
   play(() => {
     var (group, guest) = samirs_first_game()
     (jana, first_game) = (copy group.organizer, copy group.game_id)
-    come_late(edit group, guest)
+    group.come_late(guest)
     group.publish(:latecomers)
     wait_for_kickoff("2027-03-11")
     group.finish(2, 2)
@@ -68,8 +63,7 @@ test "a guest who joins gets their games, even final ones, and nobody else's cha
     lines = group.client("bo").send(Server.handovers.received_by(account))
     expect lines.map(it => (it.organizer.name, it.guest_name, "{time.date(it.at)}"))
       == [("jana", "Samir", "2027-03-26")]
-    renaming = Edit.of(Profile { name: "Samir 2" }, Profile { name: "Samir" })
-    expect samir.send(Server.players.change_profile(renaming)).name == "Samir"
+    set_profile(samir, Profile { name: "Samir" })
 
     // These come from screens that are out of date.
     gone = "That person isn't in the group."
@@ -98,14 +92,14 @@ test "a handover is refused with the day of the earliest game that both have a s
     tomorrow.publish(:afresh)
     jana.send(Server.schedule.call_off(group.game_id, Seen.of(thursday())))
     before = jana.send(Server.games.overview())
-    expect hand_over(group, umar, omar) fails e and e.message.contains("the game on 2027-03-02,")
+    expect group.hand_over(umar, omar) fails e and e.message.contains("the game on 2027-03-02,")
     expect jana.send(Server.games.overview()) == before
 
     deal_without(tomorrow, umar)
-    expect hand_over(group, umar, omar) fails e and e.message.contains("the game on 2027-03-04,")
+    expect group.hand_over(umar, omar) fails e and e.message.contains("the game on 2027-03-04,")
     jana.send(Server.schedule.put_back_on(group.game_id))
     deal_without(group, umar)
-    hand_over(group, umar, omar)
+    group.hand_over(umar, omar)
     expect names(jana.send(Server.players.everyone())) == ["Admin", "ann", "bo", "jana", "Omar"]
   })
 }
@@ -134,7 +128,7 @@ test "a receiver is asked for the score that their side of guests couldn't confi
     var (group, lina) = guests_against_players()
     group.give("ann", 0, 2)
     group.clients["Lina 2"] = joined("Lina")
-    hand_over(group, lina, group.id_of("Lina 2"))
+    group.hand_over(lina, group.id_of("Lina 2"))
     waiting = group.client("Lina 2").send(Server.games.overview()).needing_my_score
     expect waiting.map(it => it.id) == [group.game_id]
 
@@ -152,7 +146,7 @@ test "friends whom a handover leaves on opposite sides stay there until the next
     group.publish(:afresh)
     group.clients["Reza 2"] = joined("Reza")
     group.befriend("ann", "Reza 2")
-    hand_over(group, reza, group.id_of("Reza 2"))
+    group.hand_over(reza, group.id_of("Reza 2"))
     expect group.teams() == [["ann", "bo"], ["cy", "Reza 2"]] and group.seen_by("Reza 2").am_coming
     expect group.client("ann").send(Server.friends.mine())?.name == "Reza 2"
     expect group.client("Reza 2").send(Server.friends.mine())?.name == "ann"
@@ -172,7 +166,7 @@ test "a later deal rates the receiver by the guest's games, from any season" {
     group = Group { organizer: signed_in("jana"), game_id: "" }
     group.game_id = plan(group.organizer, fixture_on("2027-08-05"))
     (sam, _, _) = (group.add_guest("Sam"), group.add_guest("Tam"), group.add_guest("Zed"))
-    hand_over(group, samir, sam)
+    group.hand_over(samir, sam)
     group.publish(:afresh)
 
     // He counts as 3.00, and each of the other two as 1.50.
@@ -190,12 +184,7 @@ test "a disabled guest keeps their points and can hand them over, but can't rece
     jana.send(Server.attendance.set_for(group.game_id, tam, true))
     other = group.add_guest("Omar")
     seen = Seen.of(jana.send(Server.handovers.proposal(other, tam)))
-    _ = jana.send(
-      Server.guests.change_profile(
-        tam,
-        Edit.of(Profile { name: "Samir" }, Profile { name: "Tam K" }),
-      )
-    )
+    group.rename_guest(tam, "Tam K")
     jana.send(Server.people.set_disabled(tam, true))
     expect names(group.seen_by("bo").coming) == ["Omar"]
     expect group.standings().has("Tam K: 1 games, 1-0-0, 3 points, 2 goals")
@@ -203,7 +192,7 @@ test "a disabled guest keeps their points and can hand them over, but can't rece
       and e.message == "That person isn't in the group."
 
     group.clients["ed"] = joined("ed")
-    hand_over(group, tam, group.id_of("ed"))
+    group.hand_over(tam, group.id_of("ed"))
     expect group.standings()[..2]
       == ["ann: 1 games, 1-0-0, 3 points, 2 goals", "ed: 1 games, 1-0-0, 3 points, 2 goals"]
     expect names(group.seen_by("bo").coming) == ["Omar"]
@@ -235,7 +224,7 @@ test "if a guest is handed to two players at once, just one gets the games" {
 // ## Through the page
 
 // Opens the People screen, and goes as far as the question whether to hand over.
-pub fn propose(group: Group, guest: Str, receiver: Str, browser: Str = "office") -> BrowserTab {
+fn propose(group: Group, guest: Str, receiver: Str, browser: Str = "office") -> BrowserTab {
   office = group.organizer.open_tab("/people", browser)
   office.click("Manage {guest}")
   office.click("Hand over their games")
@@ -249,7 +238,7 @@ test "the organizer first sees both names, the games and the warnings, and a res
   play(() => {
     var (group, samir) = samirs_first_game()
     side = if group.seen_by("ann").my_side == :orange { "Orange 3 : 1" } else { "Blue 1 : 3" }
-    come_late(edit group, samir)
+    group.come_late(samir)
     _ = plan(group.organizer, fixture_on("2027-03-18"))
     _ = joined("Samir")
     office = propose(group, "Samir", "Samir 2")
@@ -331,8 +320,8 @@ test "a receiver's page lists each handover for every player, and a guest's line
   play(() => {
     var group = janas_group(["ann", "bo"])
     (omar, umar, zed) = (group.add_guest("Omar"), group.add_guest("Umar"), group.add_guest("Zed"))
-    hand_over(group, umar, omar)
-    hand_over(group, zed, group.id_of("ann"))
+    group.hand_over(umar, omar)
+    group.hand_over(zed, group.id_of("ann"))
     bo = group.open_game("bo")
     bo.click("Omar")
     first = "jana handed over the games of the guest Umar Mar 1, 2027, 10:00 AM"
@@ -341,7 +330,7 @@ test "a receiver's page lists each handover for every player, and a guest's line
     wait(5m)
     group.clients["Omar 2"] = joined("Omar")
     account = group.id_of("Omar 2")
-    hand_over(Group { ..group, organizer: signed_in("admin") }, omar, account)
+    Group { ..group, organizer: signed_in("admin") }.hand_over(omar, account)
     for is_disabled in [true, false] {
       group.organizer.send(Server.people.set_disabled(account, is_disabled))
     }
@@ -361,7 +350,7 @@ test "an invited player receives a guest's games, and keeps them and the line wh
     jana = group.organizer
     jana.send(Server.people.invite("Sam", "sam@example.com", :player))
     sam = jana.send(Server.people.list()).filter(it => it.is_invited)[0].id
-    hand_over(group, samir, sam)
+    group.hand_over(samir, sam)
     jana.send(Server.people.invite("Sam", "sam@example.com", :player))
     expect group.standings().has("Sam: 1 games, 1-0-0, 3 points, 2 goals")
     expect jana.send(Server.handovers.received_by(sam)).map(it => it.guest_name) == ["Samir"]
@@ -378,6 +367,6 @@ test "an invited player who is disabled receives nothing, even if they're invite
     jana.send(Server.people.set_disabled(sam, true))
     _ = jana.post_call(inviting)
     expect jana.send(Server.people.list()).any(it => it.id == sam and it.is_disabled)
-    expect hand_over(group, samir, sam) fails e and e.message == "That person isn't in the group."
+    expect group.hand_over(samir, sam) fails e and e.message == "That person isn't in the group."
   })
 }

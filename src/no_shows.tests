@@ -6,14 +6,12 @@ import server/scenarios { kill, start, wait }
 import ./account { joined, signed_in }
 import ./attendance
 import ./friends
-import ./games
-import ./guests
-import ./handovers { hand_over }
 import ./main { play }
 import ./people
 import ./player { Profile }
-import ./players
-import ./scenes { Group, fixture_on, janas_group, names, thursday, until_kickoff }
+import ./scenes {
+  Group, history_on, janas_group, names, set_profile, sides_on, thursday, until_kickoff,
+}
 import ./schedule
 import ./scores
 import ./sides
@@ -48,10 +46,10 @@ fn without_di() -> Group {
   group
 }
 
-// The game's entries, as Bo's page words them.
-fn lines(group: Group) -> List<Text> {
+// The game's history as Bo's page words it, without the dates.
+fn undated_history(group: Group) -> List<Text> {
   bo = group.open_game("bo")
-  found = bo.texts(css(".deals li")).map(line => Text(line.cut_text(" Mar ").0))
+  found = history_on(bo).map(line => Text(line.cut_text(" Mar ").0))
   bo.close()
   found
 }
@@ -77,7 +75,8 @@ test "someone who is taken off and then turns up is a latecomer" with test_tabs 
     expect group.open_game("di").is_visible("Waiting for the organizer to give them a side: di")
     group.publish(:latecomers)
     expect group.teams() == dealt
-    expect lines(group) == ["Full deal by jana", "jana took di off", "Latecomers added by jana"]
+    expect undated_history(group)
+      == ["Full deal by jana", "jana took di off", "Latecomers added by jana"]
   })
 }
 
@@ -95,7 +94,7 @@ test "only an organizer takes someone off, and only if they have a side and aren
       expect group.take_off(id) fails e and e.message == "That player has no side in this game."
     }
 
-    expect group.teams() == dealt and lines(group) == ["Full deal by jana"]
+    expect group.teams() == dealt and undated_history(group) == ["Full deal by jana"]
   })
 }
 
@@ -106,7 +105,7 @@ test "friends keep their requests when one is taken off, and are put together ag
     for name in ["bo", "di"] { group.tick(name, false) }
     for name in ["bo", "di"] { group.take_off(group.id_of(name)) }
     expect group.teams() == [["ann"], ["cy"]]
-    expect lines(group) == ["Full deal by jana", "jana took bo off", "jana took di off"]
+    expect undated_history(group) == ["Full deal by jana", "jana took bo off", "jana took di off"]
     expect group.client("ann").send(Server.friends.mine())?.name == "bo"
     expect group.client("bo").send(Server.friends.mine())?.name == "ann"
 
@@ -136,16 +135,12 @@ test "the line keeps the player's old name, even after a handover, but not the o
     jana = group.organizer
     jana.send(Server.attendance.set_for(group.game_id, tam, false))
     group.take_off(tam)
-    _ = jana.send(Server.guests.change_profile(tam, renaming("Tam", "Tam K")))
-    hand_over(group, tam, group.id_of("ed"))
-    _ = jana.send(Server.players.change_profile(renaming("jana", "Jana M")))
+    group.rename_guest(tam, "Tam K")
+    group.hand_over(tam, group.id_of("ed"))
+    set_profile(jana, Profile { name: "Jana M" })
     expect group.teams() == [["ann", "bo"], ["cy"]]
-    expect lines(group) == ["Full deal by Jana M", "Jana M took Tam off"]
+    expect undated_history(group) == ["Full deal by Jana M", "Jana M took Tam off"]
   })
-}
-
-fn renaming(from: player.Name, to: player.Name) -> Edit<Profile> {
-  Edit.of(Profile { name: from }, Profile { name: to })
 }
 
 test "someone who is disabled can be taken off, while friends are apart and a latecomer waits" {
@@ -164,10 +159,6 @@ test "someone who is disabled can be taken off, while friends are apart and a la
 
 // ## Through the page
 
-fn pitch_on(tab: BrowserTab) -> List<List<Text>> {
-  [tab.texts(css(".orange .name")), tab.texts(css(".blue .name"))]
-}
-
 test "an organizer takes a no-show off once, even if the reply is lost, and that outlasts a restart"
     with test_tabs {
   play(() => {
@@ -175,7 +166,7 @@ test "an organizer takes a no-show off once, even if the reply is lost, and that
     group.tick("di", false)
     wait(until_kickoff + 10m)
     (office, bo) = (group.open_office(), group.open_game("bo"))
-    before = pitch_on(bo)
+    before = sides_on(bo)
     expect before.sorted() == dealt and bo.texts(css(".away")) == ["di not coming"]
 
     office.click("Take off di")
@@ -183,7 +174,7 @@ test "an organizer takes a no-show off once, even if the reply is lost, and that
     expect office.screen().contains("Nobody else will move.")
     office.click("Cancel")
     wait(5s)
-    expect pitch_on(bo) == before
+    expect sides_on(bo) == before
 
     office.click("Take off di")
     office.set_network(each(:lost_reply(1), :repeat(5s)))
@@ -197,10 +188,10 @@ test "an organizer takes a no-show off once, even if the reply is lost, and that
     }
 
     after = before.map(team => team.filter(name => name != "di"))
-    expect pitch_on(bo) == after and pitch_on(office) == after
+    expect sides_on(bo) == after and sides_on(office) == after
     expect office.texts(css(".strengths p"))
       == after.map(team => "{if team == ["cy"] { "1.50" } else { "3.00" }} points per game in all")
-    expect bo.texts(css(".deals li"))
+    expect history_on(bo)
       == ["Full deal by jana Mar 1, 2027, 10:00 AM", "jana took di off Mar 4, 2027, 6:10 PM"]
   })
 }
@@ -228,7 +219,7 @@ test "only an organizer is offered it, and they're refused if the player ticks w
 
     wait(3s)
     expect office.is_visible("That player is ticked, so they can't be taken off.")
-    expect group.teams() == dealt and lines(group) == ["Full deal by jana"]
+    expect group.teams() == dealt and undated_history(group) == ["Full deal by jana"]
   })
 }
 
@@ -244,7 +235,7 @@ test "no-shows are taken off one at a time, and the last on a side is refused" w
 
     expect office.is_visible("The last player on a side can't be taken off.")
     office.click("Cancel")
-    expect pitch_on(office).sorted() == [["ann"], ["cy"]]
+    expect sides_on(office).sorted() == [["ann"], ["cy"]]
   })
 }
 
@@ -267,7 +258,7 @@ test "the last player on a side stays on it, until a latecomer has joined them" 
     group.tick("cy", false)
     expect group.take_off(group.id_of("cy")) fails e
       and e.message == "The last player on a side can't be taken off."
-    expect lines(group) == ["Full deal by jana", "jana took di off"]
+    expect undated_history(group) == ["Full deal by jana", "jana took di off"]
 
     group.tick("di", true)
     group.publish(:latecomers)
@@ -320,10 +311,6 @@ test "nobody is taken off while the game is called off" {
 
 // ## Races
 
-fn entry_count(group: Group) -> Int {
-  group.client("bo").send(Server.games.deals(group.game_id)).size
-}
-
 test "if two organizers take off the same player at once, or a side's last two, one is refused" {
   play(() => {
     group = dealt_by_jana()
@@ -334,7 +321,7 @@ test "if two organizers take off the same player at once, or a side's last two, 
       organizers[i].post_call(Server.sides.take_off(group.game_id, ids[i]))
     }))
 
-    expect replies.count(it => it.status() == 200) == 1 and entry_count(group) == 2
+    expect replies.count(it => it.status() == 200) == 1 and group.history().size == 2
     expect group.teams().map(team => team.size) == [2, 1]
   })
 }
@@ -354,10 +341,10 @@ test "someone who ticks just as they're taken off keeps their side, or else is a
     }))
 
     if replies[janas_turn].status() == 200 {
-      expect names(group.seen_by("di").latecomers) == ["di"] and entry_count(group) == 2
+      expect names(group.seen_by("di").latecomers) == ["di"] and group.history().size == 2
     } else {
       expect replies[janas_turn].contains("is ticked")
-      expect group.teams() == dealt and entry_count(group) == 1
+      expect group.teams() == dealt and group.history().size == 1
     }
   })
 }

@@ -3,11 +3,9 @@ import calls { Edit }
 import test_tabs { BrowserTab, css, role }
 import server/scenarios { TestClient, wait }
 import ./game { Fixture, Note, Place }
-import ./handovers { hand_over }
 import ./main { play }
 import ./player { Languages, Name, Profile }
-import ./players
-import ./scenes { Group, fixture_on, janas_group, plan, thursday, until_kickoff }
+import ./scenes { Group, fixture_on, janas_group, plan, set_profile, thursday, until_kickoff }
 import ./schedule
 import ./guests
 import ./friends
@@ -32,11 +30,6 @@ fn expect_in_sight(tab: BrowserTab, selector: Str) {
 
   expect not tab.overflows_horizontally(css(selector))
   expect not tab.overflows_horizontally(css("html"))
-}
-
-fn set_profile(client: TestClient, profile: Profile) {
-  was = client.send(Server.players.my_profile())
-  _ = client.send(Server.players.change_profile(Edit.of(was, profile)))
 }
 
 test "a map link leaves the whole place, the whole note and Ann's side in sight" {
@@ -129,7 +122,7 @@ fn longest_season() -> Season {
   set_profile(jana, longest_profile("jana"))
   _ = jana.send(Server.guests.add(game_ids[0], longest_profile("aguest")))
   guest = jana.send(Server.guests.add(game_ids[2], longest_profile("gone")))
-  hand_over(group, guest, group.id_of("di"))
+  group.hand_over(guest, group.id_of("di"))
   leaver = group.invite(Name(word("left", 40)), "left@example.com")
   group.client("cy").send(Server.friends.name(leaver))
   jana.send(Server.people.set_disabled(leaver, true))

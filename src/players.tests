@@ -3,8 +3,7 @@ import server/scenarios { anonymous, checkpoint, wait }
 import ./account { joined, mailed_code, signed_in }
 import ./main { play }
 import ./people { invited }
-import ./scenes { Group, janas_group, names }
-import ./guests
+import ./scenes { Group, janas_group, names, set_profile }
 
 with scenarios
 
@@ -47,8 +46,7 @@ test "a name is taken if it differs only in what can't be seen" {
     bo = joined("bo")
     signed_in("admin").send(Server.people.invite("Ali Hassan", "ali@example.com", :player))
     lookalike: Name = each("Ali  Hassan", "Ali\u{a0}Hassan", "Ali Hassan\u{200f}")
-    renaming = Edit.of(Profile { name: "bo" }, Profile { name: lookalike })
-    expect bo.send(Server.players.change_profile(renaming)) fails e
+    expect set_profile(bo, Profile { name: lookalike }) fails e
       and e.message.starts_with("Someone already has that name.")
   })
 }
@@ -119,13 +117,10 @@ type Door = own_profile | joining | invitation | new_guest | guests_profile
 
 // Enters a name, and returns it as it's saved. The group has to have Cy, and one guest.
 fn enter(group: Group, door: Door, name: Name) -> Text {
-  (jana, cy) = (group.organizer, group.client("cy"))
+  cy = group.client("cy")
   everyone = cy.send(Server.players.everyone())
   match door {
-    :own_profile => {
-      renaming = Edit.of(cy.send(Server.players.my_profile()), Profile { name })
-      _ = cy.send(Server.players.change_profile(renaming))
-    }
+    :own_profile => set_profile(cy, Profile { name })
     :joining => {
       since = checkpoint()
       anonymous().send(Server.account.join(name, "new@example.com", "a-password", none))
@@ -134,11 +129,7 @@ fn enter(group: Group, door: Door, name: Name) -> Text {
     }
     :invitation => _ = group.invite(name, "new@example.com")
     :new_guest => _ = group.add_guest(name)
-    :guests_profile => {
-      guest = everyone.filter(it => it.is_guest)[0]
-      renaming = Edit.of(Profile { name: Name(guest.name) }, Profile { name })
-      _ = jana.send(Server.guests.change_profile(guest.id, renaming))
-    }
+    :guests_profile => group.rename_guest(everyone.filter(it => it.is_guest)[0].id, name)
   }
 
   cy.send(Server.players.everyone()).filter(it => not everyone.has(it))[0].name

@@ -1,6 +1,7 @@
-// What the scenes share. Each starts on Monday 1 March 2027, at 10:00 in Leipzig.
-import calls { Seen }
-import test_tabs { BrowserTab }
+// What the scenes share, apart from signing people in, which account.tests and people.tests do.
+// Each scene starts on Monday 1 March 2027, at 10:00 in Leipzig.
+import calls { Edit, Seen }
+import test_tabs { BrowserTab, css }
 import time
 import server/scenarios { TestClient, wait }
 import ../share/football { Goals, Score }
@@ -8,8 +9,9 @@ import ./account { joined, signed_in }
 import ./attendance
 import ./friends
 import ./game { DealKind, Fixture }
-import ./games { ShownGame }
+import ./games { ShownDeal, ShownGame }
 import ./guests
+import ./handovers
 import ./people { invited }
 import ./player { Name, Profile }
 import ./players { Person }
@@ -18,6 +20,8 @@ import ./scores
 import ./sides
 import ./standings
 import ./tally { Tally }
+
+// ## Games and people
 
 pub fn fixture_on(day: Str, starts: Str = "18:00") -> Fixture {
   Fixture {
@@ -32,6 +36,9 @@ pub fn thursday() -> Fixture { fixture_on("2027-03-04") }
 // How long it is from a scene's start to Thursday's game.
 pub const until_kickoff = 80h
 
+// Waits until 18:00 in Leipzig, which is 17:00 UTC. In summer time, this waits an hour longer.
+pub fn wait_for_kickoff(day: Str) { wait(fixture_on(day).day.start_of_day() + 17h - Clock.now()) }
+
 // Schedules one game, and returns its id.
 pub fn plan(organizer: TestClient, fixture: Fixture) -> Text {
   organizer.send(Server.schedule.add(Series { first: fixture }))[0]
@@ -40,6 +47,27 @@ pub fn plan(organizer: TestClient, fixture: Fixture) -> Text {
 pub fn seen_by(client: TestClient, id: Str) -> ShownGame { client.send(Server.games.one(id)) }
 
 pub fn names(people: [Person]) -> List<Text> { people.map(it => it.name) }
+
+pub fn set_profile(client: TestClient, profile: Profile) {
+  was = client.send(Server.players.my_profile())
+  saved = client.send(Server.players.change_profile(Edit.of(was, profile)))
+  expect saved == profile
+}
+
+pub fn renaming(from: Name, to: Name) -> Edit<Profile> {
+  Edit.of(Profile { name: from }, Profile { name: to })
+}
+
+// ## What a game's page shows
+
+// The names on the orange side, and those on the blue.
+pub fn sides_on(tab: BrowserTab) -> List<List<Text>> {
+  [tab.texts(css(".orange .name")), tab.texts(css(".blue .name"))]
+}
+
+pub fn history_on(tab: BrowserTab) -> List<Text> { tab.texts(css(".deals li")) }
+
+// ## A group
 
 // Thursday's game, with its organizer and its players.
 pub data Group { organizer: TestClient, game_id: Text, clients: Map<Text, TestClient> = Map() }
@@ -75,11 +103,6 @@ pub fn Group.tick(self, name: Str, is_coming: Bool) {
   @clients[name].send(Server.attendance.set_mine(@game_id, is_coming))
 }
 
-// Has the organizer add a guest, and returns their id.
-pub fn Group.add_guest(self, name: Name) -> Text {
-  @organizer.send(Server.guests.add(@game_id, Profile { name }))
-}
-
 // Has the organizer invite someone, and returns their id.
 pub fn Group.invite(self, name: Name, email: Str) -> Text {
   @organizer.send(Server.people.invite(name, email, :player))
@@ -106,17 +129,14 @@ pub fn Group.befriend(self, first: Str, second: Str) {
   @clients[second].send(Server.friends.name(@id_of(first)))
 }
 
-// Has a player name a guest, and the organizer enter the guest's request for them.
-pub fn Group.befriend_guest(self, name: Str, guest_id: Str) {
-  @clients[name].send(Server.friends.name(guest_id))
-  @organizer.send(Server.friends.set_for_guest(guest_id, @id_of(name)))
-}
-
 // The names on the two sides, whichever colors they have.
 pub fn Group.teams(self) -> List<List<Text>> {
   shown = seen_by(@organizer, @game_id)
   [names(shown.orange), names(shown.blue)].sorted_by(team => team.join(" ").lower_ascii())
 }
+
+// The game's history, as Bo is sent it.
+pub fn Group.history(self) -> List<ShownDeal> { @clients["bo"].send(Server.games.deals(@game_id)) }
 
 // Each row of the standings, with its games, wins, draws, losses, points and goal difference.
 pub fn Group.standings(self) -> List<Text> {
@@ -125,6 +145,8 @@ pub fn Group.standings(self) -> List<Text> {
     "{row.name}: {row.played} games, {won}-{drawn}-{lost}, {points} points, {goal_difference} goals"
   })
 }
+
+// ## Playing a game
 
 // Whom the organizer's page would now say that this deal is for.
 pub fn Group.to_deal(self, kind: DealKind) -> Seen<Set<Text>> {
@@ -188,5 +210,60 @@ pub fn Group.plan_next(edit self, day: Str) {
 pub fn Group.kick_off_on(edit self, day: Str) {
   @plan_next(day)
   @publish(:afresh)
-  wait(fixture_on(day).day.start_of_day() + 17h - Clock.now())
+  wait_for_kickoff(day)
+}
+
+// ## Guests
+
+// Has the organizer add a guest, and returns their id.
+pub fn Group.add_guest(self, name: Name) -> Text {
+  @organizer.send(Server.guests.add(@game_id, Profile { name }))
+}
+
+pub fn Group.rename_guest(self, id: Str, name: Name) {
+  was = @organizer.send(Server.people.list()).filter(it => it.id == id)[0].name
+  _ = @organizer.send(Server.guests.change_profile(id, renaming(Name(was), name)))
+}
+
+// Has a player name a guest, and the organizer enter the guest's request for them.
+pub fn Group.befriend_guest(self, name: Str, guest_id: Str) {
+  @clients[name].send(Server.friends.name(guest_id))
+  @organizer.send(Server.friends.set_for_guest(guest_id, @id_of(name)))
+}
+
+pub fn Group.hand_over(self, guest_id: Str, receiver_id: Str) {
+  seen = Seen.of(@organizer.send(Server.handovers.proposal(guest_id, receiver_id)))
+  @organizer.send(Server.handovers.confirm(guest_id, receiver_id, seen))
+}
+
+// Ann and the guest Samir have named each other, and beaten Bo and Cy 3 to 1. Returns his id too.
+pub fn samirs_first_game() -> (Group, Text) {
+  group = janas_group(["ann", "bo", "cy"])
+  samir = group.add_guest("Samir")
+  group.befriend_guest("ann", samir)
+  group.publish(:afresh)
+  wait(until_kickoff)
+  group.finish(3, 1)
+  (group, samir)
+}
+
+// A week after that game, Ann, Bo, Cy and Di are dealt, and then he's ticked.
+pub fn Group.come_late(edit self, samir: Str) {
+  @clients["di"] = joined("di")
+  @game_id = plan(@organizer, fixture_on("2027-03-11"))
+  for name in ["ann", "bo", "cy", "di"] { @tick(name, true) }
+  @publish(:afresh)
+  @organizer.send(Server.attendance.set_for(@game_id, samir, true))
+}
+
+// The guests Lina and Nour are friends, and have kicked off against Ann and Bo. Returns Lina's id
+// too.
+pub fn guests_against_players() -> (Group, Text) {
+  group = janas_group(["ann", "bo"])
+  (lina, nour) = (group.add_guest("Lina"), group.add_guest("Nour"))
+  group.organizer.send(Server.friends.set_for_guest(lina, nour))
+  group.organizer.send(Server.friends.set_for_guest(nour, lina))
+  group.publish(:afresh)
+  wait(until_kickoff)
+  (group, lina)
 }

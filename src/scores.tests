@@ -187,7 +187,7 @@ test "the form appears at kickoff, for the players alone" with test_tabs {
     ann = group.open_game("ann")
     expect not ann.is_visible("Send the score")
     expect becomes_true(70s, () => ann.is_visible("Send the score"))
-    expect not group.organizer.open_tab("/games/{group.game_id}").is_visible("Send the score")
+    expect not group.open_office().is_visible("Send the score")
   })
 }
 
@@ -196,7 +196,7 @@ test "a latecomer who never got a side is told that the result isn't theirs" wit
     group = kick_off()
     group.organizer.send(Server.attendance.set_mine(group.game_id, true))
     group.finish(1, 0)
-    tab = group.organizer.open_tab("/games/{group.game_id}")
+    tab = group.open_office()
     expect tab.is_visible("Not on a side, so they get no result: Admin")
     expect tab.is_visible("5 players ticked") and not tab.is_visible("Add latecomers")
   })

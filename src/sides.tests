@@ -14,7 +14,8 @@ import ./main { play }
 import ./people { invited }
 import ./player { Profile }
 import ./scenes {
-  Group, fixture_on, gather, janas_group, kick_off, names, seen_by, thursday, until_kickoff,
+  Group, fixture_on, gather, history_on, janas_group, kick_off, names, seen_by, set_profile,
+  sides_on, thursday, until_kickoff,
 }
 import ./schedule
 import ./scores
@@ -111,8 +112,7 @@ test "a deal isn't refused for a new name or request, or a tick that was taken b
     group.tick("ann", false)
     group.tick("ann", true)
     group.befriend("bo", "di")
-    renaming = Edit.of(Profile { name: "bo" }, Profile { name: "zo" })
-    _ = group.client("bo").send(Server.players.change_profile(renaming))
+    set_profile(group.client("bo"), Profile { name: "zo" })
     group.organizer.send(Server.sides.publish(group.game_id, :afresh, seen))
     expect group.seen_by("bo").my_side == group.seen_by("di").my_side
   })
@@ -235,7 +235,7 @@ test "the organizer sees who will be dealt, and nobody sees any sides until they
   play(() => {
     group = gather(["ann", "bo", "cy", "di"])
     group.befriend("ann", "di")
-    (office, ann) = (group.organizer.open_tab("/games/{group.game_id}"), group.open_game("ann"))
+    (office, ann) = (group.open_office(), group.open_game("ann"))
     office.click("Deal the sides")
     expect office.texts(css(".deal li")) == ["ann", "bo", "cy", "di"]
     expect not office.is_visible(css(".pitch"))
@@ -264,7 +264,7 @@ test "the page shows who has dropped out and who is waiting, until they're added
     group.tick("di", true)
     group.tick("bo", false)
 
-    office = group.organizer.open_tab("/games/{group.game_id}")
+    office = group.open_office()
     expect office.texts(css(".pitch .away .name")) == ["bo"]
     expect office.is_visible("Waiting for the organizer to give them a side: di")
     office.click("Add latecomers")
@@ -289,7 +289,7 @@ test "last week's winners are split up, and newcomers count as average" with tes
 
     // Each side has a winner at 2.00, a loser at 0.50 and a newcomer at 1.25.
     group.publish(:afresh)
-    office = group.organizer.open_tab("/games/{group.game_id}")
+    office = group.open_office()
     expect office.texts(css(".strengths p")) == List.filled(2, Text("3.75 points per game in all"))
   })
 }
@@ -301,7 +301,7 @@ test "friends stay together even if that makes the sides uneven, which the organ
     group.finish(3, 0)
     group.plan_next("2027-03-11")
     group.publish(:afresh)
-    office = group.organizer.open_tab("/games/{group.game_id}")
+    office = group.open_office()
     (winners, losers) = if office.texts(css(".orange .name")) == ["ann", "bo"] {
       (0, 1)
     } else {
@@ -317,7 +317,7 @@ test "only organizers see the strengths, which count those on a side who are com
     with test_tabs {
   play(() => {
     group = gather(["ann", "bo", "cy", "di"])
-    office = group.organizer.open_tab("/games/{group.game_id}")
+    office = group.open_office()
     expect not office.is_visible(css(".strengths"))
 
     group.publish(:afresh)
@@ -348,17 +348,6 @@ test "a player can see that there has been a deal, even if it left the sides as 
   })
 }
 
-fn entries_on(tab: BrowserTab) -> List<Text> { tab.texts(css(".deals li")) }
-
-fn entry_count(group: Group) -> Int {
-  group.client("bo").send(Server.games.deals(group.game_id)).size
-}
-
-// The two sides, whichever colors they have.
-fn sides_on(tab: BrowserTab) -> List<List<Text>> {
-  [tab.texts(css(".orange .name")), tab.texts(css(".blue .name"))].sorted()
-}
-
 test "each deal is listed for every player, a refused one isn't, and the list stays"
     with test_tabs {
   play(() => {
@@ -376,7 +365,7 @@ test "each deal is listed for every player, a refused one isn't, and the list st
     office.click("Deal the sides")
     office.click("Deal and publish")
     wait(1m)
-    expect sides_on(bo) == [["ann", "di"], ["bo", "cy"]] and entries_on(bo) == [first]
+    expect sides_on(bo).sorted() == [["ann", "di"], ["bo", "cy"]] and history_on(bo) == [first]
     expect office.texts(css(".strengths p")) == List.filled(2, Text("3.00 points per game in all"))
     expect not bo.is_visible(css(".strengths"))
 
@@ -384,7 +373,7 @@ test "each deal is listed for every player, a refused one isn't, and the list st
     office.click("Deal again")
     office.click("Deal and publish")
     wait(1m)
-    expect group.seen_by("bo") == before and entries_on(bo) == [first, second]
+    expect group.seen_by("bo") == before and history_on(bo) == [first, second]
 
     group.tick("ed", true)
     wait(2s)
@@ -403,13 +392,13 @@ test "each deal is listed for every player, a refused one isn't, and the list st
     }
 
     wait(5s)
-    expect entries_on(bo) == [first, second] and group.seen_by("ed").my_side is none
+    expect history_on(bo) == [first, second] and group.seen_by("ed").my_side is none
     expect office.screen().contains("changed") and office.texts(css(".deal li")) == ["ed", "flo"]
 
     office.click("Deal and publish")
     wait(2s)
     (after, third) = (group.seen_by("bo"), "Latecomers added by jana Mar 1, 2027, 10:02 AM")
-    expect entries_on(bo) == [first, second, third]
+    expect history_on(bo) == [first, second, third]
     expect after.orange.size == 3 and before.orange.all(it => after.orange.has(it))
     expect after.blue.size == 3 and before.blue.all(it => after.blue.has(it))
 
@@ -417,13 +406,13 @@ test "each deal is listed for every player, a refused one isn't, and the list st
     jana.send(Server.schedule.call_off(id, Seen.of(thursday())))
     expect jana.send(Server.schedule.delete(id, Seen.of(thursday()))) fails e
       and e.message.contains("can't be deleted")
-    expect entry_count(group) == 3
+    expect group.history().size == 3
     jana.send(Server.schedule.put_back_on(id))
     _ = jana.send(Server.schedule.change(id, Edit.of(thursday(), fixture_on("2027-03-05"))))
     kill()
     start([])
     bo.reload()
-    expect bo.title() == "Friday, Mar 5" and entries_on(bo) == [first, second, third]
+    expect bo.title() == "Friday, Mar 5" and history_on(bo) == [first, second, third]
   })
 }
 
@@ -444,7 +433,7 @@ test "a deal follows requests that are made while it's being confirmed, and a re
 
     wait(30s)
     expect not office.is_visible("Who will be dealt")
-    expect sides_on(office) == [["ann", "cy"], ["bo", "di"]] and entry_count(group) == 1
+    expect sides_on(office).sorted() == [["ann", "cy"], ["bo", "di"]] and group.history().size == 1
   })
 }
 
@@ -458,7 +447,7 @@ test "if two organizers deal at once, both full deals are listed, but latecomers
     (organizers, dealers) = ([group.organizer, signed_in("admin")], ["jana", "Admin"])
     replies = simulate(only: [], () => tasks.map_index(2, i => organizers[i].post_call(publishing)))
 
-    added = group.client("bo").send(Server.games.deals(group.game_id))[1..]
+    added = group.history()[1..]
     expect added.size == accepted
     for i, reply in replies {
       expect added.any(it => it.dealer.name == dealers[i]) == (reply.status() == 200)
@@ -469,13 +458,12 @@ test "if two organizers deal at once, both full deals are listed, but latecomers
 test "a dealer who borrows a name, or who leaves, is still listed as themselves" {
   play(() => {
     group = janas_group()
-    (jana, own, borrowed) = (group.organizer, Profile { name: "jana" }, Profile { name: "olga" })
-    _ = jana.send(Server.players.change_profile(Edit.of(own, borrowed)))
+    jana = group.organizer
+    set_profile(jana, Profile { name: "olga" })
     group.publish(:afresh)
-    _ = jana.send(Server.players.change_profile(Edit.of(borrowed, own)))
+    set_profile(jana, Profile { name: "jana" })
     signed_in("admin").send(Server.people.set_disabled(jana.send(Server.players.me()).id, true))
-    entries = group.client("bo").send(Server.games.deals(group.game_id))
-    expect entries.map(it => it.dealer.name) == ["jana"]
+    expect group.history().map(it => it.dealer.name) == ["jana"]
   })
 }
 
