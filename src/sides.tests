@@ -321,6 +321,9 @@ test "only organizers see the strengths, which count those on a side who are com
     expect not office.is_visible(css(".strengths"))
 
     group.publish(:afresh)
+    wait(5s)
+    expect office.texts(css(".strengths p")) == List.filled(2, Text("3.00 points per game in all"))
+
     group.tick(group.seen_by("ann").blue[0].name, false)
     group.organizer.send(Server.attendance.set_mine(group.game_id, true))
     wait(5s)
@@ -336,45 +339,49 @@ test "only organizers see the strengths, which count those on a side who are com
 
 // ## The list of deals
 
-test "a player can see that there has been a deal, even if it left the sides as they were"
-    with test_tabs {
-  play(() => {
-    group = gather(["ann", "bo", "cy", "dina"])
-    group.publish(:afresh)
-    dina = group.open_game("dina")
-    before = dina.screen()
-    group.publish(:afresh)
-    expect becomes_true(5s, () => dina.screen() != before)
-  })
-}
+// It's 9:00 by the browser's clock, and 10:00 in Leipzig.
+const first_deal = "Full deal by jana Mar 1, 2027, 10:00 AM"
 
-test "each deal is listed for every player, a refused one isn't, and the list stays"
-    with test_tabs {
+test "a deal is listed for every player, and one that's canceled isn't" with test_tabs {
   play(() => {
-    var group = janas_group()
+    group = janas_group()
     group.befriend("ann", "di")
-    for name in ["ed", "flo"] { group.clients[name] = joined(name) }
     (office, bo) = (group.open_office(), group.open_game("bo"))
     office.click("Deal the sides")
     office.click("Cancel")
     wait(5s)
     expect not bo.is_visible(css(".deals")) and not office.is_visible(css(".deals"))
 
-    // It's 9:00 by the browser's clock, and 10:00 in Leipzig.
-    first = "Full deal by jana Mar 1, 2027, 10:00 AM"
     office.click("Deal the sides")
     office.click("Deal and publish")
-    wait(1m)
-    expect sides_on(bo).sorted() == [["ann", "di"], ["bo", "cy"]] and history_on(bo) == [first]
-    expect office.texts(css(".strengths p")) == List.filled(2, Text("3.00 points per game in all"))
-    expect not bo.is_visible(css(".strengths"))
+    wait(5s)
+    expect sides_on(bo).sorted() == [["ann", "di"], ["bo", "cy"]] and history_on(bo) == [first_deal]
+  })
+}
 
-    (before, second) = (group.seen_by("bo"), "Full deal by jana Mar 1, 2027, 10:01 AM")
+test "a player can see that there has been a deal, even if it left the sides as they were"
+    with test_tabs {
+  play(() => {
+    group = janas_group()
+    group.publish(:afresh)
+    wait(1m)
+    (office, bo, before) = (group.open_office(), group.open_game("bo"), group.seen_by("bo"))
     office.click("Deal again")
     office.click("Deal and publish")
-    wait(1m)
-    expect group.seen_by("bo") == before and history_on(bo) == [first, second]
+    wait(5s)
+    expect group.seen_by("bo") == before
+    expect history_on(bo) == [first_deal, "Full deal by jana Mar 1, 2027, 10:01 AM"]
+  })
+}
 
+test "adding latecomers is refused and isn't listed, until the organizer has seen them all"
+    with test_tabs {
+  play(() => {
+    var group = janas_group()
+    for name in ["ed", "flo"] { group.clients[name] = joined(name) }
+    group.publish(:afresh)
+    wait(1m)
+    (office, bo, before) = (group.open_office(), group.open_game("bo"), group.seen_by("bo"))
     group.tick("ed", true)
     wait(2s)
     office.click("Add latecomers")
@@ -392,17 +399,28 @@ test "each deal is listed for every player, a refused one isn't, and the list st
     }
 
     wait(5s)
-    expect history_on(bo) == [first, second] and group.seen_by("ed").my_side is none
+    expect history_on(bo) == [first_deal] and group.seen_by("ed").my_side is none
     expect office.screen().contains("changed") and office.texts(css(".deal li")) == ["ed", "flo"]
 
     office.click("Deal and publish")
     wait(2s)
-    (after, third) = (group.seen_by("bo"), "Latecomers added by jana Mar 1, 2027, 10:02 AM")
-    expect history_on(bo) == [first, second, third]
+    after = group.seen_by("bo")
+    expect history_on(bo) == [first_deal, "Latecomers added by jana Mar 1, 2027, 10:01 AM"]
     expect after.orange.size == 3 and before.orange.all(it => after.orange.has(it))
     expect after.blue.size == 3 and before.blue.all(it => after.blue.has(it))
+  })
+}
 
+test "the list stays when a game is called off and moved, and outlasts a restart" with test_tabs {
+  play(() => {
+    group = janas_group()
     (jana, id) = (group.organizer, group.game_id)
+    group.publish(:afresh)
+    wait(1m)
+    group.publish(:afresh)
+    _ = group.add_guest("Tam")
+    group.publish(:latecomers)
+
     jana.send(Server.schedule.call_off(id, Seen.of(thursday())))
     expect jana.send(Server.schedule.delete(id, Seen.of(thursday()))) fails e
       and e.message.contains("can't be deleted")
@@ -411,8 +429,13 @@ test "each deal is listed for every player, a refused one isn't, and the list st
     _ = jana.send(Server.schedule.change(id, Edit.of(thursday(), fixture_on("2027-03-05"))))
     kill()
     start([])
-    bo.reload()
-    expect bo.title() == "Friday, Mar 5" and history_on(bo) == [first, second, third]
+    bo = group.open_game("bo")
+    expect bo.title() == "Friday, Mar 5"
+    expect history_on(bo) == [
+      first_deal,
+      "Full deal by jana Mar 1, 2027, 10:01 AM",
+      "Latecomers added by jana Mar 1, 2027, 10:01 AM",
+    ]
   })
 }
 
