@@ -11,8 +11,8 @@ import ./main { play }
 import ./people
 import ./player { Profile }
 import ./scenes {
-  Group, fixture_on, guests_against_players, janas_group, names, plan, samirs_first_game, seen_by,
-  set_profile, thursday, wait_for_kickoff,
+  Group, fixture_on, guests_against_players, janas_group, janas_pairs, names, plan,
+  samirs_first_game, seen_by, set_profile, thursday, wait_for_kickoff,
 }
 import ./schedule
 import ./sides
@@ -259,6 +259,24 @@ test "the organizer first sees both names, the games and the warnings, and a res
     expect not office.is_visible(css("dialog")) and not office.is_visible("Manage Samir")
     expect not office.screen().contains("isn't in the group")
     expect names(group.seen_by("ann").latecomers) == ["Samir 2"]
+  })
+}
+
+test "a guest who has no games is handed over too" with test_tabs {
+  play(() => {
+    group = janas_pairs()
+    group.organizer.send(Server.attendance.set_for(group.game_id, group.add_guest("Tam"), false))
+    office = propose(group, "Tam", "ann")
+    expect office.is_visible("This guest has no games.")
+    office.click("Hand over")
+
+    expect not group.organizer.send(Server.people.list()).any(it => it.name == "Tam")
+    expect names(group.seen_by("ann").coming) == ["ann", "bo", "cy", "di"]
+    expect group.standings().is_empty()
+    expect group.client("ann")
+        .open_tab("/standings/{group.id_of("ann")}")
+        .texts(css(".handovers li"))
+      == ["jana handed over the games of the guest Tam Mar 1, 2027, 10:00 AM"]
   })
 }
 

@@ -10,7 +10,8 @@ import ./main { play }
 import ./people
 import ./player { Profile }
 import ./scenes {
-  Group, history_on, janas_group, names, set_profile, sides_on, thursday, until_kickoff,
+  Group, history_on, janas_group, janas_pairs, names, set_profile, sides_on, thursday,
+  until_kickoff,
 }
 import ./schedule
 import ./scores
@@ -22,8 +23,7 @@ const dealt: List<List<Text>> = [["ann", "bo"], ["cy", "di"]]
 
 // Ann and Bo have named each other, and Jana has dealt them against Cy and Di.
 fn dealt_by_jana() -> Group {
-  group = janas_group()
-  group.befriend("ann", "bo")
+  group = janas_pairs()
   group.publish(:afresh)
   group
 }

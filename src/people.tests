@@ -6,7 +6,7 @@ import ./main { play }
 import ./people
 import ./reset
 import ./roles { Role }
-import ./scenes { Group, janas_group, names, until_kickoff }
+import ./scenes { Group, janas_group, janas_pairs, names, until_kickoff }
 
 // Returns someone whom the admin has invited, and their account's id.
 pub fn invited(name: Str, role: Role = :player) -> (TestClient, Text) {
@@ -142,6 +142,20 @@ test "someone who was given a number is invited again with it, or under the name
     expect group.invite("Ann 3", "second@example.com") fails e and e.message == refusal_for("Ann 2")
     expect names(group.organizer.send(Server.players.everyone()))
       == ["Admin", "ann", "Ann 2", "jana"]
+  })
+}
+
+test "a long name is cut short for its number, and is invited again as a whole" with scenarios {
+  play(() => {
+    group = janas_pairs()
+    whole: Name = "Maria del Carmen Fernandez Villavicencio"
+    _ = group.add_guest(whole)
+    id = group.invite(whole, "maria@example.com")
+    accounts = group.organizer.send(Server.people.list())
+    expect accounts.first_where(it => it.id == id)?.name == "Maria del Carmen Fernandez Vil 2"
+
+    expect group.invite(whole, "maria@example.com") == id
+    expect group.organizer.send(Server.people.list()) == accounts
   })
 }
 

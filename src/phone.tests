@@ -5,7 +5,9 @@ import server/scenarios { TestClient, wait }
 import ./game { Fixture, Note, Place }
 import ./main { play }
 import ./player { Languages, Name, Profile }
-import ./scenes { Group, fixture_on, janas_group, plan, set_profile, thursday, until_kickoff }
+import ./scenes {
+  Group, fixture_on, janas_group, janas_pairs, plan, set_profile, thursday, until_kickoff,
+}
 import ./schedule
 import ./guests
 import ./friends
@@ -60,8 +62,7 @@ test "a map link leaves the whole place, the whole note and Ann's side in sight"
 test "long names leave everyone's points in sight in the standings" {
   set_time_limit(2m)
   play(() => {
-    group = janas_group()
-    group.befriend("ann", "bo")
+    group = janas_pairs()
     group.publish(:afresh)
     wait(until_kickoff)
     group.finish(2, 1)

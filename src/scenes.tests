@@ -170,7 +170,14 @@ pub fn two_pairs() -> Group {
   group
 }
 
-// The same, once their game has begun.
+// The same, with Jana as the organizer.
+pub fn janas_pairs() -> Group {
+  group = janas_group()
+  group.befriend("ann", "bo")
+  group
+}
+
+// The admin has dealt the two pairs, and their game has begun.
 pub fn kick_off() -> Group {
   group = two_pairs()
   group.publish(:afresh)

@@ -3,12 +3,19 @@ import time
 import server/scenarios { wait }
 import ./account { joined, signed_in }
 import ./main { play }
-import ./scenes { Group, fixture_on, janas_group, names, plan, seen_by, thursday }
+import ./scenes {
+  Group, fixture_on, janas_group, janas_pairs, names, plan, seen_by, thursday, until_kickoff,
+}
 import ./attendance
 import ./people
 import ./games
 
 with scenarios
+
+fn move(group: Group, to: Fixture) {
+  was = seen_by(group.organizer, group.game_id).fixture
+  _ = group.organizer.send(Server.schedule.change(group.game_id, Edit.of(was, to)))
+}
 
 test "kickoff follows Leipzig's clocks into summer time" {
   expect kickoff_of(fixture_on("2027-03-25")) == time.parse("2027-03-25T17:00:00Z")
@@ -75,6 +82,48 @@ test "a game can't be in the past, too far ahead or on top of another" {
   })
 }
 
+test "52 weeks are planned only if the last is within a year, and all keep their time" {
+  play(() => {
+    jana = janas_pairs().organizer
+    too_late = Series { first: fixture_on("2027-03-12"), weeks: 52 }
+    expect jana.send(Server.schedule.add(too_late)) fails e
+      and e.message == "Games can be planned up to a year ahead."
+    expect jana.send(Server.games.overview()).upcoming.size == 1
+
+    _ = jana.send(Server.schedule.add(Series { first: fixture_on("2027-03-05"), weeks: 52 }))
+    fixtures = jana.send(Server.games.overview()).upcoming.map(it => it.fixture)
+    expect fixtures.size == 53 and fixtures.all(it => it.starts == thursday().starts)
+    expect fixtures.last() == fixture_on("2028-02-25")
+  })
+}
+
+test "a game that's called off can't be moved, but can be deleted" with test_tabs {
+  play(() => {
+    group = janas_pairs()
+    (jana, id) = (group.organizer, group.game_id)
+    jana.send(Server.schedule.call_off(id, Seen.of(thursday())))
+    expect move(group, fixture_on("2027-03-11")) fails e
+      and e.message == "This game has been called off."
+    jana.send(Server.schedule.delete(id, Seen.of(thursday())))
+    expect group.open_game("ann").texts(css("h1")) == ["That game isn't on the schedule."]
+  })
+}
+
+test "a game that was rained off can be dealt again once it's moved" {
+  play(() => {
+    group = janas_pairs()
+    group.publish(:afresh)
+    wait(until_kickoff + 4h)
+    group.organizer.send(Server.attendance.set_for(group.game_id, group.id_of("di"), false))
+    expect group.publish(:afresh) fails e and e.message == "This game is over."
+
+    move(group, fixture_on("2027-03-11"))
+    group.publish(:afresh)
+    expect group.teams() == [["ann", "bo"], ["cy"]]
+    expect group.history().map(it => it.kind) == [:afresh, :afresh]
+  })
+}
+
 test "a game that has been moved isn't called off or deleted from a screen that's behind" {
   play(() => {
     admin = signed_in("admin")
@@ -112,11 +161,6 @@ test "a player can't change the schedule, with the page or without it" with test
 
 const until_friday = 96h
 
-fn move(group: Group, to: Fixture) {
-  was = seen_by(group.organizer, group.game_id).fixture
-  _ = group.organizer.send(Server.schedule.change(group.game_id, Edit.of(was, to)))
-}
-
 test "someone who left while a game was called off isn't dealt into it once it's moved" {
   play(() => {
     group = janas_group()
@@ -142,9 +186,8 @@ test "someone who left while a game was called off isn't dealt into it once it's
 test "a disabled player keeps their side in a game that's moved, until they're taken off"
     with test_tabs {
   play(() => {
-    group = janas_group()
+    group = janas_pairs()
     (jana, id) = (group.organizer, group.game_id)
-    group.befriend("ann", "bo")
     group.publish(:afresh)
     wait(until_friday)
     jana.send(Server.people.set_disabled(group.id_of("di"), true))

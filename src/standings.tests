@@ -1,9 +1,12 @@
 import calls { Seen }
 import test_tabs { css }
-import server/scenarios { becomes_true, kill, start, wait }
-import ./account { joined, signed_in }
+import server/scenarios { anonymous, becomes_true, checkpoint, kill, start, wait }
+import ./account { joined, mailed_code, signed_in }
+import ./attendance
 import ./main { play }
-import ./scenes { Group, fixture_on, kick_off, plan }
+import ./people
+import ./reset
+import ./scenes { Group, fixture_on, janas_group, janas_pairs, kick_off, plan, until_kickoff }
 import ./schedule
 
 with scenarios
@@ -48,6 +51,47 @@ test "a correction moves the points" {
     group.finish(2, 0)
     group.finish(0, 2)
     expect points(group) == ["cy 3", "di 3", "ann 0", "bo 0"]
+  })
+}
+
+test "a score waits to be confirmed, and the week for corrections starts only then" {
+  play(() => {
+    group = janas_pairs()
+    group.publish(:afresh)
+    wait(until_kickoff)
+    group.give("ann", 2, 0)
+    wait(24h * 10)
+    expect points(group).is_empty()
+
+    group.give("cy", 2, 0)
+    expect points(group) == ["ann 3", "bo 3", "cy 0", "di 0"]
+    wait(24h * 6)
+    group.finish(1, 1)
+    expect points(group) == ["ann 1", "bo 1", "cy 1", "di 1"]
+    wait(24h)
+    expect group.give("ann", 2, 0) fails e
+      and e.message == "This result is final, since it's over a week old."
+  })
+}
+
+test "someone whose invitation is withdrawn keeps their points, and is a new player if invited again"
+    with test_tabs {
+  play(() => {
+    (group, since) = (janas_group(["ann", "bo", "cy"]), checkpoint())
+    group.befriend("bo", "cy")
+    (ed, code) = (group.invite("Ed", "ed@example.com"), mailed_code("ed", since))
+    group.organizer.send(Server.attendance.set_for(group.game_id, ed, true))
+    group.publish(:afresh)
+    wait(until_kickoff)
+    group.finish(2, 0)
+
+    group.organizer.send(Server.people.withdraw(ed))
+    expect anonymous().send(Server.reset.set_password(code, "a-password")) fails e
+      and e.kind is :invalid
+    new_ed = group.invite("Ed", "ed@example.com")
+    expect points(group) == ["ann 3", "Ed 3", "bo 0", "cy 0"]
+    tab = group.client("ann").open_tab("/standings/{new_ed}")
+    expect tab.texts(css("h1")) == ["Ed"] and tab.is_visible("No result yet")
   })
 }
 
@@ -118,5 +162,29 @@ test "a new season starts from nothing, and the old one can still be read" with 
     tab.click("cy")
     expect tab.texts(css(".stats dd")) == ["3", "0", "1", "0.00"]
     expect tab.texts(css(".list small")) == [if cys_side == :blue { "Blue" } else { "Orange" }]
+  })
+}
+
+test "a season ends at midnight by Leipzig's clocks" {
+  play(() => {
+    var group = janas_pairs(), game_ids = List<Text>()
+    for fixture in [fixture_on("2027-06-30", "23:30"), fixture_on("2027-07-01", "00:30")] {
+      group.game_id = plan(group.organizer, fixture)
+      for name in group.clients.keys() { group.tick(name, true) }
+      group.publish(:afresh)
+      game_ids.push(group.game_id)
+    }
+
+    wait(24h * 121 + 14h)  // It's 1:00 on 1 July in Leipzig, and still June in UTC.
+    group.organizer = signed_in("jana")
+    for name in group.clients.keys() { group.clients[name] = signed_in(name) }
+    Group { ..group, game_id: game_ids[0] }.finish(1, 0)
+    Group { ..group, game_id: game_ids[1] }.finish(0, 0)
+
+    expect group.organizer.send(Server.standings.for_season(none)).season == 2027
+    expect group.standings()
+      == ["ann", "bo", "cy", "di"].map(name => "{name}: 1 games, 0-1-0, 1 points, 0 goals")
+    expect group.organizer.send(Server.standings.for_season(2026)).rows.all(it => it.played == 1)
+    expect points(group, season: 2026) == ["ann 3", "bo 3", "cy 0", "di 0"]
   })
 }
