@@ -297,7 +297,6 @@
   "text: Those details don't match an account.": "هذه البيانات لا تطابق أي حساب.",
   "text: You aren't allowed to do that.": "لا يُسمح لك بذلك.",
   "text: You don't have enough storage left for that.": "ليست لديك مساحة تخزين كافية.",
-  "text: You need an invitation to join.": "تحتاج إلى دعوة للانضمام.",
   "text: You sign in with your organization's account, so you can't add another way to sign in.": "تسجّل الدخول بحساب مؤسستك، فلا يمكنك إضافة طريقة أخرى.",
   "text: You've already been invited. To choose a password, open the link in your invitation. If that's lost or has expired, ask to be invited again.": "تمت دعوتك بالفعل. لاختيار كلمة مرور افتح رابط الدعوة. إذا ضاع أو انتهت صلاحيته فاطلب دعوة جديدة.",
   "text: Your account has been created. Please sign in.": "تم إنشاء حسابك. يرجى تسجيل الدخول.",

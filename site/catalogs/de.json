@@ -297,7 +297,6 @@
   "text: Those details don't match an account.": "Diese Angaben passen zu keinem Konto.",
   "text: You aren't allowed to do that.": "Das darfst du nicht.",
   "text: You don't have enough storage left for that.": "Dafür reicht dein Speicherplatz nicht.",
-  "text: You need an invitation to join.": "Zum Mitmachen brauchst du eine Einladung.",
   "text: You sign in with your organization's account, so you can't add another way to sign in.": "Du meldest dich mit dem Konto deiner Organisation an und kannst keine weitere Anmeldeart hinzufügen.",
   "text: You've already been invited. To choose a password, open the link in your invitation. If that's lost or has expired, ask to be invited again.": "Du wurdest schon eingeladen. Öffne den Link in der Einladung, um ein Passwort zu wählen. Ist er verloren oder abgelaufen, bitte um eine neue Einladung.",
   "text: Your account has been created. Please sign in.": "Dein Konto wurde erstellt. Bitte melde dich an.",

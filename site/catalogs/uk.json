@@ -297,7 +297,6 @@
   "text: Those details don't match an account.": "Ці дані не відповідають жодному акаунту.",
   "text: You aren't allowed to do that.": "Вам не дозволено це робити.",
   "text: You don't have enough storage left for that.": "Для цього вам бракує місця у сховищі.",
-  "text: You need an invitation to join.": "Щоб приєднатися, потрібне запрошення.",
   "text: You sign in with your organization's account, so you can't add another way to sign in.": "Ви входите через акаунт організації, тож не можете додати інший спосіб входу.",
   "text: You've already been invited. To choose a password, open the link in your invitation. If that's lost or has expired, ask to be invited again.": "Вас уже запрошено. Щоб вибрати пароль, відкрийте посилання із запрошення. Якщо воно загубилося або прострочене, попросіть нове.",
   "text: Your account has been created. Please sign in.": "Акаунт створено. Будь ласка, увійдіть.",
