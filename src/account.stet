@@ -2,7 +2,8 @@
 import calls
 import server/backend { Password, Session, User }
 import ./account_mail
-import ./player { Name, Profile }
+import ./naming { Name }
+import ./player { Profile }
 import ./players
 import ./roles { Role }
 import ./state { database, State }
@@ -22,7 +23,7 @@ export mutation join(
 ) by anyone {
   safe to repeat
 
-  players.check_name(name)
+  naming.check_legible(name)
   account_mail.check_can_send()
   backend.sign_up_with_code(edit session, email, password, code, database, (draft, user) => {
     players.add(edit draft.state, user.id, Profile { name })

@@ -2,6 +2,7 @@
 import calls { Edit }
 import server/backend { Staff, Tx }
 import ./access
+import ./naming
 import ./player { Player, Profile }
 import ./players
 import ./state { State }
@@ -16,15 +17,8 @@ export mutation add(_: Staff, edit db: State, edit tx: Tx, id: Text, profile: Pr
   }
 
   var saved = access.game_for(db, tx, id, :tick_others)
-  players.check_name(profile.name)
+  naming.check_for_new_guest(db, profile.name)
   guest_id = tx.new_id()
-  if players.is_someone_elses(db, profile.name, guest_id) {
-    fail calls.invalid(
-      "Someone already has that name. If it's the same person, tick them. If not, add an initial.",
-      field: "name",
-    )
-  }
-
   db.players.insert(guest_id, Player { profile, is_guest: true })
   saved.set_coming(guest_id, true)
   db.games.put(id, saved)

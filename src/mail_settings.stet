@@ -7,7 +7,8 @@
 // - SITE_URL: where the links in invitations and password resets lead, such as
 //   https://football.example.com.
 //
-// The server starts even if they're wrong, but then nobody can join, be invited or reset a password.
+// The server starts even if they're wrong, but then nobody can join, be invited or reset a
+// password.
 import error
 import settings
 import smtp

@@ -13,7 +13,8 @@ import server/members
 import server/password_reset
 import ./account_mail
 import ./attendance
-import ./player { Name, Profile }
+import ./naming { Name }
+import ./player { Profile }
 import ./players
 import ./roles { Role }
 import ./state { database, State }
@@ -76,7 +77,7 @@ fn guests(db: State) -> List<Account> {
 // Checking the mail settings needs a port, which a transaction can't use. So this returns `After`,
 // and Invitation's `save` is the transaction.
 export mutation invite(_: Staff, name: Name, email: Text, role: Role) -> After<Invitation, ()> {
-  players.check_name(name)
+  naming.check_legible(name)
   account_mail.check_can_send()
   After(Invitation { name, email, role })
 }
@@ -95,22 +96,13 @@ Invitation is backend.Change {
 
     if @role is not :player { roles.check_at_least(staff.role, :admin) }
     if tx.members.by_name(@email) is some(holder) and holder.invited {
-      check_is_invitee(db, holder.id, @name)
+      naming.check_for_second_invitation(db, holder.id, players.person(db, holder.id).name, @name)
     }
 
     member = password_reset.invite(edit tx, @email, members.as_staff(staff), database)
     members.set_role(edit tx, member.id, @role.rank(), members.as_staff(staff), database)
     if not db.players.has(member.id) { players.add(edit db, member.id, Profile { name: @name }) }
   }
-}
-
-// An address has one player, so a second person who was invited there would get the first's games.
-fn check_is_invitee(db: State, id: Str, name: Name) {
-  if players.answers_to(db, id, name) { return }
-  fail calls.invalid(
-    `That address belongs to {name}, who has been invited. Someone without their own address can play as a guest.`,
-    field: "email",
-  ).with_value("name", players.person(db, id).name)
 }
 
 // Removes someone who hasn't accepted, which ends their link and frees their address.

@@ -4,7 +4,8 @@ import test_tabs { BrowserTab, css, role }
 import server/scenarios { TestClient, wait }
 import ./game { Fixture, Note, Place }
 import ./main { play }
-import ./player { Languages, Name, Profile }
+import ./naming { Name }
+import ./player { Languages, Profile }
 import ./scenes {
   Group, fixture_on, janas_group, janas_pairs, plan, set_profile, thursday, until_kickoff,
 }

@@ -2,6 +2,7 @@ import test_tabs
 import server/scenarios { anonymous, checkpoint, wait }
 import ./account { joined, mailed_code, signed_in }
 import ./main { play }
+import ./naming { Name }
 import ./people { invited }
 import ./scenes { Group, janas_group, names, set_profile }
 

@@ -4,6 +4,7 @@ import server/saved_state { Tx }
 import ../share/football { Side }
 import ./dealing
 import ./game { Game }
+import ./naming
 import ./player { Player }
 import ./roles { Role }
 import ./state { State }
@@ -33,7 +34,7 @@ pub fn new_names_are_legible(before: State, after: State) -> Bool {
     now = new_player else return true
     if old_player is some(was) and keeps_name_or_comes_back(was, now) { return true }
     name = now.profile.name
-    not player.reading_of(name).is_empty() and not player.forces_direction(name)
+    not naming.reading_of(name).is_empty() and not naming.forces_direction(name)
   })
 }
 

@@ -13,7 +13,8 @@ import ./games { ShownDeal, ShownGame }
 import ./guests
 import ./handovers
 import ./people { invited }
-import ./player { Name, Profile }
+import ./naming { Name }
+import ./player { Profile }
 import ./players { Person }
 import ./schedule { Series }
 import ./scores

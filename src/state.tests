@@ -2,6 +2,7 @@
 // would notice if a rule were weakened or removed.
 import ../share/football { Score, Sides }
 import ./game { Agreed, DealEntry, EntryKind, Report }
+import ./naming { Name }
 import ./scenes { thursday }
 
 const kickoff = Moment.epoch() + 100h
@@ -52,8 +53,8 @@ test "only an organizer can change another player" {
   expect broken(State {}, "bo", db => db.players.put("ann", ann)) == rule
 }
 
-fn account(name: player.Name) -> Player { Player { profile: player.Profile { name } } }
-fn guest(name: player.Name) -> Player { Player { ..account(name), is_guest: true } }
+fn account(name: Name) -> Player { Player { profile: player.Profile { name } } }
+fn guest(name: Name) -> Player { Player { ..account(name), is_guest: true } }
 
 test "only you can change your name, or an organizer a guest's" {
   rule = "only you can change your name, or an organizer a guest's"

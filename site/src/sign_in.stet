@@ -2,7 +2,7 @@
 import calls
 import messages { translate }
 import ../../src/account
-import ../../src/player { Name }
+import ../../src/naming { Name }
 import ./layout { Field }
 
 pub view SignInForm() {
