@@ -10,11 +10,11 @@ export mutation set_mine(edit db: State, edit tx: Tx, id: Text, is_coming: Bool)
   claim succeeds
     == ((old db).games.row(id) is some(was)
       and is_open_for_ticks(was, tx.now)
-      and (not is_coming or (old db).players.row(tx.user_id)?.has_left == false))
+      and (not is_coming or (old db).players.row(tx.user_id)?.is_disabled == false))
   claim if succeeds { only_sets_tick(old db, db, id, tx.user_id, is_coming) }
 
   var saved = access.game_for(db, tx, id, :tick)
-  if is_coming { players.check_in_group(db, tx.user_id) }
+  if is_coming { players.check_enabled(db, tx.user_id) }
   saved.set_coming(tx.user_id, is_coming)
   db.games.put(id, saved)
 }
@@ -31,7 +31,7 @@ export mutation set_for(
   claim if succeeds { only_sets_tick(old db, db, id, player_id, is_coming) }
 
   var saved = access.game_for(db, tx, id, :tick_others)
-  if is_coming { players.check_in_group(db, player_id) }
+  if is_coming { players.check_enabled(db, player_id) }
   saved.set_coming(player_id, is_coming)
   db.games.put(id, saved)
 }

@@ -27,7 +27,7 @@ test "a player finds a friend by a language that they speak, and can change thei
   })
 }
 
-test "nobody can name themselves, a stranger or someone who has left" {
+test "nobody can name themselves, a stranger or someone who is disabled" {
   play(() => {
     ((ann, ann_id), (_, bo_id)) = (invited("ann"), invited("bo"))
     signed_in("admin").send(Server.people.set_disabled(bo_id, true))
@@ -40,7 +40,7 @@ test "nobody can name themselves, a stranger or someone who has left" {
   })
 }
 
-// ## A friend who has left
+// ## A friend who is disabled
 
 const promise = "If you name each other, you'll be dealt to the same side every week."
 

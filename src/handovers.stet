@@ -28,7 +28,7 @@ export query proposal(staff: Staff, db: State, id: Text, receiver_id: Text) -> P
 
   guest = access.guest(db, staff, id)
   if receiver_id == id { fail calls.invalid("Choose someone other than the guest.") }
-  players.check_in_group(db, receiver_id)
+  players.check_enabled(db, receiver_id)
   games = access.all_games(db, User.of_staff(staff))
     .filter(((_, saved)) => saved.involves(id))
     .map(((game_id, saved)) => GuestGame {
@@ -173,7 +173,7 @@ export query received_by(_: User, db: State, id: Text) -> List<ShownHandover> {
 
 spec fn are_guest_and_receiver(db: State, guest_id: Str, receiver_id: Str) -> Bool {
   db.players.row(guest_id)?.is_guest == true
-    and db.players.row(receiver_id)?.has_left == false
+    and db.players.row(receiver_id)?.is_disabled == false
     and guest_id != receiver_id
 }
 

@@ -40,7 +40,7 @@ pub fn check_for_profile(db: State, id: Str, name: Name) {
   check_legible(name)
 
   // An older release may have let in a look-alike, which mustn't stop them saving their languages.
-  if db.players.get(id) is some(own) and not own.has_left and own.profile.name == name { return }
+  if db.players.get(id) is some(own) and not own.is_disabled and own.profile.name == name { return }
 
   if is_someone_elses(db, name, id) {
     fail calls.invalid(

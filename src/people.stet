@@ -12,7 +12,6 @@ import server/backend { After, Staff, Tx }
 import server/members
 import server/password_reset
 import ./account_mail
-import ./attendance
 import ./naming { Name }
 import ./player { Profile }
 import ./players
@@ -67,7 +66,7 @@ fn guests(db: State) -> List<Account> {
     email: "",
     role: :player,
     is_invited: false,
-    is_disabled: saved.has_left,
+    is_disabled: saved.is_disabled,
     may_change: true,
     guest_profile: saved.profile,
   })
@@ -105,10 +104,11 @@ Invitation is backend.Change {
   }
 }
 
-// Removes someone who hasn't accepted, which ends their link and frees their address.
+// Removes the account of someone who hasn't accepted, which ends their link and frees their
+// address. Their player may have points, so it stays, disabled for good.
 export mutation withdraw(staff: Staff, edit db: State, edit tx: Tx, id: Text) {
   members.withdraw_invitation(edit tx, id, members.as_staff(staff), database)
-  leave(edit db, id, tx.now)
+  players.disable(edit db, id, tx.now)
 }
 
 export mutation set_role(staff: Staff, edit _db: State, edit tx: Tx, id: Text, role: Role) {
@@ -116,7 +116,7 @@ export mutation set_role(staff: Staff, edit _db: State, edit tx: Tx, id: Text, r
   members.set_role(edit tx, id, role.rank(), members.as_staff(staff), database)
 }
 
-// For someone who has left. They're signed out and can't sign in, and their rows stay.
+// A disabled account is signed out, and can't sign in. A guest has no account, only a player.
 export mutation set_disabled(
   staff: Staff,
   edit db: State,
@@ -130,17 +130,12 @@ export mutation set_disabled(
       members.disable(edit tx, id, members.as_staff(staff), database)
     }
 
-    leave(edit db, id, tx.now)
+    players.disable(edit db, id, tx.now)
   } else {
     if has_account {
       members.enable(edit tx, id, members.as_staff(staff), database)
     }
 
-    players.come_back(edit db, id)
+    players.enable(edit db, id)
   }
-}
-
-fn leave(edit db: State, id: Str, now: Moment) {
-  players.leave(edit db, id)
-  attendance.untick_from_future_games(edit db, id, now)
 }

@@ -7,6 +7,7 @@ import ./people
 import ./reset
 import ./roles { Role }
 import ./scenes { Group, janas_group, janas_pairs, names, until_kickoff }
+import ./attendance
 
 // Returns someone whom the admin has invited, and their account's id.
 pub fn invited(name: Str, role: Role = :player) -> (TestClient, Text) {

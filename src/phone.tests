@@ -125,9 +125,9 @@ fn longest_season() -> Season {
   _ = jana.send(Server.guests.add(game_ids[0], longest_profile("aguest")))
   guest = jana.send(Server.guests.add(game_ids[2], longest_profile("gone")))
   group.hand_over(guest, group.id_of("di"))
-  leaver = group.invite(Name(word("left", 40)), "left@example.com")
-  group.client("cy").send(Server.friends.name(leaver))
-  jana.send(Server.people.set_disabled(leaver, true))
+  disabled = group.invite(Name(word("left", 40)), "left@example.com")
+  group.client("cy").send(Server.friends.name(disabled))
+  jana.send(Server.people.set_disabled(disabled, true))
   _ = group.invite(Name(word("invited", 40)), longest_address())
   Season { group, game_ids }
 }

@@ -8,9 +8,11 @@ pub type Languages = Text where it.char_count() <= 100, "Keep the languages to 1
 // What a player tells the others. Their languages help a newcomer to find someone to interpret.
 pub data Profile { name: Name, languages: Languages = "" }
 
-// Someone who has left keeps their row, since the games that they played in still name them. A
-// guest has no account.
-pub data Player { profile: Profile, has_left: Bool = false, is_guest: Bool = false }
+// A player is disabled on the People screen, or when their invitation is withdrawn. They keep their
+// row, since the games that they played in still name them. A guest has no account.
+pub data Player { profile: Profile, is_disabled: Bool = false, is_guest: Bool = false }
+
+pub Player is store.Row { is_disabled as "has_left" }
 
 // The trace that a guest leaves when their games are handed over, for every player to see.
 pub data Handover { guest_name: Text, receiver_id: Text, organizer_id: Text, at: Moment }
@@ -28,7 +30,7 @@ pub data PlayerIndexes {
 
 pub PlayerIndexes is store.Indexes<Text, Player> {
   fn add_keys(edit self, _id: Text, saved: Player) {
-    if saved.has_left { return }
+    if saved.is_disabled { return }
     @name.add_unique(unicode.name_key(saved.profile.name))
     @reading.add(naming.reading_of(saved.profile.name))
   }

@@ -2,6 +2,7 @@
 import calls { Edit }
 import text_search
 import server/backend { User }
+import ./attendance
 import ./naming
 import ./player { Player, Profile }
 import ./state { State }
@@ -24,18 +25,19 @@ pub fn by_name(db: State, ids: [Text]) -> List<Person> {
   ids.map(id => person(db, id)).sorted_by(it => (text_search.fold(it.name), it.id))
 }
 
-pub fn check_in_group(db: State, id: Str) {
-  if not is_in_group(db, id) { fail calls.invalid("That person isn't in the group.") }
+// An id that has no player, as after a guest's handover, is neither enabled nor disabled.
+fn is_enabled(db: State, id: Str) -> Bool { db.players.get(id)?.is_disabled == false }
+
+pub fn is_disabled(db: State, id: Str) -> Bool { db.players.get(id)?.is_disabled == true }
+
+pub fn check_enabled(db: State, id: Str) {
+  if not is_enabled(db, id) { fail calls.invalid("That person isn't in the group.") }
 }
-
-fn is_in_group(db: State, id: Str) -> Bool { db.players.get(id)?.has_left == false }
-
-pub fn has_left(db: State, id: Str) -> Bool { db.players.get(id)?.has_left == true }
 
 pub fn is_guest(db: State, id: Str) -> Bool { db.players.get(id)?.is_guest == true }
 
 export query everyone(_: User, db: State) -> List<Person> {
-  by_name(db, db.players.all().keys().filter(id => is_in_group(db, id)))
+  by_name(db, db.players.all().keys().filter(id => is_enabled(db, id)))
 }
 
 export query me(user: User, db: State) -> Person { person(db, user.id) }
@@ -54,17 +56,24 @@ pub fn save_profile(edit db: State, id: Str, edited: Edit<Profile>) -> Profile {
   profile
 }
 
+// Adds the player for a new account.
 pub fn add(edit db: State, id: Str, profile: Profile) {
   name = naming.numbered_if_taken(db, id, profile.name)
-  db.players.put(id, Player { profile: Profile { ..profile, name }, is_guest: is_guest(db, id) })
+  db.players.insert(id, Player { profile: Profile { ..profile, name } })
 }
 
-pub fn leave(edit db: State, id: Str) {
-  db.players.put(id, Player { ..saved_player(db, id), has_left: true })
+pub fn disable(edit db: State, id: Str, now: Moment) {
+  db.players.put(id, Player { ..saved_player(db, id), is_disabled: true })
+  attendance.untick_from_future_games(edit db, id, now)
 }
 
-pub fn come_back(edit db: State, id: Str) {
-  if has_left(db, id) { add(edit db, id, saved_player(db, id).profile) }
+// Their name may have been taken meanwhile.
+pub fn enable(edit db: State, id: Str) {
+  if not is_disabled(db, id) { return }
+  var saved = saved_player(db, id)
+  saved.profile.name = naming.numbered_if_taken(db, id, saved.profile.name)
+  saved.is_disabled = false
+  db.players.put(id, saved)
 }
 
 fn saved_player(db: State, id: Str) -> Player {

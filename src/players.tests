@@ -24,7 +24,7 @@ test "a player changes their profile, but not to someone else's name" with test_
   })
 }
 
-test "someone who joins or comes back gets a number if their name is taken" {
+test "someone who joins or is enabled gets a number if their name is taken" {
   play(() => {
     (admin, (_, ann_id)) = (signed_in("admin"), invited("ann"))
     admin.send(Server.people.set_disabled(ann_id, true))
@@ -198,7 +198,7 @@ test "a name that an older release saved can be changed, and doesn't hold up the
   db.players.put("cy", Player { profile: odd })
   speaking = Profile { ..ann, languages: "Dari" }
   expect save_profile(edit db, "ann", Edit.of(ann, speaking)) == speaking
-  come_back(edit db, "ann")
+  enable(edit db, "ann")
   expect person(db, "ann").name == "ann"
 
   expect save_profile(edit db, "cy", Edit.of(odd, Profile { name: "Ann" })) fails _

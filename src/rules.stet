@@ -19,20 +19,20 @@ pub fn only_own_profile(before: State, after: State, tx: Tx) -> Bool {
 pub fn only_own_name(before: State, after: State, tx: Tx) -> Bool {
   after.players.all_changes(before.players, (id, old_player, new_player) => {
     (some(was), some(now)) = (old_player, new_player) else return true
-    keeps_name_or_comes_back(was, now) or id == tx.user_id or was.is_guest
+    keeps_name_or_is_enabled(was, now) or id == tx.user_id or was.is_guest
   })
 }
 
 // Someone who is enabled gets a number, if their name has been taken meanwhile.
-fn keeps_name_or_comes_back(was: Player, now: Player) -> Bool {
-  now.profile.name == was.profile.name or (was.has_left and not now.has_left)
+fn keeps_name_or_is_enabled(was: Player, now: Player) -> Bool {
+  now.profile.name == was.profile.name or (was.is_disabled and not now.is_disabled)
 }
 
 // A name that an older release saved may stay, whatever it is.
 pub fn new_names_are_legible(before: State, after: State) -> Bool {
   after.players.all_changes(before.players, (_, old_player, new_player) => {
     now = new_player else return true
-    if old_player is some(was) and keeps_name_or_comes_back(was, now) { return true }
+    if old_player is some(was) and keeps_name_or_is_enabled(was, now) { return true }
     name = now.profile.name
     not naming.reading_of(name).is_empty() and not naming.forces_direction(name)
   })
@@ -68,18 +68,18 @@ pub fn only_own_tick(before: State, after: State, tx: Tx) -> Bool {
   })
 }
 
-// This looks at each new tick, each game that's moved, and each player who leaves. A tick that's
-// left as it was isn't tested, so one that an older release saved can't block its game.
-pub fn leavers_are_not_coming(before: State, after: State, tx: Tx) -> Bool {
+// This looks at each new tick, each game that's moved, and each player who is disabled. A tick
+// that's left as it was isn't tested, so one that an older release saved can't block its game.
+pub fn disabled_players_are_not_coming(before: State, after: State, tx: Tx) -> Bool {
   after.games.all_changes(before.games, (_, old_game, new_game) => {
     now = new_game else return true
     now.kickoff <= tx.now or now.coming.all(id => {
-      after.players.get(id)?.has_left != true
+      after.players.get(id)?.is_disabled != true
         or (old_game is some(was) and was.kickoff == now.kickoff and was.coming.has(id))
     })
   })
     and after.players.all_changes(before.players, (id, old_player, new_player) => {
-      if new_player?.has_left != true or old_player?.has_left == true { return true }
+      if new_player?.is_disabled != true or old_player?.is_disabled == true { return true }
       has_no_tick_after(after, id, tx.now)
     })
 }
@@ -313,7 +313,7 @@ pub fn handovers_are_listed(before: State, after: State, tx: Tx) -> Bool {
       is_organizer(tx)
         and guest.is_guest
         and not after.players.has(guest_id)
-        and after.players.get(line.receiver_id)?.has_left == false
+        and after.players.get(line.receiver_id)?.is_disabled == false
         and line.guest_name == guest.profile.name
         and line.organizer_id == tx.user_id
         and line.at == tx.now

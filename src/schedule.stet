@@ -47,14 +47,15 @@ export mutation change(
   id: Text,
   edited: Edit<Fixture>,
 ) -> Fixture {
-  // A move unticks just those who have left. Nothing else does, and the sides and the deals stay.
+  // A move unticks just those who are disabled. Nothing else does, and the sides and the deals
+  // stay.
   claim if succeeds {
     (old db).games.row(id) is some(was)
       and db.games.row(id) is some(now)
       and db.games.differs_only_at((old db).games, id)
       and identical(now, Game { ..was, fixture: result, kickoff: now.kickoff, coming: now.coming })
       and every player_id: Text {
-        is_unticked = now.kickoff != was.kickoff and db.players.row(player_id)?.has_left == true
+        is_unticked = now.kickoff != was.kickoff and db.players.row(player_id)?.is_disabled == true
         now.coming.has(player_id) == (was.coming.has(player_id) and not is_unticked)
       }
   }
@@ -67,8 +68,8 @@ export mutation change(
   if kickoff_of(saved.fixture) != saved.kickoff {
     saved.kickoff = future_kickoff(saved.fixture, tx.now)
 
-    // Whoever left after the old kickoff wasn't unticked then.
-    saved.coming.retain(player_id => not players.has_left(db, player_id))
+    // Whoever was disabled after the old kickoff wasn't unticked then.
+    saved.coming.retain(player_id => not players.is_disabled(db, player_id))
   }
 
   db.games.put(id, saved)

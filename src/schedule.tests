@@ -157,11 +157,11 @@ test "a player can't change the schedule, with the page or without it" with test
   })
 }
 
-// ## Moving a game that someone has left
+// ## Moving a game that a disabled player had ticked
 
 const until_friday = 96h
 
-test "someone who left while a game was called off isn't dealt into it once it's moved" {
+test "someone who was disabled while a game was called off isn't dealt into it once it's moved" {
   play(() => {
     group = janas_group()
     (jana, id) = (group.organizer, group.game_id)
@@ -169,7 +169,10 @@ test "someone who left while a game was called off isn't dealt into it once it's
     jana.send(Server.attendance.set_for(id, ed, true))
     jana.send(Server.schedule.call_off(id, Seen.of(thursday())))
     wait(until_friday)
-    for leaver in [group.id_of("di"), tam] { jana.send(Server.people.set_disabled(leaver, true)) }
+    for player_id in [group.id_of("di"), tam] {
+      jana.send(Server.people.set_disabled(player_id, true))
+    }
+
     jana.send(Server.people.withdraw(ed))
     jana.send(Server.schedule.put_back_on(id))
     move(group, fixture_on("2027-03-11"))

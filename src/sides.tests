@@ -478,7 +478,7 @@ test "if two organizers deal at once, both full deals are listed, but latecomers
   })
 }
 
-test "a dealer who borrows a name, or who leaves, is still listed as themselves" {
+test "a dealer who borrows a name, or who is disabled, is still listed as themselves" {
   play(() => {
     group = janas_group()
     jana = group.organizer

@@ -258,8 +258,8 @@ pub State is saved_state.Stored {
     proved require kept_places
 
     kept_leavers = tx.keeps_rule(
-      "nobody who has left is coming to a game that has yet to kick off",
-      rules.leavers_are_not_coming(before, after, tx),
+      "nobody who is disabled is coming to a game that has yet to kick off",
+      rules.disabled_players_are_not_coming(before, after, tx),
     )
     proved require kept_leavers
   }

@@ -61,14 +61,14 @@ test "only you can change your name, or an organizer a guest's" {
   var before = State {}
   before.players.put("omar", account("Omar"))
   before.players.put("sam", guest("Sam"))
-  before.players.put("di", Player { ..account("Di"), has_left: true })
+  before.players.put("di", Player { ..account("Di"), is_disabled: true })
   expect broken(before, "omar", db => db.players.put("omar", account("Lina"))) is none
   expect broken(before, "olga", db => db.players.put("sam", guest("Lina"))) is none
   expect broken(before, "olga", db => db.players.put("di", account("Di 2"))) is none
   expect broken(before, "olga", db => db.players.put("omar", account("Lina"))) == rule
   expect rule == broken(before, "olga", db => db.players.put("di", Player {
     ..account("Lina"),
-    has_left: true,
+    is_disabled: true,
   }))
 }
 
@@ -80,7 +80,7 @@ test "a new name has something to see, and doesn't force its direction" {
   expect broken(each(State {}, copy before), "cy", db => db.players.put("cy", odd)) == rule
 
   before.players.put("cy", odd)
-  expect broken(before, "olga", db => db.players.put("cy", Player { ..odd, has_left: true }))
+  expect broken(before, "olga", db => db.players.put("cy", Player { ..odd, is_disabled: true }))
     is none
 }
 
@@ -113,15 +113,15 @@ test "only you or an organizer can change your tick" {
   expect broken_in_game(planned(), "bo", it => it.set_coming("di", true)) == rule
 }
 
-test "nobody who has left is coming to a game that has yet to kick off" {
-  rule = "nobody who has left is coming to a game that has yet to kick off"
-  (early, leaver) = (kickoff - 1ms, Player { ..account("Cy"), has_left: true })
-  expect broken(planned(), "olga", early, db => db.players.put("cy", leaver)) == rule
-  expect broken(planned(), "olga", kickoff, db => db.players.put("cy", leaver)) is none
-  expect broken(planned(), "olga", early, db => db.players.put("di", leaver)) is none
+test "nobody who is disabled is coming to a game that has yet to kick off" {
+  rule = "nobody who is disabled is coming to a game that has yet to kick off"
+  (early, disabled) = (kickoff - 1ms, Player { ..account("Cy"), is_disabled: true })
+  expect broken(planned(), "olga", early, db => db.players.put("cy", disabled)) == rule
+  expect broken(planned(), "olga", kickoff, db => db.players.put("cy", disabled)) is none
+  expect broken(planned(), "olga", early, db => db.players.put("di", disabled)) is none
 
   var before = planned()
-  for id in ["cy", "di"] { before.players.put(id, leaver) }
+  for id in ["cy", "di"] { before.players.put(id, disabled) }
   expect broken_in_game(before, each("di", "olga"), early, it => it.set_coming("di", true)) == rule
   expect broken_in_game(before, "olga", it => { it.kickoff = kickoff + 1h }) == rule
   expect broken(before, "olga", early, db => db.games.put("new", Game {
@@ -465,7 +465,7 @@ test "only an organizer hands over a guest, to someone who isn't disabled, and t
   expect broken_by_handover(with_guest(), db => db.players.put("bo", guest("bo"))) == rule
   expect broken_by_handover(with_guest(), db => db.players.put("di", Player {
     ..account("Someone di"),
-    has_left: true,
+    is_disabled: true,
   })) == rule
 
   for line in [
