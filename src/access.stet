@@ -102,7 +102,7 @@ fn refusal(asker: Asker, saved: Game, action: Action) -> CallError? {
       calls.invalid("It takes at least three players to deal sides.")
     :add_latecomers if saved.latecomers().is_empty() =>
       calls.invalid("Nobody is waiting for a side.")
-    :delete if not saved.sides.is_empty() or not saved.deals.is_empty() =>
+    :delete if not saved.sides.is_empty() or not saved.history.is_empty() =>
       calls.invalid("A game can't be deleted once its sides are published.")
     else => none
   }

@@ -7,14 +7,14 @@ import server/two_worlds
 import ../share/football { Score }
 import ./account { joined, mailed_code, signed_in }
 import ./friends
-import ./game { DealKind, Fixture }
+import ./game { Fixture }
 import ./main { play }
 import ./people { invited }
 import ./reset
 import ./scenes { Group, fixture_on, gather, janas_group, plan, thursday, until_kickoff }
 import ./schedule { Series }
 import ./scores
-import ./sides
+import ./sides { DealKind }
 import ./attendance
 
 // This fails if a user can see or change what's another's, or use what's only for staff. It finds

@@ -1,5 +1,6 @@
 // A game, as it's saved.
 import time
+import server/store
 import ../share/football { Score, Sides }
 
 pub type Place = Text
@@ -16,31 +17,28 @@ pub data Report { score: Score, player_id: Text }
 // A game's result.
 pub data Agreed { score: Score, reporter_id: Text, confirmer_id: Text, final_at: Moment }
 
-// A deal either starts from nothing, or adds the latecomers and leaves everyone else where they
-// are.
-pub type DealKind = afresh | latecomers
-
-// Someone who is taken off is saved by name alone, so a new name or a handover can't alter that.
+// What an organizer did to the sides: a full deal, adding the latecomers, or taking someone off.
+// That player is saved by name alone, so a new name or a handover can't alter the entry.
 pub type EntryKind = afresh | latecomers | taken_off(player_name: Text)
 
-pub table entry_kind(kind: DealKind) -> EntryKind {
-  :afresh     => :afresh
-  :latecomers => :latecomers
-}
+// An entry in a game's history, which every player can see.
+pub data HistoryEntry { organizer_id: Text, at: Moment, kind: EntryKind }
 
-// The trace that an organizer leaves for every player to see, when they deal or take someone off.
-pub data DealEntry { dealer_id: Text, at: Moment, kind: EntryKind }
+// This name and the game's "deals" were first saved when every entry was a deal.
+pub HistoryEntry is store.Row { organizer_id as "dealer_id" }
 
 pub data Game {
   fixture: Fixture,
   kickoff: Moment,  // This is the fixture's day and time as an instant, to compare with the clock.
   is_called_off: Bool = false,
-  coming: Set<Text> = Set(),    // the players' ids
-  sides: Sides = Map(),         // This is empty until they're published.
-  deals: List<DealEntry> = [],  // oldest first
+  coming: Set<Text> = Set(),         // the players' ids
+  sides: Sides = Map(),              // This is empty until they're published.
+  history: List<HistoryEntry> = [],  // oldest first
   agreed: Agreed? = none,
   report: Report? = none,  // If there's a result too, this is a correction of it.
 }
+
+pub Game is store.Row { history as "deals" }
 
 // Nobody records when a game ends, so it's taken to have ended by this long after kickoff.
 const longest_game = 3h

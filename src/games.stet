@@ -69,22 +69,24 @@ export query one(user: User, db: State, now: Now, id: Text) -> ShownGame {
   shown(db, user, now, id, access.game_to_show(db, user, id))
 }
 
-pub data ShownDeal { dealer: Person, at: Moment, kind: EntryKind }
+// `dealer` is the organizer who made the entry, even if that was by taking someone off. Pages that
+// are already open know it by that name, as they do the query `deals`.
+pub data ShownEntry { dealer: Person, at: Moment, kind: EntryKind }
 
-// These aren't in ShownGame, since the lists of games have no use for them.
-export query deals(user: User, db: State, id: Text) -> List<ShownDeal> {
+// The game's history. It isn't in ShownGame, since the lists of games have no use for it.
+export query deals(user: User, db: State, id: Text) -> List<ShownEntry> {
   // Whoever asks is sent every entry, in the order that they were made.
   claim succeeds == (db.games.row(id) is not none)
   claim if succeeds and db.games.row(id) is some(saved) {
-    result.size == saved.deals.size and every i, entry in saved.deals {
-      result[i].dealer.id == entry.dealer_id
+    result.size == saved.history.size and every i, entry in saved.history {
+      result[i].dealer.id == entry.organizer_id
         and result[i].at == entry.at
         and result[i].kind == entry.kind
     }
   }
 
-  access.game_to_show(db, user, id).deals
-    .map(it => ShownDeal { dealer: players.person(db, it.dealer_id), at: it.at, kind: it.kind })
+  access.game_to_show(db, user, id).history
+    .map(it => ShownEntry { dealer: players.person(db, it.organizer_id), at: it.at, kind: it.kind })
 }
 
 fn shown(db: State, user: User, now: Moment, id: Str, saved: Game) -> ShownGame {

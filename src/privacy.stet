@@ -2,8 +2,8 @@
 import server/backend { User }
 import ./dealing
 import ./friends
-import ./game { DealKind, Game }
-import ./sides
+import ./game { Game }
+import ./sides { DealKind }
 import ./state { State }
 
 type Reply<T, E> = sent(T) | refused(E)

@@ -108,7 +108,7 @@ pub fn games_start_unplayed(before: State, after: State) -> Bool {
   after.games.all_changes(before.games, (_, old_game, new_game) => {
     (none, some(added)) = (old_game, new_game) else return true
     added.sides.is_empty()
-      and added.deals.is_empty()
+      and added.history.is_empty()
       and added.report is none
       and added.agreed is none
   })
@@ -187,12 +187,12 @@ pub fn played_sides_stand(before: State, after: State, tx: Tx) -> Bool {
 pub fn deals_are_listed(before: State, after: State, tx: Tx) -> Bool {
   is_handover(before, after) or after.games.all_changes(before.games, (_, old_game, new_game) => {
     (some(was), some(now)) = (old_game, new_game) else return true
-    if now.deals.size <= was.deals.size { return now.sides == was.sides }
+    if now.history.size <= was.history.size { return now.sides == was.sides }
 
-    entry = now.deals[was.deals.size]
-    now.deals.size == was.deals.size + 1
+    entry = now.history[was.history.size]
+    now.history.size == was.history.size + 1
       and is_organizer(tx)
-      and entry.dealer_id == tx.user_id
+      and entry.organizer_id == tx.user_id
       and entry.at == tx.now
       and (entry.kind is not :latecomers or only_adds_latecomers(was, now))
   })
@@ -201,15 +201,15 @@ pub fn deals_are_listed(before: State, after: State, tx: Tx) -> Bool {
 pub fn listed_deals_stay(before: State, after: State) -> Bool {
   after.games.all_changes(before.games, (_, old_game, new_game) => {
     was = old_game else return true
-    now = new_game else return was.deals.is_empty()
-    now.deals.size >= was.deals.size and now.deals[..was.deals.size] == was.deals
+    now = new_game else return was.history.is_empty()
+    now.history.size >= was.history.size and now.history[..was.history.size] == was.history
   })
 }
 
 // The name in the entry that this change adds, if it says that someone was taken off. Two rules
 // about deals give way then, since `only_no_shows_are_taken_off` says exactly what has to change.
 fn name_taken_off(was: Game, now: Game) -> Text? {
-  entry = try now.deals.get(was.deals.size)
+  entry = try now.history.get(was.history.size)
   if entry.kind is :taken_off(name) { name } else { none }
 }
 
@@ -217,7 +217,7 @@ pub fn only_no_shows_are_taken_off(before: State, after: State) -> Bool {
   after.games.all_changes(before.games, (_, old_game, new_game) => {
     (some(was), some(now)) = (old_game, new_game) else return true
     name = name_taken_off(was, now) else return true
-    now == Game { ..was, sides: now.sides, deals: now.deals }
+    now == Game { ..was, sides: now.sides, history: now.history }
       and now.sides.all((id, side) => was.sides.get(id) == side)
       and was.sides.any((id, _) => {
         not now.sides.has(id)

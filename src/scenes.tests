@@ -8,8 +8,8 @@ import ../share/football { Goals, Score }
 import ./account { joined, signed_in }
 import ./attendance
 import ./friends
-import ./game { DealKind, Fixture }
-import ./games { ShownDeal, ShownGame }
+import ./game { Fixture }
+import ./games { ShownEntry, ShownGame }
 import ./guests
 import ./handovers
 import ./people { invited }
@@ -18,7 +18,7 @@ import ./player { Profile }
 import ./players { Person }
 import ./schedule { Series }
 import ./scores
-import ./sides
+import ./sides { DealKind }
 import ./standings
 import ./tally { Tally }
 
@@ -137,7 +137,7 @@ pub fn Group.teams(self) -> List<List<Text>> {
 }
 
 // The game's history, as Bo is sent it.
-pub fn Group.history(self) -> List<ShownDeal> { @clients["bo"].send(Server.games.deals(@game_id)) }
+pub fn Group.history(self) -> List<ShownEntry> { @clients["bo"].send(Server.games.deals(@game_id)) }
 
 // Each row of the standings, with its games, wins, draws, losses, points and goal difference.
 pub fn Group.standings(self) -> List<Text> {

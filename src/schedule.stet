@@ -37,7 +37,7 @@ export mutation add(_: Staff, edit db: State, edit tx: Tx, series: Series) -> Li
 
 spec fn is_untouched_or_new(before: Game?, after: Game?) -> Bool {
   (none, some(added)) = (before, after) else return identical(before, after)
-  added.sides.is_empty() and added.deals.is_empty() and not added.has_score()
+  added.sides.is_empty() and added.history.is_empty() and not added.has_score()
 }
 
 export mutation change(
@@ -47,7 +47,7 @@ export mutation change(
   id: Text,
   edited: Edit<Fixture>,
 ) -> Fixture {
-  // A move unticks just those who are disabled. Nothing else does, and the sides and the deals
+  // A move unticks just those who are disabled. Nothing else does, and the sides and the history
   // stay.
   claim if succeeds {
     (old db).games.row(id) is some(was)

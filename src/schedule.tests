@@ -190,11 +190,10 @@ test "a disabled player keeps their side in a game that's moved, until they're t
     with test_tabs {
   play(() => {
     group = janas_pairs()
-    (jana, id) = (group.organizer, group.game_id)
     group.publish(:afresh)
     wait(until_friday)
-    jana.send(Server.people.set_disabled(group.id_of("di"), true))
-    (dealt, deals) = (group.seen_by("ann"), jana.send(Server.games.deals(id)))
+    group.organizer.send(Server.people.set_disabled(group.id_of("di"), true))
+    (dealt, history) = (group.seen_by("ann"), group.history())
 
     // A game that stays in the past keeps its ticks.
     move(group, Fixture { ..thursday(), place: "Park", note: "Rained off" })
@@ -203,7 +202,7 @@ test "a disabled player keeps their side in a game that's moved, until they're t
     move(group, fixture_on("2027-03-11"))
     moved = group.seen_by("ann")
     expect moved.orange == dealt.orange and moved.blue == dealt.blue
-    expect jana.send(Server.games.deals(id)) == deals
+    expect group.history() == history
     office = group.open_office()
     expect office.texts(css(".away .name")) == ["di"] and office.is_visible("not coming")
     office.click("Take off di")

@@ -5,15 +5,17 @@ import server/backend { Staff, Tx, User }
 import ../share/football { Side, Sides }
 import ./access { Action }
 import ./dealing { Deal }
-import ./game { DealEntry, DealKind, Game, entry_kind }
+import ./game { EntryKind, Game, HistoryEntry }
 import ./players { Person }
 import ./ratings { Ratings }
 import ./roles { Role }
 import ./state { State }
 
-table action_for(kind: DealKind) -> Action {
-  :afresh     => :deal
-  :latecomers => :add_latecomers
+// A deal either starts from nothing, or adds the latecomers and leaves everyone else where they
+// are. This is what a page may ask `publish` for, so it has no case for taking someone off.
+pub table DealKind | action: Action  | listed_as: EntryKind {
+  afresh           | :deal           | :afresh
+  latecomers       | :add_latecomers | :latecomers
 }
 
 // `seen` has the ids of the players whom the organizer was told would be dealt.
@@ -29,11 +31,11 @@ export mutation publish(
   claim if succeeds {
     (old db).games.row(id) is some(was)
       and db.games.row(id) is some(now)
-      and identical(now, Game { ..was, sides: now.sides, deals: now.deals })
-      and now.deals
-        == was.deals + [
-          DealEntry {
-            dealer_id: tx.user_id,
+      and identical(now, Game { ..was, sides: now.sides, history: now.history })
+      and now.history
+        == was.history + [
+          HistoryEntry {
+            organizer_id: tx.user_id,
             at: tx.now,
             kind: if kind is :afresh { :afresh } else { :latecomers },
           },
@@ -51,15 +53,15 @@ export mutation publish(
   // Nobody else sees a refusal, so it's decided before any request is read.
   claim if fails { deal never called }
 
-  saved = access.game_for(db, tx, id, action_for(kind))
+  saved = access.game_for(db, tx, id, kind.action)
   to_deal = if kind is :afresh { saved.coming } else { Set.of(saved.latecomers()) }
   prove are_to_be_dealt(saved, kind, to_deal)
   seen.check_unchanged(
     to_deal,
     "The players to be dealt have changed. Look again, and then confirm.",
   )
-  entry = DealEntry { dealer_id: tx.user_id, at: tx.now, kind: entry_kind(kind) }
-  db.games.put(id, Game { ..saved, sides: deal(db, saved, kind), deals: saved.deals + [entry] })
+  entry = HistoryEntry { organizer_id: tx.user_id, at: tx.now, kind: kind.listed_as }
+  db.games.put(id, Game { ..saved, sides: deal(db, saved, kind), history: saved.history + [entry] })
 }
 
 spec fn are_to_be_dealt(saved: Game, kind: DealKind, ids: Set<Text>) -> Bool {
@@ -128,14 +130,19 @@ export mutation take_off(_: Staff, edit db: State, edit tx: Tx, id: Text, player
     (old db).games.row(id) is some(was)
       and db.games.row(id) is some(now)
       and db.games.differs_only_at((old db).games, id)
-      and identical(now, Game { ..was, sides: now.sides, deals: now.deals })
+      and identical(now, Game { ..was, sides: now.sides, history: now.history })
       and (every other: Text {
         now.sides.get(other) == if other == player_id { none } else { was.sides.get(other) }
       })
       and db.players.row(player_id) is some(player)
-      and now.deals
-        == was.deals
-          + [DealEntry { dealer_id: tx.user_id, at: tx.now, kind: :taken_off(player.profile.name) }]
+      and now.history
+        == was.history + [
+          HistoryEntry {
+            organizer_id: tx.user_id,
+            at: tx.now,
+            kind: :taken_off(player.profile.name),
+          },
+        ]
   }
 
   // It's accepted just when an organizer asks, and the player is a no-show whom the rules let go.
@@ -163,7 +170,7 @@ export mutation take_off(_: Staff, edit db: State, edit tx: Tx, id: Text, player
   }
 
   name = players.person(db, player_id).name
-  saved.deals.push(DealEntry { dealer_id: tx.user_id, at: tx.now, kind: :taken_off(name) })
+  saved.history.push(HistoryEntry { organizer_id: tx.user_id, at: tx.now, kind: :taken_off(name) })
   db.games.put(id, saved)
 }
 

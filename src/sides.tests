@@ -337,7 +337,7 @@ test "only organizers see the strengths, which count those on a side who are com
   })
 }
 
-// ## The list of deals
+// ## A game's history
 
 // It's 9:00 by the browser's clock, and 10:00 in Leipzig.
 const first_deal = "Full deal by jana Mar 1, 2027, 10:00 AM"

@@ -157,7 +157,7 @@ pub State is saved_state.Stored {
     proved require kept_requests
 
     kept_start = tx.keeps_rule(
-      "a new game has no sides, deals or score",
+      "a new game has no sides, history or score",
       rules.games_start_unplayed(before, after),
     )
     proved require kept_start

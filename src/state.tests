@@ -1,7 +1,7 @@
 // These tests break each rule in `State.rules` on purpose. The mutations never do, so nothing else
 // would notice if a rule were weakened or removed.
 import ../share/football { Score, Sides }
-import ./game { Agreed, DealEntry, EntryKind, Report }
+import ./game { Agreed, EntryKind, HistoryEntry, Report }
 import ./naming { Name }
 import ./scenes { thursday }
 
@@ -163,23 +163,23 @@ fn published() -> State {
   sample
 }
 
-fn olgas_entry(kind: EntryKind = :afresh, at: Moment = kickoff) -> DealEntry {
-  DealEntry { dealer_id: "olga", at, kind }
+fn olgas_entry(kind: EntryKind = :afresh, at: Moment = kickoff) -> HistoryEntry {
+  HistoryEntry { organizer_id: "olga", at, kind }
 }
 
 fn broken_by_publishing(before: State, orange: [Str], blue: [Str], now: Moment = kickoff) -> Text? {
   broken_in_game(before, "olga", now, it => {
     it.sides = split(orange, blue)
-    it.deals.push(olgas_entry(at: now))
+    it.history.push(olgas_entry(at: now))
   })
 }
 
-test "a new game has no sides, deals or score" {
+test "a new game has no sides, history or score" {
   with_sides = published().games.get("game") else panic("it has that game")
-  with_entry = Game { fixture: thursday(), kickoff, deals: [olgas_entry()] }
+  with_entry = Game { fixture: thursday(), kickoff, history: [olgas_entry()] }
   added = each(with_sides, with_entry)
   expect broken(State {}, "olga", db => db.games.put("game", added))
-    == "a new game has no sides, deals or score"
+    == "a new game has no sides, history or score"
 }
 
 test "only an organizer publishes sides" {
@@ -255,25 +255,25 @@ test "each deal is listed once, as it was made" {
   expect broken_by_listing(before, added_to, []) == rule
   expect broken_by_listing(before, added_to, [olgas_entry(), olgas_entry()]) == rule
   expect broken_by_listing(before, added_to, [olgas_entry(at: kickoff - 1ms)]) == rule
-  expect broken_by_listing(before, added_to, [DealEntry { ..olgas_entry(), dealer_id: "bo" }])
+  expect broken_by_listing(before, added_to, [HistoryEntry { ..olgas_entry(), organizer_id: "bo" }])
     == rule
   expect broken_by_listing(before, dealt_again, [olgas_entry(:latecomers)]) == rule
   expect rule == broken_in_game(before, "bo", it => {
-    it.deals.push(DealEntry { ..olgas_entry(), dealer_id: "bo" })
+    it.history.push(HistoryEntry { ..olgas_entry(), organizer_id: "bo" })
   })
 }
 
-fn broken_by_listing(before: State, sides: Sides, entries: List<DealEntry>) -> Text? {
-  broken_in_game(before, "olga", it => { (it.sides, it.deals) = (sides, entries) })
+fn broken_by_listing(before: State, sides: Sides, entries: List<HistoryEntry>) -> Text? {
+  broken_in_game(before, "olga", it => { (it.sides, it.history) = (sides, entries) })
 }
 
 test "a listed deal is never removed or altered" {
   rule = "a listed deal is never removed or altered"
-  before = published_and(it => { it.deals = [olgas_entry(), olgas_entry(:latecomers)] })
-  expect broken_in_game(before, "olga", it => it.deals.push(olgas_entry())) is none
-  expect broken_in_game(before, "olga", it => it.deals.truncate(1)) == rule
-  expect broken_in_game(before, "olga", it => it.deals.reverse()) == rule
-  expect broken_in_game(before, "olga", it => { it.deals[0].dealer_id = "bo" }) == rule
+  before = published_and(it => { it.history = [olgas_entry(), olgas_entry(:latecomers)] })
+  expect broken_in_game(before, "olga", it => it.history.push(olgas_entry())) is none
+  expect broken_in_game(before, "olga", it => it.history.truncate(1)) == rule
+  expect broken_in_game(before, "olga", it => it.history.reverse()) == rule
+  expect broken_in_game(before, "olga", it => { it.history[0].organizer_id = "bo" }) == rule
   expect broken(before, "olga", db => db.games.remove("game")) == rule
 }
 
@@ -289,7 +289,7 @@ fn broken_by_taking_off(
   for id in ["ann", "bo", "cy"] { named.players.put(id, account("Name of {id}")) }
   broken_in_game(named, "olga", now, it => {
     it.sides = split(orange, blue)
-    it.deals.push(olgas_entry(:taken_off(name), now))
+    it.history.push(olgas_entry(:taken_off(name), now))
   })
 }
 
@@ -322,7 +322,7 @@ test "only the player who is listed is taken off, and never one who is ticked" {
   expect rule == broken_in_game(ticked, "olga", it => {
     it.set_coming("bo", false)
     it.sides = split(["ann"], ["cy"])
-    it.deals.push(olgas_entry(:taken_off("bo")))
+    it.history.push(olgas_entry(:taken_off("bo")))
   })
 }
 
@@ -511,7 +511,7 @@ test "a handover gives the receiver the guest's places, and changes no other" {
           :adds_player => it.sides["ed"] = :blue
           :unticks => it.set_coming("di", false)
           :ticks => it.set_coming("ed", true)
-          :adds_entry => it.deals.push(olgas_entry())
+          :adds_entry => it.history.push(olgas_entry())
           :calls_off => it.is_called_off = true
         }
       })

@@ -6,11 +6,9 @@ import locale
 import messages { translate }
 import widgets/dialog
 import ../../share/football { Side }
-import ../../src/game { DealKind }
-import ../../src/games { ShownDeal, ShownGame }
+import ../../src/games { ShownGame }
 import ../../src/players { Person }
-import ../../src/sides
-import ./dates { leipzig_time }
+import ../../src/sides { DealKind }
 import ./pitch { side_name }
 import ./wording { say }
 
@@ -108,26 +106,5 @@ view Strength(side: Side, hundredths: Int) {
   <div>
     <small class="muted">{side_name(side)}</small>
     <p>{say(:strength(locale.number(F64(hundredths) / 100.0, decimals: 2)))}</p>
-  </div>
-}
-
-pub view DealList(deals: List<ShownDeal>) {
-  if deals.is_empty() { return }
-  <div class="card stack deals">
-    <h2>{translate("Deals so far")}</h2>
-    <ol class="list">
-      for i, entry in deals key i {
-        <li>
-          <div>
-            match entry.kind {
-              :afresh => "{say(:full_deal_by(entry.dealer.name))}"
-              :latecomers => "{say(:latecomers_added_by(entry.dealer.name))}"
-              :taken_off(name) => "{say(:taken_off_by(entry.dealer.name, name))}"
-            }
-            <small>{leipzig_time(entry.at)}</small>
-          </div>
-        </li>
-      }
-    </ol>
   </div>
 }

@@ -9,8 +9,9 @@ import ../../src/games { ShownGame }
 import ../../src/players { Person }
 import ./attendance_views { Tick, WhoIsComing }
 import ./dates { TimeAndPlace, day_name }
-import ./deal_views { DealButtons, DealList, Strengths, TakeOffDialog }
+import ./deal_views { DealButtons, Strengths, TakeOffDialog }
 import ./friend_card { FriendCard }
+import ./history { History }
 import ./pitch { MySide, Pitch, side_name }
 import ./schedule_forms { ManageMenu }
 import ./score_card { ScoreCard }
@@ -19,7 +20,7 @@ import ./wording { say }
 
 view GameScreen(id: Text) at "/games/{id}" in Shell {
   live shown = await Server.games.one(id)
-  live deals = await Server.games.deals(id)
+  live history = await Server.games.deals(id)
   live is_organizer = await Server.account.is_organizer()
   live me = await Server.players.me()
   live friend = await Server.friends.mine()
@@ -37,7 +38,7 @@ view GameScreen(id: Text) at "/games/{id}" in Shell {
       }
       if has_score(@shown) or @shown.allowed.has(:give_score) { <ScoreCard shown={@shown}/> }
       <PublishedSides shown={@shown} my_id={@me.id} is_organizer={@is_organizer}/>
-      <DealList deals={@deals}/>
+      <History entries={@history}/>
       if @may_tick { <FriendCard me={@me} friend={@friend}/> }
     </div>
     <aside><WhoIsComing shown={@shown}/></aside>
