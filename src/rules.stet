@@ -126,13 +126,6 @@ pub spec fn is_sound(saved: Game) -> Bool {
 
 // ## The sides
 
-pub fn only_organizers_publish(before: State, after: State, tx: Tx) -> Bool {
-  is_organizer(tx) or after.games.all_changes(before.games, (_, old_game, new_game) => {
-    (some(was), some(now)) = (old_game, new_game) else return true
-    now.sides == was.sides
-  })
-}
-
 pub fn sides_are_those_coming(before: State, after: State) -> Bool {
   is_handover(before, after) or after.games.all_changes(before.games, (_, old_game, new_game) => {
     (some(was), some(now)) = (old_game, new_game) else return true
@@ -183,7 +176,8 @@ pub fn played_sides_stand(before: State, after: State, tx: Tx) -> Bool {
   })
 }
 
-// Dealing again and again can give a request away, so it mustn't be possible to do it unseen.
+// Dealing again and again can give a request away, so it mustn't be possible to do it unseen. Since
+// only an organizer can make an entry, nobody else can change the sides.
 pub fn deals_are_listed(before: State, after: State, tx: Tx) -> Bool {
   is_handover(before, after) or after.games.all_changes(before.games, (_, old_game, new_game) => {
     (some(was), some(now)) = (old_game, new_game) else return true

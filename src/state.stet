@@ -162,12 +162,6 @@ pub State is saved_state.Stored {
     )
     proved require kept_start
 
-    kept_publishing = tx.keeps_rule(
-      "only an organizer publishes sides",
-      rules.only_organizers_publish(before, after, tx),
-    )
-    proved require kept_publishing
-
     kept_sides = tx.keeps_rule(
       "the sides are made of everyone who is coming",
       rules.sides_are_those_coming(before, after),
@@ -234,7 +228,7 @@ pub State is saved_state.Stored {
     proved require kept_entries
 
     kept_listing = tx.keeps_rule(
-      "each deal is listed once, as it was made",
+      "only an organizer changes the sides, and that's listed once, as it was done",
       rules.deals_are_listed(before, after, tx),
     )
     proved require kept_listing

@@ -183,9 +183,20 @@ test "a new game has no sides, history or score" {
 }
 
 test "only an organizer publishes sides" {
+  rule = "only an organizer changes the sides, and that's listed once, as it was done"
   expect broken_by_publishing(planned(), ["ann", "bo"], ["cy"]) is none
-  expect broken_in_game(published(), "bo", it => { it.sides["bo"] = :blue })
-    == "only an organizer publishes sides"
+  expect broken_in_game(published(), "bo", it => { it.sides["bo"] = :blue }) == rule
+  expect rule == broken_in_game(published(), "bo", it => {
+    it.sides["bo"] = :blue
+    it.history.push(HistoryEntry { ..olgas_entry(), organizer_id: "bo" })
+  })
+
+  // That rule gives way to a handover, which a player can't make either.
+  expect broken(published(), "bo", db => {
+    _ = db.games.update("game", it => { it.sides["bo"] = :blue })
+    db.handovers.put("bo", Handover { ..olgas_line(), organizer_id: "bo" })
+  })
+    == "only an organizer hands over a guest, to someone who isn't disabled, and that's listed for good"
 }
 
 test "the sides are made of everyone who is coming" {
@@ -245,8 +256,8 @@ test "once a game is over, everyone keeps their side" {
   expect broken_by_publishing(planned(), ["ann", "bo"], ["cy"], over) is none
 }
 
-test "each deal is listed once, as it was made" {
-  rule = "each deal is listed once, as it was made"
+test "only an organizer changes the sides, and that's listed once, as it was done" {
+  rule = "only an organizer changes the sides, and that's listed once, as it was done"
   before = published_and(it => it.set_coming("di", true))
   (added_to, dealt_again) = (split(["ann", "bo"], ["cy", "di"]), split(["ann", "di"], ["bo", "cy"]))
   expect broken_by_listing(before, dealt_again, [olgas_entry()]) is none
@@ -335,7 +346,7 @@ test "taking someone off is bound by the other rules about the sides" {
     == "a game that has a score is fixed"
   expect broken_by_listing(before, split(["ann"], ["cy"]), [
     olgas_entry(:taken_off("bo"), Moment.epoch()),
-  ]) == "each deal is listed once, as it was made"
+  ]) == "only an organizer changes the sides, and that's listed once, as it was done"
 }
 
 // ## The results
