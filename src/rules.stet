@@ -11,6 +11,22 @@ import ./state { State }
 
 fn is_organizer(tx: Tx) -> Bool { tx.role >= Role.organizer.rank() }
 
+// Tests each game that was added, edited or removed, unless this change is a handover. That puts
+// the receiver in the guest's place even in games that are over or have a score, and lists no
+// entry. It can do nothing else to a game, since `receivers_take_guests_places` says exactly what
+// it does.
+fn holds_outside_handovers(before: State, after: State, rule: fn(Game?, Game?) -> Bool) -> Bool {
+  // With `false` as its test, this only passes if no row has changed.
+  has_same_handovers = after.handovers.all_changes(before.handovers, (_, _, _) => false)
+  if has_same_handovers {
+    after.games.all_changes(before.games, (_, old_game, new_game) => rule(old_game, new_game))
+  } else {
+    true
+  }
+}
+
+// ## Players and their requests
+
 pub fn only_own_profile(before: State, after: State, tx: Tx) -> Bool {
   is_organizer(tx) or after.players.all_changes(before.players, (id, _, _) => id == tx.user_id)
 }
@@ -47,6 +63,19 @@ pub fn guests_stay_guests(before: State, after: State, tx: Tx) -> Bool {
     now.is_guest == was.is_guest
   })
 }
+
+pub fn may_change_request(before: State, after: State, tx: Tx, player_id: Str) -> Bool {
+  if player_id == tx.user_id { return true }
+  if not is_organizer(tx) { return false }
+  if before.players.get(player_id)?.is_guest == true { return true }
+
+  // A request is forgotten along with the guest whom it named.
+  before.friend_named_by(player_id) is some(friend)
+    and is_handed_over(before, after, friend)
+    and after.friend_named_by(player_id) is none
+}
+
+// ## The schedule and the ticks
 
 pub fn only_organizers_plan(before: State, after: State, tx: Tx) -> Bool {
   is_organizer(tx) or after.games.all_changes(before.games, (_, old_game, new_game) => {
@@ -92,18 +121,7 @@ fn has_no_tick_after(db: State, player_id: Str, now: Moment) -> Bool {
   db.games.all().values().all(saved => saved.kickoff <= now or not saved.coming.has(player_id))
 }
 
-pub fn may_change_request(before: State, after: State, tx: Tx, player_id: Str) -> Bool {
-  if player_id == tx.user_id { return true }
-  if not is_organizer(tx) { return false }
-  if before.players.get(player_id)?.is_guest == true { return true }
-
-  // A request is forgotten along with the guest whom it named.
-  before.friend_named_by(player_id) is some(friend)
-    and is_handed_over(before, after, friend)
-    and after.friend_named_by(player_id) is none
-}
-
-// The rules below are about edits, so this keeps a new game from getting round them.
+// Most rules about games only look at edits, so this keeps a new game from getting round them.
 pub fn games_start_unplayed(before: State, after: State) -> Bool {
   after.games.all_changes(before.games, (_, old_game, new_game) => {
     (none, some(added)) = (old_game, new_game) else return true
@@ -127,19 +145,19 @@ pub spec fn is_sound(saved: Game) -> Bool {
 // ## The sides
 
 pub fn sides_are_those_coming(before: State, after: State) -> Bool {
-  is_handover(before, after) or after.games.all_changes(before.games, (_, old_game, new_game) => {
+  holds_outside_handovers(before, after, (old_game, new_game) => {
     (some(was), some(now)) = (old_game, new_game) else return true
     if now.sides == was.sides or name_taken_off(was, now) is not none { return true }
 
-    is_adding = only_adds_latecomers(was, now)
+    nobody_moved = moves_nobody(was, now)
     now.coming == was.coming
       and now.coming.all(id => now.sides.has(id))
-      and now.sides.all((id, _) => now.coming.has(id) or (is_adding and was.sides.has(id)))
+      and now.sides.all((id, _) => now.coming.has(id) or (nobody_moved and was.sides.has(id)))
   })
 }
 
-// Any other deal that changes the sides is a full one.
-fn only_adds_latecomers(was: Game, now: Game) -> Bool {
+// Whoever had a side still has it. A deal for which that's true at most adds latecomers.
+fn moves_nobody(was: Game, now: Game) -> Bool {
   was.sides.all((id, side) => now.sides.get(id) == side)
 }
 
@@ -151,17 +169,17 @@ pub fn no_side_is_empty(before: State, after: State) -> Bool {
 }
 
 pub fn friends_are_together(before: State, after: State) -> Bool {
-  is_handover(before, after) or after.games.all_changes(before.games, (_, old_game, new_game) => {
+  holds_outside_handovers(before, after, (old_game, new_game) => {
     (some(was), some(now)) = (old_game, new_game) else return true
     if name_taken_off(was, now) is not none { return true }
 
-    is_adding = only_adds_latecomers(was, now)
+    nobody_moved = moves_nobody(was, now)
     now.sides == was.sides or now.sides.all((id, side) => {
       friend = before.friend_named_by(id) else return true
       friends_side = now.sides.get(friend) else return true
 
       // Two who named each other after they got their sides stay put when latecomers are added.
-      have_stayed = is_adding and was.sides.has(id) and was.sides.has(friend)
+      have_stayed = nobody_moved and was.sides.has(id) and was.sides.has(friend)
       before.friend_named_by(friend) != id or side == friends_side or have_stayed
     })
   })
@@ -169,17 +187,19 @@ pub fn friends_are_together(before: State, after: State) -> Bool {
 
 // A game may wait days for its score, and its result still has to go to those who played.
 pub fn played_sides_stand(before: State, after: State, tx: Tx) -> Bool {
-  is_handover(before, after) or after.games.all_changes(before.games, (_, old_game, new_game) => {
+  holds_outside_handovers(before, after, (old_game, new_game) => {
     was = old_game else return true
     if was.sides.is_empty() or tx.now < was.kickoff + 3h { return true }
-    new_game is some(now) and only_adds_latecomers(was, now)
+    new_game is some(now) and moves_nobody(was, now)
   })
 }
 
+// ## A game's history
+
 // Dealing again and again can give a request away, so it mustn't be possible to do it unseen. Since
 // only an organizer can make an entry, nobody else can change the sides.
-pub fn deals_are_listed(before: State, after: State, tx: Tx) -> Bool {
-  is_handover(before, after) or after.games.all_changes(before.games, (_, old_game, new_game) => {
+pub fn side_changes_are_listed(before: State, after: State, tx: Tx) -> Bool {
+  holds_outside_handovers(before, after, (old_game, new_game) => {
     (some(was), some(now)) = (old_game, new_game) else return true
     if now.history.size <= was.history.size { return now.sides == was.sides }
 
@@ -188,11 +208,11 @@ pub fn deals_are_listed(before: State, after: State, tx: Tx) -> Bool {
       and is_organizer(tx)
       and entry.organizer_id == tx.user_id
       and entry.at == tx.now
-      and (entry.kind is not :latecomers or only_adds_latecomers(was, now))
+      and (entry.kind is not :latecomers or moves_nobody(was, now))
   })
 }
 
-pub fn listed_deals_stay(before: State, after: State) -> Bool {
+pub fn history_is_kept(before: State, after: State) -> Bool {
   after.games.all_changes(before.games, (_, old_game, new_game) => {
     was = old_game else return true
     now = new_game else return was.history.is_empty()
@@ -200,8 +220,9 @@ pub fn listed_deals_stay(before: State, after: State) -> Bool {
   })
 }
 
-// The name in the entry that this change adds, if it says that someone was taken off. Two rules
-// about deals give way then, since `only_no_shows_are_taken_off` says exactly what has to change.
+// The name in the entry that this change adds, if it says that someone was taken off. The rules
+// about who is dealt and about friends give way then, since `only_no_shows_are_taken_off` says
+// exactly what has to change.
 fn name_taken_off(was: Game, now: Game) -> Text? {
   entry = try now.history.get(was.history.size)
   if entry.kind is :taken_off(name) { name } else { none }
@@ -225,7 +246,7 @@ pub fn only_no_shows_are_taken_off(before: State, after: State) -> Bool {
 // ## The results
 
 pub fn scored_games_are_fixed(before: State, after: State) -> Bool {
-  is_handover(before, after) or after.games.all_changes(before.games, (_, old_game, new_game) => {
+  holds_outside_handovers(before, after, (old_game, new_game) => {
     was = old_game else return true
     if was.report is none and was.agreed is none { return true }
     new_game is some(now) and now.sides == was.sides and has_same_plan(was, now)
@@ -286,12 +307,6 @@ fn has_played(saved: Game, tx: Tx) -> Bool {
 }
 
 // ## Handovers
-
-// The rules about deals give way to such a change, since `receivers_take_guests_places` says
-// exactly what it does to every game.
-fn is_handover(before: State, after: State) -> Bool {
-  not after.handovers.all_changes(before.handovers, (_, _, _) => false)
-}
 
 fn is_handed_over(before: State, after: State, id: Str) -> Bool {
   after.handovers.has(id) and not before.handovers.has(id)

@@ -109,76 +109,89 @@ pub State is saved_state.Stored {
 
   // This runs after every change, whichever mutation, job or sign-up made it. If a rule is broken,
   // nothing is saved. Each `proved require` has `stet prove` show that no mutation breaks that
-  // rule.
+  // rule. rules.stet has the same groups.
   fn rules(before: State, after: State, edit tx: saved_state.Tx) {
     // A new table won't compile until it's listed here, as a reminder to give it rules.
     State { players: _, games: _, handovers: _, requests: _, shuffle_secret: _ } = after
 
-    kept_profiles = tx.keeps_rule(
+    // ## Players and their requests
+
+    only_own_profile = tx.keeps_rule(
       "only an organizer can change another player",
       rules.only_own_profile(before, after, tx),
     )
-    proved require kept_profiles
+    proved require only_own_profile
 
-    kept_own_names = tx.keeps_rule(
+    only_own_name = tx.keeps_rule(
       "only you can change your name, or an organizer a guest's",
       rules.only_own_name(before, after, tx),
     )
-    proved require kept_own_names
+    proved require only_own_name
 
+    // This one is checked on every save, but isn't proved.
     tx.guard_rule(
       "a new name has something to see, and doesn't force its direction",
       rules.new_names_are_legible(before, after),
     )
 
-    kept_guests = tx.keeps_rule(
+    guests_stay_guests = tx.keeps_rule(
       "only an organizer adds a guest, and nobody becomes one or stops being one",
       rules.guests_stay_guests(before, after, tx),
     )
-    proved require kept_guests
+    proved require guests_stay_guests
 
-    kept_plans =
-      tx.keeps_rule("only an organizer plans a game", rules.only_organizers_plan(before, after, tx))
-    proved require kept_plans
-
-    kept_ticks = tx.keeps_rule(
-      "only you or an organizer can change your tick",
-      rules.only_own_tick(before, after, tx),
-    )
-    proved require kept_ticks
-
-    kept_requests = tx.keeps_rule(
+    only_own_request = tx.keeps_rule(
       "only you can change your friend request, or an organizer a guest's",
       after.requests.all_changes(
         before.requests,
         (player_id, _, _) => rules.may_change_request(before, after, tx, player_id),
       ),
     )
-    proved require kept_requests
+    proved require only_own_request
 
-    kept_start = tx.keeps_rule(
+    // ## The schedule and the ticks
+
+    only_organizers_plan =
+      tx.keeps_rule("only an organizer plans a game", rules.only_organizers_plan(before, after, tx))
+    proved require only_organizers_plan
+
+    only_own_tick = tx.keeps_rule(
+      "only you or an organizer can change your tick",
+      rules.only_own_tick(before, after, tx),
+    )
+    proved require only_own_tick
+
+    disabled_players_are_not_coming = tx.keeps_rule(
+      "nobody who is disabled is coming to a game that has yet to kick off",
+      rules.disabled_players_are_not_coming(before, after, tx),
+    )
+    proved require disabled_players_are_not_coming
+
+    games_start_unplayed = tx.keeps_rule(
       "a new game has no sides, history or score",
       rules.games_start_unplayed(before, after),
     )
-    proved require kept_start
+    proved require games_start_unplayed
 
-    kept_sides = tx.keeps_rule(
+    // ## The sides
+
+    sides_are_those_coming = tx.keeps_rule(
       "the sides are made of everyone who is coming",
       rules.sides_are_those_coming(before, after),
     )
-    proved require kept_sides
+    proved require sides_are_those_coming
 
-    kept_friends = tx.keeps_rule(
+    friends_are_together = tx.keeps_rule(
       "mutual friends are never dealt apart",
       rules.friends_are_together(before, after),
     )
-    proved require kept_friends
+    proved require friends_are_together
 
-    kept_played = tx.keeps_rule(
+    played_sides_stand = tx.keeps_rule(
       "once a game is over, everyone keeps their side",
       rules.played_sides_stand(before, after, tx),
     )
-    proved require kept_played
+    proved require played_sides_stand
 
     // Adding latecomers relies on the sides that were saved before.
     has_two_sides = rules.no_side_is_empty(before, after)
@@ -187,74 +200,74 @@ pub State is saved_state.Stored {
       proved require if before.is_valid() { has_two_sides and after.is_valid() }
     }
 
-    kept_scored =
-      tx.keeps_rule("a game that has a score is fixed", rules.scored_games_are_fixed(before, after))
-    proved require kept_scored
+    // ## A game's history
 
-    kept_reports = tx.keeps_rule(
-      "only someone who has played gives a score",
-      rules.only_players_report(before, after, tx),
+    history_is_kept = tx.keeps_rule(
+      "an entry in a game's history is never removed or altered",
+      rules.history_is_kept(before, after),
     )
-    proved require kept_reports
+    proved require history_is_kept
 
-    kept_results = tx.keeps_rule(
-      "a result takes a player from each side",
-      rules.results_take_both_sides(before, after, tx),
-    )
-    proved require kept_results
-
-    kept_names = tx.keeps_rule(
-      "a result names the two who gave it",
-      rules.results_name_their_players(before, after, tx),
-    )
-    proved require kept_names
-
-    kept_withdrawals = tx.keeps_rule(
-      "only you or an organizer can withdraw your score",
-      rules.only_own_score_is_withdrawn(before, after, tx),
-    )
-    proved require kept_withdrawals
-
-    kept_final = tx.keeps_rule(
-      "a result is final after a week",
-      rules.results_are_final_after_a_week(before, after, tx),
-    )
-    proved require kept_final
-
-    kept_entries = tx.keeps_rule(
-      "a listed deal is never removed or altered",
-      rules.listed_deals_stay(before, after),
-    )
-    proved require kept_entries
-
-    kept_listing = tx.keeps_rule(
+    side_changes_are_listed = tx.keeps_rule(
       "only an organizer changes the sides, and that's listed once, as it was done",
-      rules.deals_are_listed(before, after, tx),
+      rules.side_changes_are_listed(before, after, tx),
     )
-    proved require kept_listing
+    proved require side_changes_are_listed
 
-    kept_others = tx.keeps_rule(
+    only_no_shows_are_taken_off = tx.keeps_rule(
       "only the player who is listed is taken off, and never one who is ticked",
       rules.only_no_shows_are_taken_off(before, after),
     )
-    proved require kept_others
+    proved require only_no_shows_are_taken_off
 
-    kept_handovers = tx.keeps_rule(
+    // ## The results
+
+    scored_games_are_fixed =
+      tx.keeps_rule("a game that has a score is fixed", rules.scored_games_are_fixed(before, after))
+    proved require scored_games_are_fixed
+
+    only_players_report = tx.keeps_rule(
+      "only someone who has played gives a score",
+      rules.only_players_report(before, after, tx),
+    )
+    proved require only_players_report
+
+    results_take_both_sides = tx.keeps_rule(
+      "a result takes a player from each side",
+      rules.results_take_both_sides(before, after, tx),
+    )
+    proved require results_take_both_sides
+
+    results_name_their_players = tx.keeps_rule(
+      "a result names the two who gave it",
+      rules.results_name_their_players(before, after, tx),
+    )
+    proved require results_name_their_players
+
+    only_own_score_is_withdrawn = tx.keeps_rule(
+      "only you or an organizer can withdraw your score",
+      rules.only_own_score_is_withdrawn(before, after, tx),
+    )
+    proved require only_own_score_is_withdrawn
+
+    results_are_final_after_a_week = tx.keeps_rule(
+      "a result is final after a week",
+      rules.results_are_final_after_a_week(before, after, tx),
+    )
+    proved require results_are_final_after_a_week
+
+    // ## Handovers
+
+    handovers_are_listed = tx.keeps_rule(
       "only an organizer hands over a guest, to someone who isn't disabled, and that's listed for good",
       rules.handovers_are_listed(before, after, tx),
     )
-    proved require kept_handovers
+    proved require handovers_are_listed
 
-    kept_places = tx.keeps_rule(
+    receivers_take_guests_places = tx.keeps_rule(
       "a handover gives the receiver the guest's places, and changes no other",
       rules.receivers_take_guests_places(before, after),
     )
-    proved require kept_places
-
-    kept_leavers = tx.keeps_rule(
-      "nobody who is disabled is coming to a game that has yet to kick off",
-      rules.disabled_players_are_not_coming(before, after, tx),
-    )
-    proved require kept_leavers
+    proved require receivers_take_guests_places
   }
 }

@@ -46,6 +46,8 @@ fn broken_in_game(
   })
 }
 
+// ## Players and their requests
+
 test "only an organizer can change another player" {
   rule = "only an organizer can change another player"
   ann = Player { profile: player.Profile { name: "Ann" } }
@@ -95,6 +97,21 @@ test "only an organizer adds a guest, and nobody becomes one or stops being one"
   expect broken(before, "olga", db => db.players.put("sam", now)) == rule
 }
 
+test "only you can change your friend request, or an organizer a guest's" {
+  rule = "only you can change your friend request, or an organizer a guest's"
+  var before = State {}
+  before.players.put("ann", account("Ann"))
+  before.players.put("sam", guest("Sam"))
+  before.set_request("ann", "cy")
+  expect broken(before, "ann", db => db.set_request("ann", "bo")) is none
+  expect broken(before, each("bo", "olga"), db => db.set_request("ann", "bo")) == rule
+  expect broken(before, "olga", db => db.requests.remove("ann")) == rule
+  expect broken(before, "olga", db => db.set_request("sam", "ann")) is none
+  expect broken(before, "ann", db => db.set_request("sam", "ann")) == rule
+}
+
+// ## The schedule and the ticks
+
 test "only an organizer plans a game" {
   rule = "only an organizer plans a game"
   new_game = Game { fixture: thursday(), kickoff }
@@ -132,19 +149,6 @@ test "nobody who is disabled is coming to a game that has yet to kick off" {
 
   // Cy's tick was saved by an older release, and doesn't stop anyone else's.
   expect broken_in_game(before, "ann", early, it => it.set_coming("ann", false)) is none
-}
-
-test "only you can change your friend request, or an organizer a guest's" {
-  rule = "only you can change your friend request, or an organizer a guest's"
-  var before = State {}
-  before.players.put("ann", account("Ann"))
-  before.players.put("sam", guest("Sam"))
-  before.set_request("ann", "cy")
-  expect broken(before, "ann", db => db.set_request("ann", "bo")) is none
-  expect broken(before, each("bo", "olga"), db => db.set_request("ann", "bo")) == rule
-  expect broken(before, "olga", db => db.requests.remove("ann")) == rule
-  expect broken(before, "olga", db => db.set_request("sam", "ann")) is none
-  expect broken(before, "ann", db => db.set_request("sam", "ann")) == rule
 }
 
 // ## The sides
@@ -256,6 +260,8 @@ test "once a game is over, everyone keeps their side" {
   expect broken_by_publishing(planned(), ["ann", "bo"], ["cy"], over) is none
 }
 
+// ## A game's history
+
 test "only an organizer changes the sides, and that's listed once, as it was done" {
   rule = "only an organizer changes the sides, and that's listed once, as it was done"
   before = published_and(it => it.set_coming("di", true))
@@ -278,8 +284,8 @@ fn broken_by_listing(before: State, sides: Sides, entries: List<HistoryEntry>) -
   broken_in_game(before, "olga", it => { (it.sides, it.history) = (sides, entries) })
 }
 
-test "a listed deal is never removed or altered" {
-  rule = "a listed deal is never removed or altered"
+test "an entry in a game's history is never removed or altered" {
+  rule = "an entry in a game's history is never removed or altered"
   before = published_and(it => { it.history = [olgas_entry(), olgas_entry(:latecomers)] })
   expect broken_in_game(before, "olga", it => it.history.push(olgas_entry())) is none
   expect broken_in_game(before, "olga", it => it.history.truncate(1)) == rule
