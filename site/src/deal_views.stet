@@ -1,20 +1,15 @@
-// An organizer's controls for dealing the sides and taking a no-show off, and what a game's page
-// says about those.
+// An organizer's controls for dealing the sides.
 import calls
 import icons { Icon }
-import locale
 import messages { translate }
 import widgets/dialog
-import ../../share/football { Side }
 import ../../src/games { ShownGame }
-import ../../src/players { Person }
 import ../../src/sides { DealKind }
-import ./pitch { side_name }
-import ./wording { say }
+import ./shown_game { is_dealt }
 
 pub view DealButtons(shown: ShownGame) {
   var dealing: DealKind? = none
-  live is_first = shown.orange.is_empty()
+  live is_first = not is_dealt(shown)
 
   if shown.allowed.has(:add_latecomers) {
     <button class="primary" on.click={@dealing = :latecomers}>
@@ -63,48 +58,4 @@ view DealDialog(shown: ShownGame, kind: DealKind, on.close) {
       </footer>
     </div>
   </dialog.Dialog>
-}
-
-// This isn't a `dialog.confirm`, which would close without saying why if the player ticked again.
-pub view TakeOffDialog(game_id: Str, person: Person, on.close) {
-  live question = say(:ask_to_take_off(person.name))
-
-  <dialog.Dialog aria-label={@question} on.close={on.close()}>
-    <form
-      on.submit={
-        await Server.sides.take_off(game_id, person.id)
-        await on.close()
-      }
-    >
-      <h2>{@question}</h2>
-      <p>
-        {translate(
-          "Nobody else will move. This player will earn nothing from the game, and everyone will see that you took them off."
-        )}
-      </p>
-      <footer>
-        <button class="danger">{translate("Take them off")}</button>
-        <button type="button" autofocus on.click={on.close()}>{translate("Cancel")}</button>
-      </footer>
-    </form>
-  </dialog.Dialog>
-}
-
-pub view Strengths(id: Str) {
-  live strengths = Server.sides.strengths(id)
-
-  if @strengths is some(strengths) {
-    <div class="pair strengths">
-      <Strength side={:orange} hundredths={strengths.orange}/>
-      <Strength side={:blue} hundredths={strengths.blue}/>
-    </div>
-  }
-}
-
-// It names its side, since on a phone the halves of the pitch aren't side by side.
-view Strength(side: Side, hundredths: Int) {
-  <div>
-    <small class="muted">{side_name(side)}</small>
-    <p>{say(:strength(locale.number(F64(hundredths) / 100.0, decimals: 2)))}</p>
-  </div>
 }

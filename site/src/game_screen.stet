@@ -1,22 +1,21 @@
 // One game, from the first tick to its result.
 import icons { Icon }
-import locale
 import messages { translate }
-import ../../share/football { Side }
 import ../../src/account
 import ../../src/friends
 import ../../src/games { ShownGame }
-import ../../src/players { Person }
+import ../../src/players
 import ./attendance_views { Tick, WhoIsComing }
 import ./dates { TimeAndPlace, day_name }
-import ./deal_views { DealButtons, Strengths, TakeOffDialog }
+import ./deal_views { DealButtons }
 import ./friend_card { FriendCard }
 import ./history { History }
-import ./pitch { MySide, Pitch, side_name }
+import ./pitch { MySide }
 import ./schedule_forms { ManageMenu }
 import ./score_card { ScoreCard }
 import ./shell { Shell }
-import ./wording { say }
+import ./shown_game { has_score, is_dealt }
+import ./side_views { GuestWarnings, Latecomers, PublishedSides, Strengths }
 
 view GameScreen(id: Text) at "/games/{id}" in Shell {
   live shown = await Server.games.one(id)
@@ -37,16 +36,19 @@ view GameScreen(id: Text) at "/games/{id}" in Shell {
         </div>
       }
       if has_score(@shown) or @shown.allowed.has(:give_score) { <ScoreCard shown={@shown}/> }
-      <PublishedSides shown={@shown} my_id={@me.id} is_organizer={@is_organizer}/>
+      if is_dealt(@shown) {
+        <GuestWarnings shown={@shown}/>
+        <PublishedSides shown={@shown} my_id={@me.id}/>
+        if @is_organizer { <Strengths id={id}/> }
+      } else if not @shown.is_called_off {
+        <NoSidesYet/>
+      }
+      <Latecomers shown={@shown}/>
       <History entries={@history}/>
       if @may_tick { <FriendCard me={@me} friend={@friend}/> }
     </div>
     <aside><WhoIsComing shown={@shown}/></aside>
   </div>
-}
-
-fn has_score(shown: ShownGame) -> Bool {
-  shown.report is not none or shown.scoresheet.agreed is not none
 }
 
 view Heading(shown: ShownGame) {
@@ -64,34 +66,11 @@ view Heading(shown: ShownGame) {
   if not shown.fixture.note.is_blank() { <p class="note"><bdi>{shown.fixture.note}</bdi></p> }
 }
 
-view PublishedSides(shown: ShownGame, my_id: Str, is_organizer: Bool) {
-  var no_show: Person? = none
-  live latecomers = locale.list(shown.latecomers.map(it => it.name))
-
-  if not shown.orange.is_empty() {
-    for side in Side.all key side {
-      team = if side is :orange { shown.orange } else { shown.blue }
-      if team.all(it => it.is_guest) {
-        <p class="alert warning only-guests">{say(:nobody_to_confirm(side_name(side)))}</p>
-      }
-    }
-    <Pitch shown={shown} my_id={my_id} on.take_off={@no_show = value}/>
-    if @no_show is some(person) {
-      <TakeOffDialog game_id={shown.id} person={person} on.close={@no_show = none}/>
-    }
-    if is_organizer { <Strengths id={shown.id}/> }
-  } else if not shown.is_called_off {
-    <div class="no-sides grass">
-      <Icon name={icons.shuffle}/>
-      {translate(
-        "The sides aren't out yet. The organizer can deal them once three players are coming."
-      )}
-    </div>
-  }
-  if shown.latecomers.is_empty() { return }
-  if has_score(shown) {
-    <p class="alert">{say(:without_side(@latecomers))}</p>
-  } else {
-    <p class="alert warning">{say(:waiting_for_side(@latecomers))}</p>
-  }
+view NoSidesYet() {
+  <div class="no-sides grass">
+    <Icon name={icons.shuffle}/>
+    {translate(
+      "The sides aren't out yet. The organizer can deal them once three players are coming."
+    )}
+  </div>
 }

@@ -9,9 +9,8 @@ import ../../src/handovers { GuestGame, Proposal, ShownHandover }
 import ../../src/players { Person }
 import ./dates { leipzig_time }
 import ./person_picker { PersonPicker }
-import ./pitch { side_name }
 import ./scoreboard { Goals }
-import ./wording { say }
+import ./wording { say, side_name }
 
 pub view HandoverDialog(guest: Person, on.close) {
   var receiver: Person? = none

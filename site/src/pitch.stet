@@ -4,14 +4,8 @@ import messages { translate }
 import ../../share/football { Side }
 import ../../src/games { ShownGame }
 import ../../src/players { Person }
-import ./wording { say }
-
-pub fn side_name(side: Side) -> Text {
-  match side {
-    :orange => translate("Orange")
-    :blue => translate("Blue")
-  }
-}
+import ./shown_game { team_of }
+import ./wording { say, side_name }
 
 // Anyone on a side who isn't ticked is marked as away.
 pub view Pitch(shown: ShownGame, my_id: Str, on.take_off: Person) {
@@ -23,7 +17,7 @@ pub view Pitch(shown: ShownGame, my_id: Str, on.take_off: Person) {
 }
 
 view Half(shown: ShownGame, side: Side, my_id: Str, on.take_off: Person) {
-  live team = if side is :orange { shown.orange } else { shown.blue }
+  live team = team_of(shown, side)
 
   <div class="half {side.name}">
     <h3>{side_name(side)} " · " {say(:player_count(@team.size))}</h3>

@@ -7,10 +7,9 @@ import ../../src/handovers
 import ../../src/standings { Appearance, Standing }
 import ./dates { day_name }
 import ./handover_views { HandoverList }
-import ./pitch { side_name }
 import ./scoreboard { Goals, OutcomeBadge }
 import ./shell { Shell }
-import ./wording { say }
+import ./wording { say, side_name }
 
 view PlayerScreen(id: Text, season: Season? = none) at "/standings/{id}" in Shell {
   live found = await Server.standings.for_player(id, season)

@@ -7,9 +7,8 @@ import ../../share/football { Score, Side }
 import ../../src/games { ShownGame, ShownReport }
 import ../../src/scores { Scoresheet }
 import ./layout { Field }
-import ./pitch { side_name }
 import ./scoreboard { Scoreboard }
-import ./wording { say }
+import ./wording { say, side_name }
 
 pub view ScoreCard(shown: ShownGame) {
   live decision = calls.deciding_on(shown.scoresheet)

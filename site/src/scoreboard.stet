@@ -1,7 +1,7 @@
 // The ways that a score is drawn.
 import messages { translate }
 import ../../share/football { Outcome, Score }
-import ./pitch { side_name }
+import ./wording { side_name }
 
 pub view Scoreboard(score: Score) {
   <p class="scoreboard">

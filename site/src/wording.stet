@@ -1,4 +1,5 @@
-import messages
+import messages { translate }
+import ../../share/football { Side }
 
 // The messages that have values in them. A plain sentence is written where it's shown, and passed
 // to `translate`.
@@ -34,3 +35,10 @@ pub table Say                             | text: Literal? {
 }
 
 pub Say is translated
+
+pub fn side_name(side: Side) -> Text {
+  match side {
+    :orange => translate("Orange")
+    :blue => translate("Blue")
+  }
+}
