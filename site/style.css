@@ -44,16 +44,15 @@ dialog.deal li { margin: 0; padding: 0.15em 0.7em; border: 1px solid var(--borde
 /* With all of the columns, even an ordinary name would be broken to make room. */
 .standings { overflow-wrap: normal }
 
-/* A phone has room for the place, the name, the games and the points. */
-@media (max-width: 46rem) {
-  .standings bdi { overflow-wrap: anywhere }
-  .standings tr > :is(:nth-child(n + 4):nth-child(-n + 8), :nth-child(10)) { display: none }
-  .standings tr > :nth-child(2) { width: 100%; min-width: 0 }
-  .standings tr > * { padding-inline: 0.4rem }
-}
-
 @media (max-width: 46rem) {
   .shell .language-name { display: none }
+
+  /* There's room for the place, the name, the games and the points. A header's class is on its
+     sort button, and the last five results have no such button. */
+  .standings tr > :is(.detail, :has(.detail)), .standings th:not(:has(button)) { display: none }
+  .standings tr > :is(.wrap, :has(.wrap)) { width: 100%; min-width: 0 }
+  .standings bdi { overflow-wrap: anywhere }
+  .standings tr > * { padding-inline: 0.4rem }
 }
 
 .sign-in { width: 100%; max-width: 24rem; margin-inline: auto }

@@ -74,6 +74,8 @@ test "long names leave everyone's points in sight in the standings" {
     tab = open_phone(group.client("ann"), "/standings", "en")
     expect tab.texts(css(".standings td bdi")) == ["ann", "bo", cy, di]
     expect tab.texts(css(".standings td strong")) == ["3", "3", "0", "0"]
+    expect tab.texts(css(".standings th")) == ["#", "Player", "Played", "Points"]
+    expect tab.texts(css(".standings tbody td"))[..4] == ["1", "ann", "1", "3"]
     for selector in [".standings td bdi", ".standings td strong", ".standings"] {
       expect_in_sight(tab, selector)
     }

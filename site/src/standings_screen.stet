@@ -31,17 +31,18 @@ view StandingsScreen(season: Season? = none) at "/standings" in Shell {
 }
 
 view StandingsTable(rows: List<Standing>, season: Season, my_id: Str) {
+  // A phone leaves out each "detail" (style.css).
   live columns = [
     column("place", "#"),
     column("name", translate("Player"), cell_class: "wrap"),
     column("played", translate("Played")),
-    column("tally.won", translate("Won")),
-    column("tally.drawn", translate("Drawn")),
-    column("tally.lost", translate("Lost")),
-    column("tally.goal_difference", translate("Goal difference")),
-    column("points_per_game", translate("Points per game")),
+    column("tally.won", translate("Won"), cell_class: "detail"),
+    column("tally.drawn", translate("Drawn"), cell_class: "detail"),
+    column("tally.lost", translate("Lost"), cell_class: "detail"),
+    column("tally.goal_difference", translate("Goal difference"), cell_class: "detail"),
+    column("points_per_game", translate("Points per game"), cell_class: "detail"),
     column("tally.points", translate("Points")),
-    column("form", translate("Last five"), has_data: false),
+    column("form", translate("Last five"), cell_class: "detail", has_data: false),
   ]
   live table = data_table.table(rows, row => row.id, @columns, default_sort: "place")
 
@@ -52,6 +53,10 @@ view StandingsTable(rows: List<Standing>, season: Season, my_id: Str) {
     cards={false}
     class="standings"
   >
+    // A header doesn't get its cells' class by itself, so this puts that on its sort button.
+    view header(index, heading) {
+      <data_table.Header table={@table} index={index} column={heading} class={heading.cell_class}/>
+    }
     view cell(row, field) {
       match field {
         "place" => <span class="place" class.leader={row.place == 1}>{row.place}</span>
