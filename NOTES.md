@@ -4,14 +4,14 @@
 Who may see and do what:
 - A visitor sees only how to sign in or join. A player sees the games, who is coming, the published sides and their history, the scores and the standings.
 - Only organizers see email addresses, invite or disable players, and plan, change, call off or delete games. Only they deal, take someone off a side, and add, change or hand over a guest. Only admins give roles.
-- Only you or an organizer can tick or untick you. Nobody who is disabled is coming to a game that has yet to kick off, and withdrawing an invitation disables its player.
+- Only you or an organizer can tick or untick you. Nobody who is disabled is coming to a game that has yet to kick off, apart from the old ticks in README.md's limits. Withdrawing an invitation disables its player.
 - Only you can change your name, or an organizer a guest's, apart from the number that someone may get when they're enabled.
 - No invitation gives one person's sides, points or friends to another.
 - A guest never signs in, and nobody becomes a guest or stops being one.
 
 Friend requests:
 - Only you can make or change your request, or an organizer a guest's, though a handover forgets some.
-- Nobody else is ever shown a request, or told whether there is one, and nobody is told whether theirs is mutual. Nothing that depends on another player's request reaches anyone, organizers included, except through published sides. So a deal has no preview, and a request never decides whether a deal or a handover is refused, or how.
+- Nobody else is ever shown your request, or told whether there is one, and nobody at all is shown a guest's. Nobody is told whether theirs is mutual. Nothing that depends on another player's request reaches anyone, organizers included, except through published sides. So a deal has no preview, and a request never decides whether a deal or a handover is refused, or how.
 - A request that isn't mutual makes no difference to anything. A mutual one only affects a deal that both players are in.
 
 The sides:
@@ -53,7 +53,7 @@ Games:
 - A deal first makes the sides as equal in number as it can, and then in total points per game, so a side that's a player short gets stronger players. It counts every earlier result, from any season, and someone with none counts as the group's average. Organizers see each side's total for those on it who are coming.
 - Nobody can be moved by hand. Dealing again leaves out whoever has unticked, and adding latecomers doesn't.
 - Whoever ticks after the sides are published, even someone who was taken off, is a latecomer until an organizer adds them or deals again. If a score is confirmed first, they get no result.
-- An organizer may take off any player who is marked "not coming", after confirming their name and that nobody else will move.
+- An organizer may take off someone who is marked "not coming", even a guest or a disabled player, after confirming their name and that nobody else will move.
 - A game's history is listed oldest first, says who did what and when, and shows no earlier sides. Deals from before it was kept have no entries.
 - In a game's history and in a handover's line, the organizer goes by the name that they have now, so a borrowed name hides nobody. The player or guest goes by the name that they had then. A handover's line shows in every season, and the names of those who are coming link to their pages.
 
